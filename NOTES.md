@@ -1,0 +1,43 @@
+# Notes
+
+## Open questions
+- **How do we know that a rating is the customer's?** Customers have no accounts, so each gets a one-time code from their clerk. Anyone who is signed in is refused, but a clerk who signs out could use a code themselves, or keep it from an unhappy customer. The manager sees what share of each clerk's visits were rated. Closing the gap would take a text message from the carrier's own records.
+- **Who is a "ranked clerk"?** We chose anyone with at least 10 ratings in the month, unless the manager has set them aside.
+- **Is "the whole store's mix" all visits, or only rated ones?** We chose all of them, including those of clerks who aren't ranked. So a clerk who made up visits would shift the mix.
+- **Is a clerk's place part of their "own results"?** We chose yes, as in "2nd of 5". It tells them how many colleagues scored higher, but not who or by how much.
+
+## Rules that always hold
+Who may see and do what:
+- A **customer** doesn't sign in. Their code shows them that one visit, and lets them rate it.
+- A **clerk** records their own visits, corrects their purposes, and sees their own visits, ratings and results. They never see a colleague's ratings or scores.
+- A **manager** can do what a clerk can. They also see every visit and everyone's standings, correct or remove any open visit, set a clerk aside for a month, and invite and disable people.
+- Nobody joins without an invitation.
+- Only the person who recorded a visit is shown its code.
+
+Visits and ratings:
+- A visit's purpose can't be changed after the customer rates it, even by a manager. Nor can a rated visit be removed.
+- The purpose that's locked is the one that the customer saw as they rated.
+- A visit is rated at most once, and a rating is never changed or removed.
+- Nobody who is signed in can rate a visit.
+- A rating counts for the clerk who recorded the visit.
+- Nobody records a visit in someone else's name or for another time, or moves one to another clerk or time.
+- A corrected visit still shows the purpose that it was first given.
+- A visit closes 72 hours after it's recorded. After that nobody can rate, correct or remove it.
+
+Standings:
+- A raw score is the plain average of all of a clerk's ratings in the month.
+- An adjusted score combines the clerk's average for each compared purpose, weighted by the whole store's visits for that purpose. Every ranked clerk gets the same weights.
+- A purpose is compared only if every ranked clerk has a rating for it. Every screen of results names each purpose that was left out.
+- A clerk who does at least as well as another on every compared purpose never gets a lower adjusted score, whatever their workloads.
+
+## Other rules that a user would notice
+- The purposes are new phone, plan change, setup help, repair, billing dispute and cancellation. The list is fixed, since renaming one would change what rated visits were about.
+- A rating is 1 to 5 stars, with an optional comment of up to 500 characters.
+- Days and months are Korea's. A rating belongs to the month of its visit, so a month's scores can move for three days after it ends.
+- Scores are rounded to hundredths, with halves going up. Clerks whose rounded scores are equal share a place, as in 1, 1, 3.
+- Raw places are among the ranked clerks too, so that the two standings can be compared.
+- If the ranked clerks have no purpose in common, they have raw scores and places, but no adjusted ones.
+- An average of fewer than 3 ratings counts in full, but is marked as thin.
+- Setting a clerk aside takes a reason, which that clerk sees. It lasts for one month, and can be done or undone for a past month too.
+- Someone who has left stays in the standings of the months that they worked.
+- A code's case, spaces and hyphens don't matter.

@@ -1,0 +1,48 @@
+// Where a clerk records each customer's visit, with one tap.
+import locale
+import messages
+import ../../share/korea
+import ../../share/purposes { Purpose }
+import ../../src/visits { ListedVisit }
+import ./layout { Shell }
+import ./purpose_labels { PurposeLabel }
+
+view Counter() at "/counter" in Shell {
+  live today = await Server.visits.today()
+
+  <title>{say(:title)}</title>
+  <header>
+    <hgroup><h1>{say(:heading)}</h1><p>{say(:hint)}</p></hgroup>
+  </header>
+  <div class="tiles">
+    for purpose in Purpose.all {
+      <button class="plain for-{purpose.name}" on.click={_ = await Server.visits.record(purpose)}>
+        <PurposeLabel purpose={purpose}/>
+      </button>
+    }
+  </div>
+  <section>
+    <h2>{say(:today(@today.size))}</h2>
+    if @today.is_empty() { <p class="empty">{say(:none_today)}</p> }
+    <ul class="list today">
+      for visit in @today { <VisitRow visit={visit}/> }
+    </ul>
+  </section>
+}
+
+view VisitRow(visit: ListedVisit) {
+  <li>
+    <div><PurposeLabel purpose={visit.purpose}/></div>
+    <time class="muted">{locale.time(korea.time_of_day(visit.at))}</time>
+  </li>
+}
+
+table Say           | text: Literal? {
+  title             | `Counter`
+  heading           | `What brings this customer in?`
+  hint              | `Tap a purpose to record the visit and get the customer's rating code.`
+  today(count: Int) | `{count, plural, =0 {Today} one {# visit today} other {# visits today}}`
+  none_today        | `No customers yet today.`
+}
+
+Say is translated

@@ -2,6 +2,10 @@
 
 @palette { color: #4338ca; gray: cool }
 
+:root { --star: light-dark(#c27c00, #f5c04a) }
+
+.stars { color: var(--star); letter-spacing: 0.08em; white-space: nowrap }
+
 /* Each purpose has one color, wherever it's drawn. */
 .for-new_phone { --purpose: light-dark(#0d8a6a, #3ecfa5) }
 .for-plan_change { --purpose: light-dark(#1f78c8, #66b2f5) }
@@ -23,3 +27,7 @@
 .sign-in-again[open] { display: grid; gap: 1rem }
 .sign-in-again > .row { order: -1 }
 .sign-in-again::backdrop { background: var(--background) }
+
+@media print {
+  .screen-only { display: none }
+}

@@ -1,9 +1,12 @@
 // Who may see and do what. Queries and mutations get their rows from these functions, and don't
 // test the user themselves.
+import calls
 import time { YearMonth }
 import server/backend { User }
+import server/private_rows
+import ./codes
 import ./roles { Role }
-import ./state { State, Visit }
+import ./state { Rating, State, Visit }
 
 pub fn is_manager(user: User) -> Bool { user.role >= Role.manager.rank() }
 
@@ -14,4 +17,30 @@ fn may_see(user: User, clerk_id: Str) -> Bool { user.id == clerk_id or is_manage
 pub fn visits_in(db: State, user: User, month: YearMonth) -> List<(Text, Visit)> {
   all_visits = db.visits.all_with_key(it => it.month, month.first_day()).reversed().to_list()
   all_visits.filter(((_, visit)) => may_see(user, visit.clerk_id))
+}
+
+// A colleague's visit gets the same answer as one that doesn't exist.
+pub fn visit(db: State, user: User, id: Str) -> Visit {
+  if db.visits.get(id) is some(found) and may_see(user, found.clerk_id) { return found }
+  fail calls.not_found("That visit isn't here. It may have been removed.")
+}
+
+// Not even a manager gets a clerk's codes, since they could then rate that clerk.
+pub fn code(user: User, recorded: Visit) -> Text? {
+  if recorded.clerk_id == user.id { recorded.code } else { none }
+}
+
+// Anyone who has a visit's code may see that visit. This also returns its id.
+pub fn visit_with_code(db: State, typed: Str) -> (Text, Visit)? {
+  db.visits.find(it => it.code, codes.tidy(typed))
+}
+
+pub fn rating(db: State, user: User, visit_id: Str) -> Rating? {
+  claim if result is not none {
+    db.ratings.row(visit_id)?.owner == user.id or user.role >= Role.manager.rank()
+  }
+
+  stored = try db.ratings.get(visit_id)
+  if not may_see(user, stored.owner) { return none }
+  copy try stored.read(private_rows.read_as(stored.owner))
 }

@@ -4,12 +4,20 @@ import server/two_worlds
 import ./account { signed_in }
 import ./main { play }
 import ./people { hired, invited }
+import ./ratings { giving, serve }
 
 // This fails if a clerk can see or change what's another's, or use what's only for managers. It
 // finds each export by itself.
 test "each route keeps users apart" with scenarios {
   set_time_limit(5m)
-  access_test.run(play, set_up_users, [:shared("/_calls/reset/*")])
+  access_test.run(play, set_up_users, [
+    :shared("/_calls/reset/*"),
+
+    // A code works for whoever has it, even if its clerk has left since.
+    :shared_input("/_calls/ratings/look_up", "code"),
+    :shared("/_calls/ratings/rate"),
+    :outlives_removal("/_calls/ratings/*"),
+  ])
 }
 
 // Each `two_worlds` test plays a scene twice, changing only a secret, and fails if any route then
@@ -32,6 +40,9 @@ fn set_up_users(name: Str) -> Customer {
   (clerk, signed_out, manager) = (hired(name), hired("old-{name}"), signed_in("manager"))
   expect signed_out.post("/_calls/sign_out", "").status() == 204
   (leaver, leaver_id) = invited("left-{name}", :manager)
+  _ = serve(leaver, :repair)
+  _ = serve(clerk, :new_phone)
+  anonymous().send(giving(serve(clerk, :repair).1, 4, "Thank you, {name}"))
   Customer {
     people: [clerk],
     staff: [copy manager],

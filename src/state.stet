@@ -2,6 +2,7 @@
 // see what.
 import time { Date }
 import server/members
+import server/private_rows { Private }
 import server/saved_state
 import server/store
 import ../share/korea
@@ -12,21 +13,42 @@ import ./roles { Role }
 pub type UserName = Text
   where not it.is_blank() and it.char_count() <= 100, "Enter a name of up to 100 characters."
 
-pub data Visit { clerk_id: Text, at: Moment, purpose: Purpose }
+pub type Stars = Int where 1 <= it <= 5, "Choose from 1 to 5 stars."
+pub type Comment = Text where it.char_count() <= 500, "Keep your comment to 500 characters."
+
+pub data Rating { stars: Stars, comment: Comment }
+
+// Whoever has a visit's `code` can rate it.
+pub data Visit { clerk_id: Text, at: Moment, purpose: Purpose, code: Text }
+
+// A visit is open until it's rated, or until this much time has passed.
+const time_to_rate = 72h
+
+pub type Status = open | rated | closed
 
 // A month is known by its first day.
-pub data VisitIndexes { month: store.Index<Date> }
+pub data VisitIndexes { month: store.Index<Date>, code: store.Index<Text> }
 
 pub VisitIndexes is store.Indexes<Text, Visit> {
-  fn add_keys(edit self, _id: Text, visit: Visit) { @month.add(korea.month(visit.at).first_day()) }
+  fn add_keys(edit self, _id: Text, visit: Visit) {
+    @month.add(korea.month(visit.at).first_day())
+    @code.add_unique(visit.code)
+  }
 }
 
 pub type State {
   pub names: store.Table<Text, UserName> = store.Table(),  // by user id
   pub visits: store.Table<Text, Visit, store.InMemory, VisitIndexes> = store.Table(),
+
+  // By visit id. Each is owned by its visit's clerk.
+  pub ratings: store.Table<Text, Private<Rating>> = store.Table(),
 }
 
 pub State is store.Tables
+
+pub fn State.status(self, id: Str, visit: Visit, now: Moment) -> Status {
+  if @ratings.has(id) { :rated } else if now < visit.at + time_to_rate { :open } else { :closed }
+}
 
 pub const database = saved_state.Database<State>.new()
 
@@ -48,7 +70,7 @@ pub State is saved_state.Stored {
   // This runs after every change, and if a rule is broken, nothing is saved. It's also proved that
   // no mutation breaks one.
   fn rules(before: State, after: State, edit tx: saved_state.Tx) {
-    State { names, visits } = after
+    State { names, visits, ratings } = after
     is_manager = tx.role >= Role.manager.rank()
 
     named_by_manager = names.all_changes(before.names, (id, _, _) => is_manager or id == tx.user_id)
@@ -65,5 +87,25 @@ pub State is saved_state.Stored {
     kept_own_and_now =
       tx.keeps_rule("a visit has the clerk who recorded it, and when", is_own_and_now)
     proved require kept_own_and_now
+
+    is_locked = visits.all_changes(before.visits, (id, _, _) => not ratings.has(id))
+    kept_locked = tx.keeps_rule("a rated visit is never changed or removed", is_locked)
+    proved require kept_locked
+
+    is_final = ratings.all_old_rows(before.ratings, _ => false)
+    kept_final = tx.keeps_rule("a rating is never changed or removed", is_final)
+    proved require kept_final
+
+    is_by_customer = ratings.all_changes(before.ratings, (_, _, _) => tx.user_id == "")
+    kept_by_customer = tx.keeps_rule("nobody who is signed in can rate", is_by_customer)
+    proved require kept_by_customer
+
+    fits_visit = ratings.all_changes(before.ratings, (id, _, rating) => {
+      visit = visits.get(id) else return false
+      rating?.owner == visit.clerk_id and tx.now < visit.at + time_to_rate
+    })
+
+    kept_fits_visit = tx.keeps_rule("a rating is for its visit's clerk, and on time", fits_visit)
+    proved require kept_fits_visit
   }
 }

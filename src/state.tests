@@ -3,11 +3,18 @@
 
 const opening = Moment.epoch()
 
-fn repair_by(clerk_id: Str) -> Visit { Visit { clerk_id, at: opening, purpose: :repair } }
+fn repair_by(clerk_id: Str, code: Str = "NEW") -> Visit {
+  Visit { clerk_id, at: opening, purpose: :repair, code }
+}
+
+fn stars_for(clerk_id: Str, stars: Stars) -> Private<Rating> {
+  Private(clerk_id, Rating { stars, comment: "" })
+}
 
 fn sample_state() -> State {
   var sample = State {}
-  sample.visits.insert("open", repair_by("ann"))
+  for id in ["open", "rated"] { sample.visits.insert(id, repair_by("ann", code: id)) }
+  sample.ratings.insert("rated", stars_for("ann", 2))
   sample
 }
 
@@ -36,4 +43,30 @@ test "a visit has the clerk who recorded it, and when" {
   expect not is_allowed("bo", now: opening + 1h, db => db.visits.put("new", repair_by("bo")))
   expect not is_allowed("bo", db => db.change_visit("open", visit => { visit.clerk_id = "bo" }))
   expect not is_allowed("ann", db => db.change_visit("open", visit => { visit.at = opening + 1h }))
+}
+
+test "a rated visit is never changed or removed" {
+  user_id = each("ann", "boss", "")
+  expect not is_allowed(user_id, db => db.change_visit("rated", visit => {
+    visit.purpose = :cancellation
+  }))
+
+  expect not is_allowed(user_id, db => db.visits.remove("rated"))
+}
+
+test "a rating is never changed or removed" {
+  user_id = each("ann", "boss", "")
+  expect not is_allowed(user_id, db => db.ratings.put("rated", stars_for("ann", 5)))
+  expect not is_allowed(user_id, db => db.ratings.remove("rated"))
+}
+
+test "nobody who is signed in can rate" {
+  expect is_allowed("", db => db.ratings.put("open", stars_for("ann", 5)))
+  expect not is_allowed(each("ann", "boss"), db => db.ratings.put("open", stars_for("ann", 5)))
+}
+
+test "a rating is for its visit's clerk, and on time" {
+  expect not is_allowed("", db => db.ratings.put("open", stars_for("bo", 5)))
+  expect not is_allowed("", db => db.ratings.put("missing", stars_for("ann", 5)))
+  expect not is_allowed("", now: opening + 72h, db => db.ratings.put("open", stars_for("ann", 5)))
 }

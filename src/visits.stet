@@ -3,20 +3,53 @@ import server/backend { Now, Tx, User }
 import ../share/korea
 import ../share/purposes { Purpose }
 import ./access
+import ./account
+import ./codes
 import ./state { State, Visit }
 
-pub data ListedVisit { key id: Text, at: Moment, purpose: Purpose }
+pub type Status = state.Status
+
+pub data ListedVisit {
+  key id: Text,
+  at: Moment,
+  clerk: Text,
+  purpose: Purpose,
+  status: Status,
+  stars: Int?,
+  comment: Text,
+}
+
+pub data VisitDetails { visit: ListedVisit, code: Text? }
+
+fn listed(db: State, user: User, now: Moment, id: Str, visit: Visit) -> ListedVisit {
+  rating = access.rating(db, user, id)
+  ListedVisit {
+    id,
+    at: visit.at,
+    clerk: account.name_of(db, visit.clerk_id),
+    purpose: visit.purpose,
+    status: db.status(id, visit, now),
+    stars: rating?.stars,
+    comment: rating?.comment else "",
+  }
+}
 
 // The user's own visits of today, newest first.
 export query today(user: User, now: Now, db: State) -> List<ListedVisit> {
   access.visits_in(db, user, korea.month(now))
     .filter(((_, visit)) => visit.clerk_id == user.id and korea.date(visit.at) == korea.date(now))
-    .map(((id, visit)) => ListedVisit { id, at: visit.at, purpose: visit.purpose })
+    .map(((id, visit)) => listed(db, user, now, id, visit))
+}
+
+export query details(user: User, now: Now, db: State, id: Text) -> VisitDetails {
+  visit = access.visit(db, user, id)
+  VisitDetails { visit: listed(db, user, now, id, visit), code: access.code(user, visit) }
 }
 
 // Returns the new visit's id.
 export mutation record(edit db: State, edit tx: Tx, purpose: Purpose) -> Text {
-  id = tx.new_id()
-  db.visits.insert(id, Visit { clerk_id: tx.user_id, at: tx.now, purpose })
+  // The code comes from an id of its own, since managers are shown the visit's.
+  (id, code) = (tx.new_id(), codes.from_id(tx.new_id()))
+  db.visits.insert(id, Visit { clerk_id: tx.user_id, at: tx.now, purpose, code })
   id
 }

@@ -11,8 +11,12 @@ test "the counter lists a clerk's own visits of today, newest first" with test_t
     _ = bo.send(Server.visits.record(:cancellation))
     tab = ann.open_tab("/counter")
     expect tab.is_visible("No customers yet today.")
-    tab.click("Repair")
-    tab.click("New phone")
+    for purpose in ["Repair", "New phone"] {
+      tab.click(purpose)
+      tab.click("Next customer")
+    }
+
+    expect tab.is_visible("2 visits today")
     expect tab.texts(css(".today .purpose")) == ["New phone", "Repair"]
     expect tab.texts(css(".today time")) == ["6:00 PM", "6:00 PM"]
   })

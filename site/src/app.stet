@@ -7,8 +7,10 @@ import ./layout { Lobby, Shell }
 import ./account_screen
 import ./counter_screen
 import ./people_screen
+import ./rate_screens
 import ./reset_screens
 import ./sign_in { SignInForm }
+import ./visit_screen
 
 // Clerks share the store's computers, so what one has typed goes when they sign out.
 const config = site.Config { erase_unsent_at_sign_out: true }
@@ -23,14 +25,16 @@ view ErrorPage(error: CallError) at else in Lobby {
   // If a session has just ended, the layout is already offering a sign-in.
   if error.kind is :signed_out and not Server.session_ended {
     <SignInForm/>
+    <a class="button" href="/rate">{say(:for_customers)}</a>
   } else {
     <h1>{error.message}</h1>
     <a href="/">{say(:go_home)}</a>
   }
 }
 
-table Say | text: Literal? {
-  go_home | `Go to the first screen`
+table Say       | text: Literal? {
+  for_customers | `Here as a customer? Rate your visit`
+  go_home       | `Go to the first screen`
 }
 
 Say is translated

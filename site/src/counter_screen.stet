@@ -1,14 +1,21 @@
 // Where a clerk records each customer's visit, with one tap.
-import locale
 import messages
-import ../../share/korea
+import router
 import ../../share/purposes { Purpose }
 import ../../src/visits { ListedVisit }
 import ./layout { Shell }
 import ./purpose_labels { PurposeLabel }
+import ./visit_parts { Outcome, store_time }
 
 view Counter() at "/counter" in Shell {
   live today = await Server.visits.today()
+
+  action record(purpose: Purpose) {
+    skip if running
+
+    id = await Server.visits.record(purpose)
+    router.push("/visits/{id}")
+  }
 
   <title>{say(:title)}</title>
   <header>
@@ -16,7 +23,7 @@ view Counter() at "/counter" in Shell {
   </header>
   <div class="tiles">
     for purpose in Purpose.all {
-      <button class="plain for-{purpose.name}" on.click={_ = await Server.visits.record(purpose)}>
+      <button class="plain for-{purpose.name}" on.click={record(purpose)}>
         <PurposeLabel purpose={purpose}/>
       </button>
     }
@@ -32,8 +39,9 @@ view Counter() at "/counter" in Shell {
 
 view VisitRow(visit: ListedVisit) {
   <li>
-    <div><PurposeLabel purpose={visit.purpose}/></div>
-    <time class="muted">{locale.time(korea.time_of_day(visit.at))}</time>
+    <div><a href="/visits/{visit.id}"><PurposeLabel purpose={visit.purpose}/></a></div>
+    <Outcome visit={visit}/>
+    <time class="muted">{store_time(visit.at)}</time>
   </li>
 }
 

@@ -1,0 +1,35 @@
+// The pieces that every screen with visits on it shows.
+import locale
+import messages
+import ../../share/korea
+import ../../src/visits { ListedVisit }
+
+// A moment as the store's clock showed it.
+pub fn store_time(at: Moment) -> Text { locale.time(korea.time_of_day(at)) }
+
+pub fn store_day_and_time(at: Moment) -> Text {
+  "{locale.date(korea.date(at), :month_and_day)}, {store_time(at)}"
+}
+
+// A visit's stars, or why it has none.
+pub view Outcome(visit: ListedVisit) {
+  if visit.stars is some(count) {
+    <span class="outcome stars" role="img" aria-label={stars_label(count)}>
+      {"★".repeat(count) + "☆".repeat(5 - count)}
+    </span>
+  } else if visit.status is :open {
+    <span class="outcome badge">{say(:waiting)}</span>
+  } else {
+    <span class="outcome muted">{say(:not_rated)}</span>
+  }
+}
+
+pub fn stars_label(count: Int) -> Text { say(:stars(count)) }
+
+table Say           | text: Literal? {
+  stars(count: Int) | `{count, plural, one {# star} other {# stars}}`
+  waiting           | `Waiting`
+  not_rated         | `Not rated`
+}
+
+Say is translated

@@ -1,0 +1,123 @@
+import tasks
+import test_tabs { css, open_tab }
+import server/scenarios { TestClient, anonymous, becomes_true, wait }
+import ./account { signed_in }
+import ./main { play }
+import ./people { hired }
+import ./visits
+
+with scenarios
+
+// Records a visit, and returns its id and what its customer sees.
+pub fn serve(clerk: TestClient, purpose: Purpose) -> (Text, Ticket) {
+  id = clerk.send(Server.visits.record(purpose))
+  code = clerk.send(Server.visits.details(id)).code else panic("a clerk sees their own code")
+  :open(shown) = anonymous().send(Server.ratings.look_up(code)) else panic("a new visit is open")
+  (id, shown)
+}
+
+pub fn giving(shown: Ticket, stars: Int, comment: Str = "") -> calls.ExportCall<()> {
+  Server.ratings.rate(Seen.of(shown), stars, comment)
+}
+
+test "a customer types the code from the slip, and the clerk sees their rating" with test_tabs {
+  play(() => {
+    counter = hired("ann").open_tab("/counter")
+    counter.click("Repair")
+    phone = open_tab("/", browser: "phone")
+    phone.click("Here as a customer? Rate your visit")
+    phone.type(
+      "The code on your slip",
+      counter.texts(css(".code"))[0].lower_ascii().replace("-", " "),
+    )
+    phone.click("Continue")
+    expect phone.is_visible("How did ann do?") and phone.is_visible("Repair")
+    phone.click("4 stars")
+    phone.type("Anything to add? (optional)", "Quick work")
+    phone.click("Send rating")
+    expect phone.is_visible("Thank you")
+    expect becomes_true(5s, () => counter.is_visible("Quick work"))
+    expect counter.texts(css(".stars")) == ["★★★★☆"] and counter.count(css(".code")) == 0
+  })
+}
+
+test "a customer's mistakes are explained, and save nothing" with test_tabs {
+  play(() => {
+    ann = hired("ann")
+    (id, shown) = serve(ann, :repair)
+    phone = open_tab("/rate/AAA", browser: "phone")
+    expect phone.is_visible("No visit has the code AAA. Check it and try again.")
+    phone.visit("/rate/{shown.code}")
+    phone.click("Send rating")
+    phone.click("1 star")
+    phone.type("Anything to add? (optional)", "x".repeat(501))
+    phone.click("Send rating")
+    expect phone.is_visible("Keep your comment to 500 characters.")
+    expect ann.send(Server.visits.details(id)).visit.status is :open
+    expect anonymous().send(giving(Ticket { ..shown, code: "AAA" }, 5)) fails e
+      and e.message == "No visit has that code."
+  })
+}
+
+test "a customer whose reply is lost is thanked, and not scolded" with test_tabs {
+  play(() => {
+    phone = open_tab("/rate/{serve(hired("ann"), :repair).1.code}", browser: "phone")
+    phone.click("5 stars")
+    phone.set_network(each(:lost_request(1), :lost_reply(1)))
+    phone.click("Send rating")
+    wait(45s)
+    expect phone.is_visible("Thank you") and not phone.has_text(css("body"), "already")
+  })
+}
+
+test "a second rating from a page that's behind is refused, and says so" with test_tabs {
+  play(() => {
+    ann = hired("ann")
+    (id, shown) = serve(ann, :repair)
+    phone = open_tab("/rate/{shown.code}", browser: "phone")
+    anonymous().send(giving(shown, 2))
+    phone.click("5 stars")
+    phone.click("Send rating")
+    expect phone.has_text(css("body"), "This visit has already been rated.")
+    expect ann.send(Server.visits.details(id)).visit.stars == 2
+  })
+}
+
+test "of five ratings that are sent at once, just one is kept" {
+  play(() => {
+    ann = hired("ann")
+    (id, shown) = serve(ann, :repair)
+    replies =
+      simulate(only: [], () => tasks.map_index(5, i => anonymous().post_call(giving(shown, i + 1))))
+    expect replies.count(reply => reply.status() == 200) == 1
+    winner = replies.find_where(reply => reply.status() == 200) else never
+    expect ann.send(Server.visits.details(id)).visit.stars == winner + 1
+  })
+}
+
+test "a code works for 72 hours" with test_tabs {
+  play(() => {
+    (_, shown) = serve(hired("ann"), :repair)
+    wait(71h + 59m)
+    phone = open_tab("/rate/{shown.code}", browser: "phone")
+    phone.click("5 stars")
+    wait(1m)
+    phone.click("Send rating")
+    expect phone.has_text(css("body"), "It's too late to rate this visit.")
+    phone.reload()
+    expect phone.is_visible("This code has expired")
+  })
+}
+
+test "staff can't rate a visit, and only its clerk gets the code" with test_tabs {
+  play(() => {
+    (ann, bo, manager) = (hired("ann"), hired("bo"), signed_in("manager"))
+    (id, shown) = serve(ann, :repair)
+    expect manager.send(Server.visits.details(id)).code is none
+    expect bo.send(Server.visits.details(id)) fails e and e.kind is :not_found
+    expect ann.open_tab("/rate/{shown.code}").is_visible("This page is for customers")
+    for staff in [ann, bo, manager] {
+      expect staff.send(giving(shown, 5)) fails e and e.message == "Staff can't rate a visit."
+    }
+  })
+}

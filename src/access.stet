@@ -2,7 +2,7 @@
 // test the user themselves.
 import calls
 import time { YearMonth }
-import server/backend { User }
+import server/backend { Tx, User }
 import server/private_rows
 import ./codes
 import ./roles { Role }
@@ -11,18 +11,44 @@ import ./state { Rating, State, Visit }
 pub fn is_manager(user: User) -> Bool { user.role >= Role.manager.rank() }
 
 // A clerk's work is open to that clerk and to managers.
-fn may_see(user: User, clerk_id: Str) -> Bool { user.id == clerk_id or is_manager(user) }
+fn may_see(user_id: Str, rank: Int, clerk_id: Str) -> Bool {
+  user_id == clerk_id or rank >= Role.manager.rank()
+}
 
 // The month's visits that the user may see, with their ids, newest first.
 pub fn visits_in(db: State, user: User, month: YearMonth) -> List<(Text, Visit)> {
   all_visits = db.visits.all_with_key(it => it.month, month.first_day()).reversed().to_list()
-  all_visits.filter(((_, visit)) => may_see(user, visit.clerk_id))
+  all_visits.filter(((_, visit)) => may_see(user.id, user.role, visit.clerk_id))
 }
 
 // A colleague's visit gets the same answer as one that doesn't exist.
 pub fn visit(db: State, user: User, id: Str) -> Visit {
-  if db.visits.get(id) is some(found) and may_see(user, found.clerk_id) { return found }
-  fail calls.not_found("That visit isn't here. It may have been removed.")
+  if db.visits.get(id) is some(found) and may_see(user.id, user.role, found.clerk_id) {
+    return found
+  }
+
+  fail no_such_visit()
+}
+
+pub fn visit_to_change(db: State, tx: Tx, id: Str) -> Visit {
+  // The rules would all hold if every change were refused, so this says exactly when one isn't.
+  claim succeeds
+    == (db.visits.row(id) is some(saved)
+      and (saved.clerk_id == tx.user_id or tx.role >= Role.manager.rank())
+      and db.ratings.row(id) is none
+      and tx.now < saved.at + 72h)
+
+  found = db.visits.get(id) else fail no_such_visit()
+  if not may_see(tx.user_id, tx.role, found.clerk_id) { fail no_such_visit() }
+  match db.status(id, found, tx.now) {
+    :open => found
+    :rated => fail calls.invalid("The customer has rated this visit, so it can't be changed.")
+    :closed => fail calls.invalid("This visit is over three days old, so it can't be changed.")
+  }
+}
+
+fn no_such_visit() -> calls.CallError {
+  calls.not_found("That visit isn't here. It may have been removed.")
 }
 
 // Not even a manager gets a clerk's codes, since they could then rate that clerk.
@@ -41,6 +67,6 @@ pub fn rating(db: State, user: User, visit_id: Str) -> Rating? {
   }
 
   stored = try db.ratings.get(visit_id)
-  if not may_see(user, stored.owner) { return none }
+  if not may_see(user.id, user.role, stored.owner) { return none }
   copy try stored.read(private_rows.read_as(stored.owner))
 }

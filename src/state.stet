@@ -19,7 +19,7 @@ pub type Comment = Text where it.char_count() <= 500, "Keep your comment to 500 
 pub data Rating { stars: Stars, comment: Comment }
 
 // Whoever has a visit's `code` can rate it.
-pub data Visit { clerk_id: Text, at: Moment, purpose: Purpose, code: Text }
+pub data Visit { clerk_id: Text, at: Moment, purpose: Purpose, first_purpose: Purpose, code: Text }
 
 // A visit is open until it's rated, or until this much time has passed.
 const time_to_rate = 72h
@@ -88,9 +88,32 @@ pub State is saved_state.Stored {
       tx.keeps_rule("a visit has the clerk who recorded it, and when", is_own_and_now)
     proved require kept_own_and_now
 
-    is_locked = visits.all_changes(before.visits, (id, _, _) => not ratings.has(id))
+    is_locked = visits.all_changes(before.visits, (id, old_visit, _) => {
+      old_visit is none or not ratings.has(id)
+    })
+
     kept_locked = tx.keeps_rule("a rated visit is never changed or removed", is_locked)
     proved require kept_locked
+
+    is_own_and_open = visits.all_old_rows(before.visits, visit => {
+      (is_manager or visit.clerk_id == tx.user_id) and tx.now < visit.at + time_to_rate
+    })
+
+    kept_own_and_open =
+      tx.keeps_rule("only its clerk or a manager changes a visit, and in time", is_own_and_open)
+    proved require kept_own_and_open
+
+    may_remove = visits.all_changes(before.visits, (_, _, visit) => is_manager or visit is not none)
+    kept_removals = tx.keeps_rule("only a manager removes a visit", may_remove)
+    proved require kept_removals
+
+    shows_first_purpose = visits.all_changes(before.visits, (_, old_visit, new_visit) => {
+      visit = new_visit else return true
+      visit.first_purpose == (old_visit?.first_purpose else visit.purpose)
+    })
+
+    kept_first_purpose = tx.keeps_rule("a visit keeps its first purpose", shows_first_purpose)
+    proved require kept_first_purpose
 
     is_final = ratings.all_old_rows(before.ratings, _ => false)
     kept_final = tx.keeps_rule("a rating is never changed or removed", is_final)

@@ -4,7 +4,7 @@
 const opening = Moment.epoch()
 
 fn repair_by(clerk_id: Str, code: Str = "NEW") -> Visit {
-  Visit { clerk_id, at: opening, purpose: :repair, code }
+  Visit { clerk_id, at: opening, purpose: :repair, first_purpose: :repair, code }
 }
 
 fn stars_for(clerk_id: Str, stars: Stars) -> Private<Rating> {
@@ -52,6 +52,26 @@ test "a rated visit is never changed or removed" {
   }))
 
   expect not is_allowed(user_id, db => db.visits.remove("rated"))
+}
+
+test "only its clerk or a manager changes a visit, and in time" {
+  expect is_allowed(each("ann", "boss"), make_cancellation)
+  expect not is_allowed(each("bo", ""), make_cancellation)
+  expect not is_allowed("boss", now: opening + 72h, make_cancellation)
+}
+
+fn make_cancellation(edit db: State) {
+  db.change_visit("open", visit => { visit.purpose = :cancellation })
+}
+
+test "only a manager removes a visit" {
+  expect is_allowed("boss", db => db.visits.remove("open"))
+  expect not is_allowed("ann", db => db.visits.remove("open"))
+}
+
+test "a visit keeps its first purpose" {
+  disguised = Visit { ..repair_by("ann"), first_purpose: :new_phone }
+  expect not is_allowed("ann", db => db.visits.put(each("open", "new"), disguised))
 }
 
 test "a rating is never changed or removed" {

@@ -14,12 +14,13 @@ pub data ListedVisit {
   at: Moment,
   clerk: Text,
   purpose: Purpose,
+  corrected_from: Purpose?,
   status: Status,
   stars: Int?,
   comment: Text,
 }
 
-pub data VisitDetails { visit: ListedVisit, code: Text? }
+pub data VisitDetails { visit: ListedVisit, code: Text?, may_remove: Bool }
 
 fn listed(db: State, user: User, now: Moment, id: Str, visit: Visit) -> ListedVisit {
   rating = access.rating(db, user, id)
@@ -28,6 +29,7 @@ fn listed(db: State, user: User, now: Moment, id: Str, visit: Visit) -> ListedVi
     at: visit.at,
     clerk: account.name_of(db, visit.clerk_id),
     purpose: visit.purpose,
+    corrected_from: if visit.first_purpose != visit.purpose { visit.first_purpose } else { none },
     status: db.status(id, visit, now),
     stars: rating?.stars,
     comment: rating?.comment else "",
@@ -43,13 +45,18 @@ export query today(user: User, now: Now, db: State) -> List<ListedVisit> {
 
 export query details(user: User, now: Now, db: State, id: Text) -> VisitDetails {
   visit = access.visit(db, user, id)
-  VisitDetails { visit: listed(db, user, now, id, visit), code: access.code(user, visit) }
+  VisitDetails {
+    visit: listed(db, user, now, id, visit),
+    code: access.code(user, visit),
+    may_remove: access.is_manager(user),
+  }
 }
 
 // Returns the new visit's id.
 export mutation record(edit db: State, edit tx: Tx, purpose: Purpose) -> Text {
   // The code comes from an id of its own, since managers are shown the visit's.
   (id, code) = (tx.new_id(), codes.from_id(tx.new_id()))
-  db.visits.insert(id, Visit { clerk_id: tx.user_id, at: tx.now, purpose, code })
+  visit = Visit { clerk_id: tx.user_id, at: tx.now, purpose, first_purpose: purpose, code }
+  db.visits.insert(id, visit)
   id
 }

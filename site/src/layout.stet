@@ -3,6 +3,7 @@ import avatar { Avatar }
 import icons { Icon }
 import messages
 import router
+import widgets/dialog
 import ../../src/account
 import ./sign_in { SignInAgain }
 
@@ -49,6 +50,7 @@ pub view Shell(children: view()) in Layout {
     </header>
     <main class="flow">children()</main>
   </div>
+  <dialog.ConfirmDialog/>
 }
 
 view Brand() {

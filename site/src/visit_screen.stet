@@ -3,6 +3,7 @@ import browser { window }
 import icons { Icon }
 import messages
 import ../../src/visits { ListedVisit }
+import ./corrections_panel { CorrectionsPanel }
 import ./layout { Shell }
 import ./purpose_labels { PurposeLabel, purpose_name }
 import ./visit_parts { Outcome, store_day_and_time }
@@ -28,11 +29,15 @@ view VisitScreen(id: Text) at "/visits/{id}" in Shell {
         (:closed, _) => <p>{say(:closed)}</p>
       }
     </div>
+    <CorrectionsPanel visit={@visit} may_remove={@details.may_remove}/>
   </div>
 }
 
 view Slip(code: Text) {
-  var origin = window.origin
+  var origin = ""
+
+  // The server draws this view first, and has no window to ask.
+  task find_origin { @origin = window.origin }
 
   <h2>{say(:how_was_it)}</h2>
   <p class="muted">{say(:instructions("{@origin}/rate"))}</p>

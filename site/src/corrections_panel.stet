@@ -1,0 +1,87 @@
+// Changing a visit's purpose or removing it, or why that can no longer be done.
+import calls
+import icons { Icon }
+import messages
+import router
+import widgets/dialog
+import ../../share/purposes { Purpose }
+import ../../src/corrections
+import ../../src/visits { ListedVisit }
+import ./purpose_labels { PurposeLabel, purpose_name }
+
+pub view CorrectionsPanel(visit: ListedVisit, may_remove: Bool) {
+  <div class="stack screen-only">
+    if visit.status is :open {
+      <hgroup><h2>{say(:wrong_purpose)}</h2><p>{say(:until_rated)}</p></hgroup>
+      <PurposeButtons visit={visit}/>
+      if may_remove {
+        <RemoveButton visit={visit}/>
+      } else {
+        <p class="muted">{say(:ask_manager)}</p>
+      }
+    } else {
+      <h2 class="row"><Icon name={icons.lock}/>{say(:locked)}</h2>
+      <p class="muted">
+        {say(if visit.status is :rated { :locked_by_rating } else { :locked_by_time })}
+      </p>
+    }
+    if visit.corrected_from is some(first) { <p>{first_recorded_as(first)}</p> }
+  </div>
+}
+
+pub fn first_recorded_as(purpose: Purpose) -> Text { say(:first_recorded(purpose_name(purpose))) }
+
+view PurposeButtons(visit: ListedVisit) {
+  live decision = calls.deciding_on(visit.purpose)
+
+  <div class="choices">
+    for purpose in Purpose.all {
+      <button
+        aria-pressed={purpose == visit.purpose}
+        on.click={await Server.corrections.change_purpose(visit.id, @decision.seen, purpose)}
+      >
+        <PurposeLabel purpose={purpose}/>
+      </button>
+    }
+  </div>
+}
+
+view RemoveButton(visit: ListedVisit) {
+  live decision = calls.deciding_on(visit.purpose)
+
+  action remove() {
+    skip if running
+
+    is_sure = await dialog.confirm(
+      say(:sure),
+      detail: say(:consequence),
+      accept: say(:remove),
+      is_destructive: true,
+    )
+    if not is_sure { return }
+    await Server.corrections.remove(visit.id, @decision.seen)
+    router.replace("/counter")
+  }
+
+  <div>
+    <button class="ghost" on.click={remove()}>
+      <Icon name={icons.trash}/>{say(:remove_visit)}
+    </button>
+  </div>
+}
+
+table Say                       | text: Literal? {
+  wrong_purpose                 | `Wrong purpose?`
+  until_rated                   | `You can change it until the customer rates the visit.`
+  ask_manager                   | `If there was no such visit, ask a manager to remove it.`
+  locked                        | `The purpose is locked`
+  locked_by_rating              | `Once the customer has rated a visit, nobody can change its purpose.`
+  locked_by_time                | `After three days, nobody can change a visit's purpose.`
+  first_recorded(purpose: Text) | `First recorded as: {purpose}`
+  remove_visit                  | `Remove this visit`
+  sure                          | `Remove this visit?`
+  consequence                   | `Its code will stop working, and it won't count toward the store's mix.`
+  remove                        | `Remove`
+}
+
+Say is translated

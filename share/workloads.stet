@@ -1,0 +1,122 @@
+// What a clerk, or the whole store, handled in a month, and the scores that come from it.
+import ./purposes { Purpose }
+
+// A number of stars, in hundredths.
+pub type Score = Int
+
+// `stars` is the total of all the ratings.
+pub data Tally { visits: Size = 0, ratings: Size = 0, stars: Size = 0 }
+
+pub fn Tally.plus(self, other: Tally) -> Tally {
+  Tally {
+    visits: @visits + other.visits,
+    ratings: @ratings + other.ratings,
+    stars: @stars + other.stars,
+  }
+}
+
+pub fn Tally.average(self) -> Score? {
+  if @ratings == 0 { none } else { divide_to_nearest(Int(@stars) * 100, @ratings) }
+}
+
+// Averages are combined in billionths of a star, so that only the final score is rounded enough to
+// notice. They're rounded up, so that a score of exactly 4.125 can't slip down to 4.12.
+const billion = 1_000_000_000
+
+fn Tally.fine_average(self) -> Int {
+  claim result == billionths(self)
+
+  if @ratings == 0 { 0 } else { (Int(@stars) * billion).ceil_div(@ratings) }
+}
+
+// Halves go up.
+pub fn divide_to_nearest(amount: Int, divisor: Int) -> Int {
+  require divisor > 0
+  claim (2 * result - 1) * divisor <= 2 * amount < (2 * result + 1) * divisor
+
+  (2 * amount + divisor).floor_div(2 * divisor)
+}
+
+// This has a tally for each purpose, in the order that they're declared.
+pub data Workload { tallies: [Tally; 6] = [Tally {}; 6] }
+
+pub fn Workload.tally(self, purpose: Purpose) -> Tally { @tallies[Int(purpose)] }
+
+pub fn Workload.add(edit self, purpose: Purpose, more: Tally) {
+  @tallies[Int(purpose)] = @tally(purpose).plus(more)
+}
+
+pub fn Workload.total_for(self, purposes: [Purpose]) -> Tally {
+  var total = Tally {}
+  for purpose in purposes { total = total.plus(@tally(purpose)) }
+  total
+}
+
+pub fn Workload.total(self) -> Tally { @total_for(Purpose.all) }
+
+pub fn Workload.raw_score(self) -> Score? { @total().average() }
+
+// What this clerk would have scored with the store's mix of the compared purposes.
+pub fn Workload.adjusted_score(self, store: Workload, compared: [Purpose]) -> Score? {
+  claim (result is not none)
+    == (compared.sum(purpose => Int(store.tally(purpose).visits)) > 0
+      and every purpose in compared { @tally(purpose).ratings > 0 })
+
+  claim if result is some(score) {
+    whole = compared.sum(purpose => Int(store.tally(purpose).visits)) * 10_000_000
+    score == (2 * compared.sum(purpose => earned(self, store, purpose)) + whole).floor_div(2 * whole)
+  }
+
+  visits = compared.sum(purpose => Int(store.tally(purpose).visits))
+  if visits <= 0 or compared.any(purpose => @tally(purpose).ratings == 0) { return none }
+  stars = compared.sum(purpose => @stars_for(store, purpose))
+  divide_to_nearest(stars, visits * (billion / 100))
+}
+
+// The stars that the store's visits for a purpose would have earned at this clerk's average, in
+// billionths.
+fn Workload.stars_for(self, store: Workload, purpose: Purpose) -> Int {
+  Int(store.tally(purpose).visits) * @tally(purpose).fine_average()
+}
+
+// ## What's proved about the scores
+
+spec fn billionths(tally: Tally) -> Int {
+  if tally.ratings == 0 { 0 } else { (tally.stars * billion + tally.ratings - 1) / tally.ratings }
+}
+
+spec fn earned(clerk: Workload, store: Workload, purpose: Purpose) -> Int {
+  store.tally(purpose).visits * billionths(clerk.tally(purpose))
+}
+
+// This compares two averages exactly, and shares no arithmetic with the code above.
+spec fn does_as_well(a: Tally, b: Tally) -> Bool {
+  a.ratings > 0 and b.ratings > 0 and a.stars * b.ratings >= b.stars * a.ratings
+}
+
+// This is the unfairness that the app is for. A clerk who does as well as another at every compared
+// purpose is never scored below them, however many hard visits they were given.
+pub proof fn workload_never_puts_a_better_clerk_behind(
+  a: Workload,
+  b: Workload,
+  store: Workload,
+  compared: [Purpose],
+) {
+  require every purpose in compared { does_as_well(a.tally(purpose), b.tally(purpose)) }
+  claim if b.adjusted_score(store, compared) is some(other) {
+    a.adjusted_score(store, compared) is some(score) and score >= other
+  }
+
+  prove every purpose in compared { earned(b, store, purpose) <= earned(a, store, purpose) } by {
+    rounding_keeps_order(a.tally(purpose), b.tally(purpose))
+  }
+  sum_le(compared, purpose => earned(b, store, purpose), purpose => earned(a, store, purpose))
+}
+
+proof fn rounding_keeps_order(a: Tally, b: Tally) {
+  require does_as_well(a, b)
+  claim billionths(a) >= billionths(b)
+
+  prove billionths(a) * a.ratings >= a.stars * billion
+  prove billionths(a) * b.ratings >= b.stars * billion
+}

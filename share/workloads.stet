@@ -64,7 +64,8 @@ pub fn Workload.adjusted_score(self, store: Workload, compared: [Purpose]) -> Sc
 
   claim if result is some(score) {
     whole = compared.sum(purpose => Int(store.tally(purpose).visits)) * 10_000_000
-    score == (2 * compared.sum(purpose => earned(self, store, purpose)) + whole).floor_div(2 * whole)
+    score
+      == (2 * compared.sum(purpose => earned(self, store, purpose)) + whole).floor_div(2 * whole)
   }
 
   visits = compared.sum(purpose => Int(store.tally(purpose).visits))
@@ -110,6 +111,7 @@ pub proof fn workload_never_puts_a_better_clerk_behind(
   prove every purpose in compared { earned(b, store, purpose) <= earned(a, store, purpose) } by {
     rounding_keeps_order(a.tally(purpose), b.tally(purpose))
   }
+
   sum_le(compared, purpose => earned(b, store, purpose), purpose => earned(a, store, purpose))
 }
 

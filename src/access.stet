@@ -4,7 +4,9 @@ import calls
 import time { YearMonth }
 import server/backend { Tx, User }
 import server/private_rows
+import ../share/workloads { Tally, Workload }
 import ./codes
+import ./reports { Report }
 import ./roles { Role }
 import ./state { Rating, State, Visit }
 
@@ -14,6 +16,8 @@ pub fn is_manager(user: User) -> Bool { user.role >= Role.manager.rank() }
 fn may_see(user_id: Str, rank: Int, clerk_id: Str) -> Bool {
   user_id == clerk_id or rank >= Role.manager.rank()
 }
+
+// ## Visits
 
 // The month's visits that the user may see, with their ids, newest first.
 pub fn visits_in(db: State, user: User, month: YearMonth) -> List<(Text, Visit)> {
@@ -61,6 +65,8 @@ pub fn visit_with_code(db: State, typed: Str) -> (Text, Visit)? {
   db.visits.find(it => it.code, codes.tidy(typed))
 }
 
+// ## Ratings and results
+
 pub fn rating(db: State, user: User, visit_id: Str) -> Rating? {
   claim if result is not none {
     db.ratings.row(visit_id)?.owner == user.id or user.role >= Role.manager.rank()
@@ -69,4 +75,35 @@ pub fn rating(db: State, user: User, visit_id: Str) -> Rating? {
   stored = try db.ratings.get(visit_id)
   if not may_see(user.id, user.role, stored.owner) { return none }
   copy try stored.read(private_rows.read_as(stored.owner))
+}
+
+pub fn check_sees_standings(user: User) {
+  if not is_manager(user) {
+    fail calls.forbidden("Only a manager can see the standings.")
+  }
+}
+
+// A clerk's place depends on everyone's ratings. So this reads them all, and then drops the results
+// that the user may not see.
+pub fn report(db: State, user: User, month: YearMonth) -> Report {
+  claim every clerk in result.clerks { clerk.id == user.id or user.role >= Role.manager.rank() }
+
+  whole = reports.report(db, month, workloads_by_clerk(db, month))
+  Report { ..whole, clerks: whole.clerks.filter(clerk => may_see(user.id, user.role, clerk.id)) }
+}
+
+fn workloads_by_clerk(db: State, month: YearMonth) -> Map<Text, Workload> {
+  var by_clerk = Map<Text, Workload>()
+  for row in db.visits.all_with_key(it => it.month, month.first_day()) {
+    recorded = row.value()
+    var tally = Tally { visits: 1 }
+    if db.ratings.get(row.key()) is some(stored)
+        and stored.read(private_rows.read_as(stored.owner)) is some(given) {
+      tally = Tally { visits: 1, ratings: 1, stars: given.stars }
+    }
+
+    by_clerk.get_or_insert(recorded.clerk_id, Workload {}).add(recorded.purpose, tally)
+  }
+
+  by_clerk
 }

@@ -46,7 +46,7 @@ fn set_up_users(name: Str) -> Customer {
   Customer {
     people: [clerk],
     staff: [copy manager],
-    staff_only: ["/_calls/people/*", "/_calls/corrections/remove"],
+    staff_only: ["/_calls/people/*", "/_calls/corrections/remove", "/_calls/standings/everyone"],
     refused: [(signed_out, "/_calls/account/me /_calls/visits/*")],
     leavers: [(leaver, manager.new_call(Server.people.set_disabled(leaver_id, true)))],
   }

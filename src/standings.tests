@@ -1,0 +1,90 @@
+import server/scenarios { TestClient, anonymous, kill, start, wait }
+import ../share/purposes { Purpose }
+import ./account { signed_in }
+import ./main { play }
+import ./people { hired }
+import ./ratings { giving, serve }
+
+with scenarios
+
+// Records a visit for each character, which is its number of stars, or "-" if it isn't rated.
+pub fn work(clerk: TestClient, purpose: Purpose, stars: Str) {
+  for digit in stars.bytes {
+    (_, shown) = serve(clerk, purpose)
+    if digit.to_digit(10) is some(count) { anonymous().send(giving(shown, count)) }
+  }
+}
+
+// Ann mostly sells phones, and Bo mostly takes disputes. Bo is better at both, and has the lower
+// raw score. Only Bo has a rating for a cancellation, and Cy has too few ratings to be ranked.
+//
+//            New phone    Billing dispute   Raw            Adjusted
+//   Ann      36/8 = 4.5   4/2 = 2           40/10 = 4.00   0.6 × 4.5 + 0.4 × 2 = 3.50
+//   Bo       15/3 = 5     21/7 = 3          38/12 = 3.17   0.6 × 5 + 0.4 × 3 = 4.20
+//   Store    15 visits    10 visits, with 3 cancellations and 2 repairs
+pub fn uneven_month() -> (TestClient, TestClient, TestClient) {
+  (ann, bo, cy) = (hired("Ann"), hired("Bo"), hired("Cy"))
+  work(ann, :new_phone, "55554444--")
+  work(ann, :billing_dispute, "13")
+  work(ann, :cancellation, "-")
+  work(bo, :new_phone, "555")
+  work(bo, :billing_dispute, "1233345-")
+  work(bo, :cancellation, "11")
+  work(cy, :new_phone, "3-")
+  work(cy, :repair, "44")
+  (ann, bo, cy)
+}
+
+fn report_for(month: YearMonth? = none) -> Report {
+  signed_in("manager").send(Server.standings.everyone(month))
+}
+
+pub fn adjusted_scores() -> List<(Text, Int)> {
+  report_for().clerks.filter_map(clerk => (copy clerk.name, try clerk.standing?.adjusted?.score))
+}
+
+test "the mix has every visit, and only ranked clerks decide what's compared" {
+  play(() => {
+    _ = uneven_month()
+    kill()
+    start([])
+    yardstick = report_for().yardstick
+    expect yardstick.mix.tallies.map(tally => tally.visits) == [15, 0, 0, 2, 10, 3]
+    expect yardstick.compared == [:new_phone, :billing_dispute] and yardstick.ranked_count == 2
+    expect adjusted_scores() == [("Ann", 350), ("Bo", 420)]
+  })
+}
+
+test "a clerk's tenth rating ranks them, and drops the purposes that they lack" {
+  play(() => {
+    (_, _, cy) = uneven_month()
+    work(cy, :repair, "444444")
+    expect adjusted_scores() == [("Ann", 350), ("Bo", 420)]
+    work(cy, :repair, "4")
+    expect adjusted_scores() == [("Ann", 450), ("Bo", 500), ("Cy", 300)]
+  })
+}
+
+test "a month ends at midnight in Korea, and a late rating goes with its visit" {
+  play(() => {
+    _ = hired("ann")
+    wait(24h * 30 + 5h + 55m)  // It's now 23:55 on March 31.
+    ann = signed_in("ann")
+    (_, shown) = serve(ann, :repair)
+    wait(10m)
+    anonymous().send(giving(shown, 2))
+    work(ann, :new_phone, "5")
+    expect report_for().clerks[0].workload.raw_score() == 500
+    expect report_for(YearMonth { year: 2027, month: 3 }).clerks[0].workload.raw_score() == 200
+    expect report_for(YearMonth { year: 9999, month: 12 }).clerks.is_empty()
+  })
+}
+
+test "only a manager gets the standings" {
+  play(() => {
+    asking = Server.standings.everyone(none)
+    expect hired("ann").send(asking) fails e
+      and e.message == "Only a manager can see the standings."
+    expect anonymous().send(asking) fails e and e.kind is :signed_out
+  })
+}

@@ -2,7 +2,15 @@
 
 @palette { color: #4338ca; gray: cool }
 
-:root { --star: light-dark(#c27c00, #f5c04a) }
+:root {
+  --font-size: 0.9375rem;
+  --star: light-dark(#c27c00, #f5c04a);
+  --rise: light-dark(#0b7a4b, #4ad295);
+  --fall: light-dark(#c0362c, #f78d84);
+}
+
+.rise { color: var(--rise) }
+.fall { color: var(--fall) }
 
 .stars { color: var(--star); letter-spacing: 0.08em; white-space: nowrap }
 

@@ -1,4 +1,5 @@
-import server/scenarios { TestClient, anonymous, kill, start, wait }
+import test_tabs { BrowserTab, css }
+import server/scenarios { TestClient, anonymous, becomes_true, kill, start, wait }
 import ../share/purposes { Purpose }
 import ./account { signed_in }
 import ./main { play }
@@ -86,5 +87,67 @@ test "only a manager gets the standings" {
     expect hired("ann").send(asking) fails e
       and e.message == "Only a manager can see the standings."
     expect anonymous().send(asking) fails e and e.kind is :signed_out
+  })
+}
+
+// ## Through the page
+
+// Returns each row of a table, with a bar between its cells.
+pub fn table_rows(tab: BrowserTab, selector: Str) -> List<Text> {
+  cells = tab.texts(css("{selector} tbody td"))
+  cells.chunks(tab.count(css("{selector} thead th"))).map(row => row.join(" | "))
+}
+
+test "the manager sees raw and adjusted standings together, and what was left out" with test_tabs {
+  play(() => {
+    _ = uneven_month()
+    tab = signed_in("manager").open_tab("/")
+    expect table_rows(tab, ".standings") == [
+      "Bo | 2nd | 3.17 | +1.03 | 4.20 | 1st | 12 | 92%",
+      "Ann | 1st | 4.00 | −0.50 | 3.50 | 2nd | 10 | 77%",
+    ]
+    expect tab.is_visible(
+      "Compared on 2 of 6 purposes, covering 83% of the store's visits. Left out:"
+    )
+    expect tab.texts(css(".left-out li")) == [
+      "Plan change Nobody came in for this.",
+      "Setup help Nobody came in for this.",
+      "Repair No ratings for Ann and Bo.",
+      "Cancellation No ratings for Ann.",
+    ]
+    expect tab.texts(css(".unranked small")) == ["Has 3 of the 10 ratings needed"]
+    expect tab.is_visible("Raw score 3.67")
+  })
+}
+
+test "the screen follows along, from no purpose in common to all of them" with test_tabs {
+  play(() => {
+    (ann, bo) = (hired("Ann"), hired("Bo"))
+    work(ann, :new_phone, "5555555555")
+    work(bo, :repair, "3333333333")
+    tab = signed_in("manager").open_tab("/standings")
+    expect tab.has_text(css(".left-out"), "no rated purpose in common")
+    expect tab.count(css(".left-out li")) == 6
+    expect table_rows(tab, ".standings")[0] == "Ann | 1st | 5.00 | – | – | – | 10 | 100%"
+
+    for purpose in Purpose.all {
+      work(ann, purpose, "4")
+      work(bo, purpose, "4")
+    }
+
+    expect becomes_true(5s, () => tab.has_text(css(".left-out"), "none was left out"))
+    expect tab.count(css(".left-out li")) == 0
+  })
+}
+
+test "the manager goes back to an empty month, and forward as far as this one" with test_tabs {
+  play(() => {
+    work(hired("Ann"), :repair, "4")
+    tab = signed_in("manager").open_tab("/standings")
+    tab.click("Previous month")
+    expect tab.is_visible("February 2027") and not tab.is_visible("Not ranked")
+    expect tab.is_visible("Nobody is ranked for this month. It takes 10 ratings to be ranked.")
+    tab.click("Next month")
+    expect tab.is_visible("Raw score 4.00") and tab.is_disabled("Next month")
   })
 }

@@ -3,6 +3,7 @@ import calls { CallError }
 import messages
 import router
 import site
+import ../../src/account
 import ./layout { Lobby, Shell }
 import ./account_screen
 import ./counter_screen
@@ -10,13 +11,18 @@ import ./people_screen
 import ./rate_screens
 import ./reset_screens
 import ./sign_in { SignInForm }
+import ./standings_screen
 import ./visit_screen
 
 // Clerks share the store's computers, so what one has typed goes when they sign out.
 const config = site.Config { erase_unsent_at_sign_out: true }
 
 view Home() at "/" in Shell {
-  task go_to_first_screen { router.replace("/counter") }
+  live me = await Server.account.me()
+
+  task go_to_first_screen {
+    router.replace(if @me.is_manager { "/standings" } else { "/counter" })
+  }
 }
 
 // This takes a screen's place if there's no such address, or if a query that the screen awaits is

@@ -37,6 +37,9 @@ pub view Shell(children: view()) in Layout {
     <header>
       <Brand/>
       <nav>
+        if @me.is_manager {
+          <NavLink to="standings"><Icon name={icons.list_ordered}/>{say(:standings)}</NavLink>
+        }
         <NavLink to="counter"><Icon name={icons.store}/>{say(:counter)}</NavLink>
         if @me.is_manager {
           <NavLink to="people"><Icon name={icons.users}/>{say(:people)}</NavLink>
@@ -67,11 +70,12 @@ view NavLink(to: Str, children: view()) {
 // the div.
 pub view Field(label: Str, ...input) {<div><label>{label} <input .../></label></div>}
 
-table Say  | text: Literal? {
-  app_name | `Same Customers`
-  counter  | `Counter`
-  people   | `People`
-  account  | `Your account`
+table Say   | text: Literal? {
+  app_name  | `Same Customers`
+  standings | `Standings`
+  counter   | `Counter`
+  people    | `People`
+  account   | `Your account`
 }
 
 Say is translated

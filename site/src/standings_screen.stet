@@ -1,0 +1,58 @@
+// The manager's view of a month: raw and adjusted standings together, and what they rest on.
+import messages
+import time { YearMonth }
+import ../../share/ranking { ratings_to_be_ranked }
+import ../../src/standings { ClerkResults }
+import ./figures { score_text }
+import ./layout { Shell }
+import ./left_out { LeftOut }
+import ./month_picker { MonthPicker }
+import ./standings_table { StandingsTable }
+
+view Standings(month: YearMonth? = none) at "/standings" in Shell {
+  live report = await Server.standings.everyone(month)
+  live yardstick = @report.yardstick
+  live ranked = @report.clerks.filter(clerk => clerk.standing is not none)
+  live unranked = @report.clerks.filter(clerk => clerk.standing is none)
+
+  <title>{say(:title)}</title>
+  <header>
+    <hgroup><h1>{say(:title)}</h1><p>{say(:subtitle)}</p></hgroup>
+    <MonthPicker month={@yardstick.month}/>
+  </header>
+  if @ranked.is_empty() {
+    <p class="empty">{say(:nobody_ranked(ratings_to_be_ranked))}</p>
+  } else {
+    <LeftOut yardstick={@yardstick} ranked={@ranked}/>
+    <StandingsTable ranked={@ranked}/>
+  }
+  if not @unranked.is_empty() {
+    <section>
+      <h2>{say(:not_ranked)}</h2>
+      <ul class="list unranked">
+        for clerk in @unranked { <UnrankedRow clerk={clerk}/> }
+      </ul>
+    </section>
+  }
+}
+
+view UnrankedRow(clerk: ClerkResults) {
+  <li>
+    <div>
+      {clerk.name}
+      <small>{say(:too_few(clerk.workload.total().ratings, ratings_to_be_ranked))}</small>
+    </div>
+    <span class="muted">{say(:raw(score_text(clerk.workload.raw_score())))}</span>
+  </li>
+}
+
+table Say                          | text: Literal? {
+  title                            | `Standings`
+  subtitle                         | `As customers rated them, and as though every clerk had served the same customers.`
+  nobody_ranked(needed: Int)       | `Nobody is ranked for this month. It takes {needed} ratings to be ranked.`
+  not_ranked                       | `Not ranked`
+  too_few(count: Int, needed: Int) | `Has {count} of the {needed} ratings needed`
+  raw(score: Text)                 | `Raw score {score}`
+}
+
+Say is translated

@@ -25,6 +25,9 @@
 .purpose { display: inline-flex; align-items: center; gap: 0.5em; white-space: nowrap }
 .purpose svg { color: var(--purpose) }
 
+.legend { gap: 0.25rem 0.875rem; font-size: 0.8125rem }
+.legend span::before { content: "■"; margin-inline-end: 0.3em; color: var(--purpose); font-size: 1.25em }
+
 .lobby { --gap: 1.25rem; max-width: 28rem; margin-inline: auto; padding: clamp(1rem, 8vh, 5rem) 1rem }
 .lobby > header { justify-content: space-between }
 .lobby .brand { display: flex; align-items: center; gap: 0.5rem; font-weight: 650; text-decoration: none }

@@ -5,6 +5,7 @@ import ./account { signed_in }
 import ./main { play }
 import ./people { hired, invited }
 import ./ratings { giving, serve }
+import ./standings { work }
 
 // This fails if a clerk can see or change what's another's, or use what's only for managers. It
 // finds each export by itself.
@@ -17,6 +18,9 @@ test "each route keeps users apart" with scenarios {
     :shared_input("/_calls/ratings/look_up", "code"),
     :shared("/_calls/ratings/rate"),
     :outlives_removal("/_calls/ratings/*"),
+
+    // Every clerk is shown the whole store's mix. A test below covers what they mustn't be shown.
+    :shared_reply("/_calls/standings/mine"),
   ])
 }
 
@@ -35,6 +39,23 @@ test "only a manager can tell what a clerk's email address is" with scenarios {
   })
 }
 
+// Bo's own place is the same in both worlds, since that's the one thing that he may learn.
+test "a clerk can't tell how a ranked colleague was rated" with scenarios {
+  set_time_limit(5m)
+  two_worlds.run(play, worlds => {
+    (ann, bo) = (hired("ann"), hired("bo"))
+    work(ann, :repair, "4444444444")
+    work(bo, :repair, "2222222222")
+    (_, shown) = serve(ann, :repair)
+    _ = worlds.secretly_either(
+      owner: ann,
+      outsiders: [bo, anonymous()],
+      () => anonymous().post_call(giving(shown, 1, "Rude")),
+      () => anonymous().post_call(giving(shown, 5, "Kind")),
+    )
+  })
+}
+
 // This is called for each of two clerks, on one server.
 fn set_up_users(name: Str) -> Customer {
   (clerk, signed_out, manager) = (hired(name), hired("old-{name}"), signed_in("manager"))
@@ -46,7 +67,10 @@ fn set_up_users(name: Str) -> Customer {
   Customer {
     people: [clerk],
     staff: [copy manager],
-    staff_only: ["/_calls/people/*", "/_calls/corrections/remove", "/_calls/standings/everyone"],
+    staff_only: [
+      "/_calls/people/*", "/_calls/corrections/remove", "/_calls/standings/everyone",
+      "/_calls/standings/of_clerk",
+    ],
     refused: [(signed_out, "/_calls/account/me /_calls/visits/*")],
     leavers: [(leaver, manager.new_call(Server.people.set_disabled(leaver_id, true)))],
   }

@@ -1,4 +1,5 @@
 // Signing in, and a user's own account.
+import calls
 import server/backend { Password, Session, User }
 import ./access
 import ./state { database, State }
@@ -6,6 +7,10 @@ import ./state { database, State }
 pub type UserName = state.UserName
 
 pub fn name_of(db: State, user_id: Str) -> Text { db.names.get(user_id) else "" }
+
+pub fn check_exists(db: State, user_id: Str) {
+  if not db.names.has(user_id) { fail calls.not_found("There's no such clerk.") }
+}
 
 pub data Me { name: Text, is_manager: Bool }
 

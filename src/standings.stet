@@ -2,7 +2,9 @@
 import time { YearMonth }
 import server/backend { Now, User }
 import ../share/korea
+import ../share/workloads { Workload }
 import ./access
+import ./account
 import ./reports
 import ./state { State }
 
@@ -10,9 +12,30 @@ pub type ClerkResults = reports.ClerkResults
 pub type Report = reports.Report
 pub type Yardstick = reports.Yardstick
 
+pub data Results { yardstick: Yardstick, clerk: ClerkResults }
+
 export query everyone(user: User, now: Now, db: State, month: YearMonth?) -> Report {
   access.check_sees_standings(user)
   access.report(db, user, month else korea.month(now))
 }
 
+export query mine(user: User, now: Now, db: State, month: YearMonth?) -> Results {
+  results(db, user, user.id, month else korea.month(now))
+}
+
+export query of_clerk(user: User, now: Now, db: State, id: Text, month: YearMonth?) -> Results {
+  access.check_sees_standings(user)
+  account.check_exists(db, id)
+  results(db, user, id, month else korea.month(now))
+}
+
 export query this_month(_: User, now: Now) -> YearMonth { korea.month(now) }
+
+fn results(db: State, user: User, clerk_id: Str, month: YearMonth) -> Results {
+  report = access.report(db, user, month)
+  found = report.clerks.first_where(clerk => clerk.id == clerk_id)
+  Results {
+    yardstick: report.yardstick,
+    clerk: found else reports.unranked(db, clerk_id, Workload {}),
+  }
+}

@@ -3,7 +3,7 @@ import server/scenarios { TestClient, anonymous, becomes_true, kill, start, wait
 import ../share/purposes { Purpose }
 import ./account { signed_in }
 import ./main { play }
-import ./people { hired }
+import ./people { hired, invited }
 import ./ratings { giving, serve }
 
 with scenarios
@@ -90,6 +90,15 @@ test "only a manager gets the standings" {
   })
 }
 
+test "a clerk can't ask for a colleague's results" {
+  play(() => {
+    (ann, (_, bo_id)) = (hired("ann"), invited("bo"))
+    expect ann.send(Server.standings.of_clerk(bo_id, none)) fails e and e.kind is :forbidden
+    expect signed_in("manager").send(Server.standings.of_clerk("nobody", none)) fails e
+      and e.kind is :not_found
+  })
+}
+
 // ## Through the page
 
 // Returns each row of a table, with a bar between its cells.
@@ -149,5 +158,58 @@ test "the manager goes back to an empty month, and forward as far as this one" w
     expect tab.is_visible("Nobody is ranked for this month. It takes 10 ratings to be ranked.")
     tab.click("Next month")
     expect tab.is_visible("Raw score 4.00") and tab.is_disabled("Next month")
+  })
+}
+
+test "a clerk sees how far a hard workload moved them, and no colleague's name" with test_tabs {
+  play(() => {
+    tab = uneven_month().1.open_tab("/results")
+    expect tab.is_visible("13 visits, 12 rated")
+    expect tab.is_visible("This workload held the raw score down by 1.03 stars.")
+    expect tab.texts(css(".stats dd"))
+      == ["3.17", "2nd of 2", "+1.03", "Up 1 place", "4.20", "1st of 2"]
+    expect tab.texts(css(".steps b")) == ["3.17", "+0.43", "+0.60", "4.20"]
+    expect tab.texts(css(".raw .mix-bar > div")) == ["25%", "58%", "17%"]
+    expect tab.texts(css(".adjusted .mix-bar > div")) == ["60%", "40%"]
+    expect tab.attribute(css(".raw .for-billing_dispute"), "style") == "flex-grow: 7;"
+    expect table_rows(tab, ".by-purpose") == [
+      "New phone | 3 | 5.00 (3) | 25% | 60%",
+      "Plan change | 0 | – | 0% | Left out",
+      "Setup help | 0 | – | 0% | Left out",
+      "Repair | 0 | – | 0% | Left out",
+      "Billing dispute | 8 | 3.00 (7) | 58% | 40%",
+      "Cancellation | 2 | 1.00* (2) | 17% | Left out",
+    ]
+    expect tab.texts(css(".left-out strong"))
+      == ["Plan change", "Setup help", "Repair", "Cancellation"]
+    expect not tab.has_text(css("body"), "Ann") and not tab.is_visible("Standings")
+  })
+}
+
+test "the manager opens the results of a clerk whose workload was easy" with test_tabs {
+  play(() => {
+    _ = uneven_month()
+    wait(24h * 31)
+    tab = signed_in("manager").open_tab("/standings?month=2027-03")
+    tab.click("Ann")
+    expect tab.is_visible("This workload lifted the raw score by 0.50 stars.")
+    expect tab.texts(css(".stats dd"))
+      == ["4.00", "1st of 2", "−0.50", "Down 1 place", "3.50", "2nd of 2"]
+  })
+}
+
+test "a clerk is told how many more ratings they need, until they're ranked" with test_tabs {
+  play(() => {
+    ann = hired("Ann")
+    tab = ann.open_tab("/results")
+    expect tab.is_visible("Not ranked. That takes 10 more ratings in this month.")
+    work(ann, :repair, "444444445-")
+    expect becomes_true(
+      5s,
+      () => tab.is_visible("Not ranked. That takes 1 more rating in this month."),
+    )
+    expect tab.texts(css(".stats dd")) == ["4.11"]
+    work(ann, :repair, "4")
+    expect becomes_true(5s, () => tab.is_visible("This workload made no difference to the score."))
   })
 }

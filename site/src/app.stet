@@ -10,6 +10,7 @@ import ./counter_screen
 import ./people_screen
 import ./rate_screens
 import ./reset_screens
+import ./results_screens
 import ./sign_in { SignInForm }
 import ./standings_screen
 import ./visit_screen

@@ -1,6 +1,6 @@
 // How scores, places and shares are written.
 import messages
-import ../../share/workloads { Score, divide_to_nearest }
+import ../../share/workloads { Score, Tally, divide_to_nearest }
 
 pub fn score_text(score: Score?) -> Text {
   hundredths = score else return "–"
@@ -20,7 +20,25 @@ pub view Shift(amount: Score) {
   <span class.rise={amount > 0} class.fall={amount < 0}>"{sign}{score_text(amount.abs())}"</span>
 }
 
+// An average of fewer ratings than this is marked as thin.
+const enough_ratings = 3
+
+// An average, and how many ratings it's of.
+pub view Average(tally: Tally) {
+  if tally.ratings == 0 {
+    "–"
+  } else {
+    mark = if tally.ratings < enough_ratings { "*" } else { "" }
+    <span>
+      "{score_text(tally.average())}{mark} " <small class="muted">"({tally.ratings})"</small>
+    </span>
+  }
+}
+
+pub view ThinNote() { <small class="muted">{say(:thin(enough_ratings))}</small> }
+
 table Say           | text: Literal? {
+  thin(count: Int)  | `* Fewer than {count} ratings, so one more could move it a long way.`
   place(place: Int) | `{place, selectordinal, one {#st} two {#nd} few {#rd} other {#th}}`
 }
 

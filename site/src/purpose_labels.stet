@@ -28,6 +28,14 @@ pub view PurposeLabel(purpose: Purpose) {
   </span>
 }
 
+pub view Legend() {
+  <p class="row legend">
+    for purpose in Purpose.all {
+      <span class="for-{purpose.name}">{purpose_name(purpose)}</span>
+    }
+  </p>
+}
+
 table Say         | text: Literal? {
   new_phone       | `New phone`
   plan_change     | `Plan change`

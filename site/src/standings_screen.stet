@@ -24,22 +24,22 @@ view Standings(month: YearMonth? = none) at "/standings" in Shell {
     <p class="empty">{say(:nobody_ranked(ratings_to_be_ranked))}</p>
   } else {
     <LeftOut yardstick={@yardstick} ranked={@ranked}/>
-    <StandingsTable ranked={@ranked}/>
+    <StandingsTable ranked={@ranked} month={@yardstick.month}/>
   }
   if not @unranked.is_empty() {
     <section>
       <h2>{say(:not_ranked)}</h2>
       <ul class="list unranked">
-        for clerk in @unranked { <UnrankedRow clerk={clerk}/> }
+        for clerk in @unranked { <UnrankedRow clerk={clerk} month={@yardstick.month}/> }
       </ul>
     </section>
   }
 }
 
-view UnrankedRow(clerk: ClerkResults) {
+view UnrankedRow(clerk: ClerkResults, month: YearMonth) {
   <li>
     <div>
-      {clerk.name}
+      <a href="/standings/{clerk.id}?month={month}">{clerk.name}</a>
       <small>{say(:too_few(clerk.workload.total().ratings, ratings_to_be_ranked))}</small>
     </div>
     <span class="muted">{say(:raw(score_text(clerk.workload.raw_score())))}</span>

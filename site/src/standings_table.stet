@@ -1,6 +1,7 @@
 // The ranked clerks, with their raw and adjusted standings side by side.
 import fields
 import messages
+import time { YearMonth }
 import extra/data_table { column }
 import ../../src/standings { ClerkResults }
 import ./figures { Shift, percent, place_text, score_text }
@@ -34,7 +35,7 @@ fn row_for(clerk: ClerkResults) -> Row? {
   }
 }
 
-pub view StandingsTable(ranked: List<ClerkResults>) {
+pub view StandingsTable(ranked: List<ClerkResults>, month: YearMonth) {
   live columns = [
     column("name", say(:clerk)),
     column("raw_place", say(:raw_place)),
@@ -56,7 +57,7 @@ pub view StandingsTable(ranked: List<ClerkResults>) {
   <data_table.Table table={@table} label={say(:label)} class="standings">
     view cell(row, field) {
       match field {
-        "name" => "{row.name}"
+        "name" => <a class="row-link" href="/standings/{row.id}?month={month}">{row.name}</a>
         "raw_place" => "{place_text(row.raw_place)}"
         "raw" => "{score_text(row.raw)}"
         "shift" => if row.shift is some(amount) { <Shift amount={amount}/> } else { "–" }

@@ -1,0 +1,155 @@
+// One clerk's month: their scores, and how far their workload moved them.
+import messages
+import time { YearMonth }
+import ../../share/purposes { Purpose }
+import ../../share/ranking { Placing, ratings_to_be_ranked }
+import ../../src/standings { ClerkResults, Results, Yardstick }
+import ./figures { Shift, place_text, score_text }
+import ./layout { Shell }
+import ./left_out { LeftOut }
+import ./mix_bar { MixBar, adjusted_mix, raw_mix }
+import ./month_picker { MonthPicker }
+import ./purpose_labels { Legend }
+import ./purpose_table { PurposeTable }
+
+view MyResults(month: YearMonth? = none) at "/results" in Shell {
+  live results = await Server.standings.mine(month)
+
+  <ResultsView title={say(:mine)} results={@results}/>
+}
+
+view TheirResults(id: Text, month: YearMonth? = none) at "/standings/{id}" in Shell {
+  live results = await Server.standings.of_clerk(id, month)
+
+  <ResultsView title={@results.clerk.name} results={@results}/>
+}
+
+view ResultsView(title: Str, results: Results) {
+  live clerk = results.clerk
+  live yardstick = results.yardstick
+  live total = @clerk.workload.total()
+
+  <title>{title}</title>
+  <header>
+    <hgroup><h1>{title}</h1><p>{say(:rated(@total.ratings, @total.visits))}</p></hgroup>
+    <MonthPicker month={@yardstick.month}/>
+  </header>
+  <p class="verdict">{verdict(@clerk)}</p>
+  <Scores clerk={@clerk} ranked_count={@yardstick.ranked_count}/>
+  if @clerk.standing is some(standing) {
+    <LeftOut yardstick={@yardstick}/>
+    if standing.adjusted is some(adjusted) {
+      <div class="columns">
+        <Mixes clerk={@clerk} yardstick={@yardstick}/>
+        <Steps results={results} raw={standing.raw.score} adjusted={adjusted.score}/>
+      </div>
+    }
+  }
+  if @total.visits > 0 {
+    <section>
+      <h2>{say(:by_purpose)}</h2>
+      <PurposeTable
+        workload={@clerk.workload}
+        yardstick={@yardstick}
+        is_ranked={@clerk.standing is not none}
+      />
+    </section>
+  }
+}
+
+fn verdict(clerk: ClerkResults) -> Text {
+  standing = clerk.standing
+    else return say(:needs_more(ratings_to_be_ranked - clerk.workload.total().ratings))
+  adjusted = standing.adjusted else return say(:not_adjusted)
+  gap = score_text((adjusted.score - standing.raw.score).abs())
+  if adjusted.score == standing.raw.score { return say(:no_difference) }
+  say(if adjusted.score > standing.raw.score { :harder(gap) } else { :easier(gap) })
+}
+
+view Scores(clerk: ClerkResults, ranked_count: Int) {
+  <dl class="stats">
+    <div>
+      <dt>{say(:raw)}</dt>
+      <dd>{score_text(clerk.workload.raw_score())}</dd>
+      if clerk.standing is some(standing) { <dd>{place_among(standing.raw, ranked_count)}</dd> }
+    </div>
+    if clerk.standing is some(standing) and standing.adjusted is some(adjusted) {
+      <div>
+        <dt>{say(:adjustment)}</dt>
+        <dd><Shift amount={adjusted.score - standing.raw.score}/></dd>
+        <dd>{places_moved(standing.raw.place - adjusted.place)}</dd>
+      </div>
+      <div>
+        <dt>{say(:adjusted)}</dt>
+        <dd>{score_text(adjusted.score)}</dd>
+        <dd>{place_among(adjusted, ranked_count)}</dd>
+      </div>
+    }
+  </dl>
+}
+
+fn place_among(placing: Placing, count: Int) -> Text {
+  say(:place(place_text(placing.place), count))
+}
+
+fn places_moved(gained: Int) -> Text {
+  say(if gained > 0 { :up(gained) } else if gained < 0 { :down(-gained) } else { :same_place })
+}
+
+view Mixes(clerk: ClerkResults, yardstick: Yardstick) {
+  <section class="wide">
+    <h2>{say(:mixes)}</h2>
+    <div class="mix raw">
+      <p>{say(:own_mix(clerk.name))}</p><MixBar parts={raw_mix(clerk.workload)}/>
+    </div>
+    <div class="mix adjusted">
+      <p>{say(:store_mix)}</p><MixBar parts={adjusted_mix(yardstick)}/>
+    </div>
+    <Legend/>
+  </section>
+}
+
+// The steps are differences between rounded scores, so they always add up.
+view Steps(results: Results, raw: Int, adjusted: Int) {
+  live compared = results.yardstick.compared
+
+  on_compared = results.clerk.workload.total_for(@compared).average() else return
+
+  <section>
+    <h2>{say(:steps)}</h2>
+    <ul class="list steps">
+      <li><div>{say(:raw)}</div><b>{score_text(raw)}</b></li>
+      if @compared.size < Purpose.all.size {
+        <li><div>{say(:leaving_out)}</div><b><Shift amount={on_compared - raw}/></b></li>
+      }
+      <li><div>{say(:reweighting)}</div><b><Shift amount={adjusted - on_compared}/></b></li>
+      <li><div>{say(:adjusted)}</div><b>{score_text(adjusted)}</b></li>
+    </ul>
+  </section>
+}
+
+table Say                          | text: Literal? {
+  mine                             | `My results`
+  rated(ratings: Int, visits: Int) | `{visits, plural, one {# visit} other {# visits}}, {ratings} rated`
+  needs_more(count: Int)           | `Not ranked. That takes {count, plural, one {# more rating} other {# more ratings}} in this month.`
+  not_adjusted                     | `This month's workloads can't be compared.`
+  no_difference                    | `This workload made no difference to the score.`
+  harder(gap: Text)                | `This workload held the raw score down by {gap} stars.`
+  easier(gap: Text)                | `This workload lifted the raw score by {gap} stars.`
+  raw                              | `Raw score`
+  adjustment                       | `Adjustment`
+  adjusted                         | `Adjusted score`
+  place(place: Text, count: Int)   | `{place} of {count}`
+  up(count: Int)                   | `Up {count, plural, one {# place} other {# places}}`
+  down(count: Int)                 | `Down {count, plural, one {# place} other {# places}}`
+  same_place                       | `Same place`
+  mixes                            | `Two mixes of customers`
+  own_mix(name: Text)              | `Raw: those who rated {name}`
+  store_mix                        | `Adjusted: the whole store's, for the compared purposes`
+  steps                            | `From raw to adjusted`
+  leaving_out                      | `Dropping the left-out purposes`
+  reweighting                      | `Switching to the store's mix`
+  by_purpose                       | `By purpose`
+}
+
+Say is translated

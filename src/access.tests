@@ -68,8 +68,8 @@ fn set_up_users(name: Str) -> Customer {
     people: [clerk],
     staff: [copy manager],
     staff_only: [
-      "/_calls/people/*", "/_calls/corrections/remove", "/_calls/standings/everyone",
-      "/_calls/standings/of_clerk",
+      "/_calls/people/*", "/_calls/corrections/remove", "/_calls/set_asides/*",
+      "/_calls/standings/everyone", "/_calls/standings/of_clerk",
     ],
     refused: [(signed_out, "/_calls/account/me /_calls/visits/*")],
     leavers: [(leaver, manager.new_call(Server.people.set_disabled(leaver_id, true)))],

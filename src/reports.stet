@@ -7,7 +7,13 @@ import ./account
 import ./state { State }
 
 // `standing` is none for a clerk who isn't ranked.
-pub data ClerkResults { key id: Text, name: Text, workload: Workload, standing: Standing? = none }
+pub data ClerkResults {
+  key id: Text,
+  name: Text,
+  workload: Workload,
+  set_aside_for: Text?,
+  standing: Standing? = none,
+}
 
 // What all of a month's clerks are measured by. They all see it, so `mix` counts the store's visits
 // and has none of their ratings.
@@ -17,7 +23,7 @@ pub data Report { yardstick: Yardstick, clerks: List<ClerkResults> }
 
 // `by_clerk` has the workload of each clerk who recorded a visit in the month, by their id.
 pub fn report(db: State, month: YearMonth, by_clerk: Map<Text, Workload>) -> Report {
-  var clerks = by_clerk.map((id, workload) => unranked(db, id, workload))
+  var clerks = by_clerk.map((id, workload) => unranked(db, month, id, workload))
   mix = store_mix(by_clerk.values())
   ranked = clerks.filter(can_be_ranked).map(clerk => clerk.workload)
   for edit clerk in clerks {
@@ -31,12 +37,13 @@ pub fn report(db: State, month: YearMonth, by_clerk: Map<Text, Workload>) -> Rep
   Report { yardstick: Yardstick { month, mix, compared, ranked_count: ranked.size }, clerks }
 }
 
-pub fn unranked(db: State, id: Str, workload: Workload) -> ClerkResults {
-  ClerkResults { id, name: account.name_of(db, id), workload }
+pub fn unranked(db: State, month: YearMonth, id: Str, workload: Workload) -> ClerkResults {
+  set_aside_for = db.set_asides.get((month.first_day(), id))
+  ClerkResults { id, name: account.name_of(db, id), workload, set_aside_for }
 }
 
 fn can_be_ranked(clerk: ClerkResults) -> Bool {
-  clerk.workload.total().ratings >= ratings_to_be_ranked
+  clerk.set_aside_for is none and clerk.workload.total().ratings >= ratings_to_be_ranked
 }
 
 fn store_mix(all_workloads: [Workload]) -> Workload {

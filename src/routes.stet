@@ -7,6 +7,7 @@ import ./corrections
 import ./people
 import ./ratings
 import ./reset
+import ./set_asides
 import ./standings
 import ./state { database }
 import ./visits
@@ -25,6 +26,7 @@ pub fn add(edit router: backend.Router) {
   people.add_routes(edit router)
   ratings.add_routes(edit router)
   reset.add_routes(edit router)
+  set_asides.add_routes(edit router)
   standings.add_routes(edit router)
   visits.add_routes(edit router)
   backend.add_sign_out(edit router, database)

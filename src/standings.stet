@@ -36,6 +36,6 @@ fn results(db: State, user: User, clerk_id: Str, month: YearMonth) -> Results {
   found = report.clerks.first_where(clerk => clerk.id == clerk_id)
   Results {
     yardstick: report.yardstick,
-    clerk: found else reports.unranked(db, clerk_id, Workload {}),
+    clerk: found else reports.unranked(db, month, clerk_id, Workload {}),
   }
 }

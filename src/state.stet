@@ -16,6 +16,9 @@ pub type UserName = Text
 pub type Stars = Int where 1 <= it <= 5, "Choose from 1 to 5 stars."
 pub type Comment = Text where it.char_count() <= 500, "Keep your comment to 500 characters."
 
+pub type Reason = Text
+  where not it.is_blank() and it.char_count() <= 200, "Give a reason of up to 200 characters."
+
 pub data Rating { stars: Stars, comment: Comment }
 
 // Whoever has a visit's `code` can rate it.
@@ -42,6 +45,9 @@ pub type State {
 
   // By visit id. Each is owned by its visit's clerk.
   pub ratings: store.Table<Text, Private<Rating>> = store.Table(),
+
+  // Why a clerk isn't ranked, by the month's first day and their id.
+  pub set_asides: store.Table<(Date, Text), Reason> = store.Table(),
 }
 
 pub State is store.Tables
@@ -70,7 +76,7 @@ pub State is saved_state.Stored {
   // This runs after every change, and if a rule is broken, nothing is saved. It's also proved that
   // no mutation breaks one.
   fn rules(before: State, after: State, edit tx: saved_state.Tx) {
-    State { names, visits, ratings } = after
+    State { names, visits, ratings, set_asides } = after
     is_manager = tx.role >= Role.manager.rank()
 
     named_by_manager = names.all_changes(before.names, (id, _, _) => is_manager or id == tx.user_id)
@@ -130,5 +136,9 @@ pub State is saved_state.Stored {
 
     kept_fits_visit = tx.keeps_rule("a rating is for its visit's clerk, and on time", fits_visit)
     proved require kept_fits_visit
+
+    set_by_manager = set_asides.all_changes(before.set_asides, (_, _, _) => is_manager)
+    kept_set_asides = tx.keeps_rule("only a manager sets a clerk aside", set_by_manager)
+    proved require kept_set_asides
   }
 }

@@ -90,3 +90,9 @@ test "a rating is for its visit's clerk, and on time" {
   expect not is_allowed("", db => db.ratings.put("missing", stars_for("ann", 5)))
   expect not is_allowed("", now: opening + 72h, db => db.ratings.put("open", stars_for("ann", 5)))
 }
+
+test "only a manager sets a clerk aside" {
+  key: (Date, Text) = (time.date(opening), "ann")
+  expect is_allowed("boss", db => db.set_asides.put(key, "Ill"))
+  expect not is_allowed("ann", db => db.set_asides.put(key, "Ill"))
+}

@@ -11,6 +11,7 @@ import ./mix_bar { MixBar, adjusted_mix, raw_mix }
 import ./month_picker { MonthPicker }
 import ./purpose_labels { Legend }
 import ./purpose_table { PurposeTable }
+import ./set_aside_form { SetAsideForm }
 
 view MyResults(month: YearMonth? = none) at "/results" in Shell {
   live results = await Server.standings.mine(month)
@@ -22,6 +23,11 @@ view TheirResults(id: Text, month: YearMonth? = none) at "/standings/{id}" in Sh
   live results = await Server.standings.of_clerk(id, month)
 
   <ResultsView title={@results.clerk.name} results={@results}/>
+  <SetAsideForm
+    key="{@results.yardstick.month}"
+    clerk={@results.clerk}
+    month={@results.yardstick.month}
+  />
 }
 
 view ResultsView(title: Str, results: Results) {
@@ -58,6 +64,7 @@ view ResultsView(title: Str, results: Results) {
 }
 
 fn verdict(clerk: ClerkResults) -> Text {
+  if clerk.set_aside_for is some(reason) { return say(:set_aside(reason)) }
   standing = clerk.standing
     else return say(:needs_more(ratings_to_be_ranked - clerk.workload.total().ratings))
   adjusted = standing.adjusted else return say(:not_adjusted)
@@ -132,6 +139,7 @@ table Say                          | text: Literal? {
   mine                             | `My results`
   rated(ratings: Int, visits: Int) | `{visits, plural, one {# visit} other {# visits}}, {ratings} rated`
   needs_more(count: Int)           | `Not ranked. That takes {count, plural, one {# more rating} other {# more ratings}} in this month.`
+  set_aside(reason: Text)          | `Set aside for this month: {reason}`
   not_adjusted                     | `This month's workloads can't be compared.`
   no_difference                    | `This workload made no difference to the score.`
   harder(gap: Text)                | `This workload held the raw score down by {gap} stars.`

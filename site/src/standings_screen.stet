@@ -40,10 +40,15 @@ view UnrankedRow(clerk: ClerkResults, month: YearMonth) {
   <li>
     <div>
       <a href="/standings/{clerk.id}?month={month}">{clerk.name}</a>
-      <small>{say(:too_few(clerk.workload.total().ratings, ratings_to_be_ranked))}</small>
+      <small>{why_unranked(clerk)}</small>
     </div>
     <span class="muted">{say(:raw(score_text(clerk.workload.raw_score())))}</span>
   </li>
+}
+
+fn why_unranked(clerk: ClerkResults) -> Text {
+  if clerk.set_aside_for is some(reason) { return say(:set_aside(reason)) }
+  say(:too_few(clerk.workload.total().ratings, ratings_to_be_ranked))
 }
 
 table Say                          | text: Literal? {
@@ -52,6 +57,7 @@ table Say                          | text: Literal? {
   nobody_ranked(needed: Int)       | `Nobody is ranked for this month. It takes {needed} ratings to be ranked.`
   not_ranked                       | `Not ranked`
   too_few(count: Int, needed: Int) | `Has {count} of the {needed} ratings needed`
+  set_aside(reason: Text)          | `Set aside: {reason}`
   raw(score: Text)                 | `Raw score {score}`
 }
 

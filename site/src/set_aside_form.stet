@@ -1,0 +1,42 @@
+// Where a manager sets a clerk aside for a month, or ranks them again.
+import calls
+import messages
+import time { YearMonth }
+import ../../src/set_asides
+import ../../src/standings { ClerkResults }
+
+pub view SetAsideForm(clerk: ClerkResults, month: YearMonth) {
+  <section class="screen-only">
+    <hgroup><h2>{say(:heading)}</h2><p>{say(:hint)}</p></hgroup>
+    if clerk.set_aside_for is some(reason) {
+      <UndoButton clerk_id={clerk.id} month={month} reason={reason}/>
+    } else {
+      <form class="row" on.submit={await Server.set_asides.add(clerk.id, month, form)}>
+        <div>
+          <input name="reason" aria-label={say(:reason)} placeholder={say(:reason)} required/>
+        </div>
+        <button>{say(:set_aside)}</button>
+      </form>
+    }
+  </section>
+}
+
+view UndoButton(clerk_id: Text, month: YearMonth, reason: Text) {
+  live decision = calls.deciding_on(reason)
+
+  <div>
+    <button on.click={await Server.set_asides.undo(clerk_id, month, @decision.seen)}>
+      {say(:undo)}
+    </button>
+  </div>
+}
+
+table Say   | text: Literal? {
+  heading   | `Setting aside`
+  hint      | `A clerk who is set aside isn't ranked this month, so purposes that they lack can still be compared. Their visits stay in the store's mix.`
+  reason    | `A reason, which they'll see`
+  set_aside | `Set aside`
+  undo      | `Stop setting aside`
+}
+
+Say is translated

@@ -9,6 +9,9 @@
   --fall: light-dark(#c0362c, #f78d84);
 }
 
+.rating-count { display: inline-block; min-width: 2.25em; font-size: 0.8125em; text-align: start }
+.row-link { color: var(--primary-text); font-weight: 550 }
+
 .rise { color: var(--rise) }
 .fall { color: var(--fall) }
 
@@ -22,10 +25,10 @@
 .for-billing_dispute { --purpose: light-dark(#d4541b, #f8935f) }
 .for-cancellation { --purpose: light-dark(#b8296b, #f27cb0) }
 
-.purpose { display: inline-flex; align-items: center; gap: 0.5em; white-space: nowrap }
+.purpose { display: inline-flex; align-items: center; gap: 0.5em; white-space: nowrap; vertical-align: middle }
 .purpose svg { color: var(--purpose) }
 
-.legend { gap: 0.25rem 0.875rem; font-size: 0.8125rem }
+.legend { gap: 0 0.75rem; max-width: none; margin-top: 0.75rem; font-size: 0.8125rem }
 .legend span::before { content: "■"; margin-inline-end: 0.3em; color: var(--purpose); font-size: 1.25em }
 
 .lobby { --gap: 1.25rem; max-width: 28rem; margin-inline: auto; padding: clamp(1rem, 8vh, 5rem) 1rem }

@@ -129,6 +129,24 @@ test "the manager sees raw and adjusted standings together, and what was left ou
   })
 }
 
+test "the manager's drawings and averages agree with the standings" with test_tabs {
+  play(() => {
+    _ = uneven_month()
+    tab = signed_in("manager").open_tab("/standings")
+    expect tab.texts(css(".raw-order li")) == ["1 Ann 4.00", "2 Bo 3.17"]
+    expect tab.texts(css(".adjusted-order li")) == ["1 Bo 4.20", "2 Ann 3.50"]
+    expect tab.attribute(css("path.rise"), "d") == "M0 3C1 3 1 1 2 1"
+    expect tab.attribute(css("path.fall"), "d") == "M0 1C1 1 1 3 2 3"
+    expect tab.texts(css(".mixes dt, .mix-bar > div")).join(" ")
+      == "Ann 80% 20% Bo 25% 58% 17% Store's mix 60% 40%"
+    expect table_rows(tab, ".averages") == [
+      "Ann | 4.50 (8) | – | – | – | 2.00* (2) | –",
+      "Bo | 5.00 (3) | – | – | – | 3.00 (7) | 1.00* (2)",
+    ]
+    expect tab.texts(css(".averages th"))[5..] == ["Billing dispute", "Cancellation (left out)"]
+  })
+}
+
 test "the screen follows along, from no purpose in common to all of them" with test_tabs {
   play(() => {
     (ann, bo) = (hired("Ann"), hired("Bo"))

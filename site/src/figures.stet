@@ -30,7 +30,8 @@ pub view Average(tally: Tally) {
   } else {
     mark = if tally.ratings < enough_ratings { "*" } else { "" }
     <span>
-      "{score_text(tally.average())}{mark} " <small class="muted">"({tally.ratings})"</small>
+      "{score_text(tally.average())}{mark} "
+      <span class="muted rating-count">"({tally.ratings})"</span>
     </span>
   }
 }

@@ -1,4 +1,4 @@
-.mix-bar { display: flex; gap: 2px; height: 1.75rem; overflow: hidden; border-radius: 0.375rem; print-color-adjust: exact }
+.mix-bar { display: flex; gap: 2px; margin: 0; height: 1.75rem; overflow: hidden; border-radius: 0.375rem; print-color-adjust: exact }
 
 .mix-bar > div {
   container-type: inline-size;

@@ -1,3 +1,5 @@
 .verdict { font-size: 1.375rem; font-weight: 550; line-height: 1.3; overflow-wrap: anywhere }
-.mix { display: grid; gap: 0.375rem }
+.stats { margin-bottom: 1.5rem }
+.mix { margin-top: 1rem }
+.mix p { margin-bottom: 0.375rem; color: var(--muted-foreground) }
 .steps b { font-variant-numeric: tabular-nums }

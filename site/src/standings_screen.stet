@@ -2,11 +2,15 @@
 import messages
 import time { YearMonth }
 import ../../share/ranking { ratings_to_be_ranked }
-import ../../src/standings { ClerkResults }
+import ../../src/standings { ClerkResults, Yardstick }
+import ./averages_table { AveragesTable }
 import ./figures { score_text }
 import ./layout { Shell }
 import ./left_out { LeftOut }
+import ./mix_bar { MixBar, adjusted_mix, raw_mix }
 import ./month_picker { MonthPicker }
+import ./purpose_labels { Legend }
+import ./slope_chart { SlopeChart }
 import ./standings_table { StandingsTable }
 
 view Standings(month: YearMonth? = none) at "/standings" in Shell {
@@ -23,8 +27,7 @@ view Standings(month: YearMonth? = none) at "/standings" in Shell {
   if @ranked.is_empty() {
     <p class="empty">{say(:nobody_ranked(ratings_to_be_ranked))}</p>
   } else {
-    <LeftOut yardstick={@yardstick} ranked={@ranked}/>
-    <StandingsTable ranked={@ranked} month={@yardstick.month}/>
+    <Comparison ranked={@ranked} yardstick={@yardstick}/>
   }
   if not @unranked.is_empty() {
     <section>
@@ -34,6 +37,34 @@ view Standings(month: YearMonth? = none) at "/standings" in Shell {
       </ul>
     </section>
   }
+}
+
+view Comparison(ranked: List<ClerkResults>, yardstick: Yardstick) {
+  <LeftOut yardstick={yardstick} ranked={ranked}/>
+  if not yardstick.compared.is_empty() {
+    <div class="columns" style.--column-width="26rem">
+      <section><h2>{say(:who_moves)}</h2><SlopeChart ranked={ranked}/></section>
+      <section><h2>{say(:mixes)}</h2><Mixes ranked={ranked} yardstick={yardstick}/></section>
+    </div>
+  }
+  <section>
+    <h2>{say(:scores)}</h2><StandingsTable ranked={ranked} month={yardstick.month}/>
+  </section>
+  <section>
+    <h2>{say(:averages)}</h2><AveragesTable ranked={ranked} compared={yardstick.compared}/>
+  </section>
+}
+
+view Mixes(ranked: List<ClerkResults>, yardstick: Yardstick) {
+  <dl class="mixes">
+    for clerk in ranked.sorted_by(it => it.standing?.raw.place else 0) {
+      <dt>{clerk.name}</dt>
+      <dd><MixBar parts={raw_mix(clerk.workload)}/></dd>
+    }
+    <dt class="common">{say(:store_mix)}</dt>
+    <dd class="common"><MixBar parts={adjusted_mix(yardstick)}/></dd>
+  </dl>
+  <Legend/>
 }
 
 view UnrankedRow(clerk: ClerkResults, month: YearMonth) {
@@ -55,6 +86,11 @@ table Say                          | text: Literal? {
   title                            | `Standings`
   subtitle                         | `As customers rated them, and as though every clerk had served the same customers.`
   nobody_ranked(needed: Int)       | `Nobody is ranked for this month. It takes {needed} ratings to be ranked.`
+  who_moves                        | `Who moves`
+  mixes                            | `Who rated each clerk, and the mix they're adjusted to`
+  store_mix                        | `Store's mix`
+  scores                           | `Scores`
+  averages                         | `Averages by purpose, and how many ratings they're of`
   not_ranked                       | `Not ranked`
   too_few(count: Int, needed: Int) | `Has {count} of the {needed} ratings needed`
   set_aside(reason: Text)          | `Set aside: {reason}`

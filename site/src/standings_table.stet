@@ -47,10 +47,10 @@ pub view StandingsTable(ranked: List<ClerkResults>, month: YearMonth) {
     column("percent_rated", say(:percent_rated)),
   ]
   live table = data_table.table(
-    ranked.filter_map(row_for),
+    ranked.filter_map(row_for).sorted_by(row => row.raw_place),
     row => row.id,
     @columns,
-    default_sort: "place,raw_place",
+    default_sort: "place",
     is_paged: false,
   )
 

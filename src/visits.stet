@@ -1,4 +1,5 @@
 // Recording visits, and looking back at them.
+import time { YearMonth }
 import server/backend { Now, Tx, User }
 import ../share/korea
 import ../share/purposes { Purpose }
@@ -20,6 +21,7 @@ pub data ListedVisit {
   comment: Text,
 }
 
+pub data VisitLog { month: YearMonth, visits: List<ListedVisit> }
 pub data VisitDetails { visit: ListedVisit, code: Text?, may_remove: Bool }
 
 fn listed(db: State, user: User, now: Moment, id: Str, visit: Visit) -> ListedVisit {
@@ -41,6 +43,13 @@ export query today(user: User, now: Now, db: State) -> List<ListedVisit> {
   access.visits_in(db, user, korea.month(now))
     .filter(((_, visit)) => visit.clerk_id == user.id and korea.date(visit.at) == korea.date(now))
     .map(((id, visit)) => listed(db, user, now, id, visit))
+}
+
+// With no month, this is about the present one.
+export query log(user: User, now: Now, db: State, month: YearMonth?) -> VisitLog {
+  shown = month else korea.month(now)
+  found = access.visits_in(db, user, shown)
+  VisitLog { month: shown, visits: found.map(((id, visit)) => listed(db, user, now, id, visit)) }
 }
 
 export query details(user: User, now: Now, db: State, id: Text) -> VisitDetails {

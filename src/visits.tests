@@ -1,7 +1,12 @@
+import calls { Seen }
 import test_tabs { css }
 import server/scenarios { anonymous, kill, start, wait }
+import ./account { signed_in }
+import ./corrections
 import ./main { play }
 import ./people { hired }
+import ./ratings { giving, serve }
+import ./standings { table_rows }
 
 with scenarios
 
@@ -59,5 +64,34 @@ test "a visit is recorded once, even if it's sent again after the server is kill
 test "a stranger can't record a visit" {
   play(() => {
     expect anonymous().send(Server.visits.record(:repair)) fails e and e.kind is :signed_out
+  })
+}
+
+test "the log has everyone's visits for a manager, and their own for a clerk" with test_tabs {
+  play(() => {
+    (ann, bo) = (hired("Ann"), hired("Bo"))
+    anonymous().send(giving(serve(ann, :new_phone).1, 2, "Slow"))
+    ann.send(
+      Server.corrections.change_purpose(
+        serve(ann, :repair).0,
+        Seen.of(Purpose.repair),
+        :cancellation,
+      )
+    )
+    wait(80h)
+    _ = serve(bo, :repair)
+
+    office = signed_in("manager").open_tab("/visits")
+    expect table_rows(office, ".log") == [
+      "Mar 5, 2:00 AM | Bo | Repair | Waiting | ",
+      "Mar 1, 6:00 PM | Ann | Cancellation First recorded as: Repair | Not rated | ",
+      "Mar 1, 6:00 PM | Ann | New phone | ★★☆☆☆ | Slow",
+    ]
+    office.type("Search", "slow")
+    wait(1s)
+    expect office.texts(css(".log .purpose")) == ["New phone"]
+    office.visit("/visits?month=2027-02")
+    expect office.is_visible("No visits were recorded in this month.")
+    expect table_rows(bo.open_tab("/visits"), ".log") == ["Mar 5, 2:00 AM | Repair | Waiting | "]
   })
 }

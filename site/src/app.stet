@@ -7,6 +7,7 @@ import ../../src/account
 import ./layout { Lobby, Shell }
 import ./account_screen
 import ./counter_screen
+import ./log_screen
 import ./people_screen
 import ./rate_screens
 import ./reset_screens

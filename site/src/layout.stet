@@ -41,6 +41,7 @@ pub view Shell(children: view()) in Layout {
           <NavLink to="standings"><Icon name={icons.list_ordered}/>{say(:standings)}</NavLink>
         }
         <NavLink to="counter"><Icon name={icons.store}/>{say(:counter)}</NavLink>
+        <NavLink to="visits"><Icon name={icons.message_square_text}/>{say(:visits)}</NavLink>
         <NavLink to="results"><Icon name={icons.star}/>{say(:results)}</NavLink>
         if @me.is_manager {
           <NavLink to="people"><Icon name={icons.users}/>{say(:people)}</NavLink>
@@ -75,6 +76,7 @@ table Say   | text: Literal? {
   app_name  | `Same Customers`
   standings | `Standings`
   counter   | `Counter`
+  visits    | `Visits`
   results   | `My results`
   people    | `People`
   account   | `Your account`

@@ -1,0 +1,82 @@
+// A month's visits and what customers said. A clerk gets their own, and a manager gets everyone's.
+import fields
+import messages
+import time { YearMonth }
+import extra/data_table { Column, DataTable, column }
+import ../../src/account
+import ../../src/visits { ListedVisit }
+import ./corrections_panel { first_recorded_as }
+import ./layout { Shell }
+import ./month_picker { MonthPicker }
+import ./purpose_labels { PurposeLabel, purpose_name }
+import ./visit_parts { Outcome, stars_label, store_day_and_time }
+
+// The search and the filters go by the words that are shown.
+data Row { visit: ListedVisit, purpose: Text, rating: Text }
+
+Row is fields.Fields
+
+view VisitLog(month: YearMonth? = none) at "/visits" in Shell {
+  live me = await Server.account.me()
+  live log = await Server.visits.log(month)
+  live rows = @log.visits.map(visit => Row {
+    visit,
+    purpose: purpose_name(visit.purpose),
+    rating: visit.stars.map(stars_label) else say(:no_rating),
+  })
+
+  live columns = columns_for(@me.is_manager)
+  live table = data_table.table(@rows, row => row.visit.id, @columns, default_sort: "-visit.at")
+
+  <title>{say(:title)}</title>
+  <header>
+    <hgroup>
+      <h1>{say(:title)}</h1>
+      <p>
+        {say(if @me.is_manager { :everyones } else { :yours })}
+      </p>
+    </hgroup>
+    <MonthPicker month={@log.month}/>
+  </header>
+  <DataTable table={@table} label={say(:title)} empty={say(:empty)} class="log">
+    view cell(row, field) { <Cell visit={row.visit} field={field}/> }
+  </DataTable>
+}
+
+fn columns_for(is_manager: Bool) -> List<Column> {
+  [
+    column("visit.at", say(:when), searchable: false),
+    column("visit.clerk", say(:clerk), filter: is_manager, hidden: not is_manager),
+    column("purpose", say(:purpose), filter: true),
+    column("rating", say(:rating), filter: true),
+    column("visit.comment", say(:comment), cell_class: "wrap"),
+  ]
+}
+
+view Cell(visit: ListedVisit, field: Str) {
+  match field {
+    "visit.at" => <a class="row-link" href="/visits/{visit.id}">{store_day_and_time(visit.at)}</a>
+    "visit.clerk" => "{visit.clerk}"
+    "purpose" => {
+      <PurposeLabel purpose={visit.purpose}/>
+      if visit.corrected_from is some(first) { <small>{first_recorded_as(first)}</small> }
+    }
+    "rating" => <Outcome visit={visit}/>
+    else => "{visit.comment}"
+  }
+}
+
+table Say   | text: Literal? {
+  title     | `Visits`
+  everyones | `Every visit that the store recorded, and what the customer said.`
+  yours     | `The visits that you recorded, and what your customers said.`
+  empty     | `No visits were recorded in this month.`
+  when      | `When`
+  clerk     | `Clerk`
+  purpose   | `Purpose`
+  rating    | `Rating`
+  no_rating | `No rating`
+  comment   | `Comment`
+}
+
+Say is translated

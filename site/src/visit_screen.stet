@@ -6,6 +6,7 @@ import ../../src/visits { ListedVisit }
 import ./corrections_panel { CorrectionsPanel }
 import ./layout { Shell }
 import ./purpose_labels { PurposeLabel, purpose_name }
+import ./qr_code { QrCode }
 import ./visit_parts { Outcome, store_day_and_time }
 
 view VisitScreen(id: Text) at "/visits/{id}" in Shell {
@@ -40,11 +41,26 @@ view Slip(code: Text) {
   task find_origin { @origin = window.origin }
 
   <h2>{say(:how_was_it)}</h2>
+  if qr_code.encode("{@origin}/rate/{code}") is some(picture) { <QrPicture code={picture}/> }
   <p class="muted">{say(:instructions("{@origin}/rate"))}</p>
   <p class="code">{code}</p>
   <button class="screen-only" on.click={Window.print()}>
     <Icon name={icons.printer}/>{say(:print)}
   </button>
+}
+
+// A camera needs four cells of white around the code.
+view QrPicture(code: QrCode) {
+  <svg
+    class="qr"
+    viewBox="-4 -4 {code.width + 8} {code.width + 8}"
+    role="img"
+    aria-label={say(:qr_code)}
+  >
+    for y in 0..code.width {
+      for x in 0..code.width if code.is_dark(x, y) { <rect x={x} y={y} width="1" height="1"/> }
+    }
+  </svg>
 }
 
 view Verdict(visit: ListedVisit) {
@@ -58,7 +74,8 @@ table Say                     | text: Literal? {
   not_your_code               | `The customer hasn't rated this visit yet. Only its clerk can see the code.`
   closed                      | `The customer didn't rate this visit within three days.`
   how_was_it                  | `How was your visit?`
-  instructions(address: Text) | `Within three days, go to {address} and enter:`
+  instructions(address: Text) | `Within three days, scan this, or go to {address} and enter:`
+  qr_code                     | `QR code for rating this visit`
   print                       | `Print a slip`
   rated                       | `The customer's rating`
 }

@@ -231,3 +231,15 @@ test "a clerk is told how many more ratings they need, until they're ranked" wit
     expect becomes_true(5s, () => tab.is_visible("This workload made no difference to the score."))
   })
 }
+
+test "in the made-up store, moving the disputes moves only the raw scores" with test_tabs {
+  play(() => {
+    tab = hired("Ann").open_tab("/counter")
+    tab.click("How it works")
+    expect tab.texts(css(".raw-order li")) == ["1 Minjun 4.10", "2 Seoyeon 3.36"]
+    expect tab.texts(css(".adjusted-order li")) == ["1 Seoyeon 3.90", "2 Minjun 3.50"]
+    tab.type(css("input[type=range]"), "10")
+    expect tab.texts(css(".raw-order li")) == ["1 Seoyeon 4.62", "2 Minjun 2.70"]
+    expect tab.texts(css(".adjusted-order li")) == ["1 Seoyeon 3.90", "2 Minjun 3.50"]
+  })
+}

@@ -8,6 +8,7 @@ import ./layout { Lobby, Shell }
 import ./account_screen
 import ./counter_screen
 import ./log_screen
+import ./method_screen
 import ./people_screen
 import ./rate_screens
 import ./reset_screens

@@ -48,6 +48,14 @@ pub view Shell(children: view()) in Layout {
         }
       </nav>
       <div class="row">
+        <a
+          href="/how-it-works"
+          class="button ghost icon"
+          aria-label={say(:method)}
+          title={say(:method)}
+        >
+          <Icon name={icons.info}/>
+        </a>
         <a href="/account" class="account-link" aria-label={say(:account)}>
           <Avatar name={@me.name}/>
         </a>
@@ -79,6 +87,7 @@ table Say   | text: Literal? {
   visits    | `Visits`
   results   | `My results`
   people    | `People`
+  method    | `How it works`
   account   | `Your account`
 }
 

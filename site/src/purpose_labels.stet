@@ -28,9 +28,9 @@ pub view PurposeLabel(purpose: Purpose) {
   </span>
 }
 
-pub view Legend() {
+pub view Legend(shown: [Purpose] = Purpose.all) {
   <p class="row legend">
-    for purpose in Purpose.all {
+    for purpose in shown {
       <span class="for-{purpose.name}">{purpose_name(purpose)}</span>
     }
   </p>

@@ -1,0 +1,1 @@
+li { margin-block: 0.75rem }

@@ -1,0 +1,96 @@
+// How the scores are worked out, with a made-up store to play with. It uses the real arithmetic.
+import messages
+import ../../share/ranking { ratings_to_be_ranked }
+import ../../share/workloads { Tally, Workload }
+import ../../src/standings { ClerkResults }
+import ./layout { Shell }
+import ./mix_bar { MixBar, raw_mix }
+import ./purpose_labels { Legend }
+import ./slope_chart { SlopeChart }
+
+view Method() at "/how-it-works" in Shell {
+  <title>{say(:title)}</title>
+  <header><hgroup><h1>{say(:title)}</h1><p>{say(:why)}</p></hgroup></header>
+  <div class="columns" style.--column-width="26rem">
+    <section>
+      <h2>{say(:steps)}</h2>
+      <ol>
+        <li>{say(:step_ranked(ratings_to_be_ranked))}</li>
+        <li>{say(:step_average)}</li>
+        <li>{say(:step_compare)}</li>
+        <li>{say(:step_combine)}</li>
+      </ol>
+      <p class="muted">{say(:caution)}</p>
+    </section>
+    <Example/>
+  </div>
+}
+
+view Example() {
+  var disputes = 80
+  live clerks = example_clerks(@disputes)
+
+  <section class="example">
+    <h2>{say(:try_it)}</h2>
+    <div class="stack">
+      <p>{say(:story)}</p>
+      <label>
+        {say(:share(@disputes))}
+        <input type="range" min="10" max="90" step="10" value={edit @disputes}/>
+      </label>
+      for clerk in @clerks {
+        <div>{clerk.name}<MixBar parts={raw_mix(clerk.workload)}/></div>
+      }
+      <Legend shown={[:new_phone, :billing_dispute]}/>
+      <SlopeChart ranked={@clerks}/>
+    </div>
+  </section>
+}
+
+fn example_clerks(disputes: Int) -> List<ClerkResults> {
+  var mix = Workload {}
+  mix.add(:new_phone, Tally { visits: 100 })
+  mix.add(:billing_dispute, Tally { visits: 100 })
+  named = [
+    (say(:better_clerk), hundred_visits(disputes, phone_tenths: 48, dispute_tenths: 30)),
+    (say(:other_clerk), hundred_visits(100 - disputes, phone_tenths: 45, dispute_tenths: 25)),
+  ]
+  ranked = named.map(it => it.1)
+  named.map(((name, workload)) => ClerkResults {
+    id: name,
+    name,
+    workload,
+    set_aside_for: none,
+    standing: ranking.standing(workload, ranked, mix),
+  })
+}
+
+// The averages are given in tenths of a star.
+fn hundred_visits(disputes: Int, phone_tenths: Int, dispute_tenths: Int) -> Workload {
+  var workload = Workload {}
+  workload.add(:new_phone, averaging(100 - disputes, phone_tenths))
+  workload.add(:billing_dispute, averaging(disputes, dispute_tenths))
+  workload
+}
+
+fn averaging(count: Int, tenths: Int) -> Tally {
+  Tally { visits: count, ratings: count, stars: count * tenths / 10 }
+}
+
+table Say                  | text: Literal? {
+  title                    | `How it works`
+  why                      | `People who buy a phone give more stars than people who dispute a bill, whoever serves them. The adjusted score allows for that.`
+  steps                    | `Each month`
+  step_ranked(needed: Int) | `Every clerk with at least {needed} ratings is ranked, unless a manager has set them aside.`
+  step_average             | `Each clerk's ratings are averaged, purpose by purpose.`
+  step_compare             | `A purpose is compared only if every ranked clerk has a rating for it. The others are left out, and named.`
+  step_combine             | `The averages are combined using the whole store's visits as weights, rated or not. Everyone gets the same weights.`
+  caution                  | `The adjustment only knows each visit's purpose. It can't tell a mild dispute from a bitter one, and with few ratings, a small gap between two clerks may be luck.`
+  try_it                   | `Try it on a made-up store`
+  story                    | `Seoyeon averages 4.8 on new phones and 3.0 on disputes. Minjun is behind on both, with 4.5 and 2.5. Each serves 100 customers.`
+  share(count: Int)        | `Seoyeon takes {count} of the 100 disputes`
+  better_clerk             | `Seoyeon`
+  other_clerk              | `Minjun`
+}
+
+Say is translated

@@ -27,7 +27,7 @@ Visits and ratings:
 Standings:
 - A raw score is the plain average of all of a clerk's ratings in the month.
 - An adjusted score combines the clerk's average for each compared purpose, weighted by the whole store's visits for that purpose. Every ranked clerk gets the same weights.
-- A purpose is compared only if every ranked clerk has a rating for it. Every screen of results names each purpose that was left out.
+- A purpose is compared only if every ranked clerk has a rating for it. The standings, and each ranked clerk's results, name each purpose that was left out.
 - A clerk who does at least as well as another on every compared purpose never gets a lower adjusted score, whatever their workloads.
 
 ## Other rules that a user would notice

@@ -21,7 +21,7 @@ view VisitScreen(id: Text) at "/visits/{id}" in Shell {
     </hgroup>
     <a class="button primary screen-only" href="/counter">{say(:next_customer)}</a>
   </header>
-  <div class="columns">
+  <div class="columns" style.--gap="2.5rem">
     <div class="card stack slip">
       match (@visit.status, @details.code) {
         (:open, some(code)) => <Slip code={code}/>

@@ -10,7 +10,7 @@
 Who may see and do what:
 - A **customer** doesn't sign in. Their code shows them that one visit, and lets them rate it.
 - A **clerk** records their own visits, corrects their purposes, and sees their own visits, ratings and results. They never see a colleague's ratings or scores.
-- A **manager** can do what a clerk can. They also see every visit and everyone's standings, correct or remove any open visit, set a clerk aside for a month, and invite and disable people.
+- A **manager** can do what a clerk can. They also see every visit and everyone's standings, correct or remove any open visit, set a clerk aside for a month, and invite, rename and disable people.
 - Nobody joins without an invitation.
 - Only the person who recorded a visit is shown its code.
 

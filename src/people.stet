@@ -1,8 +1,9 @@
-// What managers do to other people's accounts, including each other's. Nobody can change their own,
-// so a manager is always left.
+// What managers do to other people's accounts, including each other's. Nobody can demote or
+// disable themselves, so a manager is always left.
 //
 // Nothing here sets a password or an address, since whoever can do that can sign in as anyone, and
 // read what's private to them. People choose their own passwords, by a link that's mailed to them.
+import calls { Edit }
 import server/backend { After, Staff, Tx }
 import server/members
 import server/password_reset
@@ -27,7 +28,7 @@ pub fn add_first_manager() {
 
 pub data Person {
   key id: Text,
-  name: Text,
+  name: UserName,
   email: Text,
   role: Role,
   is_invited: Bool,
@@ -69,6 +70,13 @@ Invitation is backend.Change {
 export mutation withdraw(staff: Staff, edit db: State, edit tx: Tx, id: Text) {
   members.withdraw_invitation(edit tx, id, members.as_staff(staff), database)
   db.names.remove(id)
+}
+
+// Customers see these names, and the first manager starts without one.
+export mutation rename(_: Staff, edit db: State, id: Text, name: Edit<UserName>) -> UserName {
+  new_name = name.over(db.names.get(id) else fail calls.not_found("There's no such clerk."))
+  db.names.put(id, new_name)
+  new_name
 }
 
 export mutation set_role(staff: Staff, edit _db: State, edit tx: Tx, id: Text, role: Role) {

@@ -61,3 +61,16 @@ test "a manager can disable another, even the first, but not themselves" with sc
     expect ann.send(Server.people.set_disabled(ann_id, true)) fails e and e.kind is :forbidden
   })
 }
+
+test "a manager can rename someone, and a clerk can't" with scenarios, test_tabs {
+  play(() => {
+    (ann, id) = invited("ann")
+    expect ann.send(Server.people.rename(id, Edit.of("ann", "bo"))) fails e and e.kind is :forbidden
+    office = signed_in("manager").open_tab("/people")
+    office.click("Change ann@example.com")
+    office.click("Rename")
+    office.type("The name that customers see", "이서연")
+    office.click("Save")
+    expect ann.send(Server.account.me()).name == "이서연"
+  })
+}

@@ -1,8 +1,10 @@
 // The manager's list of accounts. For anyone else the query is refused, and they get the error
 // page.
 import avatar { Avatar }
+import editing { Draft }
 import icons { Icon }
 import messages
+import widgets/dialog { Dialog }
 import widgets/menus { Menu, MenuItem }
 import ../../src/people { Person }
 import ../../src/roles { Role }
@@ -50,25 +52,56 @@ view PersonRow(person: Person) {
     if person.is_invited { <span class="badge warning">{say(:invited)}</span> }
     if person.is_disabled { <span class="badge danger">{say(:disabled)}</span> }
     <span class="badge">{role_name(person.role)}</span>
-    if person.may_change { <PersonMenu person={person}/> }
+    <PersonMenu person={person}/>
   </li>
 }
 
 view PersonMenu(person: Person) {
+  var is_renaming = false
+
   <Menu class="ghost icon" aria-label={say(:change(person.email))}>
     view label() { <Icon name={icons.ellipsis}/> }
-    for role in Role.all if role != person.role {
-      <MenuItem on.click={await Server.people.set_role(person.id, role)}>
-        {say(if role is :manager { :make_manager } else { :make_clerk })}
-      </MenuItem>
-    }
-    <MenuItem on.click={await Server.people.set_disabled(person.id, not person.is_disabled)}>
-      {say(if person.is_disabled { :enable } else { :disable })}
-    </MenuItem>
-    if person.is_invited {
-      <MenuItem on.click={await Server.people.withdraw(person.id)}>{say(:withdraw)}</MenuItem>
-    }
+    <MenuItem on.click={@is_renaming = true}>{say(:rename)}</MenuItem>
+    if person.may_change { <AccountActions person={person}/> }
   </Menu>
+  if @is_renaming {
+    <RenameDialog person={person} on.close={@is_renaming = false}/>
+  }
+}
+
+view RenameDialog(person: Person, on.close) {
+  var draft = Draft.of(person.name)
+
+  <Dialog aria-label={say(:rename)} on.close={on.close()}>
+    <form
+      edits={edit @draft}
+      key={person.id}
+      on.submit={
+        await Server.people.rename(person.id, form)
+        on.close()
+      }
+    >
+      <Field label={say(:new_name)} value={edit @draft} required autofocus/>
+      <footer>
+        <button type="button" on.click={on.close()}>{say(:cancel)}</button>
+        <button class="primary">{say(:save)}</button>
+      </footer>
+    </form>
+  </Dialog>
+}
+
+view AccountActions(person: Person) {
+  for role in Role.all if role != person.role {
+    <MenuItem on.click={await Server.people.set_role(person.id, role)}>
+      {say(if role is :manager { :make_manager } else { :make_clerk })}
+    </MenuItem>
+  }
+  <MenuItem on.click={await Server.people.set_disabled(person.id, not person.is_disabled)}>
+    {say(if person.is_disabled { :enable } else { :disable })}
+  </MenuItem>
+  if person.is_invited {
+    <MenuItem on.click={await Server.people.withdraw(person.id)}>{say(:withdraw)}</MenuItem>
+  }
 }
 
 fn role_name(role: Role) -> Text {
@@ -89,6 +122,10 @@ table Say             | text: Literal? {
   clerk               | `Clerk`
   manager             | `Manager`
   change(email: Text) | `Change {email}`
+  rename              | `Rename`
+  new_name            | `The name that customers see`
+  cancel              | `Cancel`
+  save                | `Save`
   make_manager        | `Make manager`
   make_clerk          | `Make clerk`
   enable              | `Enable`

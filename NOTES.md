@@ -41,3 +41,4 @@ Standings:
 - Setting a clerk aside takes a reason, which that clerk sees. It lasts for one month, and can be done or undone for a past month too.
 - Someone who has left stays in the standings of the months that they worked.
 - A code's case, spaces and hyphens don't matter.
+- The page is in Korean or English, by the browser's language or a link in the header. Mail is in both.

@@ -9,6 +9,9 @@
   --fall: light-dark(#c0362c, #f78d84);
 }
 
+/* Korean lines break between words, and not between syllables. */
+:lang(ko) { word-break: keep-all }
+
 .rating-count { display: inline-block; min-width: 2.25em; font-size: 0.8125em; text-align: start }
 .row-link { color: var(--primary-text); font-weight: 550 }
 

@@ -24,18 +24,27 @@ pub fn send_links<D: members.Database>(database: D) {
     password_reset.mail_codes(
       mailer.sender.as_str(),
       database,
-      code => link_text(site_url, code, "an hour"),
-      subject: "Reset your password",
-      invitation_text: code => link_text(site_url, code, "a week of being invited"),
-      invitation_subject: "You're invited",
+      code => link_text(site_url, code, "1시간", "an hour"),
+      subject: "비밀번호 재설정 / Reset your password",
+      invitation_text: code => link_text(
+        site_url,
+        code,
+        "초대 후 일주일",
+        "a week of being invited",
+      ),
+      invitation_subject: "같은 손님 초대 / You're invited to Same Customers",
     )
   }
 }
 
 // A browser doesn't send what follows the # to any server, so the code stays out of access logs.
-fn link_text(site_url: Href, code: Str, limit: Str) -> Text {
+fn link_text(site_url: Href, code: Str, korean_limit: Str, limit: Str) -> Text {
   link: Href = "{site_url}/reset#{code}"
-  "{link}\n\nTo choose a password, open that link within {limit}. {closing}"
-}
+  """
+    {link}
 
-const closing = "If you didn't expect this email, ignore it.\n"
+    {korean_limit} 안에 위 링크를 열어 비밀번호를 정해 주세요. 모르는 메일이라면 무시하셔도 됩니다.
+
+    To choose a password, open that link within {limit}. If you didn't expect this email, ignore it.
+    """
+}

@@ -121,3 +121,16 @@ test "staff can't rate a visit, and only its clerk gets the code" with test_tabs
     }
   })
 }
+
+test "a customer can rate in Korean, and is refused in Korean too" with test_tabs {
+  play(() => {
+    (_, shown) = serve(hired("ann"), :repair)
+    phone = open_tab("/rate/{shown.code}", browser: "phone")
+    phone.click("한국어")
+    expect phone.is_visible("ann 직원의 응대는 어떠셨나요?") and phone.is_visible("수리")
+    anonymous().send(giving(shown, 2))
+    phone.click("별 5개")
+    phone.click("평가 보내기")
+    expect phone.has_text(css("body"), "이미 평가가 끝난 방문입니다.")
+  })
+}

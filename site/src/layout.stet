@@ -1,6 +1,7 @@
 // The frames that go around the screens.
 import avatar { Avatar }
 import icons { Icon }
+import locale
 import messages
 import router
 import widgets/dialog
@@ -22,7 +23,7 @@ pub view Layout(children: view()) {
 // Goes around the screens that need no account.
 pub view Lobby(children: view()) in Layout {
   <main class="lobby stack">
-    <header class="row"><Brand/></header>
+    <header class="row"><Brand/><LanguageLink/></header>
     children()
   </main>
 }
@@ -48,6 +49,7 @@ pub view Shell(children: view()) in Layout {
         }
       </nav>
       <div class="row">
+        <LanguageLink/>
         <a
           href="/how-it-works"
           class="button ghost icon"
@@ -68,6 +70,14 @@ pub view Shell(children: view()) in Layout {
 
 view Brand() {
   <a class="brand" href="/"><Icon name={icons.scale}/>{say(:app_name)}</a>
+}
+
+view LanguageLink() {
+  if locale.language().starts_with("ko") {
+    <a class="button ghost small" href="?lang=en" lang="en">"English"</a>
+  } else {
+    <a class="button ghost small" href="?lang=ko" lang="ko">"한국어"</a>
+  }
 }
 
 view NavLink(to: Str, children: view()) {

@@ -95,6 +95,19 @@ test "of five ratings that are sent at once, just one is kept" {
   })
 }
 
+test "a rating is saved once, even if the server crashes or its disk fails" {
+  play(() => {
+    ann = hired("ann")
+    (id, shown) = serve(ann, :repair)
+    same_call = anonymous().with_header("idempotency-key", "6f1d0c52b7a94e38a1c5d9e07b3f2a64")
+    _ = simulate(() => same_call.post_call(giving(shown, 2)))
+    same_call.send(giving(shown, 2))
+    expect anonymous().send(giving(shown, 5)) fails e
+      and e.message == "This visit has already been rated."
+    expect ann.send(Server.visits.details(id)).visit.stars == 2
+  })
+}
+
 test "a code works for 72 hours" with test_tabs {
   play(() => {
     (_, shown) = serve(hired("ann"), :repair)

@@ -43,7 +43,7 @@ Three things haven't been tried: scanning a QR code with a real phone, printing 
 
 ## Stet's parts
 
-Every table is an extra/data_table, and the menus, dialogs, avatars, icons and look are Stet's too. This toolchain has no part for charts or QR codes, so those are drawn here.
+Every table is an extra/data_table, and the menus, dialogs, tooltips, avatars, icons and look are Stet's too. This toolchain has no part for charts or QR codes, so those are drawn here.
 
 ## Putting it online
 Stet's pages are experimental.

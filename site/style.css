@@ -45,6 +45,11 @@
 .sign-in-again > .row { order: -1 }
 .sign-in-again::backdrop { background: var(--background) }
 
+/* A tablet's bar has no room for the app's name or the links' icons. */
+@media (48rem <= width < 62rem) {
+  .shell .brand span, .shell > header nav svg { display: none }
+}
+
 @media print {
   .screen-only { display: none }
 }

@@ -47,6 +47,6 @@ test "signing out clears every tab" with scenarios, test_tabs {
     sign_in_by_form(tab, "ann", "a-password")
     expect tab.address() == "/counter"
     open_tab("/account").click("Sign out")
-    expect tab.is_visible("Sign in") and not tab.is_visible("Repair")
+    expect tab.is_visible("Sign in") and tab.is_visible("한국어") and not tab.is_visible("Repair")
   })
 }

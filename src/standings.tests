@@ -201,6 +201,8 @@ test "a clerk sees how far a hard workload moved them, and no colleague's name" 
     expect tab.texts(css(".left-out strong"))
       == ["Plan change", "Setup help", "Repair", "Cancellation"]
     expect not tab.has_text(css("body"), "Ann") and not tab.is_visible("Standings")
+    tab.visit("/standings")
+    expect tab.is_visible("Only a manager can see the standings.") and tab.count(css(".brand")) == 1
   })
 }
 

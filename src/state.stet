@@ -73,8 +73,8 @@ pub State is saved_state.Stored {
   keeps_jobs = true
   staff_role = Role.manager.rank()
 
-  // This runs after every change, and if a rule is broken, nothing is saved. It's also proved that
-  // no mutation breaks one.
+  // This runs after every change, and if a rule is broken, nothing is saved. Each `keeps_rule` is
+  // also proved for every mutation.
   fn rules(before: State, after: State, edit tx: saved_state.Tx) {
     State { names, visits, ratings, set_asides } = after
     is_manager = tx.role >= Role.manager.rank()

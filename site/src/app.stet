@@ -4,7 +4,7 @@ import messages
 import router
 import site
 import ../../src/account
-import ./layout { Lobby, Shell }
+import ./layout { Layout, LobbyFrame, Shell }
 import ./account_screen
 import ./counter_screen
 import ./log_screen
@@ -29,15 +29,16 @@ view Home() at "/" in Shell {
 }
 
 // This takes a screen's place if there's no such address, or if a query that the screen awaits is
-// refused.
-view ErrorPage(error: CallError) at else in Lobby {
+// refused. It's drawn inside whichever of that screen's layouts could be loaded.
+view ErrorPage(error: CallError) at else in Layout {
   // If a session has just ended, the layout is already offering a sign-in.
   if error.kind is :signed_out and not Server.session_ended {
-    <SignInForm/>
-    <a class="button" href="/rate">{say(:for_customers)}</a>
+    <LobbyFrame>
+      <SignInForm/>
+      <a class="button" href="/rate">{say(:for_customers)}</a>
+    </LobbyFrame>
   } else {
-    <h1>{error.message}</h1>
-    <a href="/">{say(:go_home)}</a>
+    <div class="lobby stack"><h1>{error.message}</h1><a href="/">{say(:go_home)}</a></div>
   }
 }
 

@@ -5,6 +5,7 @@ import locale
 import messages
 import router
 import widgets/dialog
+import widgets/tooltips
 import ../../src/account
 import ./sign_in { SignInAgain }
 
@@ -21,7 +22,9 @@ pub view Layout(children: view()) {
 }
 
 // Goes around the screens that need no account.
-pub view Lobby(children: view()) in Layout {
+pub view Lobby(children: view()) in Layout { <LobbyFrame>children()</LobbyFrame> }
+
+pub view LobbyFrame(children: view()) {
   <main class="lobby stack">
     <header class="row"><Brand/><LanguageLink/></header>
     children()
@@ -54,7 +57,7 @@ pub view Shell(children: view()) in Layout {
           href="/how-it-works"
           class="button ghost icon"
           aria-label={say(:method)}
-          title={say(:method)}
+          data-tip={say(:method)}
         >
           <Icon name={icons.info}/>
         </a>
@@ -66,10 +69,13 @@ pub view Shell(children: view()) in Layout {
     <main class="flow">children()</main>
   </div>
   <dialog.ConfirmDialog/>
+  <tooltips.Tooltips/>
 }
 
 view Brand() {
-  <a class="brand" href="/"><Icon name={icons.scale}/>{say(:app_name)}</a>
+  <a class="brand" href="/" aria-label={say(:app_name)}>
+    <Icon name={icons.scale}/><span>{say(:app_name)}</span>
+  </a>
 }
 
 view LanguageLink() {

@@ -29,7 +29,7 @@ pub view MixBar(parts: List<Part>) {
         style.flex-grow={part.count}
         role="img"
         aria-label={label}
-        title={label}
+        data-tip={label}
       >
         <span>"{share}%"</span>
       </div>

@@ -1,6 +1,7 @@
 import tasks
 import test_tabs { css, open_tab }
 import server/scenarios { TestClient, anonymous, becomes_true, wait }
+import ../site/src/qr_code
 import ./account { signed_in }
 import ./main { play }
 import ./people { hired }
@@ -38,6 +39,23 @@ test "a customer types the code from the slip, and the clerk sees their rating" 
     expect phone.is_visible("Thank you")
     expect becomes_true(5s, () => counter.is_visible("Quick work"))
     expect counter.texts(css(".stars")) == ["★★★★☆"] and counter.count(css(".code")) == 0
+  })
+}
+
+test "the slip's QR code is the link that rates its visit" with test_tabs {
+  play(() => {
+    ann = hired("ann")
+    (id, shown) = serve(ann, :repair)
+    tab = ann.open_tab("/visits/{id}")
+    expected = qr_code.encode("https://page.test/rate/{shown.code}") else never
+    for y in 0..expected.width {
+      var dark = 0
+      for x in 0..expected.width {
+        if expected.is_dark(x, y) { dark += 1 }
+      }
+
+      expect tab.count(css(".qr rect[y='{y}']")) == dark
+    }
   })
 }
 

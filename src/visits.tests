@@ -21,6 +21,7 @@ test "the counter lists a clerk's own visits of today, newest first" with test_t
       tab.click("Next customer")
     }
 
+    expect signed_in("manager").send(Server.visits.today()).is_empty()
     expect tab.is_visible("2 visits today")
     expect tab.texts(css(".today .purpose")) == ["New phone", "Repair"]
     expect tab.texts(css(".today time")) == ["6:00 PM", "6:00 PM"]

@@ -21,6 +21,7 @@ Visits and ratings:
 - Nobody who is signed in can rate a visit.
 - A rating counts for the clerk who recorded the visit.
 - Nobody records a visit in someone else's name or for another time, or moves one to another clerk or time.
+- A visit's code never changes, so nobody can cancel a slip that they've handed over by giving its visit a new one.
 - A corrected visit still shows the purpose that it was first given.
 - A visit closes 72 hours after it's recorded. After that nobody can rate, correct or remove it.
 

@@ -94,6 +94,11 @@ pub State is saved_state.Stored {
       tx.keeps_rule("a visit has the clerk who recorded it, and when", is_own_and_now)
     proved require kept_own_and_now
 
+    // A customer's `tx.user_id` is "", which the rule above would take for a clerk's. This is only
+    // guarded, since a proof doesn't know that a signed-in user's id is never "".
+    has_clerk = visits.all_new_values(before.visits, visit => visit.clerk_id, id => id != "")
+    tx.guard_rule("only someone who is signed in records a visit", has_clerk)
+
     is_locked = visits.all_changes(before.visits, (id, old_visit, _) => {
       old_visit is none or not ratings.has(id)
     })
@@ -120,6 +125,13 @@ pub State is saved_state.Stored {
 
     kept_first_purpose = tx.keeps_rule("a visit keeps its first purpose", shows_first_purpose)
     proved require kept_first_purpose
+
+    keeps_code = visits.all_changes(before.visits, (_, old_visit, new_visit) => {
+      old_visit is none or new_visit is none or new_visit?.code == old_visit?.code
+    })
+
+    kept_code = tx.keeps_rule("a visit keeps its code", keeps_code)
+    proved require kept_code
 
     is_final = ratings.all_old_rows(before.ratings, _ => false)
     kept_final = tx.keeps_rule("a rating is never changed or removed", is_final)

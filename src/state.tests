@@ -45,6 +45,10 @@ test "a visit has the clerk who recorded it, and when" {
   expect not is_allowed("ann", db => db.change_visit("open", visit => { visit.at = opening + 1h }))
 }
 
+test "only someone who is signed in records a visit" {
+  expect not is_allowed("", db => db.visits.put("new", repair_by("")))
+}
+
 test "a rated visit is never changed or removed" {
   user_id = each("ann", "boss", "")
   expect not is_allowed(user_id, db => db.change_visit("rated", visit => {
@@ -72,6 +76,10 @@ test "only a manager removes a visit" {
 test "a visit keeps its first purpose" {
   disguised = Visit { ..repair_by("ann"), first_purpose: :new_phone }
   expect not is_allowed("ann", db => db.visits.put(each("open", "new"), disguised))
+}
+
+test "a visit keeps its code" {
+  expect not is_allowed(each("ann", "boss"), db => db.visits.put("open", repair_by("ann")))
 }
 
 test "a rating is never changed or removed" {

@@ -3,7 +3,8 @@
 import calls
 import time { YearMonth }
 import server/backend { Tx, User }
-import server/private_rows
+import server/private_rows { Private }
+import ../share/korea
 import ../share/workloads { Tally, Workload }
 import ./codes
 import ./reports { Report }
@@ -17,16 +18,32 @@ fn may_see(user_id: Str, rank: Int, clerk_id: Str) -> Bool {
   user_id == clerk_id or rank >= Role.manager.rank()
 }
 
+// The claims use this and not `may_see`, so that a slip there can't change them too.
+pub spec fn is_clerk_or_manager(user: User, clerk_id: Str) -> Bool {
+  user.id == clerk_id or user.role >= Role.manager.rank()
+}
+
 // ## Visits
 
 // The month's visits that the user may see, with their ids, newest first.
 pub fn visits_in(db: State, user: User, month: YearMonth) -> List<(Text, Visit)> {
+  claim every (id, listed) in result { db.visits.row(id) == listed }
+  claim every id: Text {
+    result.any(it => it.0 == id)
+      == (db.visits.row(id) is some(saved)
+        and korea.month(saved.at) == month
+        and is_clerk_or_manager(user, saved.clerk_id))
+  }
+
   all_visits = db.visits.all_with_key(it => it.month, month.first_day()).reversed().to_list()
   all_visits.filter(((_, visit)) => may_see(user.id, user.role, visit.clerk_id))
 }
 
 // A colleague's visit gets the same answer as one that doesn't exist.
 pub fn visit(db: State, user: User, id: Str) -> Visit {
+  claim succeeds == (db.visits.row(id) is some(saved) and is_clerk_or_manager(user, saved.clerk_id))
+  claim if succeeds { db.visits.row(id) == result }
+
   if db.visits.get(id) is some(found) and may_see(user.id, user.role, found.clerk_id) {
     return found
   }
@@ -41,6 +58,7 @@ pub fn visit_to_change(db: State, tx: Tx, id: Str) -> Visit {
       and (saved.clerk_id == tx.user_id or tx.role >= Role.manager.rank())
       and db.ratings.row(id) is none
       and tx.now < saved.at + 72h)
+  claim if succeeds { db.visits.row(id) == result }
 
   found = db.visits.get(id) else fail no_such_visit()
   if not may_see(tx.user_id, tx.role, found.clerk_id) { fail no_such_visit() }
@@ -57,19 +75,28 @@ fn no_such_visit() -> calls.CallError {
 
 // Not even a manager gets a clerk's codes, since they could then rate that clerk.
 pub fn code(user: User, recorded: Visit) -> Text? {
+  claim if user.id == recorded.clerk_id { result == recorded.code } else { result is none }
+
   if recorded.clerk_id == user.id { recorded.code } else { none }
 }
 
 // Anyone who has a visit's code may see that visit. This also returns its id.
 pub fn visit_with_code(db: State, typed: Str) -> (Text, Visit)? {
+  claim if result is some((id, found)) { db.visits.row(id) == found }
+  claim every id: Text {
+    (result?.0 == id) == (db.visits.row(id)?.code == codes.tidy(typed))
+  }
+
   db.visits.find(it => it.code, codes.tidy(typed))
 }
 
 // ## Ratings and results
 
 pub fn rating(db: State, user: User, visit_id: Str) -> Rating? {
-  claim if result is not none {
-    db.ratings.row(visit_id)?.owner == user.id or user.role >= Role.manager.rank()
+  claim (result is not none)
+    == (db.ratings.row(visit_id) is some(saved) and is_clerk_or_manager(user, saved.owner))
+  claim if result is some(given) {
+    db.ratings.row(visit_id) is some(saved) and saved == Private(saved.owner, given)
   }
 
   stored = try db.ratings.get(visit_id)
@@ -78,6 +105,8 @@ pub fn rating(db: State, user: User, visit_id: Str) -> Rating? {
 }
 
 pub fn check_sees_standings(user: User) {
+  claim succeeds == (user.role >= Role.manager.rank())
+
   if not is_manager(user) {
     fail calls.forbidden("Only a manager can see the standings.")
   }

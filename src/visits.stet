@@ -38,8 +38,22 @@ fn listed(db: State, user: User, now: Moment, id: Str, visit: Visit) -> ListedVi
   }
 }
 
+// The user may see this visit, and it's shown with the time, purposes and rating that were saved.
+spec fn is_theirs_and_as_saved(db: State, user: User, shown: ListedVisit) -> Bool {
+  saved = db.visits.row(shown.id) else return false
+  rating = access.rating(db, user, shown.id)
+  access.is_clerk_or_manager(user, saved.clerk_id)
+    and shown.at == saved.at
+    and shown.purpose == saved.purpose
+    and (shown.corrected_from else shown.purpose) == saved.first_purpose
+    and shown.stars == rating?.stars
+    and shown.comment == (rating?.comment else "")
+}
+
 // The user's own visits of today, newest first.
 export query today(user: User, now: Now, db: State) -> List<ListedVisit> {
+  claim succeeds and every row in result { is_theirs_and_as_saved(db, user, row) }
+
   access.visits_in(db, user, korea.month(now))
     .filter(((_, visit)) => visit.clerk_id == user.id and korea.date(visit.at) == korea.date(now))
     .map(((id, visit)) => listed(db, user, now, id, visit))
@@ -47,12 +61,31 @@ export query today(user: User, now: Now, db: State) -> List<ListedVisit> {
 
 // With no month, this is about the present one.
 export query log(user: User, now: Now, db: State, month: YearMonth?) -> VisitLog {
+  claim succeeds and result.month == (month else korea.month(now))
+  claim succeeds and every row in result.visits { is_theirs_and_as_saved(db, user, row) }
+  claim succeeds and every id: Text {
+    result.visits.any(row => row.id == id)
+      == (db.visits.row(id) is some(saved)
+        and korea.month(saved.at) == result.month
+        and access.is_clerk_or_manager(user, saved.clerk_id))
+  }
+
   shown = month else korea.month(now)
   found = access.visits_in(db, user, shown)
   VisitLog { month: shown, visits: found.map(((id, visit)) => listed(db, user, now, id, visit)) }
 }
 
 export query details(user: User, now: Now, db: State, id: Text) -> VisitDetails {
+  spec saved = db.visits.row(id)
+  claim succeeds == (saved is some(found) and access.is_clerk_or_manager(user, found.clerk_id))
+  claim if succeeds {
+    result.visit.id == id and is_theirs_and_as_saved(db, user, result.visit)
+  }
+
+  claim if succeeds {
+    if saved?.clerk_id == user.id { result.code == saved?.code } else { result.code is none }
+  }
+
   visit = access.visit(db, user, id)
   VisitDetails {
     visit: listed(db, user, now, id, visit),

@@ -51,13 +51,16 @@ pub fn visit(db: State, user: User, id: Str) -> Visit {
   fail no_such_visit()
 }
 
+pub spec fn may_change(db: State, tx: Tx, id: Str) -> Bool {
+  db.visits.row(id) is some(saved)
+    and (saved.clerk_id == tx.user_id or tx.role >= Role.manager.rank())
+    and db.ratings.row(id) is none
+    and tx.now < saved.at + 72h
+}
+
 pub fn visit_to_change(db: State, tx: Tx, id: Str) -> Visit {
   // The rules would all hold if every change were refused, so this says exactly when one isn't.
-  claim succeeds
-    == (db.visits.row(id) is some(saved)
-      and (saved.clerk_id == tx.user_id or tx.role >= Role.manager.rank())
-      and db.ratings.row(id) is none
-      and tx.now < saved.at + 72h)
+  claim succeeds == may_change(db, tx, id)
   claim if succeeds { db.visits.row(id) == result }
 
   found = db.visits.get(id) else fail no_such_visit()

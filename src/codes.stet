@@ -28,3 +28,9 @@ fn in_groups(letters: [u8]) -> Text {
 expect from_id("aaaaaaaaaaaaaa" + "00011f20ff080910a7") == "23Z-2ZA-BJ9"
 expect tidy(" k7q m2x9-dh") == "K7Q-M2X-9DH"
 expect tidy("한글") == ""
+
+// A code that `tidy` changed would be printed on a slip, and could never be used.
+test "every code is found again, as it's printed or as it might be typed" {
+  code = from_id(each(0..256).hex(2).repeat(16))
+  expect tidy(code) == code and tidy(code.lower_ascii().replace("-", " ")) == code
+}

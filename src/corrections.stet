@@ -12,6 +12,11 @@ export mutation change_purpose(
   seen: Seen<Purpose>,
   purpose: Purpose,
 ) {
+  claim succeeds == is_as_seen_and_may_change(old db, old tx, id, seen)
+  claim if succeeds {
+    db.visits.row(id)?.purpose == purpose and db.visits.differs_only_at(old db.visits, id)
+  }
+
   visit = access.visit_to_change(db, tx, id)
   seen.check_unchanged(visit.purpose)
   db.visits.put(id, Visit { ..visit, purpose })
@@ -19,6 +24,15 @@ export mutation change_purpose(
 
 // A clerk can't do this, or they could remove an unhappy customer's visit before it's rated.
 export mutation remove(_: Staff, edit db: State, edit tx: Tx, id: Text, seen: Seen<Purpose>) {
+  claim succeeds == is_as_seen_and_may_change(old db, old tx, id, seen)
+  claim if succeeds {
+    db.visits.row(id) is none and db.visits.differs_only_at(old db.visits, id)
+  }
+
   seen.check_unchanged(access.visit_to_change(db, tx, id).purpose)
   db.visits.remove(id)
+}
+
+spec fn is_as_seen_and_may_change(db: State, tx: Tx, id: Str, seen: Seen<Purpose>) -> Bool {
+  access.may_change(db, tx, id) and db.visits.row(id)?.purpose == seen.value
 }

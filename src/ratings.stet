@@ -17,6 +17,12 @@ pub data Ticket { code: Text, clerk: Text, at: Moment, purpose: Purpose }
 pub type Lookup = open(Ticket) | rated | closed | unknown | signed_in
 
 export query look_up(user: User?, now: Now, db: State, code: Text) -> Lookup by anyone {
+  claim succeeds
+    and (result is :open(_)) == (user is none and open_visit(db, code, now) is not none)
+  claim if succeeds and result is :open(shown) {
+    open_visit(db, code, now) is some((_, saved)) and describes(shown, db, saved)
+  }
+
   if user is not none { return :signed_in }
   (id, visit) = access.visit_with_code(db, code) else return :unknown
   match db.status(id, visit, now) {
@@ -35,6 +41,22 @@ export mutation rate(
   stars: Stars,
   comment: Comment,
 ) by anyone {
+  spec found = open_visit(old db, seen.value.code, old tx.now)
+
+  // The rules would all hold if every rating were refused, so this says exactly when one isn't.
+  claim succeeds
+    == (old tx.user_id == "" and found is some((_, saved)) and describes(seen.value, old db, saved))
+
+  // It's saved as it was given, for a visit whose purpose is the one that the customer saw.
+  claim if succeeds {
+    found is some((rated_id, saved))
+      and db.ratings.row(rated_id) == Private(saved.clerk_id, Rating { stars, comment })
+      and db.ratings.differs_only_at(old db.ratings, rated_id)
+      and db.visits.row(rated_id)?.purpose == seen.value.purpose
+  }
+
+  claim identical(db.visits, old db.visits)
+
   if tx.user_id != "" { fail calls.forbidden("Staff can't rate a visit.") }
   (id, visit) =
     access.visit_with_code(db, seen.value.code) else fail calls.not_found("No visit has that code.")
@@ -50,4 +72,19 @@ export mutation rate(
 fn ticket(db: State, visit: Visit) -> Ticket {
   clerk = account.name_of(db, visit.clerk_id)
   Ticket { code: visit.code, clerk, at: visit.at, purpose: visit.purpose }
+}
+
+// ## What the claims mean
+
+// The visit that has this code, with its id, if it's unrated and under 72 hours old.
+spec fn open_visit(db: State, typed: Str, now: Moment) -> (Text, Visit)? {
+  (id, saved) = try access.visit_with_code(db, typed)
+  if db.ratings.row(id) is none and now < saved.at + 72h { (id, saved) } else { none }
+}
+
+spec fn describes(shown: Ticket, db: State, saved: Visit) -> Bool {
+  shown.code == saved.code
+    and shown.clerk == (db.names.row(saved.clerk_id) else "")
+    and shown.at == saved.at
+    and shown.purpose == saved.purpose
 }

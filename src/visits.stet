@@ -96,6 +96,8 @@ export query details(user: User, now: Now, db: State, id: Text) -> VisitDetails 
 
 // Returns the new visit's id.
 export mutation record(edit db: State, edit tx: Tx, purpose: Purpose) -> Text {
+  claim succeeds and db.visits.row(result)?.purpose == purpose
+
   // The code comes from an id of its own, since managers are shown the visit's.
   (id, code) = (tx.new_id(), codes.from_id(tx.new_id()))
   visit = Visit { clerk_id: tx.user_id, at: tx.now, purpose, first_purpose: purpose, code }

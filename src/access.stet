@@ -78,16 +78,16 @@ fn no_such_visit() -> calls.CallError {
 
 // Not even a manager gets a clerk's codes, since they could then rate that clerk.
 pub fn code(user: User, recorded: Visit) -> Text? {
-  claim if user.id == recorded.clerk_id { result == recorded.code } else { result is none }
+  claim if user.id == recorded.clerk_id { result == recorded.expose_code() } else { result is none }
 
-  if recorded.clerk_id == user.id { recorded.code } else { none }
+  if recorded.clerk_id == user.id { recorded.expose_code() } else { none }
 }
 
 // Anyone who has a visit's code may see that visit. This also returns its id.
 pub fn visit_with_code(db: State, typed: Str) -> (Text, Visit)? {
   claim if result is some((id, found)) { db.visits.row(id) == found }
   claim every id: Text {
-    (result?.0 == id) == (db.visits.row(id)?.code == codes.tidy(typed))
+    (result?.0 == id) == (db.visits.row(id)?.expose_code() == codes.tidy(typed))
   }
 
   db.visits.find(it => it.code, codes.tidy(typed))

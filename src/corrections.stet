@@ -17,9 +17,10 @@ export mutation change_purpose(
     db.visits.row(id)?.purpose == purpose and db.visits.differs_only_at(old db.visits, id)
   }
 
-  visit = access.visit_to_change(db, tx, id)
+  var visit = access.visit_to_change(db, tx, id)
   seen.check_unchanged(visit.purpose)
-  db.visits.put(id, Visit { ..visit, purpose })
+  visit.purpose = purpose
+  db.visits.put(id, visit)
 }
 
 // A clerk can't do this, or they could remove an unhappy customer's visit before it's rated.

@@ -15,10 +15,14 @@ import server/saved_state
 import ./access
 import ./people
 import ./routes
+import ./state
 import ./state { database }
 
 // Only these functions can look inside a saved rating.
 claim never uses private_rows.read_as except [access.rating, access.report]
+
+// Only this function can read a saved code.
+claim never uses state.Visit.expose_code except [access.code]
 
 fn main() {
   system.private_file_modes()  // so that this machine's other users can't read what it saves

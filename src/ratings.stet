@@ -5,6 +5,7 @@ import server/private_rows { Private }
 import ../share/purposes { Purpose }
 import ./access
 import ./account
+import ./codes
 import ./state { Rating, State, Visit }
 
 pub type Stars = state.Stars
@@ -26,7 +27,7 @@ export query look_up(user: User?, now: Now, db: State, code: Text) -> Lookup by 
   if user is not none { return :signed_in }
   (id, visit) = access.visit_with_code(db, code) else return :unknown
   match db.status(id, visit, now) {
-    :open => :open(ticket(db, visit))
+    :open => :open(ticket(db, visit, code))
     :rated => :rated
     :closed => :closed
   }
@@ -63,15 +64,15 @@ export mutation rate(
   match db.status(id, visit, tx.now) {
     :rated => fail calls.invalid("This visit has already been rated.")
     :closed => fail calls.invalid("It's too late to rate this visit.")
-    :open => seen.check_unchanged(ticket(db, visit))
+    :open => seen.check_unchanged(ticket(db, visit, seen.value.code))
   }
 
   db.ratings.insert(id, Private(visit.clerk_id, Rating { stars, comment }))
 }
 
-fn ticket(db: State, visit: Visit) -> Ticket {
+fn ticket(db: State, visit: Visit, typed: Str) -> Ticket {
   clerk = account.name_of(db, visit.clerk_id)
-  Ticket { code: visit.code, clerk, at: visit.at, purpose: visit.purpose }
+  Ticket { code: codes.tidy(typed), clerk, at: visit.at, purpose: visit.purpose }
 }
 
 // ## What the claims mean
@@ -83,7 +84,7 @@ spec fn open_visit(db: State, typed: Str, now: Moment) -> (Text, Visit)? {
 }
 
 spec fn describes(shown: Ticket, db: State, saved: Visit) -> Bool {
-  shown.code == saved.code
+  shown.code == saved.expose_code()
     and shown.clerk == (db.names.row(saved.clerk_id) else "")
     and shown.at == saved.at
     and shown.purpose == saved.purpose

@@ -1,6 +1,6 @@
 import tasks
 import test_tabs { css, open_tab }
-import server/scenarios { TestClient, anonymous, becomes_true, wait }
+import server/scenarios { TestClient, anonymous, becomes_true, checkpoint, wait }
 import ../site/src/qr_code
 import ./account { signed_in }
 import ./main { play }
@@ -150,6 +150,20 @@ test "staff can't rate a visit, and only its clerk gets the code" with test_tabs
     for staff in [ann, bo, manager] {
       expect staff.send(giving(shown, 5)) fails e and e.message == "Staff can't rate a visit."
     }
+  })
+}
+
+test "a code can't be made from the id that a manager sees, or found in the log" with test_tabs {
+  play(() => {
+    (ann, since) = (hired("ann"), checkpoint())
+    (id, shown) = serve(ann, :repair)
+    expect shown.code != codes.from_id(id)
+    expect open_tab("/rate/{shown.code}", browser: "phone").is_visible("How did ann do?")
+    anonymous().send(giving(shown, 1, "Kept me waiting"))
+    expect anonymous().send(giving(shown, 1, "Kept me waiting")) fails e and e.kind is :invalid
+    wait(1m)
+    expect since.places_reached("/_calls/visits/record") == [:log]
+    expect since.places_reached(each(shown.code, "Kept me waiting")).is_empty()
   })
 }
 

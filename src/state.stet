@@ -21,8 +21,23 @@ pub type Reason = Text
 
 pub data Rating { stars: Stars, comment: Comment }
 
-// Whoever has a visit's `code` can rate it.
-pub data Visit { clerk_id: Text, at: Moment, purpose: Purpose, first_purpose: Purpose, code: Text }
+// Whoever has a visit's `code` can rate it, so that's private.
+pub type Visit {
+  pub clerk_id: Text,
+  pub at: Moment,
+  pub purpose: Purpose,
+  pub first_purpose: Purpose,
+  code: Text,
+}
+
+pub Visit is store.Row
+
+pub fn Visit.new(clerk_id: Str, at: Moment, purpose: Purpose, code: Str) -> Visit {
+  Visit { clerk_id, at, purpose, first_purpose: purpose, code }
+}
+
+// A claim in main.stet lists the functions that may call this.
+pub fn Visit.expose_code(self) -> Text { @code }
 
 // A visit is open until it's rated, or until this much time has passed.
 const time_to_rate = 72h

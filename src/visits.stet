@@ -83,7 +83,11 @@ export query details(user: User, now: Now, db: State, id: Text) -> VisitDetails 
   }
 
   claim if succeeds {
-    if saved?.clerk_id == user.id { result.code == saved?.code } else { result.code is none }
+    if saved?.clerk_id == user.id {
+      result.code == saved?.expose_code()
+    } else {
+      result.code is none
+    }
   }
 
   visit = access.visit(db, user, id)
@@ -100,7 +104,6 @@ export mutation record(edit db: State, edit tx: Tx, purpose: Purpose) -> Text {
 
   // The code comes from an id of its own, since managers are shown the visit's.
   (id, code) = (tx.new_id(), codes.from_id(tx.new_id()))
-  visit = Visit { clerk_id: tx.user_id, at: tx.now, purpose, first_purpose: purpose, code }
-  db.visits.insert(id, visit)
+  db.visits.insert(id, Visit(tx.user_id, tx.now, purpose, code))
   id
 }

@@ -47,14 +47,27 @@ pub fn Workload.add(edit self, purpose: Purpose, more: Tally) {
 }
 
 pub fn Workload.total_for(self, purposes: [Purpose]) -> Tally {
+  claim result.visits == purposes.sum(purpose => Int(@tally(purpose).visits))
+  claim result.ratings == purposes.sum(purpose => Int(@tally(purpose).ratings))
+  claim result.stars == purposes.sum(purpose => Int(@tally(purpose).stars))
+
   var total = Tally {}
   for purpose in purposes { total = total.plus(@tally(purpose)) }
   total
 }
 
-pub fn Workload.total(self) -> Tally { @total_for(Purpose.all) }
+pub fn Workload.total(self) -> Tally {
+  claim result.ratings == all_ratings(self) and result.stars == all_stars(self)
 
-pub fn Workload.raw_score(self) -> Score? { @total().average() }
+  @total_for(Purpose.all)
+}
+
+pub fn Workload.raw_score(self) -> Score? {
+  claim (result is none) == (all_ratings(self) == 0)
+  claim if result is some(score) { score == plain_average(self) }
+
+  @total().average()
+}
 
 // What this clerk would have scored with the store's mix of the compared purposes.
 pub fn Workload.adjusted_score(self, store: Workload, compared: [Purpose]) -> Score? {
@@ -62,11 +75,7 @@ pub fn Workload.adjusted_score(self, store: Workload, compared: [Purpose]) -> Sc
     == (compared.sum(purpose => Int(store.tally(purpose).visits)) > 0
       and every purpose in compared { @tally(purpose).ratings > 0 })
 
-  claim if result is some(score) {
-    whole = compared.sum(purpose => Int(store.tally(purpose).visits)) * 10_000_000
-    score
-      == (2 * compared.sum(purpose => earned(self, store, purpose)) + whole).floor_div(2 * whole)
-  }
+  claim if result is some(score) { score == weighted_average(self, store, compared) }
 
   visits = compared.sum(purpose => Int(store.tally(purpose).visits))
   if visits <= 0 or compared.any(purpose => @tally(purpose).ratings == 0) { return none }
@@ -81,6 +90,32 @@ fn Workload.stars_for(self, store: Workload, purpose: Purpose) -> Int {
 }
 
 // ## What's proved about the scores
+
+pub spec fn all_ratings(clerk: Workload) -> Int {
+  Purpose.all.sum(purpose => Int(clerk.tally(purpose).ratings))
+}
+
+spec fn all_stars(clerk: Workload) -> Int {
+  Purpose.all.sum(purpose => Int(clerk.tally(purpose).stars))
+}
+
+// These two averages are in hundredths of a star, with halves going up.
+pub spec fn plain_average(clerk: Workload) -> Int {
+  opaque
+
+  claim result >= 0
+
+  count = all_ratings(clerk)
+  if count <= 0 { 0 } else { (200 * all_stars(clerk) + count).floor_div(2 * count) }
+}
+
+pub spec fn weighted_average(clerk: Workload, store: Workload, compared: [Purpose]) -> Int {
+  opaque
+
+  whole = compared.sum(purpose => Int(store.tally(purpose).visits)) * 10_000_000
+  if whole <= 0 { return 0 }
+  (2 * compared.sum(purpose => earned(clerk, store, purpose)) + whole).floor_div(2 * whole)
+}
 
 spec fn billionths(tally: Tally) -> Int {
   if tally.ratings == 0 { 0 } else { (tally.stars * billion + tally.ratings - 1) / tally.ratings }
@@ -113,6 +148,53 @@ pub proof fn workload_never_puts_a_better_clerk_behind(
   }
 
   sum_le(compared, purpose => earned(b, store, purpose), purpose => earned(a, store, purpose))
+}
+
+// Whatever the store's mix, it never scores a clerk below their worst average, or above their best.
+pub proof fn adjusting_stays_within_a_clerks_averages(
+  clerk: Workload,
+  store: Workload,
+  compared: [Purpose],
+  low: Score,
+  high: Score,
+) {
+  require every purpose in compared { averages_between(clerk.tally(purpose), low, high) }
+  require compared.sum(purpose => Int(store.tally(purpose).visits)) > 0
+  claim low <= weighted_average(clerk, store, compared) <= high
+
+  prove every purpose in compared {
+    low * 10_000_000 <= billionths(clerk.tally(purpose)) <= high * 10_000_000
+  } by {
+    rounding_keeps_bounds(clerk.tally(purpose), low, high)
+  }
+
+  weighting_keeps_bounds(clerk, store, compared, low * 10_000_000, high * 10_000_000)
+}
+
+spec fn averages_between(tally: Tally, low: Int, high: Int) -> Bool {
+  tally.ratings > 0 and low * tally.ratings <= 100 * tally.stars <= high * tally.ratings
+}
+
+proof fn rounding_keeps_bounds(tally: Tally, low: Int, high: Int) {
+  require averages_between(tally, low, high)
+  claim low * 10_000_000 <= billionths(tally) <= high * 10_000_000
+}
+
+proof fn weighting_keeps_bounds(
+  clerk: Workload,
+  store: Workload,
+  compared: [Purpose],
+  low: Int,
+  high: Int,
+) {
+  require every purpose in compared { low <= billionths(clerk.tally(purpose)) <= high }
+
+  spec visits = compared.sum(purpose => Int(store.tally(purpose).visits))
+  claim low * visits <= compared.sum(purpose => earned(clerk, store, purpose)) <= high * visits
+
+  if compared.size > 0 {
+    weighting_keeps_bounds(clerk, store, compared[..compared.size - 1], low, high)
+  }
 }
 
 proof fn rounding_keeps_order(a: Tally, b: Tally) {

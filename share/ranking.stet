@@ -11,6 +11,8 @@ pub fn compared_purposes(ranked: [Workload]) -> List<Purpose> {
       == (ranked.size > 0 and every clerk in ranked { clerk.tally(purpose).ratings > 0 })
   }
 
+  claim every purpose: Purpose { result.count_of(purpose) <= 1 }
+
   if ranked.is_empty() { return [] }
   Purpose.all.filter(purpose => ranked.all(clerk => clerk.tally(purpose).ratings > 0))
 }
@@ -28,23 +30,9 @@ pub data Standing { raw: Placing, adjusted: Placing? }
 
 // Where a clerk stands among `ranked`, which includes them. It's none if they have no ratings.
 pub fn standing(clerk: Workload, ranked: [Workload], store: Workload) -> Standing? {
-  spec common = compared_purposes(ranked)
   claim (result is none) == (all_ratings(clerk) == 0)
   claim if result is some(found) {
-    found.raw.score == plain_average(clerk)
-      and found.raw.place == 1 + ranked.count(other => plain_average(other) > found.raw.score)
-  }
-
-  claim if result is some(found) {
-    (found.adjusted is not none)
-      == (common.sum(purpose => Int(store.tally(purpose).visits)) > 0
-        and every purpose in common { clerk.tally(purpose).ratings > 0 })
-  }
-
-  claim if result?.adjusted is some(adjusted) {
-    adjusted.score == weighted_average(clerk, store, common)
-      and adjusted.place
-        == 1 + ranked.count(other => weighted_average(other, store, common) > adjusted.score)
+    found.is_right(clerk, ranked, store, compared_purposes(ranked))
   }
 
   compared = compared_purposes(ranked)
@@ -59,4 +47,26 @@ fn placing(clerk: Workload, ranked: [Workload], score_of: fn(Workload) -> Score?
   score = try score_of(clerk)
   ahead = ranked.count(other => score_of(other) is some(theirs) and theirs > score)
   Placing { score, place: 1 + ahead }
+}
+
+// Each place is one more than the number of ranked clerks who scored higher.
+pub spec fn Standing.is_right(
+  self,
+  clerk: Workload,
+  ranked: [Workload],
+  store: Workload,
+  compared: [Purpose],
+) -> Bool {
+  opaque
+
+  can_be_adjusted = compared.sum(purpose => Int(store.tally(purpose).visits)) > 0
+    and every purpose in compared { clerk.tally(purpose).ratings > 0 }
+
+  @raw.score == plain_average(clerk)
+    and @raw.place == 1 + ranked.count(other => plain_average(other) > @raw.score)
+    and (@adjusted is not none) == can_be_adjusted
+    and if @adjusted is some(own) {
+      own.score == weighted_average(clerk, store, compared)
+        and own.place == 1 + ranked.count(it => weighted_average(it, store, compared) > own.score)
+    }
 }

@@ -10,6 +10,7 @@ import ./codes
 import ./reports { Report }
 import ./roles { Role }
 import ./state { Rating, State, Visit }
+import ../share/purposes { Purpose }
 
 pub fn is_manager(user: User) -> Bool { user.role >= Role.manager.rank() }
 
@@ -35,8 +36,17 @@ pub fn visits_in(db: State, user: User, month: YearMonth) -> List<(Text, Visit)>
         and is_clerk_or_manager(user, saved.clerk_id))
   }
 
-  all_visits = db.visits.all_with_key(it => it.month, month.first_day()).reversed().to_list()
-  all_visits.filter(((_, visit)) => may_see(user.id, user.role, visit.clerk_id))
+  all_visits_in(db, month).filter(((_, visit)) => may_see(user.id, user.role, visit.clerk_id))
+}
+
+fn all_visits_in(db: State, month: YearMonth) -> List<(Text, Visit)> {
+  claim every (id, listed) in result { db.visits.row(id) == listed }
+  claim every id: Text {
+    is_in_month = db.visits.row(id) is some(saved) and korea.month(saved.at) == month
+    result.count(it => it.0 == id) == if is_in_month { 1 } else { 0 }
+  }
+
+  db.visits.all_with_key(it => it.month, month.first_day()).reversed().to_list()
 }
 
 // A colleague's visit gets the same answer as one that doesn't exist.
@@ -119,23 +129,79 @@ pub fn check_sees_standings(user: User) {
 // that the user may not see.
 pub fn report(db: State, user: User, month: YearMonth) -> Report {
   claim every clerk in result.clerks { clerk.id == user.id or user.role >= Role.manager.rank() }
+  claim result.clerks
+    == whole_report(db, month).clerks.filter(clerk => is_clerk_or_manager(user, clerk.id))
 
-  whole = reports.report(db, month, workloads_by_clerk(db, month))
+  // Everyone gets the same yardstick, so it mustn't carry anyone's ratings.
+  claim result.yardstick == whole_report(db, month).yardstick
+  claim result.yardstick.has_no_ratings()
+
+  whole = whole_report(db, month)
   Report { ..whole, clerks: whole.clerks.filter(clerk => may_see(user.id, user.role, clerk.id)) }
 }
 
-fn workloads_by_clerk(db: State, month: YearMonth) -> Map<Text, Workload> {
+fn whole_report(db: State, month: YearMonth) -> Report {
+  spec saved = all_visits_in(db, month)
+  claim result.yardstick.month == month and result.is_fair()
+  claim every id: Text {
+    result.clerks.count(clerk => clerk.id == id)
+      == if saved.any(it => it.1.clerk_id == id) { 1 } else { 0 }
+  }
+
+  claim every clerk in result.clerks {
+    adds_up(clerk.workload, db, saved, clerk.id)
+      and clerk.set_aside_for == db.set_asides.row((month.first_day(), clerk.id))
+  }
+
+  // A purpose with no weight would be left out of the scores without being named.
+  claim every purpose in result.yardstick.compared {
+    result.yardstick.mix.tally(purpose).visits > 0
+  }
+
+  reports.report(db, month, workloads_by_clerk(db, all_visits_in(db, month)))
+}
+
+fn workloads_by_clerk(db: State, visits: [(Text, Visit)]) -> Map<Text, Workload> {
+  claim every id: Text { result.has(id) == visits.any(it => it.1.clerk_id == id) }
+  claim every id, workload in result { adds_up(workload, db, visits, id) }
+
   var by_clerk = Map<Text, Workload>()
-  for row in db.visits.all_with_key(it => it.month, month.first_day()) {
-    recorded = row.value()
-    var tally = Tally { visits: 1 }
-    if db.ratings.get(row.key()) is some(stored)
-        and stored.read(private_rows.read_as(stored.owner)) is some(given) {
-      tally = Tally { visits: 1, ratings: 1, stars: given.stars }
+  for done, (id, recorded) in visits {
+    invariant every clerk_id: Text {
+      by_clerk.has(clerk_id) == visits[..done].any(it => it.1.clerk_id == clerk_id)
     }
 
-    by_clerk.get_or_insert(recorded.clerk_id, Workload {}).add(recorded.purpose, tally)
+    invariant every clerk_id: Text {
+      adds_up(by_clerk.get(clerk_id) else Workload {}, db, visits[..done], clerk_id)
+    }
+
+    by_clerk.get_or_insert(recorded.clerk_id, Workload {}).add(recorded.purpose, tally_of(db, id))
   }
 
   by_clerk
+}
+
+fn tally_of(db: State, visit_id: Str) -> Tally {
+  claim result.visits == 1
+  claim if db.ratings.row(visit_id) is some(saved) {
+    result.ratings == 1 and every given: Rating {
+      if saved == Private(saved.owner, given) { result.stars == given.stars }
+    }
+  } else {
+    result.ratings == 0 and result.stars == 0
+  }
+
+  stored = db.ratings.get(visit_id) else return Tally { visits: 1 }
+  given = stored.read(private_rows.read_as(stored.owner)) else never
+  Tally { visits: 1, ratings: 1, stars: given.stars }
+}
+
+// For each purpose, the workload has the totals of that clerk's visits, and of nobody else's.
+spec fn adds_up(workload: Workload, db: State, visits: [(Text, Visit)], clerk_id: Str) -> Bool {
+  every purpose: Purpose {
+    own = visits.filter(it => it.1.clerk_id == clerk_id and it.1.purpose == purpose)
+    workload.tally(purpose).visits == own.size
+      and workload.tally(purpose).ratings == own.sum(it => Int(tally_of(db, it.0).ratings))
+      and workload.tally(purpose).stars == own.sum(it => Int(tally_of(db, it.0).stars))
+  }
 }

@@ -95,18 +95,25 @@ fn store_mix(all_workloads: [Workload]) -> Workload {
 
 pub spec fn Report.is_fair(self) -> Bool {
   @weighs_by_everyones_visits()
+    and @yardstick.has_no_ratings()
     and @ranks_those_who_qualify()
     and @compares_what_they_all_have()
     and @scores_them_all_alike()
 }
 
-// The mix counts every clerk's visits, whether or not they're ranked, and has no ratings or stars.
+// The mix counts every clerk's visits, whether or not they're ranked.
 spec fn Report.weighs_by_everyones_visits(self) -> Bool {
   every purpose: Purpose {
-    weight = @yardstick.mix.tally(purpose)
-    weight.visits == @clerks.sum(clerk => Int(clerk.workload.tally(purpose).visits))
-      and weight.ratings == 0
-      and weight.stars == 0
+    @yardstick.mix.tally(purpose).visits
+      == @clerks.sum(clerk => Int(clerk.workload.tally(purpose).visits))
+  }
+}
+
+pub spec fn Yardstick.has_no_ratings(self) -> Bool {
+  // Every clerk would be sent a new field too, so one won't compile until it's listed here.
+  Yardstick { mix, month: _, compared: _, ranked_count: _ } = self
+  every purpose: Purpose {
+    mix.tally(purpose) is Tally { visits: _, ratings: 0, stars: 0 }
   }
 }
 

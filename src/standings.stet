@@ -6,6 +6,7 @@ import ../share/workloads { Workload }
 import ./access
 import ./account
 import ./reports
+import ./roles { Role }
 import ./state { State }
 
 pub type ClerkResults = reports.ClerkResults
@@ -15,15 +16,27 @@ pub type Yardstick = reports.Yardstick
 pub data Results { yardstick: Yardstick, clerk: ClerkResults }
 
 export query everyone(user: User, now: Now, db: State, month: YearMonth?) -> Report {
+  claim succeeds == (user.role >= Role.manager.rank())
+  claim if succeeds {
+    result == access.report(db, user, month else korea.month(now))
+  }
+
   access.check_sees_standings(user)
   access.report(db, user, month else korea.month(now))
 }
 
 export query mine(user: User, now: Now, db: State, month: YearMonth?) -> Results {
+  claim succeeds and result.are_from(access.report(db, user, month else korea.month(now)), user.id)
+
   results(db, user, user.id, month else korea.month(now))
 }
 
 export query of_clerk(user: User, now: Now, db: State, id: Text, month: YearMonth?) -> Results {
+  claim succeeds == (user.role >= Role.manager.rank() and db.names.row(id) is not none)
+  claim if succeeds {
+    result.are_from(access.report(db, user, month else korea.month(now)), id)
+  }
+
   access.check_sees_standings(user)
   account.check_exists(db, id)
   results(db, user, id, month else korea.month(now))
@@ -38,4 +51,15 @@ fn results(db: State, user: User, clerk_id: Str, month: YearMonth) -> Results {
     yardstick: report.yardstick,
     clerk: found else reports.unranked(db, month, clerk_id, Workload {}),
   }
+}
+
+// These have the report's yardstick and that clerk's row of it, or an empty row if they have none.
+spec fn Results.are_from(self, report: Report, clerk_id: Str) -> Bool {
+  @yardstick == report.yardstick
+    and @clerk.id == clerk_id
+    and if report.clerks.any(row => row.id == clerk_id) {
+      report.clerks.has(@clerk)
+    } else {
+      @clerk.workload == Workload {} and @clerk.standing is none
+    }
 }

@@ -6,6 +6,7 @@ import ./main { play }
 import ./people { hired, invited }
 import ./ratings { giving, serve }
 import ./standings { work }
+import ./set_asides
 
 // This fails if a clerk can see or change what's another's, or use what's only for managers. It
 // finds each export by itself.
@@ -52,6 +53,30 @@ test "a clerk can't tell how a ranked colleague was rated" with scenarios {
       outsiders: [bo, anonymous()],
       () => anonymous().post_call(giving(shown, 1, "Rude")),
       () => anonymous().post_call(giving(shown, 5, "Kind")),
+    )
+  })
+}
+
+test "a clerk can't tell whether an unranked colleague was rated at all" with scenarios {
+  set_time_limit(5m)
+  two_worlds.run(play, worlds => {
+    (ann, bo) = (hired("ann"), hired("bo"))
+    (_, shown) = serve(ann, :repair)
+    _ = worlds.secretly(owner: ann, outsiders: [bo], () => anonymous().post_call(giving(shown, 1)))
+  })
+}
+
+test "a clerk can't tell why a colleague was set aside" with scenarios {
+  set_time_limit(5m)
+  two_worlds.run(play, worlds => {
+    ((ann, ann_id), bo, manager) = (invited("ann"), hired("bo"), signed_in("manager"))
+    month = manager.send(Server.standings.this_month())
+    work(ann, :repair, "-")
+    _ = worlds.secretly_either(
+      owner: ann,
+      outsiders: [bo, anonymous()],
+      () => manager.post_call(Server.set_asides.add(ann_id, month, "Ill")),
+      () => manager.post_call(Server.set_asides.add(ann_id, month, "Suspended")),
     )
   })
 }

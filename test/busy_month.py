@@ -11,22 +11,29 @@ import subprocess
 import tempfile
 import time
 import uuid
+from collections import Counter
 from concurrent.futures import ThreadPoolExecutor
+from contextlib import contextmanager
 from datetime import datetime, timedelta
 from fractions import Fraction
 from pathlib import Path
 from typing import NamedTuple
 
 PURPOSES = ["new_phone", "plan_change", "setup_help", "repair", "billing_dispute", "cancellation"]
-CLERKS = [f"clerk{number}" for number in range(8)]
+REGULARS = [f"clerk{number}" for number in range(8)]
+TRAINEE = "trainee"  # Only sells phones, so nothing else is compared unless they're set aside.
+NEWCOMER = "newcomer"  # Has too few ratings to be ranked.
+CLERKS = [*REGULARS, TRAINEE, NEWCOMER]
 VISITS_EACH = 500
 PASSWORD = "a long test password"
 
 
 class Visit(NamedTuple):
+    id: str
     month: str
     clerk: str
     purpose: str
+    first_purpose: str
     stars: int  # This is 0 if the visit wasn't rated.
 
 
@@ -69,20 +76,49 @@ def hire_everyone(manager, log):
         Client().call("reset/set_password", code=code, password=PASSWORD)
 
 
-def work(name):
-    clerk, customer, chance, visits = Client(name), Client(), random.Random(name), []
+def purposes_for(name, chance):
+    if name == TRAINEE:
+        return ["new_phone"] * 40
+    if name == NEWCOMER:
+        return ["repair"] * 9
     weights = [chance.randint(1, 9) for _ in PURPOSES]
-    if name == CLERKS[0]:
-        weights[-1] = 0  # So cancellations have to be left out.
-    for purpose in chance.choices(PURPOSES, weights, k=VISITS_EACH):
-        code = clerk.call("visits/details", id=clerk.call("visits/record", purpose=purpose))["code"]
+    if name == REGULARS[0]:
+        weights[-1] = 0  # So cancellations are left out whenever this clerk is ranked.
+    return chance.choices(PURPOSES, weights, k=VISITS_EACH)
+
+
+def work(name, manager, seed):
+    """Serves one clerk's customers, and returns the visits that should count."""
+    clerk, customer, chance, visits = Client(name), Client(), random.Random(name + seed), []
+    for purpose in purposes_for(name, chance):
+        first_purpose = chance.choice(PURPOSES) if chance.random() < 0.1 else purpose
+        visit_id = clerk.call("visits/record", purpose=first_purpose)
+        if first_purpose != purpose:
+            chance.choice([clerk, manager]).call(
+                "corrections/change_purpose", id=visit_id, seen=first_purpose, purpose=purpose
+            )
+        if chance.random() < 0.05:
+            manager.call("corrections/remove", id=visit_id, seen=purpose)
+            continue
+
+        code = clerk.call("visits/details", id=visit_id)["code"]
         ticket = customer.call("ratings/look_up", code=code)["open"]
         stars = min(5, chance.randint(0, 8 - PURPOSES.index(purpose)))
         if stars:
             customer.call("ratings/rate", seen=ticket, stars=stars, comment="가" * 500)
         in_korea = datetime.fromisoformat(ticket["at"][:19]) + timedelta(hours=9)
-        visits.append(Visit(f"{in_korea:%Y-%m}", name, purpose, stars))
+        visits.append(Visit(visit_id, f"{in_korea:%Y-%m}", name, purpose, first_purpose, stars))
     return visits
+
+
+def work_a_month(manager, clerk_set_aside):
+    """Returns the visits that should count, and the month and name of whoever was set aside."""
+    month = manager.call("standings/this_month")
+    ids = {person["name"]: person["id"] for person in manager.call("people/list")}
+    manager.call("set_asides/add", clerk_id=ids[clerk_set_aside], month=month, reason="Training")
+    with ThreadPoolExecutor(len(CLERKS)) as pool:
+        by_clerk = pool.map(lambda name: work(name, manager, seed=clerk_set_aside), CLERKS)
+    return [visit for own in by_clerk for visit in own], (month, clerk_set_aside)
 
 
 def average(visits):
@@ -95,10 +131,7 @@ def placings(scores):
     return {name: {"score": it, "place": best_first.index(it) + 1} for name, it in rounded.items()}
 
 
-def expected_standings(visits):
-    rated = {name: [it for it in visits if it.clerk == name and it.stars] for name in CLERKS}
-    ranked = {name: own for name, own in rated.items() if len(own) >= 10}
-    shared = set(PURPOSES).intersection(*({it.purpose for it in own} for own in ranked.values()))
+def expected_standings(visits, ranked, shared):
     customers = [visit.purpose for visit in visits if visit.purpose in shared]
 
     def with_every_customer(own):
@@ -106,36 +139,78 @@ def expected_standings(visits):
         return sum(usual[purpose] for purpose in customers) / len(customers)
 
     raw = placings({name: average(own) for name, own in ranked.items()})
+    if not shared:
+        return {name: {"raw": raw[name]} for name in ranked}
     adjusted = placings({name: with_every_customer(own) for name, own in ranked.items()})
     return {name: {"raw": raw[name], "adjusted": adjusted[name]} for name in ranked}
 
 
-def check(log):
-    manager = eventually(lambda: Client("manager"))
-    hire_everyone(manager, log)
-    with ThreadPoolExecutor(len(CLERKS)) as pool:
-        visits = [visit for own in pool.map(work, CLERKS) for visit in own]
+def check_report(report, month, visits, set_asides):
+    names = {visit.clerk for visit in visits}
+    rated = {name: [it for it in visits if it.clerk == name and it.stars] for name in names}
+    ranked = {
+        name: own for name, own in rated.items()
+        if len(own) >= 10 and (month, name) not in set_asides
+    }
+    shared = [
+        purpose for purpose in PURPOSES
+        if ranked and all(purpose in {it.purpose for it in own} for own in ranked.values())
+    ]
+    counts = Counter(visit.purpose for visit in visits)
+    mix = {"tallies": [{"visits": counts[it], "ratings": 0, "stars": 0} for it in PURPOSES]}
+    yardstick = {"month": month, "mix": mix, "compared": shared, "ranked_count": len(ranked)}
+    assert report["yardstick"] == yardstick, (report["yardstick"], yardstick)
 
-    # There are two months if this runs over a month's end.
-    for month in {visit.month for visit in visits}:
-        in_month = [visit for visit in visits if visit.month == month]
-        clerks = manager.call("standings/everyone", month=month)["clerks"]
-        standings = {clerk["name"]: clerk["standing"] for clerk in clerks if clerk.get("standing")}
-        assert standings == expected_standings(in_month), standings
-        assert len(manager.call("visits/log", month=month)["visits"]) == len(in_month)
+    standings = {clerk["name"]: clerk.get("standing") for clerk in report["clerks"]}
+    expected = dict.fromkeys(names) | expected_standings(visits, ranked, shared)
+    assert standings == expected, (standings, expected)
 
 
-with tempfile.TemporaryDirectory() as folder:
-    log_path = Path(folder, "server.log")
+def logged_visits(client, month):
+    return sorted(
+        Visit(
+            row["id"], month, row["clerk"], row["purpose"],
+            row.get("corrected_from", row["purpose"]), row.get("stars", 0),
+        )
+        for row in client.call("visits/log", month=month)["visits"]
+    )
+
+
+def check_month(manager, month, visits, set_asides):
+    report = manager.call("standings/everyone", month=month)
+    check_report(report, month, visits, set_asides)
+    assert logged_visits(manager, month) == sorted(visits)
+    for row in report["clerks"]:
+        clerk = Client(row["name"])
+        results = clerk.call("standings/mine", month=month)
+        assert results == {"yardstick": report["yardstick"], "clerk": row}, results
+        assert logged_visits(clerk, month) == sorted(it for it in visits if it.clerk == row["name"])
+
+
+@contextmanager
+def serving(program, folder):
+    """Runs a server on the folder's data, and gives a client who is signed in as its manager."""
     settings = dict(
         os.environ, ADMIN_EMAIL="manager@example.com", ADMIN_PASSWORD=PASSWORD, SMTP="log"
     )
-    with log_path.open("w") as output:
-        server = subprocess.Popen(
-            [os.environ["PROGRAM"]], cwd=folder, env=settings, stdout=output, stderr=output
-        )
+    with (folder / "server.log").open("w") as output:
+        server = subprocess.Popen([program], cwd=folder, env=settings, stdout=output, stderr=output)
     try:
-        check(log_path)
+        yield eventually(lambda: Client("manager"))
     finally:
         server.terminate()
         server.wait()
+
+
+def check(folder):
+    with serving(os.environ["PROGRAM"], folder) as manager:
+        hire_everyone(manager, folder / "server.log")
+        visits, set_aside = work_a_month(manager, TRAINEE)
+
+        # There are two months if this runs over a month's end.
+        for month in {visit.month for visit in visits}:
+            check_month(manager, month, [it for it in visits if it.month == month], [set_aside])
+
+
+with tempfile.TemporaryDirectory() as temporary:
+    check(Path(temporary))

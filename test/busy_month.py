@@ -1,12 +1,13 @@
 #!/usr/bin/env python3
-"""Puts a large store's month through the built server, with every clerk working at once, and
-compares the standings with ones that are worked out here in exact fractions."""
+"""Puts two of a large store's months through the built server, with every clerk working at once,
+and compares the standings with ones that are worked out here in exact fractions."""
 import http.client
 import json
 import math
 import os
 import random
 import re
+import shutil
 import subprocess
 import tempfile
 import time
@@ -26,6 +27,19 @@ NEWCOMER = "newcomer"  # Has too few ratings to be ranked.
 CLERKS = [*REGULARS, TRAINEE, NEWCOMER]
 VISITS_EACH = 500
 PASSWORD = "a long test password"
+
+LAST_MONTHS_MAIN = """
+data LastMonth {}
+
+LastMonth is Clock {
+  fn now(self) -> Moment { Clock.now() - 24h * 31 }
+  forward monotonic, monotonic_micros
+}
+
+fn main() {
+  with Clock = LastMonth {} { real_main() }
+}
+"""
 
 
 class Visit(NamedTuple):
@@ -202,14 +216,31 @@ def serving(program, folder):
         server.wait()
 
 
-def check(folder):
-    with serving(os.environ["PROGRAM"], folder) as manager:
-        hire_everyone(manager, folder / "server.log")
-        visits, set_aside = work_a_month(manager, TRAINEE)
+def build_last_months_server(folder):
+    """Builds a copy of the server whose clock is 31 days behind. The real one has no such setting,
+    since nobody may record a visit for another time."""
+    project, copy = Path(__file__).resolve().parent.parent, folder / "last_month"
+    for name in ["src", "share", "site", "saved"]:
+        shutil.copytree(project / name, copy / name, ignore=shutil.ignore_patterns("tmp"))
+    shutil.copy(project / "package.stet", copy)
+    main = copy / "src/main.stet"
+    main.write_text(main.read_text().replace("fn main()", "fn real_main()") + LAST_MONTHS_MAIN)
+    subprocess.run(["stet", "build", "--dev"], cwd=copy, check=True)
+    return copy / "tmp/main"
 
-        # There are two months if this runs over a month's end.
-        for month in {visit.month for visit in visits}:
-            check_month(manager, month, [it for it in visits if it.month == month], [set_aside])
+
+def check(folder):
+    with serving(build_last_months_server(folder), folder) as manager:
+        hire_everyone(manager, folder / "server.log")
+        earlier_visits, earlier_set_aside = work_a_month(manager, TRAINEE)
+
+    with serving(os.environ["PROGRAM"], folder) as manager:
+        later_visits, later_set_aside = work_a_month(manager, REGULARS[0])
+        visits, set_asides = earlier_visits + later_visits, [earlier_set_aside, later_set_aside]
+        months = {visit.month for visit in visits}
+        assert len(months) >= 2, months  # There's a third if this runs over a month's end.
+        for month in months:
+            check_month(manager, month, [it for it in visits if it.month == month], set_asides)
 
 
 with tempfile.TemporaryDirectory() as temporary:

@@ -90,6 +90,19 @@ test "when a rating and a change race, just one of them wins" {
   })
 }
 
+test "when a rating and a removal race, just one of them wins" {
+  play(() => {
+    (manager, (id, shown)) = (signed_in("manager"), serve(hired("ann"), :repair))
+    replies = simulate(only: [], () => tasks.map_index(2, i => {
+      if i == 0 { manager.post_call(removing(id)) } else { anonymous().post_call(giving(shown, 1)) }
+    }))
+
+    expect replies.count(reply => reply.status() == 200) == 1
+    kept = manager.send(Server.visits.log(none)).visits.map(visit => visit.stars)
+    if replies[0].status() == 200 { expect kept.is_empty() } else { expect kept == [some(1)] }
+  })
+}
+
 test "a change is refused from a colleague, from a screen that's behind, and after three days" {
   play(() => {
     (ann, bo, manager) = (hired("ann"), hired("bo"), signed_in("manager"))

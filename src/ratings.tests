@@ -1,3 +1,4 @@
+import json
 import tasks
 import test_tabs { css, open_tab }
 import server/scenarios { TestClient, anonymous, becomes_true, checkpoint, wait }
@@ -74,6 +75,22 @@ test "a customer's mistakes are explained, and save nothing" with test_tabs {
     expect ann.send(Server.visits.details(id)).visit.status is :open
     expect anonymous().send(giving(Ticket { ..shown, code: "AAA" }, 5)) fails e
       and e.message == "No visit has that code."
+  })
+}
+
+test "the server takes 1 to 5 stars and no others, whatever the page allows" {
+  play(() => {
+    (ann, stars) = (hired("ann"), each(-1, 0, 1, 5, 6))
+    (id, shown) = serve(ann, :repair)
+    seen = anonymous().post_call(Server.ratings.look_up(shown.code)).json_at("open")
+    body = json.merged(json.fill(`{"stars": ?, "comment": ""}`, stars), `{"seen": ` + seen + "}")
+    status = anonymous().post("/_calls/ratings/rate", body).status()
+    saved = ann.send(Server.visits.details(id)).visit.stars
+    if stars is 1..=5 {
+      expect status == 200 and saved == stars
+    } else {
+      expect status == 400 and saved is none
+    }
   })
 }
 

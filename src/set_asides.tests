@@ -23,6 +23,11 @@ test "setting a clerk aside brings back a purpose that they lacked, until it's u
     expect ann.open_tab("/results").is_visible("Set aside for this month: In training")
     office.click("Standings")
     expect office.texts(css(".unranked small"))[0] == "Set aside: In training"
+    expect office.texts(css(".left-out li")) == [
+      "Plan change Nobody came in for this.",
+      "Setup help Nobody came in for this.",
+      "Repair No ratings for Bo.",
+    ]
 
     office.click("Ann")
     office.click("Stop setting aside")

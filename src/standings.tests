@@ -1,3 +1,4 @@
+import calls { Edit }
 import test_tabs { BrowserTab, css }
 import server/scenarios { TestClient, anonymous, becomes_true, kill, start, wait }
 import ../share/purposes { Purpose }
@@ -5,6 +6,7 @@ import ./account { signed_in }
 import ./main { play }
 import ./people { hired, invited }
 import ./ratings { giving, serve }
+import ./visits
 
 with scenarios
 
@@ -78,6 +80,29 @@ test "a month ends at midnight in Korea, and a late rating goes with its visit" 
     expect report_for().clerks[0].workload.raw_score() == 500
     expect report_for(YearMonth { year: 2027, month: 3 }).clerks[0].workload.raw_score() == 200
     expect report_for(YearMonth { year: 9999, month: 12 }).clerks.is_empty()
+  })
+}
+
+test "a clerk who has left stays in the standings, and namesakes aren't merged" {
+  play(() => {
+    ((ann, ann_id), (bo, bo_id), manager) = (invited("Ann"), invited("Bo"), signed_in("manager"))
+    work(ann, :repair, "5555555555")
+    work(bo, :repair, "2222222222")
+    manager.send(Server.people.set_disabled(ann_id, true))
+    _ = manager.send(Server.people.rename(bo_id, Edit.of("Bo", "Ann")))
+    expect adjusted_scores().sorted() == [("Ann", 200), ("Ann", 500)]
+    expect bo.send(Server.standings.mine(none)).clerk.standing?.raw.score == 200
+  })
+}
+
+test "a manager who is made a clerk stops seeing colleagues' ratings at once" {
+  play(() => {
+    (bo, bo_id) = invited("bo", :manager)
+    work(hired("ann"), :repair, "4")
+    expect bo.send(Server.visits.log(none)).visits[0].stars == 4
+    signed_in("manager").send(Server.people.set_role(bo_id, :clerk))
+    expect bo.send(Server.visits.log(none)).visits.is_empty()
+    expect bo.send(Server.standings.everyone(none)) fails e and e.kind is :forbidden
   })
 }
 

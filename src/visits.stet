@@ -53,6 +53,12 @@ spec fn is_theirs_and_as_saved(db: State, user: User, shown: ListedVisit) -> Boo
 // The user's own visits of today, newest first.
 export query today(user: User, now: Now, db: State) -> List<ListedVisit> {
   claim succeeds and every row in result { is_theirs_and_as_saved(db, user, row) }
+  claim succeeds and every id: Text {
+    result.any(row => row.id == id)
+      == (db.visits.row(id) is some(saved)
+        and saved.clerk_id == user.id
+        and korea.date(saved.at) == korea.date(now))
+  }
 
   access.visits_in(db, user, korea.month(now))
     .filter(((_, visit)) => visit.clerk_id == user.id and korea.date(visit.at) == korea.date(now))

@@ -147,6 +147,7 @@ pub proof fn workload_never_puts_a_better_clerk_behind(
     rounding_keeps_order(a.tally(purpose), b.tally(purpose))
   }
 
+  // So the totals are in the same order, and both are divided by the same number of visits.
   sum_le(compared, purpose => earned(b, store, purpose), purpose => earned(a, store, purpose))
 }
 
@@ -162,22 +163,11 @@ pub proof fn adjusting_stays_within_a_clerks_averages(
   require compared.sum(purpose => Int(store.tally(purpose).visits)) > 0
   claim low <= weighted_average(clerk, store, compared) <= high
 
-  prove every purpose in compared {
-    low * 10_000_000 <= billionths(clerk.tally(purpose)) <= high * 10_000_000
-  } by {
-    rounding_keeps_bounds(clerk.tally(purpose), low, high)
-  }
-
   weighting_keeps_bounds(clerk, store, compared, low * 10_000_000, high * 10_000_000)
 }
 
 spec fn averages_between(tally: Tally, low: Int, high: Int) -> Bool {
   tally.ratings > 0 and low * tally.ratings <= 100 * tally.stars <= high * tally.ratings
-}
-
-proof fn rounding_keeps_bounds(tally: Tally, low: Int, high: Int) {
-  require averages_between(tally, low, high)
-  claim low * 10_000_000 <= billionths(tally) <= high * 10_000_000
 }
 
 proof fn weighting_keeps_bounds(

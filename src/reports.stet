@@ -91,8 +91,8 @@ fn store_mix(all_workloads: [Workload]) -> Workload {
 }
 
 // ## What's proved about a report
-// These only use the report's own fields, which are what the screens show.
 
+// This only uses the report's own fields, which are what the screens show.
 pub spec fn Report.is_fair(self) -> Bool {
   @weighs_by_everyones_visits()
     and @yardstick.has_no_ratings()

@@ -51,6 +51,19 @@ test "only a manager sets a clerk aside, and only for the month that they name" 
   })
 }
 
+test "the form sets a clerk aside for the month that's on the screen" with test_tabs {
+  play(() => {
+    ann_id = invited("ann").1
+    office = signed_in("manager").open_tab("/standings/{ann_id}")
+    office.click("Previous month")
+    office.type("A reason, which they'll see", "Ill")
+    office.click("Set aside")
+    expect office.is_visible("February 2027") and office.is_visible("Set aside for this month: Ill")
+    office.click("Next month")
+    expect office.is_visible("Not ranked. That takes 10 more ratings in this month.")
+  })
+}
+
 test "a manager whose screen is behind can't replace or undo another's reason" {
   play(() => {
     (id, first, second) = (invited("ann").1, signed_in("manager"), invited("bo", :manager).0)

@@ -231,6 +231,35 @@ test "a clerk sees how far a hard workload moved them, and no colleague's name" 
   })
 }
 
+test "a clerk looks back at last month, and is told why each purpose was left out" with test_tabs {
+  play(() => {
+    _ = uneven_month()
+    wait(24h * 31)
+    tab = signed_in("Bo").open_tab("/results")
+    expect tab.is_visible("0 visits, 0 rated")
+    tab.click("Previous month")
+    expect tab.is_visible("13 visits, 12 rated")
+    expect tab.texts(css(".left-out li")) == [
+      "Plan change Nobody came in for this.",
+      "Setup help Nobody came in for this.",
+      "Repair Not every ranked clerk has a rating for it.",
+      "Cancellation Not every ranked clerk has a rating for it.",
+    ]
+  })
+}
+
+test "a clerk with no adjusted score is still shown every purpose as left out" with test_tabs {
+  play(() => {
+    ann = hired("Ann")
+    work(ann, :new_phone, "5555555555")
+    work(hired("Bo"), :repair, "3333333333")
+    tab = ann.open_tab("/results")
+    expect tab.texts(css(".stats dd")) == ["5.00", "1st of 2"]
+    expect tab.texts(css(".left-out strong"))
+      == ["New phone", "Plan change", "Setup help", "Repair", "Billing dispute", "Cancellation"]
+  })
+}
+
 test "the manager opens the results of a clerk whose workload was easy" with test_tabs {
   play(() => {
     _ = uneven_month()

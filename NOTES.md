@@ -5,6 +5,7 @@
 - **Who is a "ranked clerk"?** We chose anyone with at least 10 ratings in the month, unless the manager has set them aside.
 - **Is "the whole store's mix" all visits, or only rated ones?** We chose all of them, including those of clerks who aren't ranked. So a clerk who made up visits would shift the mix.
 - **Is a clerk's place part of their "own results"?** We chose yes, as in "2nd of 5". It tells them how many colleagues scored higher, but not who or by how much.
+- **May a clerk infer things from what they're measured by?** We chose yes, since their screen has to name what was left out. They learn the store's visits for each purpose, how many clerks are ranked, and which purposes are compared. With just two ranked clerks, that and their place tell each whether the other scored higher, and which of their own purposes the other has no rating for.
 
 ## Rules that always hold
 Who may see and do what:

@@ -15,29 +15,56 @@ NOTES.md has the rules, and the questions that are still open.
 
 Open http://127.0.0.1:8080, sign in as that manager, and invite clerks under People. `SMTP=log` prints their invitations. To play the customer, use a private window, since nobody who is signed in can rate. Standings appear once a clerk has 10 ratings, and until then "How it works" has a made-up store to try.
 
-To check a change, run `stet prove --thorough` and `stet test --thorough --scripts`. The tests need Node 22.15 or later, Chromium and Python 3.
+To check a change, run `stet prove --thorough` and `stet test --thorough --scripts`. The tests need Node 22.15 or later, Chromium, Python 3.9 or later, and `stet` on the PATH.
 
 Start reading at src/state.stet, which has the data and its rules, and src/access.stet, which says who may see what. The arithmetic is in share/, and the screens are in site/src/.
 
 ## What's proved
 
-For every mutation, including any that's added later:
+For every mutation, including any that's added later (src/state.stet):
 - A rated visit is never changed or removed, and nor is its rating.
 - Nobody who is signed in can rate. A rating is for its visit's clerk, and comes within 72 hours.
-- A visit keeps the clerk who recorded it, its time and its first purpose.
+- A visit keeps the clerk who recorded it, its time, its first purpose and its code.
 - Only its clerk or a manager changes a visit, and only within 72 hours. Only a manager removes one, or sets a clerk aside.
 
-For the functions that decide:
-- Given the ranked clerks, a purpose is compared exactly when they all have a rating for it, and every other purpose is listed as left out.
-- Given a clerk's totals and the store's mix, the adjusted score is the clerk's averages weighted by that mix. The averages are rounded to billionths, and the score to hundredths.
-- Under one mix, a clerk who does at least as well as another on every compared purpose never gets a lower adjusted score.
-- Only two functions can read a saved rating. One gives a clerk none but their own, and the other gives a clerk no row of results but their own.
+For today's mutations:
+- A rating is accepted exactly when its sender isn't signed in, their code is an open visit's, and that visit is still as they were shown it. It's saved with the stars and the comment that were given, and locks the purpose that they saw.
+- A visit is recorded with the purpose that was asked for. A valid correction, removal or setting aside is accepted, and saved as it was asked for.
+
+For a month's standings, from the saved rows to what the queries return (`whole_report` in src/access.stet, and `is_fair` in src/reports.stet):
+- Each of the month's visits counts once, for its own clerk and its present purpose, with its saved stars.
+- A clerk is ranked exactly when they have at least 10 ratings and haven't been set aside for that month.
+- Every ranked clerk gets the same weights, which are the whole store's visits, rated or not.
+- A purpose is compared exactly when someone is ranked and every ranked clerk has a rating for it. Each compared purpose has some weight in the adjusted scores, and the list of those left out has just the others.
+- A raw score is the plain average, and an adjusted score is the clerk's averages under those weights. Those averages are rounded up to billionths, and each score to the nearest hundredth. A place is one more than the number of ranked clerks who scored higher.
+- Whatever the mix, a clerk who does at least as well as another on every compared purpose never gets a lower adjusted score. Nor is anyone adjusted to below their worst average or above their best, but for rounding.
+
+For who is sent what (src/access.stet, src/visits.stet and src/privacy.stet):
+- A manager gets every visit, rating and row of results, and a clerk gets all of their own and no others. Of the staff, only a visit's own clerk gets its code.
+- The yardstick that every clerk gets has the store's visits, and no count of ratings or stars.
+- A colleague's rating makes no difference to a clerk's replies for the counter, the log or a visit, or even to a refusal.
+
+The compiler also checks that only two functions can look inside a saved rating, and that outside src/state.stet only one can read a saved code.
+
+### Where the proofs stop
+- They end at what an export returns. Sending it and drawing it are only tested.
+- They take Stet's word for its store, and for who is signed in and their role.
+- They share three things with the code, which are only tested: which month and day a time is in, how a typed code is tidied, and a manager's rank.
+- They say nothing of a call that panics, or of a failed disk.
+- The rules for every mutation are about changes, so they don't check rows that are already saved.
+
+## What's checked on every change, but not proved
+
+- Only someone who is signed in records a visit.
+- Only a manager sets someone else's name.
+- No two visits have the same code.
 
 ## What's only tested
 
-- Sorting visits into months, adding them up, choosing who is ranked, raw scores and places. test/busy_month.py compares the standings for 4,000 visits with exact fractions.
-- That the locked purpose is the one that the customer saw, that a code only goes to its clerk, and that a clerk's replies give away nothing of a colleague's stars or comments beyond the clerk's own place.
-- Accounts, races, lost replies and restarts, and everything on the screens, including that they name the purposes that were left out.
+- That a clerk's results give away nothing of a colleague's stars, comments or reason for being set aside, beyond what NOTES.md lists. src/access.tests plays the same scene with two different secrets, and compares the replies.
+- That the built server agrees with the proofs. test/busy_month.py compares two months of about 4,000 visits each with exact fractions. They have corrected and removed visits, and unranked and set-aside clerks.
+- That codes and comments stay out of the server's log.
+- Accounts and invitations, races, lost replies and restarts, and everything on the screens, including that they name the purposes that were left out.
 
 Three things haven't been tried: scanning a QR code with a real phone, printing a slip, and having a Korean speaker read the Korean screens, which also haven't been seen in a Korean font.
 

@@ -272,6 +272,31 @@ test "the manager opens the results of a clerk whose workload was easy" with tes
   })
 }
 
+const no_difference = "This workload made no difference to the score."
+
+test "a clerk who had the store's mix isn't told that a left-out purpose was their workload"
+    with test_tabs {
+  play(() => {
+    (ann, bo) = (hired("Ann"), hired("Bo"))
+    for clerk in [ann, bo] { work(clerk, :new_phone, "5555555555") }
+    work(ann, :billing_dispute, "11")
+    work(bo, :billing_dispute, "--")
+    tab = ann.open_tab("/results")
+    expect tab.texts(css(".verdict")) == [no_difference]
+  })
+}
+
+test "a store's only clerk isn't told that customers who didn't rate were their workload"
+    with test_tabs {
+  play(() => {
+    ann = hired("Ann")
+    work(ann, :new_phone, "55555555")
+    work(ann, :billing_dispute, "11------")
+    tab = ann.open_tab("/results")
+    expect tab.texts(css(".verdict")) == [no_difference]
+  })
+}
+
 test "a clerk is told how many more ratings they need, until they're ranked" with test_tabs {
   play(() => {
     ann = hired("Ann")

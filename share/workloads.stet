@@ -83,6 +83,14 @@ pub fn Workload.adjusted_score(self, store: Workload, compared: [Purpose]) -> Sc
   divide_to_nearest(stars, visits * (billion / 100))
 }
 
+// How far this clerk's own mix of visits lifted their score. It's negative if it held them down.
+pub fn Workload.effect_on_score(self, store: Workload, compared: [Purpose]) -> Score? {
+  // A clerk who had the same mix as the store is never told that their workload moved them.
+  claim if result is some(effect) and have_same_mix(self, store, compared) { effect == 0 }
+
+  (try @raw_score()) - (try @adjusted_score(store, compared))
+}
+
 // The stars that the store's visits for a purpose would have earned at this clerk's average, in
 // billionths.
 fn Workload.stars_for(self, store: Workload, purpose: Purpose) -> Int {
@@ -123,6 +131,14 @@ spec fn billionths(tally: Tally) -> Int {
 
 spec fn earned(clerk: Workload, store: Workload, purpose: Purpose) -> Int {
   store.tally(purpose).visits * billionths(clerk.tally(purpose))
+}
+
+// Each compared purpose is the same share of both workloads' visits.
+spec fn have_same_mix(a: Workload, b: Workload, compared: [Purpose]) -> Bool {
+  every purpose in compared {
+    a.tally(purpose).visits * compared.sum(it => Int(b.tally(it).visits))
+      == b.tally(purpose).visits * compared.sum(it => Int(a.tally(it).visits))
+  }
 }
 
 // This compares two averages exactly, and shares no arithmetic with the code above.

@@ -40,7 +40,7 @@ view ResultsView(title: Str, results: Results) {
     <hgroup><h1>{title}</h1><p>{say(:rated(@total.ratings, @total.visits))}</p></hgroup>
     <MonthPicker month={@yardstick.month}/>
   </header>
-  <p class="verdict">{verdict(@clerk)}</p>
+  <p class="verdict">{verdict(@clerk, @yardstick)}</p>
   <Scores clerk={@clerk} ranked_count={@yardstick.ranked_count}/>
   if @clerk.standing is some(standing) {
     <LeftOut yardstick={@yardstick}/>
@@ -63,14 +63,16 @@ view ResultsView(title: Str, results: Results) {
   }
 }
 
-fn verdict(clerk: ClerkResults) -> Text {
+fn verdict(clerk: ClerkResults, yardstick: Yardstick) -> Text {
   if clerk.set_aside_for is some(reason) { return say(:set_aside(reason)) }
-  standing = clerk.standing
-    else return say(:needs_more(ratings_to_be_ranked - clerk.workload.total().ratings))
-  adjusted = standing.adjusted else return say(:not_adjusted)
-  gap = score_text((adjusted.score - standing.raw.score).abs())
-  if adjusted.score == standing.raw.score { return say(:no_difference) }
-  say(if adjusted.score > standing.raw.score { :harder(gap) } else { :easier(gap) })
+  if clerk.standing is none {
+    return say(:needs_more(ratings_to_be_ranked - clerk.workload.total().ratings))
+  }
+
+  effect =
+    clerk.workload.effect_on_score(yardstick.mix, yardstick.compared) else return say(:not_adjusted)
+  if effect == 0 { return say(:no_difference) }
+  say(if effect < 0 { :harder(score_text(-effect)) } else { :easier(score_text(effect)) })
 }
 
 view Scores(clerk: ClerkResults, ranked_count: Int) {

@@ -31,12 +31,14 @@ Standings:
 - An adjusted score combines the clerk's average for each compared purpose, weighted by the whole store's visits for that purpose. Every ranked clerk gets the same weights.
 - A purpose is compared only if every ranked clerk has a rating for it. The standings, and each ranked clerk's results, name each purpose that was left out.
 - A clerk who does at least as well as another on every compared purpose never gets a lower adjusted score, whatever their workloads.
+- How far a workload moved a clerk is the difference between their averages weighted by their own visits, and by the store's, over the compared purposes. So a clerk who had the store's mix is never told that it moved them.
 
 ## Other rules that a user would notice
 - The purposes are new phone, plan change, setup help, repair, billing dispute and cancellation. The list is fixed, since renaming one would change what rated visits were about.
 - A rating is 1 to 5 stars, with an optional comment of up to 500 characters.
 - Days and months are Korea's. A rating belongs to the month of its visit, so a month's scores can move for three days after it ends.
 - Scores are rounded to hundredths, with halves going up. Clerks whose rounded scores are equal share a place, as in 1, 1, 3.
+- A clerk's results split the gap between raw and adjusted in three: left-out purposes, visits that weren't rated, and their workload.
 - Raw places are among the ranked clerks too, so that the two standings can be compared.
 - If the ranked clerks have no purpose in common, they have raw scores and places, but no adjusted ones.
 - An average of fewer than 3 ratings counts in full, but is marked as thin.

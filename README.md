@@ -39,6 +39,9 @@ For a month's standings, from the saved rows to what the queries return (`whole_
 - A raw score is the plain average, and an adjusted score is the clerk's averages under those weights. Those averages are rounded up to billionths, and each score to the nearest hundredth. A place is one more than the number of ranked clerks who scored higher.
 - Whatever the mix, a clerk who does at least as well as another on every compared purpose never gets a lower adjusted score. Nor is anyone adjusted to below their worst average or above their best, but for rounding.
 
+For how far a workload moved a clerk (`effect_on_score` in share/workloads.stet):
+- It's their score with their own mix of the compared purposes, less their score with the store's, and is zero if those mixes are the same. That the screen passes it the right values is only tested.
+
 For who is sent what (src/access.stet, src/visits.stet and src/privacy.stet):
 - A manager gets every visit, rating and row of results, and a clerk gets all of their own and no others. Of the staff, only a visit's own clerk gets its code.
 - The yardstick that every clerk gets has the store's visits, and no count of ratings or stars.

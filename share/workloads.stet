@@ -83,12 +83,26 @@ pub fn Workload.adjusted_score(self, store: Workload, compared: [Purpose]) -> Sc
   divide_to_nearest(stars, visits * (billion / 100))
 }
 
-// How far this clerk's own mix of visits lifted their score. It's negative if it held them down.
+// How far this clerk's own mix of the compared purposes lifted their score, or if it's negative,
+// held it down. The gap between raw and adjusted won't do for this, since left-out purposes and
+// customers who didn't rate move that too.
 pub fn Workload.effect_on_score(self, store: Workload, compared: [Purpose]) -> Score? {
+  claim (result is not none)
+    == (all_visits(self, compared) > 0
+      and all_visits(store, compared) > 0
+      and every purpose in compared { @tally(purpose).ratings > 0 })
+
+  claim if result is some(effect) {
+    effect == weighted_average(self, self, compared) - weighted_average(self, store, compared)
+  }
+
   // A clerk who had the same mix as the store is never told that their workload moved them.
   claim if result is some(effect) and have_same_mix(self, store, compared) { effect == 0 }
 
-  (try @raw_score()) - (try @adjusted_score(store, compared))
+  with_own_mix = try @adjusted_score(self, compared)
+  with_stores_mix = try @adjusted_score(store, compared)
+  proof same_mix_gives_same_score(self, store, compared)
+  with_own_mix - with_stores_mix
 }
 
 // The stars that the store's visits for a purpose would have earned at this clerk's average, in
@@ -133,11 +147,15 @@ spec fn earned(clerk: Workload, store: Workload, purpose: Purpose) -> Int {
   store.tally(purpose).visits * billionths(clerk.tally(purpose))
 }
 
+spec fn all_visits(workload: Workload, purposes: [Purpose]) -> Int {
+  purposes.sum(purpose => Int(workload.tally(purpose).visits))
+}
+
 // Each compared purpose is the same share of both workloads' visits.
 spec fn have_same_mix(a: Workload, b: Workload, compared: [Purpose]) -> Bool {
   every purpose in compared {
-    a.tally(purpose).visits * compared.sum(it => Int(b.tally(it).visits))
-      == b.tally(purpose).visits * compared.sum(it => Int(a.tally(it).visits))
+    a.tally(purpose).visits * all_visits(b, compared)
+      == b.tally(purpose).visits * all_visits(a, compared)
   }
 }
 
@@ -209,4 +227,44 @@ proof fn rounding_keeps_order(a: Tally, b: Tally) {
 
   prove billionths(a) * a.ratings >= a.stars * billion
   prove billionths(a) * b.ratings >= b.stars * billion
+}
+
+proof fn same_mix_gives_same_score(clerk: Workload, store: Workload, compared: [Purpose]) {
+  require all_visits(clerk, compared) > 0 and all_visits(store, compared) > 0
+  claim if have_same_mix(clerk, store, compared) {
+    weighted_average(clerk, clerk, compared) == weighted_average(clerk, store, compared)
+  }
+
+  if have_same_mix(clerk, store, compared) {
+    (own, all) = (all_visits(clerk, compared), all_visits(store, compared))
+    earnings_scale(clerk, store, compared, own, all)
+    equal_fractions_round_alike(
+      2 * compared.sum(purpose => earned(clerk, clerk, purpose)) + own * 10_000_000,
+      2 * own * 10_000_000,
+      2 * compared.sum(purpose => earned(clerk, store, purpose)) + all * 10_000_000,
+      2 * all * 10_000_000,
+    )
+  }
+}
+
+proof fn earnings_scale(clerk: Workload, store: Workload, compared: [Purpose], own: Int, all: Int) {
+  require every purpose in compared {
+    clerk.tally(purpose).visits * all == store.tally(purpose).visits * own
+  }
+
+  claim compared.sum(purpose => earned(clerk, clerk, purpose)) * all
+    == compared.sum(purpose => earned(clerk, store, purpose)) * own
+
+  if compared.size > 0 {
+    earnings_scale(clerk, store, compared[..compared.size - 1], own, all)
+  }
+}
+
+proof fn equal_fractions_round_alike(a: Int, b: Int, c: Int, d: Int) {
+  require b > 0 and d > 0 and a * d == c * b
+  claim a.floor_div(b) == c.floor_div(d)
+
+  whole = a.floor_div(b)
+  prove whole * b <= a < (whole + 1) * b
+  prove whole * d <= c < (whole + 1) * d
 }

@@ -208,10 +208,14 @@ test "a clerk sees how far a hard workload moved them, and no colleague's name" 
   play(() => {
     tab = uneven_month().1.open_tab("/results")
     expect tab.is_visible("13 visits, 12 rated")
-    expect tab.is_visible("This workload held the raw score down by 1.03 stars.")
+
+    // With his own visits for weights, Bo would have (3 × 5 + 8 × 3) / 11 = 3.55.
+    expect tab.is_visible(
+      "On the compared purposes, this workload held the score down by 0.65 stars."
+    )
     expect tab.texts(css(".stats dd"))
       == ["3.17", "2nd of 2", "+1.03", "Up 1 place", "4.20", "1st of 2"]
-    expect tab.texts(css(".steps b")) == ["3.17", "+0.43", "+0.60", "4.20"]
+    expect tab.texts(css(".steps b")) == ["3.17", "+0.43", "−0.05", "+0.65", "4.20"]
     expect tab.texts(css(".raw .mix-bar > div")) == ["25%", "58%", "17%"]
     expect tab.texts(css(".adjusted .mix-bar > div")) == ["60%", "40%"]
     expect tab.attribute(css(".raw .for-billing_dispute"), "style") == "flex-grow: 7;"
@@ -266,13 +270,15 @@ test "the manager opens the results of a clerk whose workload was easy" with tes
     wait(24h * 31)
     tab = signed_in("manager").open_tab("/standings?month=2027-03")
     tab.click("Ann")
-    expect tab.is_visible("This workload lifted the raw score by 0.50 stars.")
+
+    // With her own visits for weights, Ann would have (10 × 4.5 + 2 × 2) / 12 = 4.08.
+    expect tab.is_visible("On the compared purposes, this workload lifted the score by 0.58 stars.")
     expect tab.texts(css(".stats dd"))
       == ["4.00", "1st of 2", "−0.50", "Down 1 place", "3.50", "2nd of 2"]
   })
 }
 
-const no_difference = "This workload made no difference to the score."
+const no_difference = "On the compared purposes, this workload made no difference."
 
 test "a clerk who had the store's mix isn't told that a left-out purpose was their workload"
     with test_tabs {
@@ -283,6 +289,7 @@ test "a clerk who had the store's mix isn't told that a left-out purpose was the
     work(bo, :billing_dispute, "--")
     tab = ann.open_tab("/results")
     expect tab.texts(css(".verdict")) == [no_difference]
+    expect tab.texts(css(".steps b")) == ["4.33", "+0.67", "0.00", "0.00", "5.00"]
   })
 }
 
@@ -294,6 +301,7 @@ test "a store's only clerk isn't told that customers who didn't rate were their 
     work(ann, :billing_dispute, "11------")
     tab = ann.open_tab("/results")
     expect tab.texts(css(".verdict")) == [no_difference]
+    expect tab.texts(css(".steps b")) == ["4.20", "0.00", "−1.20", "0.00", "3.00"]
   })
 }
 
@@ -309,7 +317,7 @@ test "a clerk is told how many more ratings they need, until they're ranked" wit
     )
     expect tab.texts(css(".stats dd")) == ["4.11"]
     work(ann, :repair, "4")
-    expect becomes_true(5s, () => tab.is_visible("This workload made no difference to the score."))
+    expect becomes_true(5s, () => tab.is_visible(no_difference))
   })
 }
 

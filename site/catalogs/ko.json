@@ -164,13 +164,13 @@
   "site/src/results_screens.Say.adjustment: Adjustment": "보정 폭",
   "site/src/results_screens.Say.by_purpose: By purpose": "목적별",
   "site/src/results_screens.Say.down: Down {count, plural, one {# place} other {# places}}": "{count}계단 하락",
-  "site/src/results_screens.Say.easier: This workload lifted the raw score by {gap} stars.": "업무 구성 때문에 원점수가 {gap}점 높게 나왔습니다.",
-  "site/src/results_screens.Say.harder: This workload held the raw score down by {gap} stars.": "업무 구성 때문에 원점수가 {gap}점 낮게 나왔습니다.",
+  "site/src/results_screens.Say.easier: On the compared purposes, this workload lifted the score by {gap} stars.": "비교한 목적에서는 업무 구성 때문에 점수가 {gap}점 높게 나왔습니다.",
+  "site/src/results_screens.Say.harder: On the compared purposes, this workload held the score down by {gap} stars.": "비교한 목적에서는 업무 구성 때문에 점수가 {gap}점 낮게 나왔습니다.",
   "site/src/results_screens.Say.leaving_out: Dropping the left-out purposes": "제외된 목적을 빼면",
   "site/src/results_screens.Say.mine: My results": "내 결과",
   "site/src/results_screens.Say.mixes: Two mixes of customers": "두 가지 고객 구성",
   "site/src/results_screens.Say.needs_more: Not ranked. That takes {count, plural, one {# more rating} other {# more ratings}} in this month.": "순위에 들려면 이 달에 평가가 {count}건 더 필요합니다.",
-  "site/src/results_screens.Say.no_difference: This workload made no difference to the score.": "업무 구성이 점수에 영향을 주지 않았습니다.",
+  "site/src/results_screens.Say.no_difference: On the compared purposes, this workload made no difference.": "비교한 목적에서는 업무 구성이 점수에 영향을 주지 않았습니다.",
   "site/src/results_screens.Say.not_adjusted: This month's workloads can't be compared.": "이 달은 업무 구성을 비교할 수 없습니다.",
   "site/src/results_screens.Say.own_mix: Raw: those who rated {name}": "보정 전: {name} 님을 평가한 고객",
   "site/src/results_screens.Say.place: {place} of {count}": "{count}명 중 {place}",
@@ -181,6 +181,7 @@
   "site/src/results_screens.Say.set_aside: Set aside for this month: {reason}": "이 달 순위에서 제외됨: {reason}",
   "site/src/results_screens.Say.steps: From raw to adjusted": "원점수에서 보정 점수까지",
   "site/src/results_screens.Say.store_mix: Adjusted: the whole store's, for the compared purposes": "보정 후: 매장 전체 고객 (비교한 목적만)",
+  "site/src/results_screens.Say.unrated: Allowing for unrated visits": "평가 없는 방문까지 반영하면",
   "site/src/results_screens.Say.up: Up {count, plural, one {# place} other {# places}}": "{count}계단 상승",
   "site/src/set_aside_form.Say.heading: Setting aside": "순위 제외",
   "site/src/set_aside_form.Say.hint: A clerk who is set aside isn't ranked this month, so purposes that they lack can still be compared. Their visits stay in the store's mix.": "제외된 직원은 이 달의 순위에 들지 않으므로, 그 직원에게 평가가 없는 목적도 비교할 수 있습니다. 방문 건수는 매장의 방문 구성에 그대로 남습니다.",

@@ -122,7 +122,10 @@ view Mixes(clerk: ClerkResults, yardstick: Yardstick) {
 view Steps(results: Results, raw: Int, adjusted: Int) {
   live compared = results.yardstick.compared
 
-  on_compared = results.clerk.workload.total_for(@compared).average() else return
+  workload = results.clerk.workload
+  on_compared = workload.total_for(@compared).average() else return
+  effect = workload.effect_on_score(results.yardstick.mix, @compared) else return
+  with_own_mix = adjusted + effect
 
   <section>
     <h2>{say(:steps)}</h2>
@@ -131,7 +134,8 @@ view Steps(results: Results, raw: Int, adjusted: Int) {
       if @compared.size < Purpose.all.size {
         <li><div>{say(:leaving_out)}</div><b><Shift amount={on_compared - raw}/></b></li>
       }
-      <li><div>{say(:reweighting)}</div><b><Shift amount={adjusted - on_compared}/></b></li>
+      <li><div>{say(:unrated)}</div><b><Shift amount={with_own_mix - on_compared}/></b></li>
+      <li><div>{say(:reweighting)}</div><b><Shift amount={-effect}/></b></li>
       <li><div>{say(:adjusted)}</div><b>{score_text(adjusted)}</b></li>
     </ul>
   </section>
@@ -143,9 +147,9 @@ table Say                          | text: Literal? {
   needs_more(count: Int)           | `Not ranked. That takes {count, plural, one {# more rating} other {# more ratings}} in this month.`
   set_aside(reason: Text)          | `Set aside for this month: {reason}`
   not_adjusted                     | `This month's workloads can't be compared.`
-  no_difference                    | `This workload made no difference to the score.`
-  harder(gap: Text)                | `This workload held the raw score down by {gap} stars.`
-  easier(gap: Text)                | `This workload lifted the raw score by {gap} stars.`
+  no_difference                    | `On the compared purposes, this workload made no difference.`
+  harder(gap: Text)                | `On the compared purposes, this workload held the score down by {gap} stars.`
+  easier(gap: Text)                | `On the compared purposes, this workload lifted the score by {gap} stars.`
   raw                              | `Raw score`
   adjustment                       | `Adjustment`
   adjusted                         | `Adjusted score`
@@ -158,6 +162,7 @@ table Say                          | text: Literal? {
   store_mix                        | `Adjusted: the whole store's, for the compared purposes`
   steps                            | `From raw to adjusted`
   leaving_out                      | `Dropping the left-out purposes`
+  unrated | `Allowing for unrated visits`
   reweighting                      | `Switching to the store's mix`
   by_purpose                       | `By purpose`
 }

@@ -80,10 +80,16 @@ view Brand() {
 
 view LanguageLink() {
   if locale.language().starts_with("ko") {
-    <a class="button ghost small" href="?lang=en" lang="en">"English"</a>
+    <a class="button ghost small" href={here_in("en")} lang="en">"English"</a>
   } else {
-    <a class="button ghost small" href="?lang=ko" lang="ko">"한국어"</a>
+    <a class="button ghost small" href={here_in("ko")} lang="ko">"한국어"</a>
   }
+}
+
+// The query may have a month, and the fragment an invitation's code.
+fn here_in(language: Str) -> Href {
+  if router.fragment().is_empty() { return router.with_current_query("?lang={language}") }
+  router.with_current_query("?lang={language}#{router.fragment()}")
 }
 
 view NavLink(to: Str, children: view()) {

@@ -78,6 +78,17 @@ test "a customer's mistakes are explained, and save nothing" with test_tabs {
   })
 }
 
+const asks_for_code = "Enter the code that your clerk gave you."
+
+test "a customer who types just a dot is asked for their code" with test_tabs {
+  play(() => {
+    phone = open_tab("/rate", browser: "phone")
+    phone.type("The code on your slip", ".")
+    phone.click("Continue")
+    expect phone.is_visible(asks_for_code)
+  })
+}
+
 test "the server takes 1 to 5 stars and no others, whatever the page allows" {
   play(() => {
     (ann, stars) = (hired("ann"), each(-1, 0, 1, 5, 6))

@@ -89,6 +89,23 @@ test "a customer who types just a dot is asked for their code" with test_tabs {
   })
 }
 
+test "whatever is typed for a code, the customer is told what's wrong with it" with test_tabs {
+  play(() => {
+    pieces = ["A", "가", " ", ".", "/", "\\", "?", "#", "%", ";"]
+    phone = open_tab("/rate", browser: "phone")
+    for first in pieces {
+      for second in pieces {
+        typed: Text = "{first}{second}"
+        phone.visit("/rate")
+        phone.type("The code on your slip", typed)
+        phone.click("Continue")
+        expect phone.is_visible(asks_for_code)
+          or phone.is_visible("No visit has the code {typed.trim()}. Check it and try again.")
+      }
+    }
+  })
+}
+
 test "the server takes 1 to 5 stars and no others, whatever the page allows" {
   play(() => {
     (ann, stars) = (hired("ann"), each(-1, 0, 1, 5, 6))

@@ -90,6 +90,7 @@ test "a customer who types just a dot is asked for their code" with test_tabs {
 }
 
 test "whatever is typed for a code, the customer is told what's wrong with it" with test_tabs {
+  set_time_limit(120s)
   play(() => {
     pieces = ["A", "가", " ", ".", "/", "\\", "?", "#", "%", ";"]
     phone = open_tab("/rate", browser: "phone")

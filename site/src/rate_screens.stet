@@ -8,7 +8,10 @@ import ./layout { Field, Lobby }
 import ./purpose_labels { PurposeLabel }
 import ./visit_parts { stars_label, store_day_and_time }
 
-type TypedCode = Text where not it.is_blank(), "Enter the code that your clerk gave you."
+fn address_for(code: Str) -> Href { "/rate/{code.trim()}" }
+
+// Some text can't be part of a path, such as "..".
+type TypedCode = Text where not it.is_blank() and address_for(it).is_valid(), "Enter the code that your clerk gave you."
 
 view EnterCode() at "/rate" in Lobby {
   <title>{say(:title)}</title>
@@ -16,7 +19,7 @@ view EnterCode() at "/rate" in Lobby {
 }
 
 view CodeForm() {
-  fn open(code: TypedCode) { router.push("/rate/{code.trim()}") }
+  fn open(code: TypedCode) { router.push(address_for(code)) }
 
   <form on.submit={open(form)} data-never-store="">
     <Field

@@ -1,6 +1,7 @@
 #!/usr/bin/env python3
 """Puts two of a large store's months through the built server, with every clerk working at once,
-and compares the standings with ones that are worked out here in exact fractions."""
+and compares the standings with ones that are worked out here in exact fractions. It also reads
+a slip as the server draws it, which only a built server does."""
 import http.client
 import json
 import math
@@ -58,8 +59,11 @@ class Client:
             self.call("account/sign_in", email=f"{name}@example.com", password=PASSWORD)
 
     def call(self, export, **arguments):
+        return json.loads(self.request("POST", f"/_calls/{export}", json.dumps(arguments)))
+
+    def request(self, method, path, sent=None):
         connection = http.client.HTTPConnection("127.0.0.1", int(os.environ["PORT"]), timeout=30)
-        connection.request("POST", f"/_calls/{export}", json.dumps(arguments), {
+        connection.request(method, path, sent, {
             "Content-Type": "application/json",
             "Cookie": self.cookie,
             "Idempotency-Key": uuid.uuid4().hex,
@@ -68,10 +72,10 @@ class Client:
         reply = connection.getresponse()
         body = reply.read()
         connection.close()
-        assert reply.status == 200, (export, reply.status, body)
+        assert reply.status == 200, (path, reply.status, body)
         if cookies := reply.headers.get_all("Set-Cookie"):
             self.cookie = "; ".join(cookie.split(";")[0] for cookie in cookies)
-        return json.loads(body)
+        return body.decode()
 
 
 def eventually(attempt):
@@ -201,6 +205,14 @@ def check_month(manager, month, visits, set_asides):
         assert logged_visits(clerk, month) == sorted(it for it in visits if it.clerk == row["name"])
 
 
+def check_slip(clerk):
+    """The server doesn't know the address that it's reached by, so it mustn't give one."""
+    visit_id = clerk.call("visits/record", purpose="repair")
+    page = clerk.request("GET", f"/visits/{visit_id}")
+    assert clerk.call("visits/details", id=visit_id)["code"] in page
+    assert "QR code for" not in page and "/rate and enter" not in page, "the slip leads nowhere"
+
+
 @contextmanager
 def serving(program, folder):
     """Runs a server on the folder's data, and gives a client who is signed in as its manager."""
@@ -241,6 +253,7 @@ def check(folder):
         assert len(months) >= 2, months  # There's a third if this runs over a month's end.
         for month in months:
             check_month(manager, month, [it for it in visits if it.month == month], set_asides)
+        check_slip(Client(NEWCOMER))
 
 
 with tempfile.TemporaryDirectory() as temporary:

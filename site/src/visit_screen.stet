@@ -35,7 +35,7 @@ view VisitScreen(id: Text) at "/visits/{id}" in Shell {
 }
 
 view Slip(code: Text) {
-  var origin = ""
+  var origin: Text? = none
 
   // The server draws this view first, and has no window to ask.
   task find_origin { @origin = window.origin }

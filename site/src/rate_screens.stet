@@ -11,7 +11,8 @@ import ./visit_parts { stars_label, store_day_and_time }
 fn address_for(code: Str) -> Href { "/rate/{code.trim()}" }
 
 // Some text can't be part of a path, such as "..".
-type TypedCode = Text where not it.is_blank() and address_for(it).is_valid(), "Enter the code that your clerk gave you."
+type TypedCode = Text
+  where not it.is_blank() and address_for(it).is_valid(), "Enter the code that your clerk gave you."
 
 view EnterCode() at "/rate" in Lobby {
   <title>{say(:title)}</title>

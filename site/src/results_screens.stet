@@ -162,7 +162,7 @@ table Say                          | text: Literal? {
   store_mix                        | `Adjusted: the whole store's, for the compared purposes`
   steps                            | `From raw to adjusted`
   leaving_out                      | `Dropping the left-out purposes`
-  unrated | `Allowing for unrated visits`
+  unrated                          | `Allowing for unrated visits`
   reweighting                      | `Switching to the store's mix`
   by_purpose                       | `By purpose`
 }

@@ -41,8 +41,10 @@ view Slip(code: Text) {
   task find_origin { @origin = window.origin }
 
   <h2>{say(:how_was_it)}</h2>
-  if qr_code.encode("{@origin}/rate/{code}") is some(picture) { <QrPicture code={picture}/> }
-  <p class="muted">{say(:instructions("{@origin}/rate"))}</p>
+  if @origin is some(origin) {
+    if qr_code.encode("{origin}/rate/{code}") is some(picture) { <QrPicture code={picture}/> }
+    <p class="muted">{say(:instructions("{origin}/rate"))}</p>
+  }
   <p class="code">{code}</p>
   <button class="screen-only" on.click={Window.print()}>
     <Icon name={icons.printer}/>{say(:print)}

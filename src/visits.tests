@@ -96,3 +96,12 @@ test "the log has everyone's visits for a manager, and their own for a clerk" wi
     expect table_rows(bo.open_tab("/visits"), ".log") == ["Mar 5, 2:00 AM | Repair | Waiting | "]
   })
 }
+
+test "a Korean comment with no spaces wraps in the log" with test_tabs {
+  play(() => {
+    anonymous().send(giving(serve(hired("Ann"), :repair).1, 1, "너무오래기다렸어요".repeat(50)))
+    office = signed_in("manager").open_tab("/visits?lang=ko")
+    office.resize(1280, 800)
+    expect office.bounding_box(css(".log table")).width <= 1280.0
+  })
+}

@@ -1,12 +1,13 @@
-import calls { Seen }
+import calls { Edit, Seen }
 import test_tabs { css }
 import server/scenarios { anonymous, kill, start, wait }
 import ./account { signed_in }
 import ./corrections
 import ./main { play }
-import ./people { hired }
+import ./people { hired, invited }
 import ./ratings { giving, serve }
-import ./standings { table_rows }
+import ./set_asides
+import ./standings { table_rows, work }
 
 with scenarios
 
@@ -103,5 +104,41 @@ test "a Korean comment with no spaces wraps in the log" with test_tabs {
     office = signed_in("manager").open_tab("/visits?lang=ko")
     office.resize(1280, 800)
     expect office.bounding_box(css(".log table")).width <= 1280.0
+  })
+}
+
+test "the longest name, reason and comment fit on every screen that shows them" with test_tabs {
+  set_time_limit(120s)
+  play(() => {
+    (language, letter) = each(("ko", "가"), ("en", "W"))
+    ((ann, ann_id), (bo, bo_id), manager) = (invited("Ann"), invited("Bo"), signed_in("manager"))
+    for (id, name) in [(ann_id, "Ann"), (bo_id, "Bo")] {
+      _ = manager.send(Server.people.rename(id, Edit.of(name, letter.repeat(100))))
+    }
+
+    month = manager.send(Server.standings.this_month())
+    manager.send(Server.set_asides.add(bo_id, month, letter.repeat(200)))
+    work(ann, :repair, "3333333333")
+    (visit_id, shown) = serve(bo, :new_phone)
+    anonymous().send(giving(shown, 1, letter.repeat(500)))
+
+    office = manager.open_tab("/account?lang={language}")
+    var too_wide = List<Text>()
+    paths: List<Text> = [
+      "/visits", "/visits/{visit_id}", "/people",
+      "/standings", "/standings/{ann_id}", "/standings/{bo_id}",
+    ]
+    for path in paths {
+      office.visit(path)
+      for width in [390, 1280] {
+        office.resize(width, 800)
+        boxes = office.bounding_boxes(css("main, table"))
+        if office.overflows_horizontally(css("html")) or boxes.any(it => it.width > F64(width)) {
+          too_wide.push("{path} at {width}")
+        }
+      }
+    }
+
+    expect too_wide == []
   })
 }

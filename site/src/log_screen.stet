@@ -46,7 +46,13 @@ view VisitLog(month: YearMonth? = none) at "/visits" in Shell {
 fn columns_for(is_manager: Bool) -> List<Column> {
   [
     column("visit.at", say(:when), searchable: false),
-    column("visit.clerk", say(:clerk), filter: is_manager, hidden: not is_manager),
+    column(
+      "visit.clerk",
+      say(:clerk),
+      filter: is_manager,
+      hidden: not is_manager,
+      cell_class: "wrap",
+    ),
     column("purpose", say(:purpose), filter: true),
     column("rating", say(:rating), filter: true),
     column("visit.comment", say(:comment), cell_class: "wrap"),

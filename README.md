@@ -29,7 +29,7 @@ For every mutation, including any that's added later (src/state.stet):
 
 For today's mutations:
 - A rating is accepted exactly when its sender isn't signed in, their code is an open visit's, and that visit is still as they were shown it. It's saved with the stars and the comment that were given, and locks the purpose that they saw.
-- A visit is recorded with the purpose that was asked for. A valid correction, removal or setting aside is accepted, and saved as it was asked for.
+- Recording adds just one visit, with the purpose that was asked for. A valid correction, removal or setting aside is accepted, and saved as it was asked for.
 
 For a month's standings, from the saved rows to what the queries return (`whole_report` in src/access.stet, and `is_fair` in src/reports.stet):
 - Each of the month's visits counts once, for its own clerk and its present purpose, with its saved stars.
@@ -42,8 +42,10 @@ For a month's standings, from the saved rows to what the queries return (`whole_
 For how far a workload moved a clerk (`effect_on_score` in share/workloads.stet):
 - It's their score with their own mix of the compared purposes, less their score with the store's, and is zero if those mixes are the same. That the screen passes it the right values is only tested.
 
-For who is sent what (src/access.stet, src/visits.stet and src/privacy.stet):
+For who is sent what (src/access.stet, src/privacy.stet and each query):
 - A manager gets every visit, rating and row of results, and a clerk gets all of their own and no others. Of the staff, only a visit's own clerk gets its code.
+- A visit is sent with its own clerk's name, and is called open, rated or closed exactly when it is. A customer is only told that a visit has been rated if it has.
+- A clerk's results say why they were set aside for that month, even if they had no visits.
 - The yardstick that every clerk gets has the store's visits, and no count of ratings or stars.
 - A colleague's rating makes no difference to a clerk's replies for the counter, the log or a visit, or even to a refusal.
 

@@ -24,6 +24,13 @@ export query look_up(user: User?, now: Now, db: State, code: Text) -> Lookup by 
     open_visit(db, code, now) is some((_, saved)) and describes(shown, db, saved)
   }
 
+  // A customer is only told that a visit has been rated if it has.
+  claim succeeds
+    and (result is :rated)
+      == (user is none
+        and access.visit_with_code(db, code) is some((found_id, _))
+        and db.ratings.row(found_id) is not none)
+
   if user is not none { return :signed_in }
   (id, visit) = access.visit_with_code(db, code) else return :unknown
   match db.status(id, visit, now) {

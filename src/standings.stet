@@ -27,6 +27,7 @@ export query everyone(user: User, now: Now, db: State, month: YearMonth?) -> Rep
 
 export query mine(user: User, now: Now, db: State, month: YearMonth?) -> Results {
   claim succeeds and result.are_from(access.report(db, user, month else korea.month(now)), user.id)
+  claim succeeds and result.say_why_set_aside(db)
 
   results(db, user, user.id, month else korea.month(now))
 }
@@ -35,6 +36,7 @@ export query of_clerk(user: User, now: Now, db: State, id: Text, month: YearMont
   claim succeeds == (user.role >= Role.manager.rank() and db.names.row(id) is not none)
   claim if succeeds {
     result.are_from(access.report(db, user, month else korea.month(now)), id)
+      and result.say_why_set_aside(db)
   }
 
   access.check_sees_standings(user)
@@ -62,4 +64,9 @@ spec fn Results.are_from(self, report: Report, clerk_id: Str) -> Bool {
     } else {
       @clerk.workload == Workload {} and @clerk.standing is none
     }
+}
+
+// This covers a clerk who has no visits in the month too.
+spec fn Results.say_why_set_aside(self, db: State) -> Bool {
+  @clerk.set_aside_for == db.set_asides.row((@yardstick.month.first_day(), @clerk.id))
 }

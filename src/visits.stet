@@ -38,21 +38,25 @@ fn listed(db: State, user: User, now: Moment, id: Str, visit: Visit) -> ListedVi
   }
 }
 
-// The user may see this visit, and it's shown with the time, purposes and rating that were saved.
-spec fn is_theirs_and_as_saved(db: State, user: User, shown: ListedVisit) -> Bool {
+// The user may see this visit, and it's shown with the clerk, time, purposes and rating that were
+// saved. It's called open just while it can be rated, since only then is its slip drawn.
+spec fn is_theirs_and_as_saved(db: State, user: User, now: Moment, shown: ListedVisit) -> Bool {
   saved = db.visits.row(shown.id) else return false
   rating = access.rating(db, user, shown.id)
   access.is_clerk_or_manager(user, saved.clerk_id)
+    and shown.clerk == (db.names.row(saved.clerk_id) else "")
     and shown.at == saved.at
     and shown.purpose == saved.purpose
     and (shown.corrected_from else shown.purpose) == saved.first_purpose
+    and (shown.status is :rated) == (db.ratings.row(shown.id) is not none)
+    and (shown.status is :open) == (db.ratings.row(shown.id) is none and now < saved.at + 72h)
     and shown.stars == rating?.stars
     and shown.comment == (rating?.comment else "")
 }
 
 // The user's own visits of today, newest first.
 export query today(user: User, now: Now, db: State) -> List<ListedVisit> {
-  claim succeeds and every row in result { is_theirs_and_as_saved(db, user, row) }
+  claim succeeds and every row in result { is_theirs_and_as_saved(db, user, now, row) }
   claim succeeds and every id: Text {
     result.any(row => row.id == id)
       == (db.visits.row(id) is some(saved)
@@ -68,7 +72,7 @@ export query today(user: User, now: Now, db: State) -> List<ListedVisit> {
 // With no month, this is about the present one.
 export query log(user: User, now: Now, db: State, month: YearMonth?) -> VisitLog {
   claim succeeds and result.month == (month else korea.month(now))
-  claim succeeds and every row in result.visits { is_theirs_and_as_saved(db, user, row) }
+  claim succeeds and every row in result.visits { is_theirs_and_as_saved(db, user, now, row) }
   claim succeeds and every id: Text {
     result.visits.any(row => row.id == id)
       == (db.visits.row(id) is some(saved)
@@ -85,7 +89,7 @@ export query details(user: User, now: Now, db: State, id: Text) -> VisitDetails 
   spec saved = db.visits.row(id)
   claim succeeds == (saved is some(found) and access.is_clerk_or_manager(user, found.clerk_id))
   claim if succeeds {
-    result.visit.id == id and is_theirs_and_as_saved(db, user, result.visit)
+    result.visit.id == id and is_theirs_and_as_saved(db, user, now, result.visit)
   }
 
   claim if succeeds {
@@ -107,6 +111,11 @@ export query details(user: User, now: Now, db: State, id: Text) -> VisitDetails 
 // Returns the new visit's id.
 export mutation record(edit db: State, edit tx: Tx, purpose: Purpose) -> Text {
   claim succeeds and db.visits.row(result)?.purpose == purpose
+
+  // A second visit would shift the store's mix.
+  claim succeeds
+    and (old db.visits).row(result) is none
+    and db.visits.differs_only_at(old db.visits, result)
 
   // The code comes from an id of its own, since managers are shown the visit's.
   (id, code) = (tx.new_id(), codes.from_id(tx.new_id()))

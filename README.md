@@ -23,7 +23,7 @@ Start reading at src/state.stet, which has the data and its rules, and src/acces
 
 For every mutation, including any that's added later (src/state.stet):
 - A rated visit is never changed or removed, and nor is its rating.
-- Nobody who is signed in can rate. A rating is for its visit's clerk, and comes within 72 hours.
+- No rating is saved in the name of someone who is signed in. A rating is for its visit's clerk, and comes within 72 hours.
 - A visit keeps the clerk who recorded it, its time, its first purpose and its code.
 - Only its clerk or a manager changes a visit, and only within 72 hours. Only a manager removes one, or sets a clerk aside.
 
@@ -49,7 +49,7 @@ For who is sent what (src/access.stet, src/privacy.stet and each query):
 - The yardstick that every clerk gets has the store's visits, and no count of ratings or stars.
 - A colleague's rating makes no difference to a clerk's replies for the counter, the log or a visit, or even to a refusal.
 
-The compiler also checks that only two functions can look inside a saved rating, and that outside src/state.stet only one can read a saved code.
+The compiler also checks that only the customer's mutation can make a rating to save, that only two functions can look inside one, and that outside src/state.stet only one can read a saved code.
 
 ### Where the proofs stop
 - They end at what an export returns. Sending it and drawing it are only tested.

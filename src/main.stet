@@ -15,12 +15,17 @@ import server/saved_state
 import ./access
 import ./people
 import ./privacy
+import ./ratings
 import ./routes
 import ./state
 import ./state { database }
 
 // Only these functions can look inside a saved rating.
 claim never uses private_rows.read_as except [access.rating, access.report]
+
+// Only this function can make a rating to save. `State.rules` can't tell a customer from code that
+// makes a change in nobody's name.
+claim never uses private_rows.Private.new except [ratings.rate]
 
 // Only this function can read a saved code.
 claim never uses state.Visit.expose_code except [access.code]

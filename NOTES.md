@@ -1,11 +1,15 @@
 # Notes
 
 ## Open questions
-- **How do we know that a rating is the customer's?** Customers have no accounts, so each gets a one-time code from their clerk. Anyone who is signed in is refused, but a clerk who signs out could use a code themselves, or keep it from an unhappy customer. The manager sees what share of each clerk's visits were rated. Closing the gap would take a text message from the carrier's own records.
-- **Who is a "ranked clerk"?** We chose anyone with at least 10 ratings in the month, unless the manager has set them aside.
-- **Is "the whole store's mix" all visits, or only rated ones?** We chose all of them, including those of clerks who aren't ranked. So a clerk who made up visits would shift the mix.
-- **Is a clerk's place part of their "own results"?** We chose yes, as in "2nd of 5". It tells them how many colleagues scored higher, but not who or by how much.
-- **May a clerk infer things from what they're measured by?** We chose yes, since their screen has to name what was left out. They learn the store's visits for each purpose, how many clerks are ranked, and which purposes are compared. With just two ranked clerks, that and their place tell each whether the other scored higher, and which of their own purposes the other has no rating for.
+Each of the first six is a harm that the rules permit, and needs the owner's answer before a release.
+
+- **How do we know that a rating is the customer's?** Customers have no accounts, so each gets a one-time code from their clerk. Anyone who is signed in is refused, but a clerk can keep a code from an unhappy customer, or use it first in a private window. The customer is then thanked as though they had rated. The manager sees what share of each clerk's visits were rated, which only shows the first trick. Closing the gap would take a text message from the carrier's own records.
+- **Is "the whole store's mix" all visits, or only rated ones?** We chose all of them, including those of clerks who aren't ranked. So a clerk can overtake a colleague just by making up visits for their best purpose. One account can record 100,000 a day, and a manager can only remove them one at a time, within 72 hours. We could count only rated visits, or let a manager take a clerk's visits out of the mix.
+- **May a manager who serves customers be their own referee?** We chose yes, since a store may have just one. So they can remove their own unhappy customer's visit before it's rated, which no screen then shows, or set a rival aside. We could leave managers unranked, or keep removed visits in the log.
+- **May a clerk infer things from what they're measured by?** We chose yes. They learn their place, as in "2nd of 5", the store's visits for each purpose, and which purposes are compared. When their place changes with their score, they know that a colleague's score is about there. With just two ranked clerks they know whose, and which of their own purposes the other has no rating for. Hiding places from clerks would keep the scores secret.
+- **Should a manager's invitations end when they're disabled?** Today they last their week, so someone who invites their own second address as a manager can come back with it. Until then, People lists it as invited, and another manager can withdraw it.
+- **Should guesses at codes be limited?** They aren't, since a store's customers may share one address. At 50,000 guesses a second, with 400 slips open, a stranger would find one to rate about every three weeks.
+- **Who is a "ranked clerk"?** We chose anyone with at least 10 ratings in the month, unless the manager has set them aside. So one who has only sold phones narrows everyone's comparison to that.
 
 ## Rules that always hold
 Who may see and do what:
@@ -37,12 +41,14 @@ Standings:
 - The purposes are new phone, plan change, setup help, repair, billing dispute and cancellation. The list is fixed, since renaming one would change what rated visits were about.
 - A rating is 1 to 5 stars, with an optional comment of up to 500 characters.
 - Days and months are Korea's. A rating belongs to the month of its visit, so a month's scores can move for three days after it ends.
-- Scores are rounded to hundredths, with halves going up. Clerks whose rounded scores are equal share a place, as in 1, 1, 3.
+- Scores are rounded to hundredths, with halves going up. An adjusted score that's less than a billionth short of a half may go up too. Clerks whose rounded scores are equal share a place, as in 1, 1, 3.
 - A clerk's results split the gap between raw and adjusted in three: left-out purposes, visits that weren't rated, and their workload.
 - Raw places are among the ranked clerks too, so that the two standings can be compared.
 - If the ranked clerks have no purpose in common, they have raw scores and places, but no adjusted ones.
 - An average of fewer than 3 ratings counts in full, but is marked as thin.
 - Setting a clerk aside takes a reason, which that clerk sees. It lasts for one month, and can be done or undone for a past month too.
 - Someone who has left stays in the standings of the months that they worked.
+- A slip's link has the address that its clerk opened the app at.
+- The log's search and filter know both waiting and expired visits as "No rating".
 - A code's case, spaces and hyphens don't matter.
 - The page is in Korean or English, by the browser's language or a link in the header. Mail is in both.

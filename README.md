@@ -55,6 +55,7 @@ The compiler also checks that only the customer's mutation can make a rating to 
 - They end at what an export returns. Sending it and drawing it are only tested.
 - They take Stet's word for its store, and for who is signed in and their role.
 - They share three things with the code, which are only tested: which month and day a time is in, how a typed code is tidied, and a manager's rank.
+- Any query can search the index of codes, so one that was written to could work a code out. None does.
 - They say nothing of a call that panics, or of a failed disk.
 - The rules for every mutation are about changes, so they don't check rows that are already saved.
 
@@ -78,7 +79,7 @@ Three things haven't been tried: scanning a QR code with a real phone, printing 
 Every table is an extra/data_table, and the menus, dialogs, tooltips, avatars, icons and look are Stet's too. This toolchain has no part for charts or QR codes, so those are drawn here.
 
 ## Putting it online
-Stet's pages are experimental.
+Stet's pages are experimental. Have clerks open the app at an address that customers' phones can reach, since their slips link to it.
 
 For a hosting service, run `stet release --verify --target x86_64-linux-gnu` and then `stet deploy docker`, which adds a Dockerfile and out/backup. Ship everything in out/, and give it these settings. `stet doc DEPLOY BACKUPS` has the rest.
 - HOST=0.0.0.0 serves other machines, and PORT is 8080 by default. HOSTS lists the names that people call it by, separated by commas, such as notes.example.com or a router's nas.lan or nas.fritz.box. The server refuses any other, apart from an address or a local name such as localhost.

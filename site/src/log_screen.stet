@@ -11,7 +11,7 @@ import ./month_picker { MonthPicker }
 import ./purpose_labels { PurposeLabel, purpose_name }
 import ./visit_parts { Outcome, stars_label, store_day_and_time }
 
-// The search and the filters go by the words that are shown.
+// The search and the filters go by these words, which are in the reader's language.
 data Row { visit: ListedVisit, purpose: Text, rating: Text }
 
 Row is fields.Fields

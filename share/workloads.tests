@@ -28,6 +28,22 @@ test "a score that's exactly on a half goes up, though its averages are in third
   expect clerk.adjusted_score(store, [:new_phone, :repair]) == 413
 }
 
+test "a score that's only just short of a half goes down" {
+  var clerk = Workload {}, store = Workload {}
+
+  // These are ratings, stars and the store's visits, and come to 3.36499999999996.
+  rows = [
+    (37, 131, 348), (41, 149, 281), (43, 157, 631), (47, 154, 524), (53, 161, 679), (59, 190, 337),
+  ]
+  for i, row in rows {
+    (ratings, stars, visits) = row
+    clerk.add(Purpose.all[i], Tally { visits: ratings, ratings, stars })
+    store.add(Purpose.all[i], Tally { visits })
+  }
+
+  expect clerk.adjusted_score(store, Purpose.all) == 336
+}
+
 test "there's no adjusted score without a purpose, or with one that the clerk has no rating for" {
   (clerk, store) = (rated([(:repair, 1, 4)]), rated([(:new_phone, 3, 13), (:repair, 5, 20)]))
   expect clerk.adjusted_score(store, []) is none
@@ -37,6 +53,22 @@ test "there's no adjusted score without a purpose, or with one that the clerk ha
 data Drawn { ones: u8, fours: u8, store_visits: u16 }
 
 test "an adjusted score is the one that exact fractions give" (rows: [Drawn; 6]) {
+  check_against_fractions(rows)
+}
+
+test "so is one that took millions of draws to find" {
+  rows: [(u8, u8, u16)] = [
+    (175, 181, 65535), (16, 207, 65535), (174, 107, 13), (121, 201, 65535), (87, 134, 2),
+    (62, 108, 5),
+  ]
+  check_against_fractions(rows.map(((ones, fours, store_visits)) => Drawn {
+    ones,
+    fours,
+    store_visits,
+  }))
+}
+
+fn check_against_fractions(rows: [Drawn]) {
   var clerk = Workload {}, store = Workload {}
   var numerator: i128 = 0, denominator: i128 = 1, all_visits: i128 = 0
   for i, row in rows {

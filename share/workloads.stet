@@ -24,8 +24,6 @@ pub fn Tally.average(self) -> Score? {
 const billion = 1_000_000_000
 
 fn Tally.fine_average(self) -> Int {
-  claim result == billionths(self)
-
   if @ratings == 0 { 0 } else { (Int(@stars) * billion).ceil_div(@ratings) }
 }
 
@@ -134,17 +132,29 @@ pub spec fn plain_average(clerk: Workload) -> Int {
 pub spec fn weighted_average(clerk: Workload, store: Workload, compared: [Purpose]) -> Int {
   opaque
 
-  whole = compared.sum(purpose => Int(store.tally(purpose).visits)) * 10_000_000
+  whole = all_visits(store, compared) * denominator(clerk, compared)
   if whole <= 0 { return 0 }
-  (2 * compared.sum(purpose => earned(clerk, store, purpose)) + whole).floor_div(2 * whole)
+  (200 * earned(clerk, store, compared) + whole).floor_div(2 * whole)
 }
 
-spec fn billionths(tally: Tally) -> Int {
-  if tally.ratings == 0 { 0 } else { (tally.stars * billion + tally.ratings - 1) / tally.ratings }
+// The stars that the store's visits would have earned at this clerk's averages are exactly
+// `earned / denominator`.
+spec fn earned(clerk: Workload, store: Workload, compared: [Purpose]) -> Int {
+  claim result >= 0
+
+  if compared.size == 0 { return 0 }
+  (others, last) = (compared[..compared.size - 1], compared[compared.size - 1])
+  earned(clerk, store, others) * clerk.tally(last).ratings
+    + denominator(clerk, others) * store.tally(last).visits * clerk.tally(last).stars
 }
 
-spec fn earned(clerk: Workload, store: Workload, purpose: Purpose) -> Int {
-  store.tally(purpose).visits * billionths(clerk.tally(purpose))
+spec fn denominator(clerk: Workload, compared: [Purpose]) -> Int {
+  claim result >= 0
+  claim if (every purpose in compared { clerk.tally(purpose).ratings > 0 }) { result > 0 }
+
+  if compared.size == 0 { return 1 }
+  (others, last) = (compared[..compared.size - 1], compared[compared.size - 1])
+  denominator(clerk, others) * clerk.tally(last).ratings
 }
 
 spec fn all_visits(workload: Workload, purposes: [Purpose]) -> Int {
@@ -177,12 +187,16 @@ pub proof fn workload_never_puts_a_better_clerk_behind(
     a.adjusted_score(store, compared) is some(score) and score >= other
   }
 
-  prove every purpose in compared { earned(b, store, purpose) <= earned(a, store, purpose) } by {
-    rounding_keeps_order(a.tally(purpose), b.tally(purpose))
+  weighting_keeps_order(a, b, store, compared)
+  visits = all_visits(store, compared)
+  if visits > 0 {
+    rounding_keeps_order(
+      earned(a, store, compared),
+      visits * denominator(a, compared),
+      earned(b, store, compared),
+      visits * denominator(b, compared),
+    )
   }
-
-  // So the totals are in the same order, and both are divided by the same number of visits.
-  sum_le(compared, purpose => earned(b, store, purpose), purpose => earned(a, store, purpose))
 }
 
 // Whatever the store's mix, it never scores a clerk below their worst average, or above their best.
@@ -197,7 +211,7 @@ pub proof fn adjusting_stays_within_a_clerks_averages(
   require compared.sum(purpose => Int(store.tally(purpose).visits)) > 0
   claim low <= weighted_average(clerk, store, compared) <= high
 
-  weighting_keeps_bounds(clerk, store, compared, low * 10_000_000, high * 10_000_000)
+  weighting_keeps_bounds(clerk, store, compared, low, high)
 }
 
 spec fn averages_between(tally: Tally, low: Int, high: Int) -> Bool {
@@ -211,39 +225,66 @@ proof fn weighting_keeps_bounds(
   low: Int,
   high: Int,
 ) {
-  require every purpose in compared { low <= billionths(clerk.tally(purpose)) <= high }
+  require every purpose in compared { averages_between(clerk.tally(purpose), low, high) }
 
-  spec visits = compared.sum(purpose => Int(store.tally(purpose).visits))
-  claim low * visits <= compared.sum(purpose => earned(clerk, store, purpose)) <= high * visits
+  spec whole = all_visits(store, compared) * denominator(clerk, compared)
+  claim low * whole <= 100 * earned(clerk, store, compared) <= high * whole
 
   if compared.size > 0 {
-    weighting_keeps_bounds(clerk, store, compared[..compared.size - 1], low, high)
+    (others, last) = (compared[..compared.size - 1], compared[compared.size - 1])
+    weighting_keeps_bounds(clerk, store, others, low, high)
+
+    // Each of the two terms of `earned` is within its own share of the bounds.
+    (tally, parts) = (clerk.tally(last), denominator(clerk, others))
+    for_others = all_visits(store, others) * parts * tally.ratings
+    weight = store.tally(last).visits * parts
+    prove low * for_others
+      <= 100 * earned(clerk, store, others) * tally.ratings
+      <= high * for_others
+    prove low * tally.ratings * weight
+      <= 100 * tally.stars * weight
+      <= high * tally.ratings * weight
+    prove all_visits(store, compared) == all_visits(store, others) + store.tally(last).visits
+    prove whole == for_others + tally.ratings * weight
   }
 }
 
-proof fn rounding_keeps_order(a: Tally, b: Tally) {
-  require does_as_well(a, b)
-  claim billionths(a) >= billionths(b)
+proof fn weighting_keeps_order(a: Workload, b: Workload, store: Workload, compared: [Purpose]) {
+  require every purpose in compared { does_as_well(a.tally(purpose), b.tally(purpose)) }
+  claim earned(a, store, compared) * denominator(b, compared)
+    >= earned(b, store, compared) * denominator(a, compared)
 
-  prove billionths(a) * a.ratings >= a.stars * billion
-  prove billionths(a) * b.ratings >= b.stars * billion
+  if compared.size > 0 {
+    weighting_keeps_order(a, b, store, compared[..compared.size - 1])
+  }
+}
+
+// This compares `a / b` with `c / d`, in hundredths.
+proof fn rounding_keeps_order(a: Int, b: Int, c: Int, d: Int) {
+  require b > 0 and d > 0 and a * d >= c * b
+  claim (200 * a + b).floor_div(2 * b) >= (200 * c + d).floor_div(2 * d)
+
+  lower = (200 * c + d).floor_div(2 * d)
+  prove (2 * lower - 1) * d <= 200 * c
+  prove (2 * lower - 1) * b <= 200 * a
 }
 
 proof fn same_mix_gives_same_score(clerk: Workload, store: Workload, compared: [Purpose]) {
   require all_visits(clerk, compared) > 0 and all_visits(store, compared) > 0
+  require denominator(clerk, compared) > 0
   claim if have_same_mix(clerk, store, compared) {
     weighted_average(clerk, clerk, compared) == weighted_average(clerk, store, compared)
   }
 
   if have_same_mix(clerk, store, compared) {
     (own, all) = (all_visits(clerk, compared), all_visits(store, compared))
+    (from_own, from_all) = (earned(clerk, clerk, compared), earned(clerk, store, compared))
+    parts = denominator(clerk, compared)
+
+    // The two fractions are equal, so each rounds to at least the other.
     earnings_scale(clerk, store, compared, own, all)
-    equal_fractions_round_alike(
-      2 * compared.sum(purpose => earned(clerk, clerk, purpose)) + own * 10_000_000,
-      2 * own * 10_000_000,
-      2 * compared.sum(purpose => earned(clerk, store, purpose)) + all * 10_000_000,
-      2 * all * 10_000_000,
-    )
+    rounding_keeps_order(from_own, own * parts, from_all, all * parts)
+    rounding_keeps_order(from_all, all * parts, from_own, own * parts)
   }
 }
 
@@ -252,19 +293,9 @@ proof fn earnings_scale(clerk: Workload, store: Workload, compared: [Purpose], o
     clerk.tally(purpose).visits * all == store.tally(purpose).visits * own
   }
 
-  claim compared.sum(purpose => earned(clerk, clerk, purpose)) * all
-    == compared.sum(purpose => earned(clerk, store, purpose)) * own
+  claim earned(clerk, clerk, compared) * all == earned(clerk, store, compared) * own
 
   if compared.size > 0 {
     earnings_scale(clerk, store, compared[..compared.size - 1], own, all)
   }
-}
-
-proof fn equal_fractions_round_alike(a: Int, b: Int, c: Int, d: Int) {
-  require b > 0 and d > 0 and a * d == c * b
-  claim a.floor_div(b) == c.floor_div(d)
-
-  whole = a.floor_div(b)
-  prove whole * b <= a < (whole + 1) * b
-  prove whole * d <= c < (whole + 1) * d
 }

@@ -41,7 +41,7 @@ Standings:
 - The purposes are new phone, plan change, setup help, repair, billing dispute and cancellation. The list is fixed, since renaming one would change what rated visits were about.
 - A rating is 1 to 5 stars, with an optional comment of up to 500 characters.
 - Days and months are Korea's. A rating belongs to the month of its visit, so a month's scores can move for three days after it ends.
-- Scores are rounded to hundredths, with halves going up. An adjusted score that's less than a billionth short of a half may go up too. Clerks whose rounded scores are equal share a place, as in 1, 1, 3.
+- Scores are rounded to hundredths, with halves going up. Clerks whose rounded scores are equal share a place, as in 1, 1, 3.
 - A clerk's results split the gap between raw and adjusted in three: left-out purposes, visits that weren't rated, and their workload.
 - Raw places are among the ranked clerks too, so that the two standings can be compared.
 - If the ranked clerks have no purpose in common, they have raw scores and places, but no adjusted ones.

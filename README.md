@@ -36,7 +36,7 @@ For a month's standings, from the saved rows to what the queries return (`whole_
 - A clerk is ranked exactly when they have at least 10 ratings and haven't been set aside for that month.
 - Every ranked clerk gets the same weights, which are the whole store's visits, rated or not.
 - A purpose is compared exactly when someone is ranked and every ranked clerk has a rating for it. Each compared purpose has some weight in the adjusted scores, and the list of those left out has just the others.
-- A raw score is the plain average, and an adjusted score is the clerk's averages under those weights. Those averages are rounded up to billionths, and each score to the nearest hundredth. A place is one more than the number of ranked clerks who scored higher.
+- A raw score is the plain average, and an adjusted score is the clerk's averages under those weights. Each is worked out exactly, and then rounded to the nearest hundredth. A place is one more than the number of ranked clerks who scored higher.
 - Whatever the mix, a clerk who does at least as well as another on every compared purpose never gets a lower adjusted score. Nor is anyone adjusted to below their worst average or above their best, but for rounding.
 
 For how far a workload moved a clerk (`effect_on_score` in share/workloads.stet):

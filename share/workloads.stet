@@ -1,4 +1,5 @@
 // What a clerk, or the whole store, handled in a month, and the scores that come from it.
+import big
 import ./purposes { Purpose }
 
 // A number of stars, in hundredths.
@@ -17,14 +18,6 @@ pub fn Tally.plus(self, other: Tally) -> Tally {
 
 pub fn Tally.average(self) -> Score? {
   if @ratings == 0 { none } else { divide_to_nearest(Int(@stars) * 100, @ratings) }
-}
-
-// Averages are combined in billionths of a star, so that only the final score is rounded enough to
-// notice. They're rounded up, so that a score of exactly 4.125 can't slip down to 4.12.
-const billion = 1_000_000_000
-
-fn Tally.fine_average(self) -> Int {
-  if @ratings == 0 { 0 } else { (Int(@stars) * billion).ceil_div(@ratings) }
 }
 
 // Halves go up.
@@ -77,8 +70,30 @@ pub fn Workload.adjusted_score(self, store: Workload, compared: [Purpose]) -> Sc
 
   visits = compared.sum(purpose => Int(store.tally(purpose).visits))
   if visits <= 0 or compared.any(purpose => @tally(purpose).ratings == 0) { return none }
-  stars = compared.sum(purpose => @stars_for(store, purpose))
-  divide_to_nearest(stars, visits * (billion / 100))
+
+  // The stars that the store's visits would have earned are `stars / parts`. Rounding any sooner
+  // could tip the score, and six counts multiplied together can outgrow an Int.
+  var stars = big.Integer.from_int(0), parts = big.Integer.from_int(1)
+  for done, purpose in compared {
+    invariant stars.value() == earned(self, store, compared[..done])
+    invariant parts.value() == denominator(self, compared[..done])
+
+    own = @tally(purpose)
+    more = parts.mul_int(store.tally(purpose).visits).mul_int(own.stars)
+    stars = stars.mul_int(own.ratings).add(more)
+    parts = parts.mul_int(own.ratings)
+  }
+
+  in_hundredths(stars, parts.mul_int(visits))
+}
+
+// Halves go up.
+fn in_hundredths(amount: big.Integer, divisor: big.Integer) -> Score {
+  proved require divisor.value() > 0
+  claim result == (200 * amount.value() + divisor.value()).floor_div(2 * divisor.value())
+
+  division = amount.mul_int(200).add(divisor).div_rem_floor(divisor.mul_int(2)) else never
+  division.quotient.to_int() else panic("a score is at most five stars")
 }
 
 // How far this clerk's own mix of the compared purposes lifted their score, or if it's negative,
@@ -101,12 +116,6 @@ pub fn Workload.effect_on_score(self, store: Workload, compared: [Purpose]) -> S
   with_stores_mix = try @adjusted_score(store, compared)
   proof same_mix_gives_same_score(self, store, compared)
   with_own_mix - with_stores_mix
-}
-
-// The stars that the store's visits for a purpose would have earned at this clerk's average, in
-// billionths.
-fn Workload.stars_for(self, store: Workload, purpose: Purpose) -> Int {
-  Int(store.tally(purpose).visits) * @tally(purpose).fine_average()
 }
 
 // ## What's proved about the scores
@@ -183,8 +192,9 @@ pub proof fn workload_never_puts_a_better_clerk_behind(
   compared: [Purpose],
 ) {
   require every purpose in compared { does_as_well(a.tally(purpose), b.tally(purpose)) }
-  claim if b.adjusted_score(store, compared) is some(other) {
-    a.adjusted_score(store, compared) is some(score) and score >= other
+  claim if a.adjusted_score(store, compared) returns own
+      and b.adjusted_score(store, compared) returns some(other) {
+    own is some(score) and score >= other
   }
 
   weighting_keeps_order(a, b, store, compared)

@@ -36,6 +36,12 @@ pub fn standing(clerk: Workload, ranked: [Workload], store: Workload) -> Standin
   }
 
   compared = compared_purposes(ranked)
+
+  // Every ranked clerk has an adjusted score if one does, so a place overlooks nobody.
+  prove every other in ranked {
+    every purpose in compared { other.tally(purpose).ratings > 0 }
+  }
+
   Standing {
     raw: try placing(clerk, ranked, it => it.raw_score()),
     adjusted: placing(clerk, ranked, it => it.adjusted_score(store, compared)),

@@ -74,3 +74,31 @@ test "a manager can rename someone, and a clerk can't" with scenarios, test_tabs
     expect ann.send(Server.account.me()).name == "이서연"
   })
 }
+
+// ## A former manager's invitations
+
+// Returns the code in the link that's mailed.
+fn send_invitation(sender: TestClient, name: Str, role: Role = :clerk) -> Text {
+  since = checkpoint()
+  sender.send(Server.people.invite(name, address_of(name), role))
+  mailed_code(name, since)
+}
+
+// Returns false if the link is refused.
+fn joins_by(code: Str) -> Bool {
+  anonymous().send(Server.reset.set_password(code, "a-password")) catch refusal {
+    expect refusal.code == "bad-link"
+    return false
+  }
+
+  true
+}
+
+test "a manager who is disabled or demoted can't come back by their own invitation" with scenarios {
+  play(() => {
+    (a, (b, b_id)) = (signed_in("manager"), invited("b", :manager))
+    link = send_invitation(b, "second address", :manager)
+    _ = a.send(each(Server.people.set_disabled(b_id, true), Server.people.set_role(b_id, :clerk)))
+    expect not joins_by(link)
+  })
+}

@@ -102,3 +102,69 @@ test "a manager who is disabled or demoted can't come back by their own invitati
     expect not joins_by(link)
   })
 }
+
+type Colleague = b | c
+type Guest = x | y
+
+type Step =
+  | invite(sender: Colleague, guest: Guest, role: Role)
+  | set_disabled(Colleague, Bool)
+  | set_role(Colleague, Role)
+  | accept(Guest)
+
+type Steps = List<Step> where it.size <= 12
+
+data Account { id: Text, role: Role = :manager, is_disabled: Bool = false }
+data Link { guest: Guest, sender: Colleague, code: Text, works: Bool = true }
+
+fn Account.is_in_office(self) -> Bool { @role is :manager and not @is_disabled }
+
+test "a link works just while it's the latest, and its sender has stayed a manager" (steps: Steps)
+    with scenarios {
+  set_time_limit(120s)
+  play(() => {
+    a = signed_in("manager")
+    var accounts = Map.of(Colleague.all, it => (it, Account { id: invited(it.name, :manager).1 }))
+    var links = List<Link>(), joined = Set<Guest>()
+
+    // Each guest is invited first, and tries their links last, so that no draw is wasted.
+    first: List<Step> = [:invite(:b, :x, :manager), :invite(:c, :y, :clerk)]
+    for step in first + steps + Guest.all.map(guest => Step.accept(guest)) {
+      match step {
+        :invite(sender, guest, role) => {
+          if joined.has(guest) or not accounts[sender].is_in_office() { continue }
+          code = send_invitation(signed_in(sender.name), guest.name, role)
+          for edit link in links { link.works = link.works and link.guest != guest }
+          links.push(Link { guest, sender, code })
+        }
+        :set_disabled(colleague, is_disabled) => {
+          _ = a.send(Server.people.set_disabled(accounts[colleague].id, is_disabled))
+          accounts[colleague].is_disabled = is_disabled
+        }
+        :set_role(colleague, role) => {
+          _ = a.send(Server.people.set_role(accounts[colleague].id, role))
+          accounts[colleague].role = role
+        }
+        :accept(guest) => {
+          for edit link in links {
+            if link.guest != guest { continue }
+            expect joins_by(link.code) == link.works
+            if link.works { joined.add(guest) }
+            link.works = false
+          }
+        }
+      }
+
+      for edit link in links {
+        link.works = link.works and accounts[link.sender].is_in_office()
+      }
+
+      everyone = a.send(Server.people.list())
+      for guest in Guest.all {
+        listed = everyone.first_where(it => it.email == address_of(guest.name))
+        expect (listed?.is_invited == true) == links.any(it => it.guest == guest and it.works)
+        expect (listed?.is_invited == false) == joined.has(guest)
+      }
+    }
+  })
+}

@@ -63,6 +63,10 @@ pub type State {
 
   // Why a clerk isn't ranked, by the month's first day and their id.
   pub set_asides: store.Table<(Date, Text), Reason> = store.Table(),
+
+  // Who last sent each invitation that hasn't been accepted, by the invitee's id. An invitation
+  // from before senders were saved has no row.
+  pub senders: store.Table<Text, Text> = store.Table(),
 }
 
 pub State is store.Tables
@@ -91,11 +95,24 @@ pub State is saved_state.Stored {
   // This runs after every change, and if a rule is broken, nothing is saved. Each `keeps_rule` is
   // also proved for every mutation.
   fn rules(before: State, after: State, edit tx: saved_state.Tx) {
-    State { names, visits, ratings, set_asides } = after
+    State { names, visits, ratings, set_asides, senders } = after
     is_manager = tx.role >= Role.manager.rank()
 
     named_by_manager = names.all_changes(before.names, (id, _, _) => is_manager or id == tx.user_id)
     tx.guard_rule("only a manager can set someone else's name", named_by_manager)
+
+    is_senders_own = senders.all_new_values(before.senders, id => id, id => id == tx.user_id)
+    kept_senders_own = tx.keeps_rule("nobody invites in someone else's name", is_senders_own)
+    proved require kept_senders_own
+
+    // Disabling or demoting someone edits no table here, so this has to look at every row.
+    has_sender_in_office = senders.all().values().all(id => {
+      tx.members.get(id) is some(sender)
+        and sender.role >= Role.manager.rank()
+        and not sender.disabled
+    })
+
+    tx.guard_rule("an invitation's sender is still a manager", has_sender_in_office)
 
     is_own_and_now = visits.all_changes(before.visits, (_, old_visit, new_visit) => {
       visit = new_visit else return true

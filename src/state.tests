@@ -37,6 +37,42 @@ test "only a manager can set someone else's name" {
   expect not is_allowed("bo", db => db.names.put("ann", "Ann"))
 }
 
+// Returns a change by "boss", in a store that has one other manager, and that manager's id.
+fn with_another_manager() -> (saved_state.Tx, Text) {
+  var tx = saved_state.fake_tx("boss", opening, Role.manager.rank())
+  added = members.add_account(edit tx, "bo@example.com", members.no_password(), database)
+  members.set_role(edit tx, added.id, Role.manager.rank(), members.allowed_by_app(), database)
+  (tx, copy added.id)
+}
+
+fn invited_by(sender_id: Str) -> State {
+  var sample = State {}
+  sample.senders.insert("invitee", sender_id)
+  sample
+}
+
+test "nobody invites in someone else's name" {
+  var (tx, id) = with_another_manager()
+  saved_state.run_rules(State {}, invited_by(id), edit tx)
+  expect tx.broken_rule is not none
+}
+
+test "an invitation's sender is still a manager" {
+  var (tx, id) = with_another_manager()
+  saved_state.run_rules(invited_by(id), invited_by(id), edit tx)
+  expect tx.broken_rule is none
+
+  permission = members.allowed_by_app()
+  match each("disabled", "demoted", "removed") {
+    "disabled" => members.disable(edit tx, id, permission, database)
+    "demoted" => members.set_role(edit tx, id, Role.clerk.rank(), permission, database)
+    else => members.remove_account(edit tx, id, permission, database)
+  }
+
+  saved_state.run_rules(invited_by(id), invited_by(id), edit tx)
+  expect tx.broken_rule is not none
+}
+
 test "a visit has the clerk who recorded it, and when" {
   expect is_allowed("bo", db => db.visits.put("new", repair_by("bo")))
   expect not is_allowed(each("ann", "boss"), db => db.visits.put("new", repair_by("bo")))

@@ -1,22 +1,22 @@
 # Notes
 
 ## Open questions
-Each of the first six is a harm that the rules permit, and needs the owner's answer before a release.
+Each of the first five is a harm that the rules permit, and needs the owner's answer before a release.
 
 - **How do we know that a rating is the customer's?** Customers have no accounts, so each gets a one-time code from their clerk. Anyone who is signed in is refused, but a clerk can keep a code from an unhappy customer, or use it first in a private window. The customer is then thanked as though they had rated. The manager sees what share of each clerk's visits were rated, which only shows the first trick. Closing the gap would take a text message from the carrier's own records.
 - **Is "the whole store's mix" all visits, or only rated ones?** We chose all of them, including those of clerks who aren't ranked. So a clerk can overtake a colleague just by making up visits for their best purpose. One account can record 100,000 a day, and a manager can only remove them one at a time, within 72 hours. We could count only rated visits, or let a manager take a clerk's visits out of the mix.
 - **May a manager who serves customers be their own referee?** We chose yes, since a store may have just one. So they can remove their own unhappy customer's visit before it's rated, which no screen then shows, or set a rival aside. We could leave managers unranked, or keep removed visits in the log.
 - **May a clerk infer things from what they're measured by?** We chose yes. They learn their place, as in "2nd of 5", the store's visits for each purpose, and which purposes are compared. When their place changes with their score, they know that a colleague's score is about there. With just two ranked clerks they know whose, and which of their own purposes the other has no rating for. Hiding places from clerks would keep the scores secret.
-- **Should a manager's invitations end when they're disabled?** Today they last their week, so someone who invites their own second address as a manager can come back with it. Until then, People lists it as invited, and another manager can withdraw it.
 - **Should guesses at codes be limited?** They aren't, since a store's customers may share one address. At 50,000 guesses a second, with 400 slips open, a stranger would find one to rate about every three weeks.
 - **Who is a "ranked clerk"?** We chose anyone with at least 10 ratings in the month, unless the manager has set them aside. So one who has only sold phones narrows everyone's comparison to that.
+- **Should there be a limit on one manager's waiting invitations?** There's none, and they're all withdrawn in the change that disables or demotes their sender. That works for 50,000, but with 99,000 it needs more memory than a request may have, and is refused until some have been withdrawn singly. A manager with a script can send that many in two minutes, though they could also just disable the other managers.
 
 ## Rules that always hold
 Who may see and do what:
 - A **customer** doesn't sign in. Their code shows them that one visit, and lets them rate it.
 - A **clerk** records their own visits, corrects their purposes, and sees their own visits, ratings and results. They never see a colleague's ratings or scores.
 - A **manager** can do what a clerk can. They also see every visit and everyone's standings, correct or remove any open visit, set a clerk aside for a month, and invite, rename and disable people.
-- Nobody joins without an invitation.
+- Nobody joins without an invitation, or by one whose sender has since been disabled or demoted. An invitation is its latest sender's.
 - Only the person who recorded a visit is shown its code.
 
 Visits and ratings:
@@ -47,6 +47,9 @@ Standings:
 - If the ranked clerks have no purpose in common, they have raw scores and places, but no adjusted ones.
 - An average of fewer than 3 ratings counts in full, but is marked as thin.
 - Setting a clerk aside takes a reason, which that clerk sees. It lasts for one month, and can be done or undone for a past month too.
+- Disabling a manager, or making them a clerk, at once withdraws all of their invitations that haven't been accepted. People shows whoever did it each one's name, address and role, until they leave that screen. Enabling or promoting the sender brings none back.
+- An invitation from before senders were saved goes when any manager is next disabled or demoted. Until then it lasts its week, even if its sender had already gone.
+- Someone who has only been invited as a manager isn't one yet, so disabling or demoting them withdraws nothing.
 - Someone who has left stays in the standings of the months that they worked.
 - A slip's link has the address that its clerk opened the app at.
 - The log's search and filter know both waiting and expired visits as "No rating".

@@ -4,7 +4,7 @@ A phone shop's service ratings, recalculated as though every clerk had served th
 
 - A **clerk** taps the purpose of each visit, and gets a QR code to show or print. They see their own ratings, and how far their workload moved their score.
 - The **customer** scans the code, or types it at /rate, and gives 1 to 5 stars. That locks the visit's purpose.
-- The **manager** sees each month's raw and adjusted standings together, and each purpose that was left out. Managers also invite people, and can demote or disable each other.
+- The **manager** sees each month's raw and adjusted standings together, and each purpose that was left out. Managers also invite people, and can demote or disable each other, which withdraws that manager's unaccepted invitations.
 
 NOTES.md has the rules, and the questions that are still open.
 
@@ -26,6 +26,7 @@ For every mutation, including any that's added later (src/state.stet):
 - No rating is saved in the name of someone who is signed in. A rating is for its visit's clerk, and comes within 72 hours.
 - A visit keeps the clerk who recorded it, its time, its first purpose and its code.
 - Only its clerk or a manager changes a visit, and only within 72 hours. Only a manager removes one, or sets a clerk aside.
+- Nobody is saved as the sender of an invitation by someone else.
 
 For today's mutations:
 - A rating is accepted exactly when its sender isn't signed in, their code is an open visit's, and that visit is still as they were shown it. It's saved with the stars and the comment that were given, and locks the purpose that they saw.
@@ -63,12 +64,14 @@ The compiler also checks that only the customer's mutation can make a rating to 
 
 - Only someone who is signed in records a visit.
 - Only a manager sets someone else's name.
+- Whoever is saved as a waiting invitation's sender is still a manager, and isn't disabled.
 - No two visits have the same code.
 
 ## What's only tested
 
 - That a clerk's results give away nothing of a colleague's stars, comments or reason for being set aside, beyond what NOTES.md lists. src/access.tests plays the same scene with two different secrets, and compares the replies.
 - That the built server agrees with the proofs. test/busy_month.py compares two months of about 4,000 visits each with exact fractions. They have corrected and removed visits, and unranked and set-aside clerks.
+- That inviting saves the sender, and that a withdrawn invitation's link is refused. src/people.tests compares drawn runs of inviting, accepting, disabling and demoting with a model.
 - That codes and comments stay out of the server's log.
 - Accounts and invitations, races, lost replies and restarts, and everything on the screens, including that they name the purposes that were left out.
 
@@ -76,7 +79,7 @@ Three things haven't been tried: scanning a QR code with a real phone, printing 
 
 ## Stet's parts
 
-Every table is an extra/data_table, and the menus, dialogs, tooltips, avatars, icons and look are Stet's too. This toolchain has no part for charts or QR codes, so those are drawn here.
+Every table is an extra/data_table, and the menus, dialogs, tooltips, avatars, icons and look are Stet's too. This toolchain has no part for charts or QR codes, so those are drawn here. Withdrawn invitations are listed in an alert, and not a toast or a dialog, since the list has to stay while they're typed in again.
 
 ## Putting it online
 Stet's pages are experimental. Have clerks open the app at an address that customers' phones can reach, since their slips link to it.

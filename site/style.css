@@ -13,7 +13,7 @@
 :lang(ko) { word-break: keep-all }
 
 /* These hold what people have typed, which may have no spaces to break at. */
-hgroup, .log .wrap, .left-out, .mix { overflow-wrap: anywhere }
+hgroup, .log .wrap, .left-out, .mix, .withdrawn { overflow-wrap: anywhere }
 
 .rating-count { display: inline-block; min-width: 2.25em; font-size: 0.8125em; text-align: start }
 .row-link { color: var(--primary-text); font-weight: 550 }

@@ -4,6 +4,11 @@ import ./people { hired }  // so that stet eval has it
 
 // Starts the server and runs a scene.
 pub fn play(scene: fn()) {
+  play_preparing(() => {}, scene)
+}
+
+// This also calls `prepare` before each start of the server.
+pub fn play_preparing(prepare: concurrent fn(), scene: fn()) {
   settings: [Str] = [
     "ADMIN_EMAIL=manager@example.com",
     "ADMIN_PASSWORD=a-password",
@@ -12,5 +17,8 @@ pub fn play(scene: fn()) {
     "SITE_URL=https://app.example",
   ]
 
-  scenarios.run(main, settings: settings, scene)
+  scenarios.run(() => {
+    prepare()
+    main()
+  }, settings: settings, scene)
 }

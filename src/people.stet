@@ -56,7 +56,7 @@ export mutation invite(_: Staff, name: UserName, email: Text, role: Role) -> Aft
   After(Invitation { name, email, role })
 }
 
-data Invitation { name: UserName, email: Text, role: Role }
+pub data Invitation { name: UserName, email: Text, role: Role }
 
 Invitation is backend.Change {
   fn save(self, staff: Staff, edit db: State, edit tx: Tx) {
@@ -69,6 +69,10 @@ Invitation is backend.Change {
 
 // Removes someone who hasn't accepted, which ends their link and frees their address.
 export mutation withdraw(staff: Staff, edit db: State, edit tx: Tx, id: Text) {
+  remove_invitee(staff, edit db, edit tx, id)
+}
+
+fn remove_invitee(staff: Staff, edit db: State, edit tx: Tx, id: Str) {
   members.withdraw_invitation(edit tx, id, members.as_staff(staff), database)
   db.names.remove(id)
   db.senders.remove(id)
@@ -81,21 +85,54 @@ export mutation rename(_: Staff, edit db: State, id: Text, name: Edit<UserName>)
   new_name
 }
 
-export mutation set_role(staff: Staff, edit _db: State, edit tx: Tx, id: Text, role: Role) {
+// Returns the invitations that were withdrawn, if this demotes a manager.
+export mutation set_role(
+  staff: Staff,
+  edit db: State,
+  edit tx: Tx,
+  id: Text,
+  role: Role,
+) -> List<Invitation> {
+  is_demoted = is_manager(tx, id) and role is not :manager
   members.set_role(edit tx, id, role.rank(), members.as_staff(staff), database)
+  if is_demoted { withdraw_sent_by(staff, edit db, edit tx, id) } else { [] }
 }
 
-// For someone who has left. They're signed out and can't sign in, and their rows stay.
+// For someone who has left. They're signed out and can't sign in, and their rows stay. Returns the
+// invitations that were withdrawn, if this disables a manager.
 export mutation set_disabled(
   staff: Staff,
-  edit _db: State,
+  edit db: State,
   edit tx: Tx,
   id: Text,
   is_disabled: Bool,
-) {
-  if is_disabled {
-    members.disable(edit tx, id, members.as_staff(staff), database)
-  } else {
+) -> List<Invitation> {
+  if not is_disabled {
     members.enable(edit tx, id, members.as_staff(staff), database)
+    return []
   }
+
+  members.disable(edit tx, id, members.as_staff(staff), database)
+  if is_manager(tx, id) { withdraw_sent_by(staff, edit db, edit tx, id) } else { [] }
+}
+
+// Someone who has only been invited as a manager isn't one yet, and has invited nobody.
+fn is_manager(tx: Tx, id: Str) -> Bool {
+  tx.members.get(id) is some(member) and not member.invited and member.role >= Role.manager.rank()
+}
+
+// An invitation whose sender wasn't saved may be this manager's, so that goes too.
+fn withdraw_sent_by(staff: Staff, edit db: State, edit tx: Tx, sender_id: Str) -> List<Invitation> {
+  invitees = tx.members.list().items.filter(member => {
+    member.invited and (db.senders.get(member.id) else sender_id) == sender_id
+  })
+
+  withdrawn = invitees.map(member => Invitation {
+    name: account.name_of(db, member.id),
+    email: member.name,
+    role: roles.with_rank(member.role),
+  })
+
+  for member in invitees { remove_invitee(staff, edit db, edit tx, member.id) }
+  withdrawn
 }

@@ -1,10 +1,14 @@
-import test_tabs { open_tab }
-import server/scenarios { TestClient, anonymous, checkpoint, wait }
+import tasks
+import test_tabs { BrowserTab, css, open_tab }
+import server/rules
+import server/saved_state
+import server/scenarios { TestClient, anonymous, checkpoint, kill, start, wait }
 import ./account { address_of, mailed_code, signed_in }
-import ./main { play }
+import ./main { play, play_preparing }
 import ./people
 import ./reset
 import ./roles { Role }
+import ./state
 
 // Returns someone whom the manager has invited, and their account's id.
 pub fn invited(name: Str, role: Role = :clerk) -> (TestClient, Text) {
@@ -56,7 +60,7 @@ test "a clerk can't invite anyone, or change an account" with scenarios {
 test "a manager can disable another, even the first, but not themselves" with scenarios {
   play(() => {
     ((ann, ann_id), first) = (invited("ann", :manager), signed_in("manager"))
-    ann.send(Server.people.set_disabled(id_of(ann, "manager"), true))
+    _ = ann.send(Server.people.set_disabled(id_of(ann, "manager"), true))
     expect first.send(Server.people.list()) fails e and e.kind is :signed_out
     expect ann.send(Server.people.set_disabled(ann_id, true)) fails e and e.kind is :forbidden
   })
@@ -100,6 +104,170 @@ test "a manager who is disabled or demoted can't come back by their own invitati
     link = send_invitation(b, "second address", :manager)
     _ = a.send(each(Server.people.set_disabled(b_id, true), Server.people.set_role(b_id, :clerk)))
     expect not joins_by(link)
+  })
+}
+
+fn still_invited() -> List<Text> {
+  everyone = signed_in("manager").send(Server.people.list())
+  everyone.filter(person => person.is_invited).map(person => person.name)
+}
+
+// Picks an action from someone's menu under People.
+fn choose(office: BrowserTab, name: Str, action: Str) {
+  wait(1s)  // The page ignores a click on a row that has only just changed.
+  office.click("Change {address_of(name)}")
+  office.click(action)
+}
+
+test "whoever disables a manager is told whose invitations went, and none comes back"
+    with scenarios, test_tabs {
+  play(() => {
+    (a, b) = (signed_in("manager"), invited("b", :manager).0)
+    (x, y) = (send_invitation(b, "x", :manager), send_invitation(b, "y"))
+    z = send_invitation(a, "z")
+    kill()
+    start([])
+    office = a.open_tab("/people")
+    choose(office, "b", "Disable")
+    expect office.texts(css(".withdrawn li"))
+      == ["x · x@example.com · Manager", "y · y@example.com · Clerk"]
+    expect office.texts(css(".list small"))
+      == ["manager@example.com", "b@example.com", "z@example.com"]
+    expect not joins_by(x) and not joins_by(y)
+
+    wait(11m)  // Any sooner, and no second mail would be sent to anyone.
+    since = checkpoint()
+    anonymous().send(Server.reset.send_link("x@example.com"))
+    wait(1m)
+    expect since.outgoing_calls("MAIL").is_empty() and joins_by(z)
+
+    choose(office, "b", "Enable")
+    expect not joins_by(x) and not joins_by(y) and office.count(css(".withdrawn li")) == 2
+    afresh = send_invitation(a, "y")
+    expect not joins_by(y) and joins_by(afresh)
+  })
+}
+
+test "demoting a manager ends their invitations, and not the accounts that came of them"
+    with scenarios, test_tabs {
+  play(() => {
+    b = invited("b", :manager).0
+    expect joins_by(send_invitation(b, "x"))
+    y = send_invitation(b, "y")
+    office = signed_in("manager").open_tab("/people")
+    office.set_network(each(:ok, :lost_reply(1)))
+    choose(office, "b", "Make clerk")
+    wait(10s)
+    expect office.texts(css(".withdrawn li")) == ["y · y@example.com · Clerk"]
+    expect signed_in("x").send(Server.account.me()).name == "x" and not joins_by(y)
+  })
+}
+
+test "the notice comes into sight on a phone, and the longest name fits it"
+    with scenarios, test_tabs {
+  play(() => {
+    a = signed_in("manager")
+    for number in 0..12 {
+      a.send(Server.people.invite("Guest", address_of("g{number}"), :clerk))
+    }
+
+    invited("b", :manager).0.send(Server.people.invite("W".repeat(100), address_of("x"), :clerk))
+    office = a.open_tab("/people")
+    office.resize(390, 600)
+    choose(office, "b", "Disable")
+    notice = office.bounding_box(css(".withdrawn li"))
+    expect notice.y >= 0.0 and notice.y + notice.height <= 600.0
+    expect not office.overflows_horizontally(css("html"))
+  })
+}
+
+test "disabling a clerk ends no invitation" with scenarios, test_tabs {
+  play(() => {
+    _ = hired("c")
+    y = send_invitation(invited("b", :manager).0, "y")
+    office = signed_in("manager").open_tab("/people")
+    choose(office, "c", "Disable")
+    expect office.is_visible("Disabled") and office.count(css(".withdrawn")) == 0 and joins_by(y)
+  })
+}
+
+test "an invitation that's sent again is its latest sender's" with scenarios {
+  play(() => {
+    (a, (b, b_id)) = (signed_in("manager"), invited("b", :manager))
+    (from_b, from_a) = (send_invitation(b, "x"), send_invitation(a, "x"))
+    expect a.send(Server.people.set_disabled(b_id, true)).is_empty()
+    expect still_invited() == ["x"] and not joins_by(from_b) and joins_by(from_a)
+  })
+}
+
+test "a manager can't save an invitation by disabling it, or by getting a new link for it"
+    with scenarios {
+  play(() => {
+    (a, (b, b_id)) = (signed_in("manager"), invited("b", :manager))
+    _ = (send_invitation(b, "x", :manager), send_invitation(b, "y", :manager))
+    _ = b.send(Server.people.set_disabled(id_of(b, "x"), true))
+    wait(11m)
+    since = checkpoint()
+    anonymous().send(Server.reset.send_link("y@example.com"))
+    new_link = mailed_code("y", since)
+    expect a.send(Server.people.set_disabled(b_id, true)).map(it => it.name) == ["x", "y"]
+    expect still_invited().is_empty() and not joins_by(new_link)
+  })
+}
+
+test "a manager who invites or accepts as they're being removed is left with no invitation"
+    with scenarios {
+  play(() => {
+    (a, (b, b_id)) = (signed_in("manager"), invited("b", :manager))
+    x = send_invitation(b, "x", :manager)
+    removing = each(Server.people.set_disabled(b_id, true), Server.people.set_role(b_id, :clerk))
+    replies = simulate(only: [], () => tasks.map_index(3, i => match i {
+      0 => a.post_call(removing)
+      1 => anonymous().post_call(Server.reset.set_password(x, "a-password"))
+      else => b.post_call(Server.people.invite("y", address_of("y"), :manager))
+    }))
+
+    expect replies[0].status() == 200 and still_invited().is_empty()
+    expect replies[0].contains("x@example.com") == (replies[1].status() != 200)
+    expect replies[0].contains("y@example.com") == (replies[2].status() == 200)
+  })
+}
+
+// This makes a restart like the upgrade from a release that didn't save who sent an invitation.
+fn forget_senders() {
+  with saved_state.Store = database.open(state.store_options) {
+    database.change(rules.no_caller(), (db, _) => {
+      for id in db.senders.all().keys() { db.senders.remove(id) }
+    })
+  } catch failure {
+    panic("{failure}")
+  }
+}
+
+test "an invitation with no saved sender goes when any manager does, and no sooner" with scenarios {
+  play_preparing(forget_senders, () => {
+    (a, (_, b_id), (_, c_id)) = (signed_in("manager"), invited("b", :manager), invited("c"))
+    (older, accepted) = (send_invitation(a, "older"), send_invitation(a, "accepted"))
+    kill()
+    start([])
+    newer = send_invitation(a, "newer")
+    _ = send_invitation(a, "not yet", :manager)
+    not_yet_id = id_of(a, "not yet")
+    for harmless in [
+      Server.people.set_role(c_id, :clerk),
+      Server.people.set_disabled(c_id, true),
+      Server.people.set_role(b_id, :manager),
+      Server.people.set_disabled(b_id, false),
+      Server.people.set_disabled(not_yet_id, true),
+      Server.people.set_role(not_yet_id, :clerk),
+    ] {
+      expect a.send(harmless).is_empty()
+    }
+
+    expect joins_by(accepted)
+    removing = each(Server.people.set_disabled(b_id, true), Server.people.set_role(b_id, :clerk))
+    expect a.send(removing).map(it => it.name) == ["older"]
+    expect not joins_by(older) and joins_by(newer)
   })
 }
 

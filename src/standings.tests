@@ -88,7 +88,7 @@ test "a clerk who has left stays in the standings, and namesakes aren't merged" 
     ((ann, ann_id), (bo, bo_id), manager) = (invited("Ann"), invited("Bo"), signed_in("manager"))
     work(ann, :repair, "5555555555")
     work(bo, :repair, "2222222222")
-    manager.send(Server.people.set_disabled(ann_id, true))
+    _ = manager.send(Server.people.set_disabled(ann_id, true))
     _ = manager.send(Server.people.rename(bo_id, Edit.of("Bo", "Ann")))
     expect adjusted_scores().sorted() == [("Ann", 200), ("Ann", 500)]
     expect bo.send(Server.standings.mine(none)).clerk.standing?.raw.score == 200
@@ -100,7 +100,7 @@ test "a manager who is made a clerk stops seeing colleagues' ratings at once" {
     (bo, bo_id) = invited("bo", :manager)
     work(hired("ann"), :repair, "4")
     expect bo.send(Server.visits.log(none)).visits[0].stars == 4
-    signed_in("manager").send(Server.people.set_role(bo_id, :clerk))
+    _ = signed_in("manager").send(Server.people.set_role(bo_id, :clerk))
     expect bo.send(Server.visits.log(none)).visits.is_empty()
     expect bo.send(Server.standings.everyone(none)) fails e and e.kind is :forbidden
   })

@@ -54,6 +54,12 @@ pub VisitIndexes is store.Indexes<Text, Visit> {
   }
 }
 
+pub data SenderIndexes { sender: store.Index<Text> }
+
+pub SenderIndexes is store.Indexes<Text, Text> {
+  fn add_keys(edit self, _invitee_id: Text, sender_id: Text) { @sender.add(sender_id) }
+}
+
 pub type State {
   pub names: store.Table<Text, UserName> = store.Table(),  // by user id
   pub visits: store.Table<Text, Visit, store.InMemory, VisitIndexes> = store.Table(),
@@ -66,13 +72,23 @@ pub type State {
 
   // Who last sent each invitation that hasn't been accepted, by the invitee's id. An invitation
   // from before senders were saved has no row.
-  pub senders: store.Table<Text, Text> = store.Table(),
+  pub senders: store.Table<Text, Text, store.InMemory, SenderIndexes> = store.Table(),
 }
 
 pub State is store.Tables
 
 pub fn State.status(self, id: Str, visit: Visit, now: Moment) -> Status {
   if @ratings.has(id) { :rated } else if now < visit.at + time_to_rate { :open } else { :closed }
+}
+
+// This reads one row for each sender, however many invitations they've sent.
+fn State.sender_ids(self) -> List<Text> {
+  var ids = List<Text>()
+  while @senders.all_by(it => it.sender).after(ids.last() else "").limit(1).values() is [next] {
+    ids.push(next)
+  }
+
+  ids
 }
 
 pub const database = saved_state.Database<State>.new()
@@ -105,8 +121,8 @@ pub State is saved_state.Stored {
     kept_senders_own = tx.keeps_rule("nobody invites in someone else's name", is_senders_own)
     proved require kept_senders_own
 
-    // Disabling or demoting someone edits no table here, so this has to look at every row.
-    has_sender_in_office = senders.all().values().all(id => {
+    // Disabling or demoting someone edits no table here, so this has to look at every sender.
+    has_sender_in_office = after.sender_ids().all(id => {
       tx.members.get(id) is some(sender)
         and sender.role >= Role.manager.rank()
         and not sender.disabled

@@ -73,6 +73,12 @@ test "an invitation's sender is still a manager" {
   expect tx.broken_rule is not none
 }
 
+test "that rule looks at each sender once" {
+  var sample = State {}
+  for i, sender_id in ["bo", "ann", "bo", "anna", "ann"] { sample.senders.insert("{i}", sender_id) }
+  expect sample.sender_ids() == ["ann", "anna", "bo"] and State {}.sender_ids().is_empty()
+}
+
 test "a visit has the clerk who recorded it, and when" {
   expect is_allowed("bo", db => db.visits.put("new", repair_by("bo")))
   expect not is_allowed(each("ann", "boss"), db => db.visits.put("new", repair_by("bo")))

@@ -121,6 +121,7 @@
   "site/src/people_screen.Say.their_role: Their role": "역할",
   "site/src/people_screen.Say.title: People": "직원",
   "site/src/people_screen.Say.withdraw: Withdraw invitation": "초대 취소",
+  "site/src/people_screen.Say.withdrawn: These invitations were withdrawn, since they may have come from someone who is no longer a manager. Invite again anyone who should still join.": "이제 점장이 아닌 사람이 보냈을 수 있어 다음 초대를 취소했습니다. 함께 일할 사람은 다시 초대해 주세요.",
   "site/src/purpose_labels.Say.billing_dispute: Billing dispute": "요금 이의",
   "site/src/purpose_labels.Say.cancellation: Cancellation": "해지",
   "site/src/purpose_labels.Say.new_phone: New phone": "휴대폰 구매",

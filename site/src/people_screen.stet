@@ -6,21 +6,48 @@ import icons { Icon }
 import messages
 import widgets/dialog { Dialog }
 import widgets/menus { Menu, MenuItem }
-import ../../src/people { Person }
+import ../../src/people { Invitation, Person }
 import ../../src/roles { Role }
 import ./layout { Field, Shell }
 
 view PeopleScreen() at "/people" in Shell {
   live everyone = await Server.people.list()
+  var withdrawn = List<Invitation>()
 
   <title>{say(:title)}</title>
   <h1>{say(:title)}</h1>
+  <WithdrawnNotice invitations={@withdrawn}/>
   <div class="columns">
     <ul class="list wide">
-      for person in @everyone { <PersonRow person={person}/> }
+      for person in @everyone {
+        <PersonRow person={person} on.withdraw={@withdrawn.extend(value)}/>
+      }
     </ul>
     <div><InvitationForm/></div>
   </div>
+}
+
+// This isn't a toast or a dialog, since it has to stay while the honest ones are typed in again.
+// Taking the focus brings it into sight from far down the list.
+view WithdrawnNotice(invitations: [Invitation]) {
+  if not invitations.is_empty() {
+    <div
+      class="alert warning withdrawn"
+      role="alert"
+      tabindex="-1"
+      autofocus
+      key={invitations.size}
+    >
+      <div>
+        <p>{say(:withdrawn)}</p>
+        <ul>
+          for i, invitation in invitations key i {
+            <li>"{invitation.name} · {invitation.email} · {role_name(invitation.role)}"</li>
+          }
+        </ul>
+      </div>
+    </div>
+  }
 }
 
 view InvitationForm() {
@@ -45,24 +72,26 @@ view InvitationForm() {
   </form>
 }
 
-view PersonRow(person: Person) {
+view PersonRow(person: Person, on.withdraw: List<Invitation>) {
   <li tabindex="-1">
     <Avatar name={person.name}/>
     <div>{person.name}<small>{person.email}</small></div>
     if person.is_invited { <span class="badge warning">{say(:invited)}</span> }
     if person.is_disabled { <span class="badge danger">{say(:disabled)}</span> }
     <span class="badge">{role_name(person.role)}</span>
-    <PersonMenu person={person}/>
+    <PersonMenu person={person} on.withdraw={on.withdraw(value)}/>
   </li>
 }
 
-view PersonMenu(person: Person) {
+view PersonMenu(person: Person, on.withdraw: List<Invitation>) {
   var is_renaming = false
 
   <Menu class="ghost icon" aria-label={say(:change(person.email))}>
     view label() { <Icon name={icons.ellipsis}/> }
     <MenuItem on.click={@is_renaming = true}>{say(:rename)}</MenuItem>
-    if person.may_change { <AccountActions person={person}/> }
+    if person.may_change {
+      <AccountActions person={person} on.withdraw={on.withdraw(value)}/>
+    }
   </Menu>
   if @is_renaming {
     <RenameDialog person={person} on.close={@is_renaming = false}/>
@@ -90,13 +119,23 @@ view RenameDialog(person: Person, on.close) {
   </Dialog>
 }
 
-view AccountActions(person: Person) {
+view AccountActions(person: Person, on.withdraw: List<Invitation>) {
   for role in Role.all if role != person.role {
-    <MenuItem on.click={await Server.people.set_role(person.id, role)}>
+    <MenuItem
+      on.click={
+        withdrawn = await Server.people.set_role(person.id, role)
+        await on.withdraw(withdrawn)
+      }
+    >
       {say(if role is :manager { :make_manager } else { :make_clerk })}
     </MenuItem>
   }
-  <MenuItem on.click={await Server.people.set_disabled(person.id, not person.is_disabled)}>
+  <MenuItem
+    on.click={
+      withdrawn = await Server.people.set_disabled(person.id, not person.is_disabled)
+      await on.withdraw(withdrawn)
+    }
+  >
     {say(if person.is_disabled { :enable } else { :disable })}
   </MenuItem>
   if person.is_invited {
@@ -131,6 +170,7 @@ table Say             | text: Literal? {
   enable              | `Enable`
   disable             | `Disable`
   withdraw            | `Withdraw invitation`
+  withdrawn           | `These invitations were withdrawn, since they may have come from someone who is no longer a manager. Invite again anyone who should still join.`
 }
 
 Say is translated

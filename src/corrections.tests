@@ -3,7 +3,7 @@ import test_tabs { css, open_tab }
 import server/scenarios { anonymous, kill, start, wait }
 import ./account { signed_in }
 import ./main { play }
-import ./people { hired }
+import ./people { hired, invited }
 import ./ratings { giving, serve }
 import ./visits
 
@@ -127,5 +127,17 @@ test "only a manager can remove a visit, which ends its code" with test_tabs {
     tab.click("Remove")
     expect tab.address() == "/counter" and ann.send(Server.visits.today()).is_empty()
     expect anonymous().send(giving(shown, 1)) fails e and e.kind is :not_found
+  })
+}
+
+// ## Removed visits
+
+test "a manager can't remove their own unhappy customer's visit unseen" with test_tabs {
+  play(() => {
+    (a, b) = (signed_in("manager"), invited("b", :manager).0)
+    (id, _) = serve(a, :billing_dispute)
+    a.send(Server.corrections.remove(id, Seen.of(Purpose.billing_dispute)))
+    expect b.send(Server.visits.log(none)).visits.map(visit => visit.id) == [id]
+    expect b.open_tab("/visits/{id}").is_visible("Removed")
   })
 }

@@ -162,6 +162,10 @@ pub State is saved_state.Stored {
       tx.keeps_rule("only its clerk or a manager changes a visit, and in time", is_own_and_open)
     proved require kept_own_and_open
 
+    is_kept = visits.all_changes(before.visits, (_, _, visit) => visit is not none)
+    kept_visits = tx.keeps_rule("a visit is never deleted", is_kept)
+    proved require kept_visits
+
     may_remove = visits.all_changes(before.visits, (_, _, visit) => is_manager or visit is not none)
     kept_removals = tx.keeps_rule("only a manager removes a visit", may_remove)
     proved require kept_removals

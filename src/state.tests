@@ -110,9 +110,8 @@ fn make_cancellation(edit db: State) {
   db.change_visit("open", visit => { visit.purpose = :cancellation })
 }
 
-test "only a manager removes a visit" {
-  expect is_allowed("boss", db => db.visits.remove("open"))
-  expect not is_allowed("ann", db => db.visits.remove("open"))
+test "a visit is never deleted" {
+  expect not is_allowed(each("ann", "boss", ""), db => db.visits.remove("open"))
 }
 
 test "a visit keeps its first purpose" {

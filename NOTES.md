@@ -5,7 +5,7 @@ Each of the first five is a harm that the rules permit, and needs the owner's an
 
 - **How do we know that a rating is the customer's?** Customers have no accounts, so each gets a one-time code from their clerk. Anyone who is signed in is refused, but a clerk can keep a code from an unhappy customer, or use it first in a private window. The customer is then thanked as though they had rated. The manager sees what share of each clerk's visits were rated, which only shows the first trick. Closing the gap would take a text message from the carrier's own records.
 - **Is "the whole store's mix" all visits, or only rated ones?** We chose all of them, including those of clerks who aren't ranked. So a clerk can overtake a colleague just by making up visits for their best purpose. One account can record 100,000 a day, and a manager can only remove them one at a time, within 72 hours. We could count only rated visits, or let a manager take a clerk's visits out of the mix.
-- **May a manager who serves customers be their own referee?** We chose yes, since a store may have just one. So they can remove their own unhappy customer's visit before it's rated, which no screen then shows, or set a rival aside. We could leave managers unranked, or keep removed visits in the log.
+- **May a manager who serves customers be their own referee?** We chose yes, since a store may have just one. So they can remove their own unhappy customer's visit before it's rated, or set a rival aside. We could leave managers unranked.
 - **May a clerk infer things from what they're measured by?** We chose yes. They learn their place, as in "2nd of 5", the store's visits for each purpose, and which purposes are compared. When their place changes with their score, they know that a colleague's score is about there. With just two ranked clerks they know whose, and which of their own purposes the other has no rating for. Hiding places from clerks would keep the scores secret.
 - **Should guesses at codes be limited?** They aren't, since a store's customers may share one address. At 50,000 guesses a second, with 400 slips open, a stranger would find one to rate about every three weeks.
 - **Who is a "ranked clerk"?** We chose anyone with at least 10 ratings in the month, unless the manager has set them aside. So one who has only sold phones narrows everyone's comparison to that.
@@ -28,6 +28,8 @@ Visits and ratings:
 - Nobody records a visit in someone else's name or for another time, or moves one to another clerk or time.
 - A visit's code never changes, so nobody can cancel a slip that they've handed over by giving its visit a new one.
 - A corrected visit still shows the purpose that it was first given.
+- A removed visit stays on show, unchanged, to its clerk and the managers alone, with who removed it and when. It can't be rated, corrected, restored or removed again.
+- A removed visit counts for nothing: it's in no score, mix, number of visits or share rated, and puts nobody in the standings.
 - A visit closes 72 hours after it's recorded. After that nobody can rate, correct or remove it.
 
 Standings:
@@ -52,6 +54,7 @@ Standings:
 - Someone who has only been invited as a manager isn't one yet, so disabling or demoting them withdraws nothing.
 - Someone who has left stays in the standings of the months that they worked.
 - A slip's link has the address that its clerk opened the app at.
-- The log's search and filter know both waiting and expired visits as "No rating".
+- The log's search and filter know both waiting and expired visits as "No rating", and removed ones only as "Removed".
+- A removed visit keeps its page and its row in its month's log, which give its remover's present name. It has no slip, isn't listed at the counter, and its code is answered as an unknown one. Visits that were removed before removals were kept are gone.
 - A code's case, spaces and hyphens don't matter.
 - The page is in Korean or English, by the browser's language or a link in the header. Mail is in both.

@@ -4,7 +4,7 @@ A phone shop's service ratings, recalculated as though every clerk had served th
 
 - A **clerk** taps the purpose of each visit, and gets a QR code to show or print. They see their own ratings, and how far their workload moved their score.
 - The **customer** scans the code, or types it at /rate, and gives 1 to 5 stars. That locks the visit's purpose.
-- The **manager** sees each month's raw and adjusted standings together, and each purpose that was left out. Managers also invite people, and can demote or disable each other, which withdraws that manager's unaccepted invitations.
+- The **manager** sees each month's raw and adjusted standings together, and each purpose that was left out. Managers also invite people, and can demote or disable each other, which withdraws that manager's unaccepted invitations. A manager can remove a visit that's still open, and it stays in the log, marked with who did.
 
 NOTES.md has the rules, and the questions that are still open.
 
@@ -23,6 +23,7 @@ Start reading at src/state.stet, which has the data and its rules, and src/acces
 
 For every mutation, including any that's added later (src/state.stet):
 - A rated visit is never changed or removed, and nor is its rating.
+- A visit is never deleted. A removed one says which manager removed it and when, and is never changed, restored or rated.
 - No rating is saved in the name of someone who is signed in. A rating is for its visit's clerk, and comes within 72 hours.
 - A visit keeps the clerk who recorded it, its time, its first purpose and its code.
 - Only its clerk or a manager changes a visit, and only within 72 hours. Only a manager removes one, or sets a clerk aside.
@@ -33,7 +34,7 @@ For today's mutations:
 - Recording adds just one visit, with the purpose that was asked for. A valid correction, removal or setting aside is accepted, and saved as it was asked for.
 
 For a month's standings, from the saved rows to what the queries return (`whole_report` in src/access.stet, and `is_fair` in src/reports.stet):
-- Each of the month's visits counts once, for its own clerk and its present purpose, with its saved stars.
+- Each of the month's visits that wasn't removed counts once, for its own clerk and its present purpose, with its saved stars. A removed one counts for nothing, and puts nobody in the standings.
 - A clerk is ranked exactly when they have at least 10 ratings and haven't been set aside for that month.
 - Every ranked clerk gets the same weights, which are the whole store's visits, rated or not.
 - A purpose is compared exactly when someone is ranked and every ranked clerk has a rating for it. Each compared purpose has some weight in the adjusted scores, and the list of those left out has just the others.
@@ -44,8 +45,9 @@ For how far a workload moved a clerk (`effect_on_score` in share/workloads.stet)
 - It's their score with their own mix of the compared purposes, less their score with the store's, and is zero if those mixes are the same. That the screen passes it the right values is only tested.
 
 For who is sent what (src/access.stet, src/privacy.stet and each query):
-- A manager gets every visit, rating and row of results, and a clerk gets all of their own and no others. Of the staff, only a visit's own clerk gets its code.
-- A visit is sent with its own clerk's name, and is called open, rated or closed exactly when it is. A customer is only told that a visit has been rated if it has.
+- A manager gets every visit, rating and row of results, and a clerk gets all of their own and no others. That includes removed visits, except at the counter. Of the staff, only a visit's own clerk gets its code, and not once it's removed.
+- A visit is sent with its own clerk's name, and is called open, rated, closed or removed exactly when it is. A removed one is sent with its remover's name and the time.
+- A customer is only told that a visit has been rated if it has. Looking up a removed visit's code gives the same answer as an unknown one.
 - A clerk's results say why they were set aside for that month, even if they had no visits.
 - The yardstick that every clerk gets has the store's visits, and no count of ratings or stars.
 - A colleague's rating makes no difference to a clerk's replies for the counter, the log or a visit, or even to a refusal.

@@ -26,7 +26,7 @@ pub spec fn is_clerk_or_manager(user: User, clerk_id: Str) -> Bool {
 
 // ## Visits
 
-// The month's visits that the user may see, with their ids, newest first.
+// The month's visits that the user may see, even removed ones, with their ids, newest first.
 pub fn visits_in(db: State, user: User, month: YearMonth) -> List<(Text, Visit)> {
   claim every (id, listed) in result { db.visits.row(id) == listed }
   claim every id: Text {
@@ -49,6 +49,17 @@ fn all_visits_in(db: State, month: YearMonth) -> List<(Text, Visit)> {
   db.visits.all_with_key(it => it.month, month.first_day()).reversed().to_list()
 }
 
+fn counted_visits_in(db: State, month: YearMonth) -> List<(Text, Visit)> {
+  claim every (id, listed) in result { db.visits.row(id) == listed }
+  claim every id: Text {
+    counts =
+      db.visits.row(id) is some(saved) and korea.month(saved.at) == month and saved.removal is none
+    result.count(it => it.0 == id) == if counts { 1 } else { 0 }
+  }
+
+  all_visits_in(db, month).filter(((_, visit)) => visit.removal is none)
+}
+
 // A colleague's visit gets the same answer as one that doesn't exist.
 pub fn visit(db: State, user: User, id: Str) -> Visit {
   claim succeeds == (db.visits.row(id) is some(saved) and is_clerk_or_manager(user, saved.clerk_id))
@@ -65,6 +76,7 @@ pub spec fn may_change(db: State, tx: Tx, id: Str) -> Bool {
   db.visits.row(id) is some(saved)
     and (saved.clerk_id == tx.user_id or tx.role >= Role.manager.rank())
     and db.ratings.row(id) is none
+    and saved.removal is none
     and tx.now < saved.at + 72h
 }
 
@@ -79,6 +91,7 @@ pub fn visit_to_change(db: State, tx: Tx, id: Str) -> Visit {
     :open => found
     :rated => fail calls.invalid("The customer has rated this visit, so it can't be changed.")
     :closed => fail calls.invalid("This visit is over three days old, so it can't be changed.")
+    :removed => fail calls.invalid("This visit has been removed, so it can't be changed.")
   }
 }
 
@@ -88,19 +101,32 @@ fn no_such_visit() -> calls.CallError {
 
 // Not even a manager gets a clerk's codes, since they could then rate that clerk.
 pub fn code(user: User, recorded: Visit) -> Text? {
-  claim if user.id == recorded.clerk_id { result == recorded.expose_code() } else { result is none }
+  claim if user.id == recorded.clerk_id and recorded.removal is none {
+    result == recorded.expose_code()
+  } else {
+    result is none
+  }
 
-  if recorded.clerk_id == user.id { recorded.expose_code() } else { none }
+  if recorded.clerk_id == user.id and recorded.removal is none {
+    recorded.expose_code()
+  } else {
+    none
+  }
 }
 
-// Anyone who has a visit's code may see that visit. This also returns its id.
+// Anyone who has a visit's code may see that visit, unless it's been removed. This also returns its
+// id.
 pub fn visit_with_code(db: State, typed: Str) -> (Text, Visit)? {
   claim if result is some((id, found)) { db.visits.row(id) == found }
   claim every id: Text {
-    (result?.0 == id) == (db.visits.row(id)?.expose_code() == codes.tidy(typed))
+    (result?.0 == id)
+      == (db.visits.row(id) is some(saved)
+        and saved.expose_code() == codes.tidy(typed)
+        and saved.removal is none)
   }
 
-  db.visits.find(it => it.code, codes.tidy(typed))
+  (id, found) = try db.visits.find(it => it.code, codes.tidy(typed))
+  if found.removal is none { (id, found) } else { none }
 }
 
 // ## Ratings and results
@@ -141,7 +167,7 @@ pub fn report(db: State, user: User, month: YearMonth) -> Report {
 }
 
 fn whole_report(db: State, month: YearMonth) -> Report {
-  spec saved = all_visits_in(db, month)
+  spec saved = counted_visits_in(db, month)
   claim result.yardstick.month == month and result.is_fair()
   claim every id: Text {
     result.clerks.count(clerk => clerk.id == id)
@@ -158,7 +184,7 @@ fn whole_report(db: State, month: YearMonth) -> Report {
     result.yardstick.mix.tally(purpose).visits > 0
   }
 
-  reports.report(db, month, workloads_by_clerk(db, all_visits_in(db, month)))
+  reports.report(db, month, workloads_by_clerk(db, counted_visits_in(db, month)))
 }
 
 fn workloads_by_clerk(db: State, visits: [(Text, Visit)]) -> Map<Text, Workload> {

@@ -1,6 +1,8 @@
+import calls { Seen }
 import server/access_test { Customer }
 import server/scenarios { anonymous }
 import server/two_worlds
+import ./corrections
 import ./account { signed_in }
 import ./main { play }
 import ./people { hired, invited }
@@ -63,6 +65,19 @@ test "a clerk can't tell whether an unranked colleague was rated at all" with sc
     (ann, bo) = (hired("ann"), hired("bo"))
     (_, shown) = serve(ann, :repair)
     _ = worlds.secretly(owner: ann, outsiders: [bo], () => anonymous().post_call(giving(shown, 1)))
+  })
+}
+
+test "a colleague's removed visit makes no difference to anything that a clerk is sent"
+    with scenarios {
+  set_time_limit(5m)
+  two_worlds.run(play, worlds => {
+    (ann, bo, manager) = (hired("ann"), hired("bo"), signed_in("manager"))
+    work(bo, :repair, "4-")
+    _ = worlds.secretly(owner: ann, outsiders: [bo, anonymous()], () => {
+      (id, _) = serve(ann, :repair)
+      manager.post_call(Server.corrections.remove(id, Seen.of(Purpose.repair)))
+    })
   })
 }
 

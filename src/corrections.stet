@@ -3,7 +3,7 @@ import calls { Seen }
 import server/backend { Staff, Tx }
 import ../share/purposes { Purpose }
 import ./access
-import ./state { State, Visit }
+import ./state { Removal, State, Visit }
 
 export mutation change_purpose(
   edit db: State,
@@ -27,11 +27,14 @@ export mutation change_purpose(
 export mutation remove(_: Staff, edit db: State, edit tx: Tx, id: Text, seen: Seen<Purpose>) {
   claim succeeds == is_as_seen_and_may_change(old db, old tx, id, seen)
   claim if succeeds {
-    db.visits.row(id) is none and db.visits.differs_only_at(old db.visits, id)
+    db.visits.row(id)?.removal == Removal { manager_id: old tx.user_id, at: old tx.now }
+      and db.visits.differs_only_at(old db.visits, id)
   }
 
-  seen.check_unchanged(access.visit_to_change(db, tx, id).purpose)
-  db.visits.remove(id)
+  var visit = access.visit_to_change(db, tx, id)
+  seen.check_unchanged(visit.purpose)
+  visit.removal = Removal { manager_id: tx.user_id, at: tx.now }
+  db.visits.put(id, visit)
 }
 
 spec fn is_as_seen_and_may_change(db: State, tx: Tx, id: Str, seen: Seen<Purpose>) -> Bool {

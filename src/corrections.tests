@@ -4,12 +4,14 @@ import server/scenarios { anonymous, kill, start, wait }
 import ./account { signed_in }
 import ./main { play }
 import ./people { hired, invited }
-import ./ratings { giving, serve }
+import ./ratings { Ticket, giving, serve }
+import ./standings { adjusted_scores, table_rows, work }
 import ./visits
 
 with scenarios
 
 const too_late = "The customer has rated this visit, so it can't be changed."
+const is_removed = "This visit has been removed, so it can't be changed."
 
 fn repair_to_dispute(id: Str) -> calls.ExportCall<()> {
   Server.corrections.change_purpose(id, Seen.of(Purpose.repair), :billing_dispute)
@@ -98,8 +100,8 @@ test "when a rating and a removal race, just one of them wins" {
     }))
 
     expect replies.count(reply => reply.status() == 200) == 1
-    kept = manager.send(Server.visits.log(none)).visits.map(visit => visit.stars)
-    if replies[0].status() == 200 { expect kept.is_empty() } else { expect kept == [some(1)] }
+    kept = manager.send(Server.visits.log(none)).visits.map(visit => (visit.status, visit.stars))
+    expect kept == if replies[0].status() == 200 { [(:removed, none)] } else { [(:rated, some(1))] }
   })
 }
 
@@ -139,5 +141,106 @@ test "a manager can't remove their own unhappy customer's visit unseen" with tes
     a.send(Server.corrections.remove(id, Seen.of(Purpose.billing_dispute)))
     expect b.send(Server.visits.log(none)).visits.map(visit => visit.id) == [id]
     expect b.open_tab("/visits/{id}").is_visible("Removed")
+  })
+}
+
+test "a removed visit stays on show to the managers, and is gone for everyone else" with test_tabs {
+  play(() => {
+    (a, b, c) = (invited("A", :manager).0, invited("B", :manager).0, hired("C"))
+    wait(20h)  // It's now 14:00 in Korea.
+    (id, shown) = serve(a, :billing_dispute)
+    (colleagues_id, _) = serve(hired("D"), :repair)
+    phone = open_tab("/rate/{shown.code}", browser: "phone")
+    phone.click("1 star")
+    wait(5m)
+    seen = Seen.of(Purpose.billing_dispute)
+    a.send(Server.corrections.remove(id, seen))
+    phone.click("Send rating")
+    expect phone.has_text(css("body"), "No visit has") and not phone.is_visible("Thank you")
+
+    later = each(0s, 96h)
+    if each(false, true) {
+      kill()
+      start([])
+    }
+
+    wait(later)
+    customer = anonymous()
+    expect customer.send(Server.ratings.look_up(shown.code)) is :unknown
+    expect customer.post_call(giving(shown, 1)).body
+      == customer.post_call(giving(Ticket { ..shown, code: "222-222-222" }, 1)).body
+
+    for manager in [a, b] {
+      tab = manager.open_tab("/visits")
+      expect table_rows(tab, ".log")[1]
+        == "Mar 2, 2:00 PM | A | Billing dispute | Removed By A on Mar 2, 2:05 PM | "
+      tab.visit("/visits/{id}")
+      expect tab.texts(css("hgroup > *")) == ["Billing dispute", "A · Mar 2, 2:00 PM"]
+      expect tab.texts(css(".slip > *"))[..2] == ["Removed", "By A on Mar 2, 2:05 PM"]
+      expect tab.count(css(".qr, .code, main button")) == 0
+      expect manager.send(Server.visits.details(id)).code is none
+      expect manager.send(Server.corrections.remove(id, seen)) fails e and e.message == is_removed
+      expect manager.send(Server.corrections.change_purpose(id, seen, :repair)) fails e
+        and e.message == is_removed
+    }
+
+    expect a.send(Server.visits.today()).is_empty()
+    expect a.send(Server.standings.everyone(none)).clerks.map(clerk => clerk.name) == ["D"]
+    expect c.send(Server.visits.log(none)).visits.is_empty()
+    expect c.send(Server.visits.details(id)) fails e and e.kind is :not_found
+    expect c.post_call(Server.visits.details(id)).body
+      == c.post_call(Server.visits.details(colleagues_id)).body
+    expect c.send(repair_to_dispute(id)) fails e and e.kind is :not_found
+  })
+}
+
+test "removed visits count for nothing, and the log finds them as removed" with test_tabs {
+  play(() => {
+    (a, c, d) = (invited("A", :manager).0, hired("C"), hired("D"))
+    work(c, :new_phone, "55555555")
+    work(c, :billing_dispute, "22")
+    work(d, :new_phone, "55")
+    work(d, :billing_dispute, "33333333")
+    expect adjusted_scores() == [("C", 350), ("D", 400)]
+    made_up = List.filled_by(5, _ => serve(c, :new_phone).0)
+    expect adjusted_scores() == [("C", 380), ("D", 420)]
+    for id in made_up {
+      a.send(Server.corrections.remove(id, Seen.of(Purpose.new_phone)))
+    }
+
+    expect adjusted_scores() == [("C", 350), ("D", 400)]
+    expect table_rows(d.open_tab("/visits"), ".log").size == 10
+
+    tab = c.open_tab("/results")
+    expect tab.is_visible("10 visits, 10 rated")
+    tab.visit("/counter")
+    expect tab.is_visible("10 visits today")
+    tab.visit("/visits/{made_up[0]}")
+    expect tab.is_visible("By A on Mar 1, 6:00 PM") and tab.count(css(".code, main button")) == 0
+
+    tab.visit("/visits")
+    expect table_rows(tab, ".log").size == 15
+    removed = List.filled(5, Text("Mar 1, 6:00 PM | New phone | Removed By A on Mar 1, 6:00 PM | "))
+    tab.type("Search", "removed")
+    wait(1s)
+    expect table_rows(tab, ".log") == removed
+    tab.type("Search", "no rating")
+    wait(1s)
+    expect tab.is_visible("No results")
+
+    tab.visit("/visits")
+    tab.click("Filter by Rating")
+    tab.click("Removed")
+    expect table_rows(tab, ".log") == removed
+  })
+}
+
+test "a removed visit is marked in Korean too" with test_tabs {
+  play(() => {
+    (ann, manager) = (hired("ann"), signed_in("manager"))
+    (id, _) = serve(ann, :repair)
+    manager.send(removing(id))
+    tab = ann.open_tab(each("/visits?lang=ko", "/visits/{id}?lang=ko"))
+    expect tab.is_visible("삭제됨") and tab.has_text(css("main"), "6:00에 Manager 님이 삭제")
   })
 }

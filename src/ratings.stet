@@ -31,12 +31,17 @@ export query look_up(user: User?, now: Now, db: State, code: Text) -> Lookup by 
         and access.visit_with_code(db, code) is some((found_id, _))
         and db.ratings.row(found_id) is not none)
 
+  // A removed visit has no code, so it can't be told from one that never existed.
+  claim succeeds
+    and (result is :unknown) == (user is none and access.visit_with_code(db, code) is none)
+
   if user is not none { return :signed_in }
   (id, visit) = access.visit_with_code(db, code) else return :unknown
   match db.status(id, visit, now) {
     :open => :open(ticket(db, visit, code))
     :rated => :rated
     :closed => :closed
+    :removed => never
   }
 }
 
@@ -71,6 +76,7 @@ export mutation rate(
   match db.status(id, visit, tx.now) {
     :rated => fail calls.invalid("This visit has already been rated.")
     :closed => fail calls.invalid("It's too late to rate this visit.")
+    :removed => never
     :open => seen.check_unchanged(ticket(db, visit, seen.value.code))
   }
 

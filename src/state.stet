@@ -21,13 +21,17 @@ pub type Reason = Text
 
 pub data Rating { stars: Stars, comment: Comment }
 
-// Whoever has a visit's `code` can rate it, so that's private.
+pub data Removal { manager_id: Text, at: Moment }
+
+// Whoever has a visit's `code` can rate it, so that's private. A visit that has a `removal` stays
+// on show, and counts for nothing.
 pub type Visit {
   pub clerk_id: Text,
   pub at: Moment,
   pub purpose: Purpose,
   pub first_purpose: Purpose,
   code: Text,
+  pub removal: Removal? = none,
 }
 
 pub Visit is store.Row
@@ -39,10 +43,10 @@ pub fn Visit.new(clerk_id: Str, at: Moment, purpose: Purpose, code: Str) -> Visi
 // A claim in main.stet lists the functions that may call this.
 pub fn Visit.expose_code(self) -> Text { @code }
 
-// A visit is open until it's rated, or until this much time has passed.
+// A visit is open until it's rated or removed, or until this much time has passed.
 const time_to_rate = 72h
 
-pub type Status = open | rated | closed
+pub type Status = open | rated | closed | removed
 
 // A month is known by its first day.
 pub data VisitIndexes { month: store.Index<Date>, code: store.Index<Text> }
@@ -78,6 +82,7 @@ pub type State {
 pub State is store.Tables
 
 pub fn State.status(self, id: Str, visit: Visit, now: Moment) -> Status {
+  if visit.removal is not none { return :removed }
   if @ratings.has(id) { :rated } else if now < visit.at + time_to_rate { :open } else { :closed }
 }
 
@@ -166,9 +171,21 @@ pub State is saved_state.Stored {
     kept_visits = tx.keeps_rule("a visit is never deleted", is_kept)
     proved require kept_visits
 
-    may_remove = visits.all_changes(before.visits, (_, _, visit) => is_manager or visit is not none)
-    kept_removals = tx.keeps_rule("only a manager removes a visit", may_remove)
-    proved require kept_removals
+    is_signed = visits.all_changes(before.visits, (_, old_visit, new_visit) => {
+      removal = new_visit?.removal else return true
+      is_manager
+        and removal.manager_id == tx.user_id
+        and removal.at == tx.now
+        and new_visit?.purpose == old_visit?.purpose
+    })
+
+    kept_signed =
+      tx.keeps_rule("only a manager removes a visit, as it is, and it says who and when", is_signed)
+    proved require kept_signed
+
+    stays_removed = visits.all_old_rows(before.visits, visit => visit.removal is none)
+    kept_removed = tx.keeps_rule("a removed visit is never changed or restored", stays_removed)
+    proved require kept_removed
 
     shows_first_purpose = visits.all_changes(before.visits, (_, old_visit, new_visit) => {
       visit = new_visit else return true
@@ -200,6 +217,10 @@ pub State is saved_state.Stored {
 
     kept_fits_visit = tx.keeps_rule("a rating is for its visit's clerk, and on time", fits_visit)
     proved require kept_fits_visit
+
+    is_counted = ratings.all_changes(before.ratings, (id, _, _) => visits.get(id)?.removal is none)
+    kept_counted = tx.keeps_rule("a removed visit is never rated", is_counted)
+    proved require kept_counted
 
     set_by_manager = set_asides.all_changes(before.set_asides, (_, _, _) => is_manager)
     kept_set_asides = tx.keeps_rule("only a manager sets a clerk aside", set_by_manager)

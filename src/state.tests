@@ -7,6 +7,8 @@ fn repair_by(clerk_id: Str, code: Str = "NEW") -> Visit {
   Visit { clerk_id, at: opening, purpose: :repair, first_purpose: :repair, code }
 }
 
+fn done_by(manager_id: Str) -> Removal { Removal { manager_id, at: opening } }
+
 fn stars_for(clerk_id: Str, stars: Stars) -> Private<Rating> {
   Private(clerk_id, Rating { stars, comment: "" })
 }
@@ -14,6 +16,11 @@ fn stars_for(clerk_id: Str, stars: Stars) -> Private<Rating> {
 fn sample_state() -> State {
   var sample = State {}
   for id in ["open", "rated"] { sample.visits.insert(id, repair_by("ann", code: id)) }
+  sample.visits.insert("removed", Visit {
+    ..repair_by("ann", code: "removed"),
+    removal: done_by("boss"),
+  })
+
   sample.ratings.insert("rated", stars_for("ann", 2))
   sample
 }
@@ -30,6 +37,10 @@ fn is_allowed(user_id: Str, now: Moment = opening, make_edit: fn(edit State)) ->
 
 fn State.change_visit(edit self, id: Str, change: fn(edit Visit)) {
   expect @visits.update(id, change)
+}
+
+fn State.mark(edit self, id: Str, removal: Removal?) {
+  @change_visit(id, visit => { visit.removal = removal })
 }
 
 test "only a manager can set someone else's name" {
@@ -98,6 +109,7 @@ test "a rated visit is never changed or removed" {
   }))
 
   expect not is_allowed(user_id, db => db.visits.remove("rated"))
+  expect not is_allowed(user_id, db => db.mark("rated", done_by(user_id)))
 }
 
 test "only its clerk or a manager changes a visit, and in time" {
@@ -111,7 +123,34 @@ fn make_cancellation(edit db: State) {
 }
 
 test "a visit is never deleted" {
-  expect not is_allowed(each("ann", "boss", ""), db => db.visits.remove("open"))
+  expect not is_allowed(each("ann", "boss", ""), db => db.visits.remove(each("open", "removed")))
+}
+
+test "only a manager removes a visit, as it is, and it says who and when" {
+  expect is_allowed("boss", db => db.mark("open", done_by("boss")))
+  expect not is_allowed("ann", db => db.mark("open", done_by(each("ann", "boss"))))
+  expect not is_allowed("boss", db => db.mark("open", done_by("ann")))
+  expect not is_allowed("boss", now: opening + 1h, db => db.mark("open", done_by("boss")))
+  expect not is_allowed("boss", db => {
+    make_cancellation(edit db)
+    db.mark("open", done_by("boss"))
+  })
+}
+
+test "a removed visit is never changed or restored" {
+  user_id = each("ann", "boss", "")
+  expect not is_allowed(user_id, db => db.mark("removed", none))
+  expect not is_allowed(user_id, db => db.change_visit("removed", visit => {
+    visit.purpose = :cancellation
+  }))
+
+  expect not is_allowed("boss", now: opening + 1h, db => {
+    db.mark("removed", Removal { manager_id: "boss", at: opening + 1h })
+  })
+}
+
+test "a removed visit is never rated" {
+  expect not is_allowed("", db => db.ratings.put("removed", stars_for("ann", 5)))
 }
 
 test "a visit keeps its first purpose" {

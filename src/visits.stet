@@ -10,6 +10,8 @@ import ./state { State, Visit }
 
 pub type Status = state.Status
 
+pub data ListedRemoval { manager: Text, at: Moment }
+
 pub data ListedVisit {
   key id: Text,
   at: Moment,
@@ -19,6 +21,7 @@ pub data ListedVisit {
   status: Status,
   stars: Int?,
   comment: Text,
+  removal: ListedRemoval?,
 }
 
 pub data VisitLog { month: YearMonth, visits: List<ListedVisit> }
@@ -35,11 +38,15 @@ fn listed(db: State, user: User, now: Moment, id: Str, visit: Visit) -> ListedVi
     status: db.status(id, visit, now),
     stars: rating?.stars,
     comment: rating?.comment else "",
+    removal: visit.removal.map(it => ListedRemoval {
+      manager: account.name_of(db, it.manager_id),
+      at: it.at,
+    }),
   }
 }
 
-// The user may see this visit, and it's shown with the clerk, time, purposes and rating that were
-// saved. It's called open just while it can be rated, since only then is its slip drawn.
+// The user may see this visit, and it's shown with the clerk, time, purposes, rating and removal
+// that were saved. It's called open just while it can be rated, since only then is its slip drawn.
 spec fn is_theirs_and_as_saved(db: State, user: User, now: Moment, shown: ListedVisit) -> Bool {
   saved = db.visits.row(shown.id) else return false
   rating = access.rating(db, user, shown.id)
@@ -48,24 +55,34 @@ spec fn is_theirs_and_as_saved(db: State, user: User, now: Moment, shown: Listed
     and shown.at == saved.at
     and shown.purpose == saved.purpose
     and (shown.corrected_from else shown.purpose) == saved.first_purpose
-    and (shown.status is :rated) == (db.ratings.row(shown.id) is not none)
-    and (shown.status is :open) == (db.ratings.row(shown.id) is none and now < saved.at + 72h)
+    and if saved.removal is some(removal) {
+      shown.status is :removed
+        and shown.removal?.manager == (db.names.row(removal.manager_id) else "")
+        and shown.removal?.at == removal.at
+    } else {
+      shown.status is not :removed
+        and shown.removal is none
+        and (shown.status is :rated) == (db.ratings.row(shown.id) is not none)
+        and (shown.status is :open) == (db.ratings.row(shown.id) is none and now < saved.at + 72h)
+    }
     and shown.stars == rating?.stars
     and shown.comment == (rating?.comment else "")
 }
 
-// The user's own visits of today, newest first.
+// The user's own visits of today that weren't removed, newest first.
 export query today(user: User, now: Now, db: State) -> List<ListedVisit> {
   claim succeeds and every row in result { is_theirs_and_as_saved(db, user, now, row) }
   claim succeeds and every id: Text {
     result.any(row => row.id == id)
       == (db.visits.row(id) is some(saved)
         and saved.clerk_id == user.id
-        and korea.date(saved.at) == korea.date(now))
+        and korea.date(saved.at) == korea.date(now)
+        and saved.removal is none)
   }
 
   access.visits_in(db, user, korea.month(now))
     .filter(((_, visit)) => visit.clerk_id == user.id and korea.date(visit.at) == korea.date(now))
+    .filter(((_, visit)) => visit.removal is none)
     .map(((id, visit)) => listed(db, user, now, id, visit))
 }
 
@@ -93,7 +110,7 @@ export query details(user: User, now: Now, db: State, id: Text) -> VisitDetails 
   }
 
   claim if succeeds {
-    if saved?.clerk_id == user.id {
+    if saved?.clerk_id == user.id and saved?.removal is none {
       result.code == saved?.expose_code()
     } else {
       result.code is none

@@ -111,7 +111,8 @@ test "the longest name, reason and comment fit on every screen that shows them" 
   set_time_limit(120s)
   play(() => {
     (language, letter) = each(("ko", "가"), ("en", "W"))
-    ((ann, ann_id), (bo, bo_id), manager) = (invited("Ann"), invited("Bo"), signed_in("manager"))
+    ((ann, ann_id), (bo, bo_id)) = (invited("Ann"), invited("Bo", :manager))
+    manager = signed_in("manager")
     for (id, name) in [(ann_id, "Ann"), (bo_id, "Bo")] {
       _ = manager.send(Server.people.rename(id, Edit.of(name, letter.repeat(100))))
     }
@@ -121,11 +122,13 @@ test "the longest name, reason and comment fit on every screen that shows them" 
     work(ann, :repair, "3333333333")
     (visit_id, shown) = serve(bo, :new_phone)
     anonymous().send(giving(shown, 1, letter.repeat(500)))
+    (removed_id, _) = serve(ann, :repair)
+    bo.send(Server.corrections.remove(removed_id, Seen.of(Purpose.repair)))
 
     office = manager.open_tab("/account?lang={language}")
     var too_wide = List<Text>()
     paths: List<Text> = [
-      "/visits", "/visits/{visit_id}", "/people",
+      "/visits", "/visits/{visit_id}", "/visits/{removed_id}", "/people",
       "/standings", "/standings/{ann_id}", "/standings/{bo_id}",
     ]
     for path in paths {

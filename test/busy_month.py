@@ -50,6 +50,7 @@ class Visit(NamedTuple):
     purpose: str
     first_purpose: str
     stars: int  # This is 0 if the visit wasn't rated.
+    removed_by: str  # This is empty if the visit wasn't removed.
 
 
 class Client:
@@ -106,7 +107,7 @@ def purposes_for(name, chance):
 
 
 def work(name, manager, seed):
-    """Serves one clerk's customers, and returns the visits that should count."""
+    """Serves one clerk's customers, and returns the visits that should be in the log."""
     clerk, customer, chance, visits = Client(name), Client(), random.Random(name + seed), []
     for purpose in purposes_for(name, chance):
         first_purpose = chance.choice(PURPOSES) if chance.random() < 0.1 else purpose
@@ -115,22 +116,25 @@ def work(name, manager, seed):
             chance.choice([clerk, manager]).call(
                 "corrections/change_purpose", id=visit_id, seen=first_purpose, purpose=purpose
             )
-        if chance.random() < 0.05:
-            manager.call("corrections/remove", id=visit_id, seen=purpose)
-            continue
 
         code = clerk.call("visits/details", id=visit_id)["code"]
         ticket = customer.call("ratings/look_up", code=code)["open"]
-        stars = min(5, chance.randint(0, 8 - PURPOSES.index(purpose)))
+        if chance.random() < 0.05:
+            manager.call("corrections/remove", id=visit_id, seen=purpose)
+            assert customer.call("ratings/look_up", code=code) == "unknown"
+            stars, removed_by = 0, "Manager"
+        else:
+            stars, removed_by = min(5, chance.randint(0, 8 - PURPOSES.index(purpose))), ""
         if stars:
             customer.call("ratings/rate", seen=ticket, stars=stars, comment="가" * 500)
         in_korea = datetime.fromisoformat(ticket["at"][:19]) + timedelta(hours=9)
-        visits.append(Visit(visit_id, f"{in_korea:%Y-%m}", name, purpose, first_purpose, stars))
+        month = f"{in_korea:%Y-%m}"
+        visits.append(Visit(visit_id, month, name, purpose, first_purpose, stars, removed_by))
     return visits
 
 
 def work_a_month(manager, clerk_set_aside):
-    """Returns the visits that should count, and the month and name of whoever was set aside."""
+    """Returns the visits, and the month and name of whoever was set aside."""
     month = manager.call("standings/this_month")
     ids = {person["name"]: person["id"] for person in manager.call("people/list")}
     manager.call("set_asides/add", clerk_id=ids[clerk_set_aside], month=month, reason="Training")
@@ -189,6 +193,7 @@ def logged_visits(client, month):
         Visit(
             row["id"], month, row["clerk"], row["purpose"],
             row.get("corrected_from", row["purpose"]), row.get("stars", 0),
+            row["removal"]["manager"] if row["status"] == "removed" else "",
         )
         for row in client.call("visits/log", month=month)["visits"]
     )
@@ -196,7 +201,7 @@ def logged_visits(client, month):
 
 def check_month(manager, month, visits, set_asides):
     report = manager.call("standings/everyone", month=month)
-    check_report(report, month, visits, set_asides)
+    check_report(report, month, [it for it in visits if not it.removed_by], set_asides)
     assert logged_visits(manager, month) == sorted(visits)
     for row in report["clerks"]:
         clerk = Client(row["name"])

@@ -44,10 +44,11 @@
   "site/src/averages_table.Say.label: Averages by purpose": "목적별 평균",
   "site/src/averages_table.Say.left_out: {purpose} (left out)": "{purpose} (제외)",
   "site/src/corrections_panel.Say.ask_manager: If there was no such visit, ask a manager to remove it.": "실제로 없었던 방문이라면 점장에게 삭제를 요청하세요.",
-  "site/src/corrections_panel.Say.consequence: Its code will stop working, and it won't count toward the store's mix.": "평가 코드를 더 이상 쓸 수 없고, 매장의 방문 구성에서도 빠집니다.",
+  "site/src/corrections_panel.Say.consequence: Its code will stop working, and it won't count toward the store's mix. It will stay in the log, marked as removed by you.": "평가 코드를 더 이상 쓸 수 없고, 매장의 방문 구성에서도 빠집니다. 방문 목록에는 삭제한 사람의 이름과 함께 남습니다.",
   "site/src/corrections_panel.Say.first_recorded: First recorded as: {purpose}": "처음 기록: {purpose}",
   "site/src/corrections_panel.Say.locked: The purpose is locked": "방문 목적이 확정되었습니다",
   "site/src/corrections_panel.Say.locked_by_rating: Once the customer has rated a visit, nobody can change its purpose.": "고객이 평가한 뒤에는 누구도 방문 목적을 바꿀 수 없습니다.",
+  "site/src/corrections_panel.Say.locked_by_removal: Once a visit has been removed, nobody can change or restore it.": "삭제된 방문은 누구도 바꾸거나 되돌릴 수 없습니다.",
   "site/src/corrections_panel.Say.locked_by_time: After three days, nobody can change a visit's purpose.": "3일이 지나면 누구도 방문 목적을 바꿀 수 없습니다.",
   "site/src/corrections_panel.Say.remove: Remove": "삭제",
   "site/src/corrections_panel.Say.remove_visit: Remove this visit": "이 방문 삭제",
@@ -218,12 +219,15 @@
   "site/src/standings_table.Say.raw_place: Raw place": "원점수 순위",
   "site/src/standings_table.Say.shift: Adjustment": "보정 폭",
   "site/src/visit_parts.Say.not_rated: Not rated": "평가 없음",
+  "site/src/visit_parts.Say.removed: Removed": "삭제됨",
+  "site/src/visit_parts.Say.removed_by: By {manager} on {when}": "{when}에 {manager} 님이 삭제",
   "site/src/visit_parts.Say.stars: {count, plural, one {# star} other {# stars}}": "별 {count}개",
   "site/src/visit_parts.Say.waiting: Waiting": "평가 대기",
   "site/src/visit_screen.Say.closed: The customer didn't rate this visit within three days.": "고객이 3일 안에 평가하지 않았습니다.",
   "site/src/visit_screen.Say.how_was_it: How was your visit?": "오늘 방문은 어떠셨나요?",
   "site/src/visit_screen.Say.instructions: Within three days, scan this, or go to {address} and enter:": "3일 안에 QR 코드를 스캔하거나 {address} 에서 아래 코드를 입력해 주세요.",
   "site/src/visit_screen.Say.next_customer: Next customer": "다음 고객",
+  "site/src/visit_screen.Say.not_counted: This visit can't be rated, and doesn't count toward any score or the store's mix.": "이 방문은 평가할 수 없으며, 점수와 매장의 방문 구성에 반영되지 않습니다.",
   "site/src/visit_screen.Say.not_your_code: The customer hasn't rated this visit yet. Only its clerk can see the code.": "고객이 아직 평가하지 않았습니다. 코드는 담당 직원만 볼 수 있습니다.",
   "site/src/visit_screen.Say.print: Print a slip": "안내지 인쇄",
   "site/src/visit_screen.Say.qr_code: QR code for rating this visit": "방문 평가용 QR 코드",
@@ -315,6 +319,7 @@
   "text: This site can't send email yet.": "아직 이메일을 보낼 수 없습니다.",
   "text: This site has no room to save that. Please try again later.": "저장 공간이 부족합니다. 나중에 다시 시도해 주세요.",
   "text: This visit has already been rated.": "이미 평가가 끝난 방문입니다.",
+  "text: This visit has been removed, so it can't be changed.": "삭제된 방문이어서 바꿀 수 없습니다.",
   "text: This visit is over three days old, so it can't be changed.": "3일이 지난 방문이어서 바꿀 수 없습니다.",
   "text: Those details don't match an account.": "이메일 또는 비밀번호가 맞지 않습니다.",
   "text: Use theirs": "바뀐 내용 사용",

@@ -21,12 +21,15 @@ pub view CorrectionsPanel(visit: ListedVisit, may_remove: Bool) {
       }
     } else {
       <h2 class="row"><Icon name={icons.lock}/>{say(:locked)}</h2>
-      <p class="muted">
-        {say(if visit.status is :rated { :locked_by_rating } else { :locked_by_time })}
-      </p>
+      <p class="muted">{why_locked(visit)}</p>
     }
     if visit.corrected_from is some(first) { <p>{first_recorded_as(first)}</p> }
   </div>
+}
+
+fn why_locked(visit: ListedVisit) -> Text {
+  if visit.status is :removed { return say(:locked_by_removal) }
+  say(if visit.status is :rated { :locked_by_rating } else { :locked_by_time })
 }
 
 pub fn first_recorded_as(purpose: Purpose) -> Text { say(:first_recorded(purpose_name(purpose))) }
@@ -76,11 +79,12 @@ table Say                       | text: Literal? {
   ask_manager                   | `If there was no such visit, ask a manager to remove it.`
   locked                        | `The purpose is locked`
   locked_by_rating              | `Once the customer has rated a visit, nobody can change its purpose.`
+  locked_by_removal             | `Once a visit has been removed, nobody can change or restore it.`
   locked_by_time                | `After three days, nobody can change a visit's purpose.`
   first_recorded(purpose: Text) | `First recorded as: {purpose}`
   remove_visit                  | `Remove this visit`
   sure                          | `Remove this visit?`
-  consequence                   | `Its code will stop working, and it won't count toward the store's mix.`
+  consequence                   | `Its code will stop working, and it won't count toward the store's mix. It will stay in the log, marked as removed by you.`
   remove                        | `Remove`
 }
 

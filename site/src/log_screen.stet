@@ -9,7 +9,7 @@ import ./corrections_panel { first_recorded_as }
 import ./layout { Shell }
 import ./month_picker { MonthPicker }
 import ./purpose_labels { PurposeLabel, purpose_name }
-import ./visit_parts { Outcome, stars_label, store_day_and_time }
+import ./visit_parts { Outcome, removed_label, stars_label, store_day_and_time, who_and_when }
 
 // The search and the filters go by these words, which are in the reader's language.
 data Row { visit: ListedVisit, purpose: Text, rating: Text }
@@ -22,7 +22,7 @@ view VisitLog(month: YearMonth? = none) at "/visits" in Shell {
   live rows = @log.visits.map(visit => Row {
     visit,
     purpose: purpose_name(visit.purpose),
-    rating: visit.stars.map(stars_label) else say(:no_rating),
+    rating: rating_label(visit),
   })
 
   live columns = columns_for(@me.is_manager)
@@ -43,6 +43,11 @@ view VisitLog(month: YearMonth? = none) at "/visits" in Shell {
   </DataTable>
 }
 
+fn rating_label(visit: ListedVisit) -> Text {
+  if visit.status is :removed { return removed_label() }
+  visit.stars.map(stars_label) else say(:no_rating)
+}
+
 fn columns_for(is_manager: Bool) -> List<Column> {
   [
     column("visit.at", say(:when), searchable: false),
@@ -54,7 +59,7 @@ fn columns_for(is_manager: Bool) -> List<Column> {
       cell_class: "wrap",
     ),
     column("purpose", say(:purpose), filter: true),
-    column("rating", say(:rating), filter: true),
+    column("rating", say(:rating), filter: true, cell_class: "wrap"),
     column("visit.comment", say(:comment), cell_class: "wrap"),
   ]
 }
@@ -67,7 +72,10 @@ view Cell(visit: ListedVisit, field: Str) {
       <PurposeLabel purpose={visit.purpose}/>
       if visit.corrected_from is some(first) { <small>{first_recorded_as(first)}</small> }
     }
-    "rating" => <Outcome visit={visit}/>
+    "rating" => {
+      <Outcome visit={visit}/>
+      if visit.removal is some(removal) { <small>{who_and_when(removal)}</small> }
+    }
     else => "{visit.comment}"
   }
 }

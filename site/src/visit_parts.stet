@@ -2,7 +2,7 @@
 import locale
 import messages
 import ../../share/korea
-import ../../src/visits { ListedVisit }
+import ../../src/visits { ListedRemoval, ListedVisit }
 
 // A moment as the store's clock showed it.
 pub fn store_time(at: Moment) -> Text { locale.time(korea.time_of_day(at)) }
@@ -19,17 +19,26 @@ pub view Outcome(visit: ListedVisit) {
     </span>
   } else if visit.status is :open {
     <span class="outcome badge">{say(:waiting)}</span>
+  } else if visit.status is :removed {
+    <span class="outcome badge danger">{removed_label()}</span>
   } else {
     <span class="outcome muted">{say(:not_rated)}</span>
   }
 }
 
 pub fn stars_label(count: Int) -> Text { say(:stars(count)) }
+pub fn removed_label() -> Text { say(:removed) }
 
-table Say           | text: Literal? {
-  stars(count: Int) | `{count, plural, one {# star} other {# stars}}`
-  waiting           | `Waiting`
-  not_rated         | `Not rated`
+pub fn who_and_when(removal: ListedRemoval) -> Text {
+  say(:removed_by(removal.manager, store_day_and_time(removal.at)))
+}
+
+table Say                               | text: Literal? {
+  stars(count: Int)                     | `{count, plural, one {# star} other {# stars}}`
+  waiting                               | `Waiting`
+  not_rated                             | `Not rated`
+  removed                               | `Removed`
+  removed_by(manager: Text, when: Text) | `By {manager} on {when}`
 }
 
 Say is translated

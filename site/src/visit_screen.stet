@@ -7,7 +7,7 @@ import ./corrections_panel { CorrectionsPanel }
 import ./layout { Shell }
 import ./purpose_labels { PurposeLabel, purpose_name }
 import ./qr_code { QrCode }
-import ./visit_parts { Outcome, store_day_and_time }
+import ./visit_parts { Outcome, removed_label, store_day_and_time, who_and_when }
 
 view VisitScreen(id: Text) at "/visits/{id}" in Shell {
   live details = await Server.visits.details(id)
@@ -28,6 +28,11 @@ view VisitScreen(id: Text) at "/visits/{id}" in Shell {
         (:open, none) => <p>{say(:not_your_code)}</p>
         (:rated, _) => <Verdict visit={@visit}/>
         (:closed, _) => <p>{say(:closed)}</p>
+        (:removed, _) => {
+          <h2>{removed_label()}</h2>
+          if @visit.removal is some(removal) { <p>{who_and_when(removal)}</p> }
+          <p class="muted">{say(:not_counted)}</p>
+        }
       }
     </div>
     <CorrectionsPanel visit={@visit} may_remove={@details.may_remove}/>
@@ -75,6 +80,7 @@ table Say                     | text: Literal? {
   next_customer               | `Next customer`
   not_your_code               | `The customer hasn't rated this visit yet. Only its clerk can see the code.`
   closed                      | `The customer didn't rate this visit within three days.`
+  not_counted                 | `This visit can't be rated, and doesn't count toward any score or the store's mix.`
   how_was_it                  | `How was your visit?`
   instructions(address: Text) | `Within three days, scan this, or go to {address} and enter:`
   qr_code                     | `QR code for rating this visit`

@@ -50,6 +50,19 @@ test "there's no adjusted score without a purpose, or with one that the clerk ha
   expect clerk.adjusted_score(store, [:new_phone, :repair]) is none
 }
 
+test "a clerk who always gets the same stars scores just that" (counts: [(u16, u16); 6]) {
+  stars = each(1..=5)
+  clerk = rated(Purpose.all.map(it => {
+    ratings = Int(counts[Int(it)].0) + 1
+    (it, ratings, ratings * stars)
+  }))
+
+  var store = copy clerk
+  for purpose in Purpose.all { store.add(purpose, Tally { visits: counts[Int(purpose)].1 }) }
+  expect clerk.raw_score() == stars * 100 and clerk.effect_on_score(store, Purpose.all) == 0
+  expect clerk.adjusted_score(store, Purpose.all) == stars * 100
+}
+
 data Drawn { ones: u8, fours: u8, store_visits: u16 }
 
 test "an adjusted score is the one that exact fractions give" (rows: [Drawn; 6]) {

@@ -154,6 +154,22 @@ test "the manager sees raw and adjusted standings together, and what was left ou
   })
 }
 
+test "a clerk with only one-star ratings is ranked like any other" with test_tabs {
+  play(() => {
+    (c, d) = (hired("C"), hired("D"))
+    work(c, :billing_dispute, "1111111111")
+    work(d, :billing_dispute, "5555555555")
+    expect table_rows(signed_in("manager").open_tab("/standings"), ".standings") == [
+      "D | 1st | 5.00 | 0.00 | 5.00 | 1st | 10 | 100%",
+      "C | 2nd | 1.00 | 0.00 | 1.00 | 2nd | 10 | 100%",
+    ]
+    for (clerk, score, place) in [(c, "1.00", "2nd of 2"), (d, "5.00", "1st of 2")] {
+      figures = clerk.open_tab("/results").texts(css(".stats dd"))
+      expect figures[..2] == [score, place] and figures[figures.size - 2..] == [score, place]
+    }
+  })
+}
+
 test "the manager's drawings and averages agree with the standings" with test_tabs {
   play(() => {
     _ = uneven_month()

@@ -36,7 +36,7 @@ Standings:
 - A raw score is the plain average of all of a clerk's ratings in the month.
 - An adjusted score combines the clerk's average for each compared purpose, weighted by the whole store's visits for that purpose. Every ranked clerk gets the same weights.
 - A purpose is compared only if every ranked clerk has a rating for it. The standings, and each ranked clerk's results, name each purpose that was left out.
-- A clerk who does at least as well as another on every compared purpose never gets a lower adjusted score, whatever their workloads.
+- A clerk who does at least as well as another on every compared purpose gets an adjusted score, and never a lower one, whatever their workloads.
 - How far a workload moved a clerk is the difference between their averages weighted by their own visits, and by the store's, over the compared purposes. So a clerk who had the store's mix is never told that it moved them.
 
 ## Other rules that a user would notice

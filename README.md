@@ -39,7 +39,7 @@ For a month's standings, from the saved rows to what the queries return (`whole_
 - Every ranked clerk gets the same weights, which are the whole store's visits, rated or not.
 - A purpose is compared exactly when someone is ranked and every ranked clerk has a rating for it. Each compared purpose has some weight in the adjusted scores, and the list of those left out has just the others.
 - A raw score is the plain average, and an adjusted score is the clerk's averages under those weights. Each is worked out exactly, and then rounded to the nearest hundredth. A place is one more than the number of ranked clerks who scored higher.
-- Whatever the mix, a clerk who does at least as well as another on every compared purpose never gets a lower adjusted score. Nor is anyone adjusted to below their worst average or above their best, but for rounding.
+- For all ratings of one to five stars, and whatever the mix, a clerk who does at least as well as another on every compared purpose gets an adjusted score, and never a lower one. Working it out always ends, and can't panic unless Stet's big integers run out of stack. Nobody is adjusted to below their worst average or above their best, but for rounding.
 
 For how far a workload moved a clerk (`effect_on_score` in share/workloads.stet):
 - It's their score with their own mix of the compared purposes, less their score with the store's, and is zero if those mixes are the same. That the screen passes it the right values is only tested.
@@ -59,7 +59,7 @@ The compiler also checks that only the customer's mutation can make a rating to 
 - They take Stet's word for its store, and for who is signed in and their role.
 - They share three things with the code, which are only tested: which month and day a time is in, how a typed code is tidied, and a manager's rank.
 - Any query can search the index of codes, so one that was written to could work a code out. None does.
-- They say nothing of a call that panics, or of a failed disk.
+- They say nothing of a failed disk, or, but for working out an adjusted score, of a call that panics. That the rest of the standings work at both ends of the scale is only tested.
 - The rules for every mutation are about changes, so they don't check rows that are already saved.
 
 ## What's checked on every change, but not proved

@@ -5,8 +5,9 @@ import ./purposes { Purpose }
 // A number of stars, in hundredths.
 pub type Score = Int
 
-// `stars` is the total of all the ratings.
+// `stars` is the total of all the ratings, each of which is from one to five.
 pub data Tally { visits: Size = 0, ratings: Size = 0, stars: Size = 0 }
+  where ratings <= stars <= 5 * ratings
 
 pub fn Tally.plus(self, other: Tally) -> Tally {
   Tally {
@@ -68,7 +69,12 @@ pub fn Workload.adjusted_score(self, store: Workload, compared: [Purpose]) -> Sc
 
   claim if result is some(score) { score == weighted_average(self, store, compared) }
 
-  visits = compared.sum(purpose => Int(store.tally(purpose).visits))
+  // One clerk's panic would take down the whole month's standings. The exception is for big's
+  // recursion on numbers far longer than these.
+  claim never panics except ["deep recursion"]
+  claim terminates
+
+  visits = compared.sum(purpose => i128(store.tally(purpose).visits))
   if visits <= 0 or compared.any(purpose => @tally(purpose).ratings == 0) { return none }
 
   // The stars that the store's visits would have earned are `stars / parts`. Rounding any sooner
@@ -84,16 +90,17 @@ pub fn Workload.adjusted_score(self, store: Workload, compared: [Purpose]) -> Sc
     parts = parts.mul_int(own.ratings)
   }
 
-  in_hundredths(stars, parts.mul_int(visits))
+  proof weighting_keeps_bounds(self, store, compared, 100, 500)
+  in_hundredths(stars, parts.mul(big.Integer.from_i128(visits)))
 }
 
 // Halves go up.
 fn in_hundredths(amount: big.Integer, divisor: big.Integer) -> Score {
-  proved require divisor.value() > 0
+  proved require divisor.value() > 0 and 0 <= amount.value() <= 5 * divisor.value()
   claim result == (200 * amount.value() + divisor.value()).floor_div(2 * divisor.value())
 
   division = amount.mul_int(200).add(divisor).div_rem_floor(divisor.mul_int(2)) else never
-  division.quotient.to_int() else panic("a score is at most five stars")
+  division.quotient.to_int() else never
 }
 
 // How far this clerk's own mix of the compared purposes lifted their score, or if it's negative,
@@ -184,7 +191,7 @@ spec fn does_as_well(a: Tally, b: Tally) -> Bool {
 }
 
 // This is the unfairness that the app is for. A clerk who does as well as another at every compared
-// purpose is never scored below them, however many hard visits they were given.
+// purpose gets a score, and never a lower one, however many hard visits they were given.
 pub proof fn workload_never_puts_a_better_clerk_behind(
   a: Workload,
   b: Workload,
@@ -192,10 +199,10 @@ pub proof fn workload_never_puts_a_better_clerk_behind(
   compared: [Purpose],
 ) {
   require every purpose in compared { does_as_well(a.tally(purpose), b.tally(purpose)) }
-  claim if a.adjusted_score(store, compared) returns own
-      and b.adjusted_score(store, compared) returns some(other) {
-    own is some(score) and score >= other
-  }
+  require all_visits(store, compared) > 0
+  claim a.adjusted_score(store, compared) is some(score)
+    and b.adjusted_score(store, compared) is some(other)
+    and score >= other
 
   weighting_keeps_order(a, b, store, compared)
   visits = all_visits(store, compared)

@@ -1,14 +1,6 @@
 # Notes
 
 ## Open questions
-Each of the first five is a harm that the rules permit, and needs the owner's answer before a release.
-
-- **How do we know that a rating is the customer's?** Customers have no accounts, so each gets a one-time code from their clerk. Anyone who is signed in is refused, but a clerk can keep a code from an unhappy customer, or use it first in a private window. The customer is then thanked as though they had rated. The manager sees what share of each clerk's visits were rated, which only shows the first trick. Closing the gap would take a text message from the carrier's own records.
-- **Is "the whole store's mix" all visits, or only rated ones?** We chose all of them, including those of clerks who aren't ranked. So a clerk can overtake a colleague just by making up visits for their best purpose. One account can record 100,000 a day, and a manager can only remove them one at a time, within 72 hours. We could count only rated visits, or let a manager take a clerk's visits out of the mix.
-- **May a manager who serves customers be their own referee?** We chose yes, since a store may have just one. So they can remove their own unhappy customer's visit before it's rated, or set a rival aside. We could leave managers unranked.
-- **May a clerk infer things from what they're measured by?** We chose yes. They learn their place, as in "2nd of 5", the store's visits for each purpose, and which purposes are compared. When their place changes with their score, they know that a colleague's score is about there. With just two ranked clerks they know whose, and which of their own purposes the other has no rating for. Hiding places from clerks would keep the scores secret.
-- **Should guesses at codes be limited?** They aren't, since a store's customers may share one address. At 50,000 guesses a second, with 400 slips open, a stranger would find one to rate about every three weeks.
-- **Who is a "ranked clerk"?** We chose anyone with at least 10 ratings in the month, unless the manager has set them aside. So one who has only sold phones narrows everyone's comparison to that.
 - **Should there be a limit on one manager's waiting invitations?** There's none, and they're all withdrawn in the change that disables or demotes their sender. That works for 50,000, but with 99,000 it needs more memory than a request may have, and is refused until some have been withdrawn singly. A manager with a script can send that many in two minutes, though they could also just disable the other managers.
 
 ## Rules that always hold
@@ -33,6 +25,8 @@ Visits and ratings:
 - A visit closes 72 hours after it's recorded. After that nobody can rate, correct or remove it.
 
 Standings:
+- A clerk is ranked if they have at least 10 ratings in the month, unless a manager has set them aside.
+- The store's mix is all of the month's visits that weren't removed, rated or not, including those of clerks who aren't ranked.
 - A raw score is the plain average of all of a clerk's ratings in the month.
 - An adjusted score combines the clerk's average for each compared purpose, weighted by the whole store's visits for that purpose. Every ranked clerk gets the same weights.
 - A purpose is compared only if every ranked clerk has a rating for it. The standings, and each ranked clerk's results, name each purpose that was left out.

@@ -6,7 +6,15 @@ A phone shop's service ratings, recalculated as though every clerk had served th
 - The **customer** scans the code, or types it at /rate, and gives 1 to 5 stars. That locks the visit's purpose.
 - The **manager** sees each month's raw and adjusted standings together, and each purpose that was left out. Managers also invite people, and can demote or disable each other, which withdraws that manager's unaccepted invitations. A manager can remove a visit that's still open, and it stays in the log, marked with who did.
 
-NOTES.md has the rules, and the questions that are still open.
+NOTES.md has the rules, and any question that's still open.
+
+## Limits
+
+- Clerks hand over the codes, so one who is signed out could use a code themselves, or withhold it. The share of each clerk's visits that were rated only shows the second.
+- The mix is all visits that weren't removed, rated or not, so made-up visits can shift it.
+- A manager who serves customers is ranked like anyone else, and can remove their own open visits or set a rival aside. Other managers can see that, but a store's only manager has nobody to check them.
+- Clerks see their own place, and may infer what follows from it and from the left-out purposes. When their place changes, a colleague's score is about where theirs is, and with two ranked clerks they know whose.
+- Guesses at codes aren't limited. At 50,000 a second, with 400 slips open, a stranger would find one about every three weeks.
 
 ## Starting it
 
@@ -27,7 +35,7 @@ For every mutation, including any that's added later (src/state.stet):
 - No rating is saved in the name of someone who is signed in. A rating is for its visit's clerk, and comes within 72 hours.
 - A visit keeps the clerk who recorded it, its time, its first purpose and its code.
 - Only its clerk or a manager changes a visit, and only within 72 hours. Only a manager removes one, or sets a clerk aside.
-- Nobody is saved as the sender of an invitation by someone else.
+- Nobody saves someone else as an invitation's sender.
 
 For today's mutations:
 - A rating is accepted exactly when its sender isn't signed in, their code is an open visit's, and that visit is still as they were shown it. It's saved with the stars and the comment that were given, and locks the purpose that they saw.
@@ -71,7 +79,7 @@ The compiler also checks that only the customer's mutation can make a rating to 
 
 ## What's only tested
 
-- That a clerk's results give away nothing of a colleague's stars, comments or reason for being set aside, beyond what NOTES.md lists. src/access.tests plays the same scene with two different secrets, and compares the replies.
+- That a clerk's results give away nothing of a colleague's stars, comments or reason for being set aside, beyond what's under Limits. src/access.tests plays the same scene with two different secrets, and compares the replies.
 - That the built server agrees with the proofs. test/busy_month.py compares two months of about 4,000 visits each with exact fractions. They have corrected and removed visits, and unranked and set-aside clerks.
 - That inviting saves the sender, and that a withdrawn invitation's link is refused. src/people.tests compares drawn runs of inviting, accepting, disabling and demoting with a model.
 - That codes and comments stay out of the server's log.

@@ -57,7 +57,9 @@ fn counted_visits_in(db: State, month: YearMonth) -> List<(Text, Visit)> {
     result.count(it => it.0 == id) == if counts { 1 } else { 0 }
   }
 
-  all_visits_in(db, month).filter(((_, visit)) => visit.removal is none)
+  var visits = all_visits_in(db, month)
+  visits.retain(((_, visit)) => visit.removal is none)
+  visits
 }
 
 // A colleague's visit gets the same answer as one that doesn't exist.
@@ -184,12 +186,15 @@ fn whole_report(db: State, month: YearMonth) -> Report {
     result.yardstick.mix.tally(purpose).visits > 0
   }
 
-  reports.report(db, month, workloads_by_clerk(db, counted_visits_in(db, month)))
+  whole = reports.report(db, month, workloads_by_clerk(db, counted_visits_in(db, month)))
+  proof reports.compared_purposes_have_weight(whole)
+  whole
 }
 
 fn workloads_by_clerk(db: State, visits: [(Text, Visit)]) -> Map<Text, Workload> {
   claim every id: Text { result.has(id) == visits.any(it => it.1.clerk_id == id) }
   claim every id, workload in result { adds_up(workload, db, visits, id) }
+  claim every _, workload in result { reports.rates_only_visits(workload) }
 
   var by_clerk = Map<Text, Workload>()
   for done, (id, recorded) in visits {
@@ -200,6 +205,8 @@ fn workloads_by_clerk(db: State, visits: [(Text, Visit)]) -> Map<Text, Workload>
     invariant every clerk_id: Text {
       adds_up(by_clerk.get(clerk_id) else Workload {}, db, visits[..done], clerk_id)
     }
+
+    invariant every _, workload in by_clerk { reports.rates_only_visits(workload) }
 
     by_clerk.get_or_insert(recorded.clerk_id, Workload {}).add(recorded.purpose, tally_of(db, id))
   }

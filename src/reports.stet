@@ -180,3 +180,16 @@ proof fn standings_leave_workloads_alone(before: [ClerkResults], after: [ClerkRe
     standings_leave_workloads_alone(before[..before.size - 1], after[..after.size - 1])
   }
 }
+
+pub spec fn rates_only_visits(workload: Workload) -> Bool {
+  every purpose: Purpose {
+    workload.tally(purpose).ratings <= workload.tally(purpose).visits
+  }
+}
+
+// Some clerk has a rating for a compared purpose, and so a visit, which is in the mix.
+pub proof fn compared_purposes_have_weight(whole: Report) {
+  require whole.weighs_by_everyones_visits() and whole.compares_what_they_all_have()
+  require every clerk in whole.clerks { rates_only_visits(clerk.workload) }
+  claim every purpose in whole.yardstick.compared { whole.yardstick.mix.tally(purpose).visits > 0 }
+}

@@ -6,6 +6,7 @@ import error
 import time { YearMonth }
 import server/backend { Now, User }
 import server/private_rows { Private }
+import ./access
 import ./roles { Role }
 import ./state { Rating, State }
 import ./visits { ListedVisit, VisitDetails, VisitLog }
@@ -49,7 +50,21 @@ pub fn colleagues_rating_changes_no_reply(
   if user.id == rated.clerk_id or user.role >= Role.manager.rank() { return proof_only(true) }
 
   before = reply_to(user, now, db, query)
+  spec earlier = db
   db.ratings.put(visit_id, Private(rated.clerk_id, secret))
+
+  // Only that visit's rating has changed, and no list of the clerk's has that visit.
+  prove every id: Text {
+    if id != visit_id {
+      identical(access.rating(db, user, id), access.rating(earlier, user, id))
+    }
+  }
+
+  prove every month: YearMonth {
+    identical(access.visits_in(db, user, month), access.visits_in(earlier, user, month))
+      and every (id, _) in access.visits_in(db, user, month) { id != visit_id }
+  }
+
   after = reply_to(user, now, db, query)
   proof_only(identical(before, after))
 }

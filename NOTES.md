@@ -1,14 +1,15 @@
 # Notes
 
 ## Open questions
-- **Should there be a limit on one manager's waiting invitations?** There's none, and they're all withdrawn in the change that disables or demotes their sender. That works for 50,000, but with 99,000 it needs more memory than a request may have, and is refused until some have been withdrawn singly. A manager with a script can send that many in two minutes, though they could also just disable the other managers.
+None.
 
 ## Rules that always hold
 Who may see and do what:
 - A **customer** doesn't sign in. Their code shows them that one visit, and lets them rate it.
-- A **clerk** records their own visits, corrects their purposes, and sees their own visits, ratings and results. They never see a colleague's ratings or scores.
-- A **manager** can do what a clerk can. They also see every visit and everyone's standings, correct or remove any open visit, set a clerk aside for a month, and invite, rename and disable people.
+- A **clerk** records their own visits, corrects their purposes, and sees their own visits, ratings and results. They never see a colleague's ratings, scores or reasons for being set aside, nor which months those were.
+- A **manager** can do what a clerk can. They also see every visit and everyone's standings, correct or remove any open visit, set a clerk aside for a month, make a month final, and invite, rename and disable people.
 - Nobody joins without an invitation, or by one whose sender has since been disabled or demoted. An invitation is its latest sender's.
+- A manager who has 100 unaccepted invitations, expired or not, gets no more. They lose none, and can still resend their own.
 - Only the person who recorded a visit is shown its code.
 
 Visits and ratings:
@@ -25,26 +26,42 @@ Visits and ratings:
 - A visit closes 72 hours after it's recorded. After that nobody can rate, correct or remove it.
 
 Standings:
-- A clerk is ranked if they have at least 10 ratings in the month, unless a manager has set them aside.
-- The store's mix is all of the month's visits that weren't removed, rated or not, including those of clerks who aren't ranked.
-- A raw score is the plain average of all of a clerk's ratings in the month.
+- A quarter is worked out from its three months' visits pooled, and never from their scores.
+- A clerk is ranked for a month if they have at least 10 ratings in it, unless a manager has set them aside. For a quarter it takes 30 counted ratings.
+- Setting aside is by the month. In a quarter, a clerk's set-aside month is counted in none of their own figures, and their other months are.
+- Everyone who has a visit that wasn't removed is listed, ranked or not. The standings and that clerk's results name each of their set-aside months, with its reason.
+- The store's mix is all of the month's or quarter's visits that weren't removed, rated or not, including those of clerks who aren't ranked and of months that were set aside.
+- A raw score is the plain average of all of a clerk's counted ratings.
 - An adjusted score combines the clerk's average for each compared purpose, weighted by the whole store's visits for that purpose. Every ranked clerk gets the same weights.
-- A purpose is compared only if every ranked clerk has a rating for it. The standings, and each ranked clerk's results, name each purpose that was left out.
+- A purpose is compared only if every ranked clerk has a counted rating for it. The standings, and each ranked clerk's results, name each purpose that was left out.
 - A clerk who does at least as well as another on every compared purpose gets an adjusted score, and never a lower one, whatever their workloads.
 - How far a workload moved a clerk is the difference between their averages weighted by their own visits, and by the store's, over the compared purposes. So a clerk who had the store's mix is never told that it moved them.
+
+Final months:
+- A final month's or quarter's figures, places, left-out purposes and set-asides never change, and it never stops being final. Nor does who made a month final change, or when.
+- Only a manager makes a month final, from 00:00 on the 4th of the next month, and only if its scores, places and set-asides are those that they were asked to confirm.
+- A quarter is final exactly when its three months are.
+- Standings and results always say "Final" or "Provisional". A final month says who made it so and when, and a provisional quarter names its months that aren't final.
 
 ## Other rules that a user would notice
 - The purposes are new phone, plan change, setup help, repair, billing dispute and cancellation. The list is fixed, since renaming one would change what rated visits were about.
 - A rating is 1 to 5 stars, with an optional comment of up to 500 characters.
-- Days and months are Korea's. A rating belongs to the month of its visit, so a month's scores can move for three days after it ends.
+- Days, months and quarters are Korea's, and quarters begin in January, April, July and October. A rating belongs to the month of its visit, so a month's scores can move for three days after it ends.
 - Scores are rounded to hundredths, with halves going up. Clerks whose rounded scores are equal share a place, as in 1, 1, 3.
+- Clerks who tie on raw score are listed by adjusted place and then by name, both under "Who moves" and in the mixes.
 - A clerk's results split the gap between raw and adjusted in three: left-out purposes, visits that weren't rated, and their workload.
 - Raw places are among the ranked clerks too, so that the two standings can be compared.
 - If the ranked clerks have no purpose in common, they have raw scores and places, but no adjusted ones.
 - An average of fewer than 3 ratings counts in full, but is marked as thin.
-- Setting a clerk aside takes a reason, which that clerk sees. It lasts for one month, and can be done or undone for a past month too.
+- Setting a clerk aside takes a reason, which that clerk sees. It lasts for one month, and can be done or undone for a past month too, until that's final. A quarter's screens don't offer it.
+- Someone who was set aside, and has no visit in the month or quarter, isn't in its standings. Their own results still give the reason.
+- Switching from a quarter to months shows its last month, or the present one if that's earlier.
+- A confirmation to make a month final is refused after any change to that month's set-asides, even to a reason or for a clerk who has no visits. It isn't refused after a renaming, or a change that has been undone.
+- Making a final month final again is accepted and does nothing, unless it confirms other figures than those that became final.
+- If the server's clock is set back into a final month, or its last visits' 72 hours, those visits stay closed, and none can be recorded in that month.
+- Final standings show people's present names, including that of the manager who made them final.
 - Disabling a manager, or making them a clerk, at once withdraws all of their invitations that haven't been accepted. People shows whoever did it each one's name, address and role, until they leave that screen. Enabling or promoting the sender brings none back.
-- An invitation from before senders were saved goes when any manager is next disabled or demoted. Until then it lasts its week, even if its sender had already gone.
+- An invitation from before senders were saved goes when any manager is next disabled or demoted. Until then it lasts its week, even if its sender had already gone. It counts toward nobody's 100 until it's resent.
 - Someone who has only been invited as a manager isn't one yet, so disabling or demoting them withdraws nothing.
 - Someone who has left stays in the standings of the months that they worked.
 - A slip's link has the address that its clerk opened the app at.

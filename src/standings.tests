@@ -188,6 +188,19 @@ test "the manager's drawings and averages agree with the standings" with test_ta
   })
 }
 
+test "clerks who tie on raw score are in one order in both drawings" with test_tabs {
+  play(() => {
+    (ann, bo) = (hired("Ann"), hired("Bo"))
+    work(ann, :new_phone, "55555555")
+    work(ann, :billing_dispute, "11")
+    work(bo, :new_phone, "55")
+    work(bo, :billing_dispute, "44444444")
+    tab = signed_in("manager").open_tab("/standings")
+    expect tab.texts(css(".raw-order li")) == ["1 Bo 4.20", "1 Ann 4.20"]
+    expect tab.texts(css(".mixes dt")) == ["Bo", "Ann", "Store's mix"]
+  })
+}
+
 test "the screen follows along, from no purpose in common to all of them" with test_tabs {
   play(() => {
     (ann, bo) = (hired("Ann"), hired("Bo"))

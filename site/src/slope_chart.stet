@@ -16,8 +16,13 @@ fn Line.direction(self) -> Literal {
   if @adjusted.place < @raw.place { "rise" } else { "fall" }
 }
 
+// Clerks who tie go by their adjusted places, so that their lines don't cross.
+pub fn in_raw_order(ranked: [ClerkResults]) -> List<ClerkResults> {
+  ranked.sorted_by(it => (it.standing?.raw.place else 0, it.standing?.adjusted?.place else 0))
+}
+
 pub view SlopeChart(ranked: List<ClerkResults>) {
-  live by_raw = ranked.filter_map(line_for).sorted_by(line => (line.raw.place, line.adjusted.place))
+  live by_raw = in_raw_order(ranked).filter_map(line_for)
   live by_adjusted = @by_raw.sorted_by(line => line.adjusted.place)
 
   <div class="slopes">

@@ -10,7 +10,7 @@ import ./left_out { LeftOut }
 import ./mix_bar { MixBar, adjusted_mix, raw_mix }
 import ./month_picker { MonthPicker }
 import ./purpose_labels { Legend }
-import ./slope_chart { SlopeChart }
+import ./slope_chart { SlopeChart, in_raw_order }
 import ./standings_table { StandingsTable }
 
 view Standings(month: YearMonth? = none) at "/standings" in Shell {
@@ -57,7 +57,7 @@ view Comparison(ranked: List<ClerkResults>, yardstick: Yardstick) {
 
 view Mixes(ranked: List<ClerkResults>, yardstick: Yardstick) {
   <dl class="mixes">
-    for clerk in ranked.sorted_by(it => it.standing?.raw.place else 0) {
+    for clerk in in_raw_order(ranked) {
       <dt>{clerk.name}</dt>
       <dd><MixBar parts={raw_mix(clerk.workload)}/></dd>
     }

@@ -12,7 +12,7 @@ import ./account { UserName }
 import ./account_mail
 import ./roles
 import ./roles { Role }
-import ./state { database, State }
+import ./state { database, max_invitations, State }
 
 // If the role went to whoever joined first, a stranger could take over a new server. If no manager
 // can sign in, a new ADMIN_EMAIL adds another, who can then disable the old ones.
@@ -63,8 +63,24 @@ Invitation is backend.Change {
     member = password_reset.invite(edit tx, @email, members.as_staff(staff), database)
     members.set_role(edit tx, member.id, @role.rank(), members.as_staff(staff), database)
     db.names.put(member.id, @name)
-    db.senders.put(member.id, tx.user_id)
+    save_sender(edit db, member.id, tx.user_id)
   }
+}
+
+// A refusal undoes the whole change, so no mail goes, and an earlier link still works.
+fn save_sender(edit db: State, invitee_id: Str, sender_id: Str) {
+  claim succeeds
+    == (old db.senders.row(invitee_id) == sender_id
+      or old db.senders.rows_with(it => it.sender, sender_id).size() < 100)
+  claim if succeeds { db.senders.row(invitee_id) == sender_id }
+
+  is_own = db.senders.get(invitee_id) == sender_id
+  if not is_own and db.senders.count_by(it => it.sender, sender_id) >= max_invitations {
+    fail calls.invalid(`You can have at most {limit} invitations that haven't been accepted.`)
+      .with_value("limit", "{max_invitations}")
+  }
+
+  db.senders.put(invitee_id, sender_id)
 }
 
 // Removes someone who hasn't accepted, which ends their link and frees their address.

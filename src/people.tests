@@ -2,7 +2,7 @@ import tasks
 import test_tabs { BrowserTab, css, open_tab }
 import server/rules
 import server/saved_state
-import server/scenarios { TestClient, anonymous, checkpoint, kill, start, wait }
+import server/scenarios { TestClient, anonymous, checkpoint, kill, start, wait, wait_for }
 import ./account { address_of, mailed_code, signed_in }
 import ./main { play, play_preparing }
 import ./people
@@ -335,4 +335,78 @@ test "a link works just while it's the latest, and its sender has stayed a manag
       }
     }
   })
+}
+
+// ## The limit on invitations
+
+const over_the_limit = "You can have at most 100 invitations that haven't been accepted."
+
+fn inviting(name: Str) -> calls.ExportCall<()> {
+  Server.people.invite(name, address_of(name), :clerk)
+}
+
+fn invite_guests(sender: TestClient, count: Int) {
+  since = checkpoint()
+  for number in 0..count { sender.send(inviting("g{number}")) }
+  wait_for(10m, () => since.outgoing_calls("MAIL").size == count)
+}
+
+test "a manager's 101st invitation is refused, whether it's new or another's" with scenarios {
+  set_time_limit(120s)
+  play(() => {
+    (a, b) = (signed_in("manager"), invited("b", :manager).0)
+    invite_guests(b, 100)
+    (z, resent) = (send_invitation(a, "z"), send_invitation(b, "g0"))
+    since = checkpoint()
+    for name in ["y", "z"] {
+      expect b.send(inviting(name)) fails e and e.message == over_the_limit
+    }
+
+    wait(1m)
+    expect since.outgoing_calls("MAIL").is_empty() and joins_by(z) and not still_invited().has("y")
+    _ = send_invitation(a, "x")
+    match each("accepted", "withdrawn", "resent by another") {
+      "accepted" => expect joins_by(resent)
+      "withdrawn" => b.send(Server.people.withdraw(id_of(a, "g0")))
+      else => a.send(inviting("g0"))
+    }
+
+    b.send(inviting("y"))
+    expect b.send(inviting("w")) fails e and e.message == over_the_limit
+  })
+}
+
+test "expired invitations count, and the form gives the limit in both languages"
+    with scenarios, test_tabs {
+  set_time_limit(120s)
+  play(() => {
+    invite_guests(signed_in("manager"), 100)
+    wait(24h * 8)
+    office = signed_in("manager").open_tab("/people")
+    office.type("Their name", "y")
+    office.type("Their email", "y@example.com")
+    office.click("Invite")
+    expect office.is_visible(over_the_limit)
+    office.click("한국어")
+    office.click("초대")
+    expect office.is_visible("아직 수락되지 않은 초대는 최대 100건까지만 둘 수 있습니다.")
+  })
+}
+
+test "of three invitations that are sent at once, only one gets the last place" with scenarios {
+  set_time_limit(120s)
+  play(() => {
+    a = signed_in("manager")
+    invite_guests(a, 99)
+    replies = simulate(only: [], () => tasks.map_index(3, i => a.post_call(inviting("x{i}"))))
+    expect replies.count(reply => reply.status() == 200) == 1 and still_invited().size == 100
+  })
+}
+
+test "a manager who was already over the limit loses none, and can resend their own" {
+  var db = State {}
+  for number in 0..150 { db.senders.insert("g{number}", "b") }
+  save_sender(edit db, "g0", "b")
+  expect save_sender(edit db, "y", "b") fails e and e.message == over_the_limit
+  expect db.senders.size() == 150
 }

@@ -58,6 +58,9 @@ pub VisitIndexes is store.Indexes<Text, Visit> {
   }
 }
 
+// A manager who has this many unaccepted invitations gets no more.
+pub const max_invitations = 100
+
 pub data SenderIndexes { sender: store.Index<Text> }
 
 pub SenderIndexes is store.Indexes<Text, Text> {
@@ -125,6 +128,16 @@ pub State is saved_state.Stored {
     is_senders_own = senders.all_new_values(before.senders, id => id, id => id == tx.user_id)
     kept_senders_own = tx.keeps_rule("nobody invites in someone else's name", is_senders_own)
     proved require kept_senders_own
+
+    // This only looks at whoever gains an invitation, since some may have had more from before.
+    is_within_limit = senders.all_new_values(
+      before.senders,
+      id => id,
+      id => { senders.count_by(it => it.sender, id) <= max_invitations },
+    )
+
+    kept_within_limit = tx.keeps_rule("nobody gains an invitation over the limit", is_within_limit)
+    proved require kept_within_limit
 
     // Disabling or demoting someone edits no table here, so this has to look at every sender.
     has_sender_in_office = after.sender_ids().all(id => {

@@ -48,17 +48,17 @@ test "only a manager can set someone else's name" {
   expect not is_allowed("bo", db => db.names.put("ann", "Ann"))
 }
 
-// Returns a change by "boss", in a store that has one other manager, and that manager's id.
-fn with_another_manager() -> (saved_state.Tx, Text) {
-  var tx = saved_state.fake_tx("boss", opening, Role.manager.rank())
+// Returns a change by a manager, in a store that has one manager's account, and that manager's id.
+fn with_another_manager(caller_id: Str = "boss") -> (saved_state.Tx, Text) {
+  var tx = saved_state.fake_tx(caller_id, opening, Role.manager.rank())
   added = members.add_account(edit tx, "bo@example.com", members.no_password(), database)
   members.set_role(edit tx, added.id, Role.manager.rank(), members.allowed_by_app(), database)
   (tx, copy added.id)
 }
 
-fn invited_by(sender_id: Str) -> State {
+fn invited_by(sender_id: Str, count: Int = 1) -> State {
   var sample = State {}
-  sample.senders.insert("invitee", sender_id)
+  for number in 0..count { sample.senders.insert("invitee {number}", sender_id) }
   sample
 }
 
@@ -82,6 +82,14 @@ test "an invitation's sender is still a manager" {
 
   saved_state.run_rules(invited_by(id), invited_by(id), edit tx)
   expect tx.broken_rule is not none
+}
+
+test "nobody gains an invitation over the limit, and those who had more can keep them" {
+  (_, id) = with_another_manager()
+  (had, has, is_kept) = each((99, 100, true), (100, 101, false), (102, 102, true), (102, 101, true))
+  var (tx, same_id) = with_another_manager(caller_id: id)
+  saved_state.run_rules(invited_by(id, had), invited_by(id, has), edit tx)
+  expect same_id == id and (tx.broken_rule is none) == is_kept
 }
 
 test "that rule looks at each sender once" {

@@ -325,6 +325,7 @@
   "text: Use theirs": "바뀐 내용 사용",
   "text: Waiting for the server. Please keep this page open.": "서버의 응답을 기다리고 있습니다. 화면을 닫지 마세요.",
   "text: What you had typed here has been put back.": "입력하던 내용을 복원했습니다.",
+  "text: You can have at most {limit} invitations that haven't been accepted.": "아직 수락되지 않은 초대는 최대 {limit}건까지만 둘 수 있습니다.",
   "text: You don't have enough storage left for that.": "남은 저장 공간이 부족합니다.",
   "text: You sign in with your organization's account, so you can't add another way to sign in.": "조직 계정으로 로그인하고 있어 다른 로그인 방법을 추가할 수 없습니다.",
   "text: You're signed in now. Please try again.": "로그인되었습니다. 다시 시도해 주세요.",

@@ -1,9 +1,14 @@
 // Which purposes the ranked clerks are compared on, and where each of them then stands.
+import ./periods { Period }
 import ./purposes { Purpose }
 import ./workloads { Score, Workload, all_ratings, plain_average, weighted_average }
 
-// A clerk needs this many ratings in a month to be ranked.
-pub const ratings_to_be_ranked = 10
+pub const ratings_for_a_month = 10
+pub const ratings_for_a_quarter = 30
+
+pub fn ratings_to_be_ranked(period: Period) -> Int {
+  if period is :month(_) { ratings_for_a_month } else { ratings_for_a_quarter }
+}
 
 pub fn compared_purposes(ranked: [Workload]) -> List<Purpose> {
   claim every purpose: Purpose {

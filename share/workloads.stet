@@ -1,4 +1,4 @@
-// What a clerk, or the whole store, handled in a month, and the scores that come from it.
+// What a clerk, or the whole store, handled in a period, and the scores that come from it.
 import big
 import ./purposes { Purpose }
 
@@ -69,7 +69,7 @@ pub fn Workload.adjusted_score(self, store: Workload, compared: [Purpose]) -> Sc
 
   claim if result is some(score) { score == weighted_average(self, store, compared) }
 
-  // One clerk's panic would take down the whole month's standings. The exception is for big's
+  // One clerk's panic would take down the whole period's standings. The exception is for big's
   // recursion on numbers far longer than these.
   claim never panics except ["deep recursion"]
   claim terminates

@@ -5,6 +5,7 @@ import time { YearMonth }
 import server/backend { Tx, User }
 import server/private_rows { Private }
 import ../share/korea
+import ../share/periods { Period }
 import ../share/workloads { Tally, Workload }
 import ./codes
 import ./reports { Report }
@@ -49,15 +50,17 @@ fn all_visits_in(db: State, month: YearMonth) -> List<(Text, Visit)> {
   db.visits.all_with_key(it => it.month, month.first_day()).reversed().to_list()
 }
 
-fn counted_visits_in(db: State, month: YearMonth) -> List<(Text, Visit)> {
+fn counted_visits_in(db: State, period: Period) -> List<(Text, Visit)> {
   claim every (id, listed) in result { db.visits.row(id) == listed }
   claim every id: Text {
-    counts =
-      db.visits.row(id) is some(saved) and korea.month(saved.at) == month and saved.removal is none
+    counts = db.visits.row(id) is some(saved)
+      and period.has(korea.month(saved.at))
+      and saved.removal is none
     result.count(it => it.0 == id) == if counts { 1 } else { 0 }
   }
 
-  var visits = all_visits_in(db, month)
+  var visits = List<(Text, Visit)>()
+  for month in period.months() { visits.append(all_visits_in(db, month)) }
   visits.retain(((_, visit)) => visit.removal is none)
   visits
 }
@@ -155,30 +158,35 @@ pub fn check_sees_standings(user: User) {
 
 // A clerk's place depends on everyone's ratings. So this reads them all, and then drops the results
 // that the user may not see.
-pub fn report(db: State, user: User, month: YearMonth) -> Report {
+pub fn report(db: State, user: User, period: Period) -> Report {
   claim every clerk in result.clerks { clerk.id == user.id or user.role >= Role.manager.rank() }
   claim result.clerks
-    == whole_report(db, month).clerks.filter(clerk => is_clerk_or_manager(user, clerk.id))
+    == whole_report(db, period).clerks.filter(clerk => is_clerk_or_manager(user, clerk.id))
 
   // Everyone gets the same yardstick, so it mustn't carry anyone's ratings.
-  claim result.yardstick == whole_report(db, month).yardstick
+  claim result.yardstick == whole_report(db, period).yardstick
   claim result.yardstick.has_no_ratings()
 
-  whole = whole_report(db, month)
+  whole = whole_report(db, period)
   Report { ..whole, clerks: whole.clerks.filter(clerk => may_see(user.id, user.role, clerk.id)) }
 }
 
-fn whole_report(db: State, month: YearMonth) -> Report {
-  spec saved = counted_visits_in(db, month)
-  claim result.yardstick.month == month and result.is_fair()
+fn whole_report(db: State, period: Period) -> Report {
+  spec saved = counted_visits_in(db, period)
+  claim result.yardstick.period == period and result.yardstick.has_no_ratings() and result.is_fair()
   claim every id: Text {
     result.clerks.count(clerk => clerk.id == id)
       == if saved.any(it => it.1.clerk_id == id) { 1 } else { 0 }
   }
 
   claim every clerk in result.clerks {
-    adds_up(clerk.workload, db, saved, clerk.id)
-      and clerk.set_aside_for == db.set_asides.row((month.first_day(), clerk.id))
+    adds_up(clerk.workload, db, period, saved, clerk.id)
+      and clerk.set_asides == reports.set_asides_in(db, period, clerk.id)
+  }
+
+  // The mix has every visit, whether or not its clerk is ranked, or was set aside for its month.
+  claim every purpose: Purpose {
+    result.yardstick.mix.tally(purpose).visits == saved.count(it => it.1.purpose == purpose)
   }
 
   // A purpose with no weight would be left out of the scores without being named.
@@ -186,15 +194,25 @@ fn whole_report(db: State, month: YearMonth) -> Report {
     result.yardstick.mix.tally(purpose).visits > 0
   }
 
-  whole = reports.report(db, month, workloads_by_clerk(db, counted_visits_in(db, month)))
-  proof reports.compared_purposes_have_weight(whole)
-  whole
+  visits = counted_visits_in(db, period)
+  reports.report(db, period, store_mix(visits), workloads_by_clerk(db, period, visits))
 }
 
-fn workloads_by_clerk(db: State, visits: [(Text, Visit)]) -> Map<Text, Workload> {
+fn store_mix(visits: [(Text, Visit)]) -> Workload {
+  claim every purpose: Purpose {
+    result.tally(purpose).visits == visits.count(it => it.1.purpose == purpose)
+      and result.tally(purpose).ratings == 0
+      and result.tally(purpose).stars == 0
+  }
+
+  var mix = Workload {}
+  for (_, recorded) in visits { mix.add(recorded.purpose, Tally { visits: 1 }) }
+  mix
+}
+
+fn workloads_by_clerk(db: State, period: Period, visits: [(Text, Visit)]) -> Map<Text, Workload> {
   claim every id: Text { result.has(id) == visits.any(it => it.1.clerk_id == id) }
-  claim every id, workload in result { adds_up(workload, db, visits, id) }
-  claim every _, workload in result { reports.rates_only_visits(workload) }
+  claim every id, workload in result { adds_up(workload, db, period, visits, id) }
 
   var by_clerk = Map<Text, Workload>()
   for done, (id, recorded) in visits {
@@ -203,15 +221,21 @@ fn workloads_by_clerk(db: State, visits: [(Text, Visit)]) -> Map<Text, Workload>
     }
 
     invariant every clerk_id: Text {
-      adds_up(by_clerk.get(clerk_id) else Workload {}, db, visits[..done], clerk_id)
+      adds_up(by_clerk.get(clerk_id) else Workload {}, db, period, visits[..done], clerk_id)
     }
 
-    invariant every _, workload in by_clerk { reports.rates_only_visits(workload) }
-
-    by_clerk.get_or_insert(recorded.clerk_id, Workload {}).add(recorded.purpose, tally_of(db, id))
+    // A clerk is listed even if all of their months were set aside.
+    edit workload = by_clerk.get_or_insert(recorded.clerk_id, Workload {})
+    if period is :month(_) or not is_set_aside(db, recorded) {
+      workload.add(recorded.purpose, tally_of(db, id))
+    }
   }
 
   by_clerk
+}
+
+fn is_set_aside(db: State, recorded: Visit) -> Bool {
+  db.set_asides.has((korea.month(recorded.at).first_day(), recorded.clerk_id))
 }
 
 fn tally_of(db: State, visit_id: Str) -> Tally {
@@ -230,11 +254,23 @@ fn tally_of(db: State, visit_id: Str) -> Tally {
 }
 
 // For each purpose, the workload has the totals of that clerk's visits, and of nobody else's.
-spec fn adds_up(workload: Workload, db: State, visits: [(Text, Visit)], clerk_id: Str) -> Bool {
+spec fn adds_up(
+  workload: Workload,
+  db: State,
+  period: Period,
+  visits: [(Text, Visit)],
+  clerk_id: Str,
+) -> Bool {
   every purpose: Purpose {
-    own = visits.filter(it => it.1.clerk_id == clerk_id and it.1.purpose == purpose)
+    own = visits.filter(it => counts_for(db, period, it.1, clerk_id) and it.1.purpose == purpose)
     workload.tally(purpose).visits == own.size
       and workload.tally(purpose).ratings == own.sum(it => Int(tally_of(db, it.0).ratings))
       and workload.tally(purpose).stars == own.sum(it => Int(tally_of(db, it.0).stars))
   }
+}
+
+// A month still shows the figures of a clerk who is set aside. A quarter leaves that month out.
+spec fn counts_for(db: State, period: Period, recorded: Visit, clerk_id: Str) -> Bool {
+  reason = db.set_asides.row((korea.month(recorded.at).first_day(), clerk_id))
+  recorded.clerk_id == clerk_id and (period is :month(_) or reason is none)
 }

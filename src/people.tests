@@ -20,7 +20,7 @@ pub fn invited(name: Str, role: Role = :clerk) -> (TestClient, Text) {
 
 pub fn hired(name: Str) -> TestClient { invited(name).0 }
 
-fn id_of(staff: TestClient, name: Str) -> Text {
+pub fn id_of(staff: TestClient, name: Str) -> Text {
   everyone = staff.send(Server.people.list())
   copy (everyone.first_where(it => it.email == address_of(name)) else panic("not listed")).id
 }

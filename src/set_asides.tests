@@ -3,7 +3,7 @@ import server/scenarios
 import ./account { signed_in }
 import ./main { play }
 import ./people { invited }
-import ./standings { adjusted_scores, uneven_month }
+import ./standings { SetAside, adjusted_scores, uneven_month }
 
 with scenarios
 
@@ -46,8 +46,9 @@ test "only a manager sets a clerk aside, and only for the month that they name" 
     manager.send(Server.set_asides.add(id, february, "Ill"))
     expect ann.send(Server.set_asides.undo(id, february, Seen.of("Ill"))) fails e
       and e.kind is :forbidden
-    expect ann.send(Server.standings.mine(february)).clerk.set_aside_for == "Ill"
-    expect ann.send(Server.standings.mine(march)).clerk.set_aside_for is none
+    expect ann.send(Server.standings.mine(:month(february))).clerk.set_asides
+      == [SetAside { month: february, reason: "Ill" }]
+    expect ann.send(Server.standings.mine(:month(march))).clerk.set_asides.is_empty()
   })
 }
 

@@ -1,7 +1,8 @@
-// A month's results. With no month, each query is about this one.
+// A month's or a quarter's results. With no period, each query is about this month.
 import time { YearMonth }
 import server/backend { Now, User }
 import ../share/korea
+import ../share/periods { Period }
 import ../share/workloads { Workload }
 import ./access
 import ./account
@@ -11,47 +12,48 @@ import ./state { State }
 
 pub type ClerkResults = reports.ClerkResults
 pub type Report = reports.Report
+pub type SetAside = reports.SetAside
 pub type Yardstick = reports.Yardstick
 
 pub data Results { yardstick: Yardstick, clerk: ClerkResults }
 
-export query everyone(user: User, now: Now, db: State, month: YearMonth?) -> Report {
+export query everyone(user: User, now: Now, db: State, period: Period?) -> Report {
   claim succeeds == (user.role >= Role.manager.rank())
-  claim if succeeds {
-    result == access.report(db, user, month else korea.month(now))
-  }
+  claim if succeeds { result == access.report(db, user, period else present(now)) }
 
   access.check_sees_standings(user)
-  access.report(db, user, month else korea.month(now))
+  access.report(db, user, period else present(now))
 }
 
-export query mine(user: User, now: Now, db: State, month: YearMonth?) -> Results {
-  claim succeeds and result.are_from(access.report(db, user, month else korea.month(now)), user.id)
+export query mine(user: User, now: Now, db: State, period: Period?) -> Results {
+  claim succeeds and result.are_from(access.report(db, user, period else present(now)), user.id)
   claim succeeds and result.say_why_set_aside(db)
 
-  results(db, user, user.id, month else korea.month(now))
+  results(db, user, user.id, period else present(now))
 }
 
-export query of_clerk(user: User, now: Now, db: State, id: Text, month: YearMonth?) -> Results {
+export query of_clerk(user: User, now: Now, db: State, id: Text, period: Period?) -> Results {
   claim succeeds == (user.role >= Role.manager.rank() and db.names.row(id) is not none)
   claim if succeeds {
-    result.are_from(access.report(db, user, month else korea.month(now)), id)
+    result.are_from(access.report(db, user, period else present(now)), id)
       and result.say_why_set_aside(db)
   }
 
   access.check_sees_standings(user)
   account.check_exists(db, id)
-  results(db, user, id, month else korea.month(now))
+  results(db, user, id, period else present(now))
 }
 
 export query this_month(_: User, now: Now) -> YearMonth { korea.month(now) }
 
-fn results(db: State, user: User, clerk_id: Str, month: YearMonth) -> Results {
-  report = access.report(db, user, month)
+fn present(now: Moment) -> Period { :month(korea.month(now)) }
+
+fn results(db: State, user: User, clerk_id: Str, period: Period) -> Results {
+  report = access.report(db, user, period)
   found = report.clerks.first_where(clerk => clerk.id == clerk_id)
   Results {
     yardstick: report.yardstick,
-    clerk: found else reports.unranked(db, month, clerk_id, Workload {}),
+    clerk: found else reports.unranked(db, period, clerk_id, Workload {}),
   }
 }
 
@@ -66,7 +68,7 @@ spec fn Results.are_from(self, report: Report, clerk_id: Str) -> Bool {
     }
 }
 
-// This covers a clerk who has no visits in the month too.
+// This covers a clerk who has no visits in the period too.
 spec fn Results.say_why_set_aside(self, db: State) -> Bool {
-  @clerk.set_aside_for == db.set_asides.row((@yardstick.month.first_day(), @clerk.id))
+  @clerk.set_asides == reports.set_asides_in(db, @yardstick.period, @clerk.id)
 }

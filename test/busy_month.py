@@ -180,7 +180,7 @@ def check_report(report, month, visits, set_asides):
     ]
     counts = Counter(visit.purpose for visit in visits)
     mix = {"tallies": [{"visits": counts[it], "ratings": 0, "stars": 0} for it in PURPOSES]}
-    yardstick = {"month": month, "mix": mix, "compared": shared, "ranked_count": len(ranked)}
+    yardstick = {"period": {"month": month}, "mix": mix, "compared": shared, "ranked_count": len(ranked)}
     assert report["yardstick"] == yardstick, (report["yardstick"], yardstick)
 
     standings = {clerk["name"]: clerk.get("standing") for clerk in report["clerks"]}
@@ -200,12 +200,12 @@ def logged_visits(client, month):
 
 
 def check_month(manager, month, visits, set_asides):
-    report = manager.call("standings/everyone", month=month)
+    report = manager.call("standings/everyone", period={"month": month})
     check_report(report, month, [it for it in visits if not it.removed_by], set_asides)
     assert logged_visits(manager, month) == sorted(visits)
     for row in report["clerks"]:
         clerk = Client(row["name"])
-        results = clerk.call("standings/mine", month=month)
+        results = clerk.call("standings/mine", period={"month": month})
         assert results == {"yardstick": report["yardstick"], "clerk": row}, results
         assert logged_visits(clerk, month) == sorted(it for it in visits if it.clerk == row["name"])
 

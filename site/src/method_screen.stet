@@ -1,6 +1,6 @@
 // How the scores are worked out, with a made-up store to play with. It uses the real arithmetic.
 import messages
-import ../../share/ranking { ratings_to_be_ranked }
+import ../../share/ranking { ratings_for_a_month }
 import ../../share/workloads { Tally, Workload }
 import ../../src/standings { ClerkResults }
 import ./layout { Shell }
@@ -15,7 +15,7 @@ view Method() at "/how-it-works" in Shell {
     <section>
       <h2>{say(:steps)}</h2>
       <ol>
-        <li>{say(:step_ranked(ratings_to_be_ranked))}</li>
+        <li>{say(:step_ranked(ratings_for_a_month))}</li>
         <li>{say(:step_average)}</li>
         <li>{say(:step_compare)}</li>
         <li>{say(:step_combine)}</li>
@@ -60,7 +60,7 @@ fn example_clerks(disputes: Int) -> List<ClerkResults> {
     id: name,
     name,
     workload,
-    set_aside_for: none,
+    set_asides: [],
     standing: ranking.standing(workload, ranked, mix),
   })
 }

@@ -9,25 +9,24 @@ import ./layout { Shell }
 import ./left_out { LeftOut }
 import ./mix_bar { MixBar, adjusted_mix, raw_mix }
 import ./month_picker { MonthPicker }
+import ./period_links { period_in_address }
 import ./purpose_labels { Legend }
 import ./purpose_table { PurposeTable }
 import ./set_aside_form { SetAsideForm }
 
 view MyResults(month: YearMonth? = none) at "/results" in Shell {
-  live results = await Server.standings.mine(month)
+  live results = await Server.standings.mine(period_in_address(month))
 
   <ResultsView title={say(:mine)} results={@results}/>
 }
 
 view TheirResults(id: Text, month: YearMonth? = none) at "/standings/{id}" in Shell {
-  live results = await Server.standings.of_clerk(id, month)
+  live results = await Server.standings.of_clerk(id, period_in_address(month))
 
   <ResultsView title={@results.clerk.name} results={@results}/>
-  <SetAsideForm
-    key="{@results.yardstick.month}"
-    clerk={@results.clerk}
-    month={@results.yardstick.month}
-  />
+  if @results.yardstick.period is :month(shown) {
+    <SetAsideForm key="{shown}" clerk={@results.clerk} month={shown}/>
+  }
 }
 
 view ResultsView(title: Str, results: Results) {
@@ -38,7 +37,7 @@ view ResultsView(title: Str, results: Results) {
   <title>{title}</title>
   <header>
     <hgroup><h1>{title}</h1><p>{say(:rated(@total.ratings, @total.visits))}</p></hgroup>
-    <MonthPicker month={@yardstick.month}/>
+    <MonthPicker month={@yardstick.period.first_month()}/>
   </header>
   <p class="verdict">{verdict(@clerk, @yardstick)}</p>
   <Scores clerk={@clerk} ranked_count={@yardstick.ranked_count}/>
@@ -64,9 +63,10 @@ view ResultsView(title: Str, results: Results) {
 }
 
 fn verdict(clerk: ClerkResults, yardstick: Yardstick) -> Text {
-  if clerk.set_aside_for is some(reason) { return say(:set_aside(reason)) }
+  period = yardstick.period
+  if period is :month(_) and clerk.set_asides is [only] { return say(:set_aside(only.reason)) }
   if clerk.standing is none {
-    return say(:needs_more(ratings_to_be_ranked - clerk.workload.total().ratings))
+    return say(:needs_more(ratings_to_be_ranked(period) - clerk.workload.total().ratings))
   }
 
   effect =

@@ -8,7 +8,7 @@ import ../../src/standings { ClerkResults }
 pub view SetAsideForm(clerk: ClerkResults, month: YearMonth) {
   <section class="screen-only">
     <hgroup><h2>{say(:heading)}</h2><p>{say(:hint)}</p></hgroup>
-    if clerk.set_aside_for is some(reason) {
+    if clerk.set_asides.first()?.reason is some(reason) {
       <UndoButton clerk_id={clerk.id} month={month} reason={reason}/>
     } else {
       <form class="row" on.submit={await Server.set_asides.add(clerk.id, month, form)}>

@@ -1,6 +1,7 @@
 // The manager's view of a month: raw and adjusted standings together, and what they rest on.
 import messages
 import time { YearMonth }
+import ../../share/periods { Period }
 import ../../share/ranking { ratings_to_be_ranked }
 import ../../src/standings { ClerkResults, Yardstick }
 import ./averages_table { AveragesTable }
@@ -9,12 +10,13 @@ import ./layout { Shell }
 import ./left_out { LeftOut }
 import ./mix_bar { MixBar, adjusted_mix, raw_mix }
 import ./month_picker { MonthPicker }
+import ./period_links { period_in_address, results_link }
 import ./purpose_labels { Legend }
 import ./slope_chart { SlopeChart, in_raw_order }
 import ./standings_table { StandingsTable }
 
 view Standings(month: YearMonth? = none) at "/standings" in Shell {
-  live report = await Server.standings.everyone(month)
+  live report = await Server.standings.everyone(period_in_address(month))
   live yardstick = @report.yardstick
   live ranked = @report.clerks.filter(clerk => clerk.standing is not none)
   live unranked = @report.clerks.filter(clerk => clerk.standing is none)
@@ -22,10 +24,10 @@ view Standings(month: YearMonth? = none) at "/standings" in Shell {
   <title>{say(:title)}</title>
   <header>
     <hgroup><h1>{say(:title)}</h1><p>{say(:subtitle)}</p></hgroup>
-    <MonthPicker month={@yardstick.month}/>
+    <MonthPicker month={@yardstick.period.first_month()}/>
   </header>
   if @ranked.is_empty() {
-    <p class="empty">{say(:nobody_ranked(ratings_to_be_ranked))}</p>
+    <p class="empty">{say(:nobody_ranked(ratings_to_be_ranked(@yardstick.period)))}</p>
   } else {
     <Comparison ranked={@ranked} yardstick={@yardstick}/>
   }
@@ -33,7 +35,7 @@ view Standings(month: YearMonth? = none) at "/standings" in Shell {
     <section>
       <h2>{say(:not_ranked)}</h2>
       <ul class="list unranked">
-        for clerk in @unranked { <UnrankedRow clerk={clerk} month={@yardstick.month}/> }
+        for clerk in @unranked { <UnrankedRow clerk={clerk} period={@yardstick.period}/> }
       </ul>
     </section>
   }
@@ -48,7 +50,7 @@ view Comparison(ranked: List<ClerkResults>, yardstick: Yardstick) {
     </div>
   }
   <section>
-    <h2>{say(:scores)}</h2><StandingsTable ranked={ranked} month={yardstick.month}/>
+    <h2>{say(:scores)}</h2><StandingsTable ranked={ranked} period={yardstick.period}/>
   </section>
   <section>
     <h2>{say(:averages)}</h2><AveragesTable ranked={ranked} compared={yardstick.compared}/>
@@ -67,19 +69,19 @@ view Mixes(ranked: List<ClerkResults>, yardstick: Yardstick) {
   <Legend/>
 }
 
-view UnrankedRow(clerk: ClerkResults, month: YearMonth) {
+view UnrankedRow(clerk: ClerkResults, period: Period) {
   <li>
     <div>
-      <a href="/standings/{clerk.id}?month={month}">{clerk.name}</a>
-      <small>{why_unranked(clerk)}</small>
+      <a href={results_link(clerk.id, period)}>{clerk.name}</a>
+      <small>{why_unranked(clerk, period)}</small>
     </div>
     <span class="muted">{say(:raw(score_text(clerk.workload.raw_score())))}</span>
   </li>
 }
 
-fn why_unranked(clerk: ClerkResults) -> Text {
-  if clerk.set_aside_for is some(reason) { return say(:set_aside(reason)) }
-  say(:too_few(clerk.workload.total().ratings, ratings_to_be_ranked))
+fn why_unranked(clerk: ClerkResults, period: Period) -> Text {
+  if period is :month(_) and clerk.set_asides is [only] { return say(:set_aside(only.reason)) }
+  say(:too_few(clerk.workload.total().ratings, ratings_to_be_ranked(period)))
 }
 
 table Say                          | text: Literal? {

@@ -1,10 +1,11 @@
 // The ranked clerks, with their raw and adjusted standings side by side.
 import fields
 import messages
-import time { YearMonth }
 import extra/data_table { column }
+import ../../share/periods { Period }
 import ../../src/standings { ClerkResults }
 import ./figures { Shift, percent, place_text, score_text }
+import ./period_links { results_link }
 
 data Row {
   id: Text,
@@ -35,7 +36,7 @@ fn row_for(clerk: ClerkResults) -> Row? {
   }
 }
 
-pub view StandingsTable(ranked: List<ClerkResults>, month: YearMonth) {
+pub view StandingsTable(ranked: List<ClerkResults>, period: Period) {
   live columns = [
     column("name", say(:clerk)),
     column("raw_place", say(:raw_place)),
@@ -57,7 +58,7 @@ pub view StandingsTable(ranked: List<ClerkResults>, month: YearMonth) {
   <data_table.Table table={@table} label={say(:label)} class="standings">
     view cell(row, field) {
       match field {
-        "name" => <a class="row-link" href="/standings/{row.id}?month={month}">{row.name}</a>
+        "name" => <a class="row-link" href={results_link(row.id, period)}>{row.name}</a>
         "raw_place" => "{place_text(row.raw_place)}"
         "raw" => "{score_text(row.raw)}"
         "shift" => if row.shift is some(amount) { <Shift amount={amount}/> } else { "–" }

@@ -1,0 +1,162 @@
+// Standings for a quarter. The scenes are in 2028, which is the first whole year that they have.
+import calls { Seen }
+import time { YearMonth }
+import server/scenarios { anonymous, wait }
+import ../share/periods { Period, Quarter }
+import ../share/purposes { Purpose }
+import ./account { signed_in }
+import ./corrections
+import ./main { play }
+import ./people { id_of, invited }
+import ./ratings { giving, serve }
+import ./set_asides
+import ./standings { ClerkResults, Report, SetAside, work }
+
+with scenarios
+
+pub const january = YearMonth { year: 2028, month: 1 }
+pub const february = YearMonth { year: 2028, month: 2 }
+pub const march = YearMonth { year: 2028, month: 3 }
+pub const first_quarter = Period.quarter(Quarter { year: 2028, number: 1 })
+
+// Waits until a day and a time in Korea, such as "04-03T23:58".
+pub fn wait_until(day_and_time: Str) {
+  wait((time.parse("2028-{day_and_time}:00+09:00") else panic("not a time")) - Clock.now())
+}
+
+// A and B are managers, and C, D and E are clerks.
+pub fn hire_everyone() {
+  for name in ["A", "B"] { _ = invited(name, :manager) }
+  for name in ["C", "D", "E"] { _ = invited(name) }
+}
+
+pub fn id(name: Str) -> Text { id_of(signed_in("manager"), name) }
+
+// No month compares billing disputes, and the quarter does. It ends on 10 March.
+//
+//        January                      February             March
+//   C    12 phones at 5               12 phones at 4       6 disputes at 2
+//   D    6 phones at 5, 6 disputes 2  18 disputes at 3
+//   E    20 phones at 1               15 phones at 4       15 disputes at 4
+pub fn work_a_quarter(has_e: Bool, last_of_cs: Str = "2") {
+  hire_everyone()
+  wait_until("01-10T12:00")
+  work(signed_in("C"), :new_phone, "5".repeat(12))
+  work(signed_in("D"), :new_phone, "5".repeat(6))
+  work(signed_in("D"), :billing_dispute, "2".repeat(6))
+  if has_e { work(signed_in("E"), :new_phone, "1".repeat(20)) }
+  wait_until("02-10T12:00")
+  work(signed_in("C"), :new_phone, "4".repeat(12))
+  work(signed_in("D"), :billing_dispute, "3".repeat(18))
+  if has_e { work(signed_in("E"), :new_phone, "4".repeat(15)) }
+  wait_until("03-10T12:00")
+  work(signed_in("C"), :billing_dispute, "22222{last_of_cs}")
+  if has_e {
+    work(signed_in("E"), :billing_dispute, "4".repeat(15))
+    signed_in("A").send(Server.set_asides.add(id("E"), january, "Training"))
+  }
+}
+
+pub fn report_for(period: Period) -> Report {
+  signed_in("manager").send(Server.standings.everyone(period))
+}
+
+// Gives each clerk's ratings and visits, and then their raw and adjusted scores and places.
+pub fn summary(period: Period) -> List<Text> {
+  report_for(period).clerks.map(clerk => {
+    total = clerk.workload.total()
+    var line: Text = "{clerk.name} {total.ratings}/{total.visits}"
+    for placing in [clerk.standing?.raw, clerk.standing?.adjusted] {
+      if placing is some(it) { line.add(" {it.score} #{it.place}") }
+    }
+
+    line
+  })
+}
+
+fn mix(period: Period) -> List<Int> {
+  report_for(period).yardstick.mix.tallies.map(tally => Int(tally.visits))
+}
+
+test "a quarter compares a purpose that none of its months can" {
+  play(() => {
+    work_a_quarter(has_e: false)
+    expect summary(:month(january)) == ["C 12/12 500 #1 500 #1", "D 12/12 350 #2 500 #1"]
+    expect summary(:month(february)) == ["C 12/12 400 #1", "D 18/18 300 #2"]
+    expect summary(:month(march)) == ["C 6/6"]
+    expect summary(first_quarter) == ["C 30/30 400 #1 325 #2", "D 30/30 320 #2 388 #1"]
+    expect report_for(first_quarter).yardstick.compared == [:new_phone, :billing_dispute]
+    expect mix(first_quarter) == [30, 0, 0, 0, 30, 0]
+    expect signed_in("C").send(Server.standings.everyone(first_quarter)) fails e
+      and e.kind is :forbidden
+  })
+}
+
+test "a quarter takes 30 ratings, and leaves out removed visits" {
+  play(() => {
+    work_a_quarter(has_e: false, last_of_cs: "-")
+    for clerk in ["D", "E"] {
+      (visit_id, _) = serve(signed_in(clerk), :new_phone)
+      signed_in("A").send(Server.corrections.remove(visit_id, Seen.of(Purpose.new_phone)))
+    }
+
+    expect summary(first_quarter) == ["C 29/30", "D 30/30 320 #1 388 #1"]
+    expect summary(:month(january))[0] == "C 12/12 500 #1 500 #1"
+    expect summary(:month(february))[0] == "C 12/12 400 #1"
+  })
+}
+
+pub const with_e_set_aside: List<Text> = [
+  "C 30/30 400 #1 348 #3",
+  "D 30/30 320 #3 408 #1",
+  "E 30/30 400 #1 400 #2",
+]
+
+test "a set-aside month is in the store's mix, and in none of the clerk's own figures" {
+  play(() => {
+    work_a_quarter(has_e: true)
+    expect summary(first_quarter) == with_e_set_aside
+    expect mix(first_quarter) == [65, 0, 0, 0, 45, 0]
+    training = SetAside { month: january, reason: "Training" }
+    expect report_for(first_quarter).clerks.map(it => it.set_asides) == [[], [], [training]]
+
+    signed_in("A").send(Server.set_asides.undo(id("E"), january, Seen.of("Training")))
+    expect summary(first_quarter)
+      == ["C 30/30 400 #1 348 #2", "D 30/30 320 #2 408 #1", "E 50/50 280 #3 299 #3"]
+  })
+}
+
+test "a clerk whose only month was set aside is listed, with each month that was" {
+  play(() => {
+    hire_everyone()
+    wait_until("02-10T12:00")
+    work(signed_in("C"), :repair, "44")
+    for (name, month) in [("C", march), ("C", february), ("D", january)] {
+      signed_in("A").send(Server.set_asides.add(id(name), month, "{name} in {month}"))
+    }
+
+    expect summary(first_quarter) == ["C 0/0"] and mix(first_quarter) == [0, 0, 0, 2, 0, 0]
+    expect reasons_shown_to("C") == ["C in 2028-02", "C in 2028-03"]
+    expect reasons_shown_to("D") == ["D in 2028-01"] and reasons_shown_to("E").is_empty()
+  })
+}
+
+fn reasons_shown_to(name: Str) -> List<Text> {
+  signed_in(name).send(Server.standings.mine(first_quarter)).clerk.set_asides.map(it => it.reason)
+}
+
+test "a quarter ends at midnight in Korea, and a late rating goes with its visit" {
+  play(() => {
+    hire_everyone()
+    wait_until("03-31T23:59")
+    (_, shown) = serve(signed_in("C"), :repair)
+    wait_until("04-01T00:00")
+    _ = serve(signed_in("C"), :new_phone)
+    wait_until("04-03T23:58")
+    anonymous().send(giving(shown, 4))
+    expect summary(:month(march)) == ["C 1/1"] and summary(first_quarter) == ["C 1/1"]
+    expect summary(:quarter(Quarter { year: 2028, number: 2 })) == ["C 0/1"]
+    expect summary(:quarter(Quarter { year: 2027, number: 1 })).is_empty()
+    expect summary(:quarter(Quarter { year: 9999, number: 4 })).is_empty()
+  })
+}

@@ -2,6 +2,7 @@ import calls { Seen }
 import server/access_test { Customer }
 import server/scenarios { anonymous }
 import server/two_worlds
+import ../share/periods { Quarter }
 import ./corrections
 import ./account { signed_in }
 import ./main { play }
@@ -93,6 +94,23 @@ test "a clerk can't tell why a colleague was set aside" with scenarios {
       () => manager.post_call(Server.set_asides.add(ann_id, month, "Ill")),
       () => manager.post_call(Server.set_asides.add(ann_id, month, "Suspended")),
     )
+  })
+}
+
+// The search for leaks may not think of asking for this quarter, so this asks for it by name.
+test "a clerk's quarter is the same whatever a colleague's stars, reason or set-aside month"
+    with scenarios {
+  play(() => {
+    ((ann, ann_id), bo, manager) = (invited("ann"), hired("bo"), signed_in("manager"))
+    month = manager.send(Server.standings.this_month())
+    asking = Server.standings.mine(:quarter(Quarter.of(month)))
+    work(ann, :repair, "4".repeat(30))
+    work(bo, :repair, "2".repeat(30))
+    (_, shown) = serve(ann, :repair)
+    before = bo.post_call(asking).body
+    anonymous().send(giving(shown, 1, "Rude"))
+    manager.send(Server.set_asides.add(ann_id, month.plus_months(-1) else never, "Ill"))
+    expect bo.post_call(asking).body == before and ann.post_call(asking).contains("Ill")
   })
 }
 

@@ -1,5 +1,6 @@
 // Standings for a quarter. The scenes are in 2028, which is the first whole year that they have.
 import calls { Seen }
+import test_tabs { css }
 import time { YearMonth }
 import server/scenarios { anonymous, wait }
 import ../share/periods { Period, Quarter }
@@ -10,7 +11,7 @@ import ./main { play }
 import ./people { id_of, invited }
 import ./ratings { giving, serve }
 import ./set_asides
-import ./standings { ClerkResults, Report, SetAside, work }
+import ./standings { ClerkResults, Report, SetAside, table_rows, work }
 
 with scenarios
 
@@ -158,5 +159,90 @@ test "a quarter ends at midnight in Korea, and a late rating goes with its visit
     expect summary(:quarter(Quarter { year: 2028, number: 2 })) == ["C 0/1"]
     expect summary(:quarter(Quarter { year: 2027, number: 1 })).is_empty()
     expect summary(:quarter(Quarter { year: 9999, number: 4 })).is_empty()
+  })
+}
+
+// ## Through the page
+
+test "a quarter's screens show all that a month's do" with test_tabs {
+  play(() => {
+    work_a_quarter(has_e: false)
+    office = signed_in("A").open_tab("/standings")
+    office.click("Quarter")
+    expect office.address() == "/standings?quarter=2028-Q1" and office.is_visible("Q1 2028")
+    expect table_rows(office, ".standings") == [
+      "D | 2nd | 3.20 | +0.68 | 3.88 | 1st | 30 | 100%",
+      "C | 1st | 4.00 | −0.75 | 3.25 | 2nd | 30 | 100%",
+    ]
+    expect office.texts(css(".common .mix-bar > div")) == ["50%", "50%"]
+    left_out: List<Text> = ["Plan change", "Setup help", "Repair", "Cancellation"]
+    expect office.texts(css(".left-out strong")) == left_out
+
+    office.click("C")
+    own = signed_in("C").open_tab("/results?quarter=2028-Q1")
+    for tab in [office, own] {
+      expect tab.texts(css(".verdict"))
+        == ["On the compared purposes, this workload lifted the score by 0.75 stars."]
+      expect tab.texts(css(".stats dd"))
+        == ["4.00", "1st of 2", "−0.75", "Down 1 place", "3.25", "2nd of 2"]
+      expect tab.texts(css(".left-out strong")) == left_out
+      expect not tab.is_visible("Setting aside") and tab.count(css(".uncounted")) == 0
+      expect not tab.has_text(css("body"), "3.88") and not tab.has_text(css("body"), "3.20")
+    }
+
+    own.visit("/standings?quarter=2028-Q1")
+    expect own.is_visible("Only a manager can see the standings.")
+  })
+}
+
+test "a clerk who is short of a quarter's 30 ratings is told so" with test_tabs {
+  play(() => {
+    work_a_quarter(has_e: false, last_of_cs: "-")
+    office = signed_in("A").open_tab("/standings?quarter=2028-Q1")
+    expect office.texts(css(".unranked small")) == ["Has 29 of the 30 ratings needed"]
+    office.click("C")
+    expect office.is_visible("Not ranked. This quarter has 29 of the 30 ratings needed.")
+    expect signed_in("D").open_tab("/results?quarter=2028-Q1").texts(css(".stats dd"))
+      == ["3.20", "1st of 1", "+0.68", "Same place", "3.88", "1st of 1"]
+  })
+}
+
+test "only the managers and that clerk are told of a set-aside month" with test_tabs {
+  play(() => {
+    work_a_quarter(has_e: true)
+    office = signed_in("A").open_tab("/standings?quarter=2028-Q1")
+    expect office.texts(css(".raw-order li")) == ["1 E 4.00", "1 C 4.00", "3 D 3.20"]
+    expect office.texts(css(".mixes dt")) == ["E", "C", "D", "Store's mix"]
+    own = signed_in("E").open_tab("/results?quarter=2028-Q1")
+    expect own.is_visible("30 visits, 30 rated")
+    for tab in [office, own] {
+      expect tab.texts(css(".uncounted li"))
+        == ["January 2028 isn't counted for E, who was set aside: Training"]
+    }
+
+    colleagues = signed_in("C").open_tab("/results?quarter=2028-Q1")
+    expect colleagues.is_visible("3rd of 3") and colleagues.count(css(".uncounted")) == 0
+    own.click("한국어")
+    expect own.is_visible("2028년 1분기") and own.has_text(css(".uncounted"), "E 님의 2028년 1월")
+  })
+}
+
+test "one steps through quarters as far as this one, and back to months" with test_tabs {
+  play(() => {
+    wait_until("02-10T12:00")
+    path = each("/standings", "/results")
+    tab = signed_in("manager").open_tab(path)
+    tab.click("Quarter")
+    expect tab.is_visible("Q1 2028") and tab.is_disabled("Next quarter")
+    tab.click("Previous quarter")
+    expect tab.address() == "{path}?quarter=2027-Q4" and tab.has_text(css("main"), "30 ratings")
+    tab.click("Month")
+    expect tab.address() == "{path}?month=2027-12" and tab.is_visible("December 2027")
+    tab.click("Quarter")
+    tab.click("Next quarter")
+    tab.click("Month")
+    expect tab.is_visible("February 2028") and tab.is_disabled("Next month")
+    tab.visit("/visits")
+    expect tab.is_visible("February 2028") and not tab.is_visible("Quarter")
   })
 }

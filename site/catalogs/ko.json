@@ -98,9 +98,6 @@
   "site/src/method_screen.Say.title: How it works": "계산 방법",
   "site/src/method_screen.Say.try_it: Try it on a made-up store": "가상의 매장에서 해 보기",
   "site/src/method_screen.Say.why: People who buy a phone give more stars than people who dispute a bill, whoever serves them. The adjusted score allows for that.": "누가 응대하든, 휴대폰을 사는 고객은 요금에 이의를 제기하는 고객보다 별점을 후하게 줍니다. 보정 점수는 이 차이를 감안합니다.",
-  "site/src/month_picker.Say.earlier: Previous month": "이전 달",
-  "site/src/month_picker.Say.later: Next month": "다음 달",
-  "site/src/month_picker.Say.month: Month": "월",
   "site/src/people_screen.Say.cancel: Cancel": "취소",
   "site/src/people_screen.Say.change: Change {email}": "{email} 관리",
   "site/src/people_screen.Say.disable: Disable": "계정 정지",
@@ -123,6 +120,14 @@
   "site/src/people_screen.Say.title: People": "직원",
   "site/src/people_screen.Say.withdraw: Withdraw invitation": "초대 취소",
   "site/src/people_screen.Say.withdrawn: These invitations were withdrawn, since they may have come from someone who is no longer a manager. Invite again anyone who should still join.": "이제 점장이 아닌 사람이 보냈을 수 있어 다음 초대를 취소했습니다. 함께 일할 사람은 다시 초대해 주세요.",
+  "site/src/period_picker.Say.earlier: Previous month": "이전 달",
+  "site/src/period_picker.Say.earlier_quarter: Previous quarter": "이전 분기",
+  "site/src/period_picker.Say.later: Next month": "다음 달",
+  "site/src/period_picker.Say.later_quarter: Next quarter": "다음 분기",
+  "site/src/period_picker.Say.month: Month": "월",
+  "site/src/period_picker.Say.quarter: Quarter": "분기",
+  "site/src/period_picker.Say.quarter_of: Q{number} {year}": "{year}년 {number}분기",
+  "site/src/period_picker.Say.span: Month or quarter": "월 또는 분기",
   "site/src/purpose_labels.Say.billing_dispute: Billing dispute": "요금 이의",
   "site/src/purpose_labels.Say.cancellation: Cancellation": "해지",
   "site/src/purpose_labels.Say.new_phone: New phone": "휴대폰 구매",
@@ -176,6 +181,7 @@
   "site/src/results_screens.Say.not_adjusted: This month's workloads can't be compared.": "이 달은 업무 구성을 비교할 수 없습니다.",
   "site/src/results_screens.Say.own_mix: Raw: those who rated {name}": "보정 전: {name} 님을 평가한 고객",
   "site/src/results_screens.Say.place: {place} of {count}": "{count}명 중 {place}",
+  "site/src/results_screens.Say.quarter_not_adjusted: This quarter's workloads can't be compared.": "이 분기는 업무 구성을 비교할 수 없습니다.",
   "site/src/results_screens.Say.rated: {visits, plural, one {# visit} other {# visits}}, {ratings} rated": "방문 {visits}건, 평가 {ratings}건",
   "site/src/results_screens.Say.raw: Raw score": "원점수",
   "site/src/results_screens.Say.reweighting: Switching to the store's mix": "매장 전체 구성으로 바꾸면",
@@ -183,6 +189,7 @@
   "site/src/results_screens.Say.set_aside: Set aside for this month: {reason}": "이 달 순위에서 제외됨: {reason}",
   "site/src/results_screens.Say.steps: From raw to adjusted": "원점수에서 보정 점수까지",
   "site/src/results_screens.Say.store_mix: Adjusted: the whole store's, for the compared purposes": "보정 후: 매장 전체 고객 (비교한 목적만)",
+  "site/src/results_screens.Say.too_few: Not ranked. This quarter has {count} of the {needed} ratings needed.": "순위에 들지 않았습니다. 이 분기의 평가는 필요한 {needed}건 중 {count}건입니다.",
   "site/src/results_screens.Say.unrated: Allowing for unrated visits": "평가 없는 방문까지 반영하면",
   "site/src/results_screens.Say.up: Up {count, plural, one {# place} other {# places}}": "{count}계단 상승",
   "site/src/set_aside_form.Say.heading: Setting aside": "순위 제외",
@@ -200,6 +207,7 @@
   "site/src/slope_chart.Say.raw: Raw": "보정 전",
   "site/src/standings_screen.Say.averages: Averages by purpose, and how many ratings they're of": "목적별 평균과 평가 수",
   "site/src/standings_screen.Say.mixes: Who rated each clerk, and the mix they're adjusted to": "직원별 평가 고객 구성과 보정 기준",
+  "site/src/standings_screen.Say.nobody_in_quarter: Nobody is ranked for this quarter. It takes {needed} ratings to be ranked.": "이 분기에는 순위에 든 직원이 없습니다. 순위에 들려면 평가 {needed}건이 필요합니다.",
   "site/src/standings_screen.Say.nobody_ranked: Nobody is ranked for this month. It takes {needed} ratings to be ranked.": "이 달에는 순위에 든 직원이 없습니다. 순위에 들려면 평가 {needed}건이 필요합니다.",
   "site/src/standings_screen.Say.not_ranked: Not ranked": "순위에 들지 않은 직원",
   "site/src/standings_screen.Say.raw: Raw score {score}": "원점수 {score}",
@@ -218,6 +226,7 @@
   "site/src/standings_table.Say.raw: Raw score": "원점수",
   "site/src/standings_table.Say.raw_place: Raw place": "원점수 순위",
   "site/src/standings_table.Say.shift: Adjustment": "보정 폭",
+  "site/src/uncounted_months.Say.uncounted: {month} isn't counted for {name}, who was set aside: {reason}": "{name} 님의 {month} 실적은 순위에서 제외되어 반영하지 않았습니다: {reason}",
   "site/src/visit_parts.Say.not_rated: Not rated": "평가 없음",
   "site/src/visit_parts.Say.removed: Removed": "삭제됨",
   "site/src/visit_parts.Say.removed_by: By {manager} on {when}": "{when}에 {manager} 님이 삭제",

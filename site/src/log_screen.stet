@@ -7,7 +7,7 @@ import ../../src/account
 import ../../src/visits { ListedVisit }
 import ./corrections_panel { first_recorded_as }
 import ./layout { Shell }
-import ./month_picker { MonthPicker }
+import ./period_picker { PeriodStepper }
 import ./purpose_labels { PurposeLabel, purpose_name }
 import ./visit_parts { Outcome, removed_label, stars_label, store_day_and_time, who_and_when }
 
@@ -36,7 +36,7 @@ view VisitLog(month: YearMonth? = none) at "/visits" in Shell {
         {say(if @me.is_manager { :everyones } else { :yours })}
       </p>
     </hgroup>
-    <MonthPicker month={@log.month}/>
+    <PeriodStepper period={:month(@log.month)}/>
   </header>
   <DataTable table={@table} label={say(:title)} empty={say(:empty)} class="log">
     view cell(row, field) { <Cell visit={row.visit} field={field}/> }

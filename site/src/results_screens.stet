@@ -1,6 +1,7 @@
-// One clerk's month: their scores, and how far their workload moved them.
+// One clerk's month or quarter: their scores, and how far their workload moved them.
 import messages
 import time { YearMonth }
+import ../../share/periods { Quarter }
 import ../../share/purposes { Purpose }
 import ../../share/ranking { Placing, ratings_to_be_ranked }
 import ../../src/standings { ClerkResults, Results, Yardstick }
@@ -8,20 +9,25 @@ import ./figures { Shift, place_text, score_text }
 import ./layout { Shell }
 import ./left_out { LeftOut }
 import ./mix_bar { MixBar, adjusted_mix, raw_mix }
-import ./month_picker { MonthPicker }
 import ./period_links { period_in_address }
+import ./period_picker { PeriodPicker }
 import ./purpose_labels { Legend }
 import ./purpose_table { PurposeTable }
 import ./set_aside_form { SetAsideForm }
+import ./uncounted_months { UncountedMonths }
 
-view MyResults(month: YearMonth? = none) at "/results" in Shell {
-  live results = await Server.standings.mine(period_in_address(month))
+view MyResults(month: YearMonth? = none, quarter: Quarter? = none) at "/results" in Shell {
+  live results = await Server.standings.mine(period_in_address(month, quarter))
 
   <ResultsView title={say(:mine)} results={@results}/>
 }
 
-view TheirResults(id: Text, month: YearMonth? = none) at "/standings/{id}" in Shell {
-  live results = await Server.standings.of_clerk(id, period_in_address(month))
+view TheirResults(
+  id: Text,
+  month: YearMonth? = none,
+  quarter: Quarter? = none,
+) at "/standings/{id}" in Shell {
+  live results = await Server.standings.of_clerk(id, period_in_address(month, quarter))
 
   <ResultsView title={@results.clerk.name} results={@results}/>
   if @results.yardstick.period is :month(shown) {
@@ -37,8 +43,9 @@ view ResultsView(title: Str, results: Results) {
   <title>{title}</title>
   <header>
     <hgroup><h1>{title}</h1><p>{say(:rated(@total.ratings, @total.visits))}</p></hgroup>
-    <MonthPicker month={@yardstick.period.first_month()}/>
+    <PeriodPicker period={@yardstick.period}/>
   </header>
+  <UncountedMonths period={@yardstick.period} clerks={[@clerk]}/>
   <p class="verdict">{verdict(@clerk, @yardstick)}</p>
   <Scores clerk={@clerk} ranked_count={@yardstick.ranked_count}/>
   if @clerk.standing is some(standing) {
@@ -63,14 +70,16 @@ view ResultsView(title: Str, results: Results) {
 }
 
 fn verdict(clerk: ClerkResults, yardstick: Yardstick) -> Text {
-  period = yardstick.period
-  if period is :month(_) and clerk.set_asides is [only] { return say(:set_aside(only.reason)) }
+  is_month = yardstick.period is :month(_)
+  if is_month and clerk.set_asides is [only] { return say(:set_aside(only.reason)) }
   if clerk.standing is none {
-    return say(:needs_more(ratings_to_be_ranked(period) - clerk.workload.total().ratings))
+    (count, needed) = (clerk.workload.total().ratings, ratings_to_be_ranked(yardstick.period))
+    return say(if is_month { :needs_more(needed - count) } else { :too_few(count, needed) })
   }
 
-  effect =
-    clerk.workload.effect_on_score(yardstick.mix, yardstick.compared) else return say(:not_adjusted)
+  effect = clerk.workload.effect_on_score(yardstick.mix, yardstick.compared)
+    else return say(if is_month { :not_adjusted } else { :quarter_not_adjusted })
+
   if effect == 0 { return say(:no_difference) }
   say(if effect < 0 { :harder(score_text(-effect)) } else { :easier(score_text(effect)) })
 }
@@ -145,8 +154,10 @@ table Say                          | text: Literal? {
   mine                             | `My results`
   rated(ratings: Int, visits: Int) | `{visits, plural, one {# visit} other {# visits}}, {ratings} rated`
   needs_more(count: Int)           | `Not ranked. That takes {count, plural, one {# more rating} other {# more ratings}} in this month.`
+  too_few(count: Int, needed: Int) | `Not ranked. This quarter has {count} of the {needed} ratings needed.`
   set_aside(reason: Text)          | `Set aside for this month: {reason}`
   not_adjusted                     | `This month's workloads can't be compared.`
+  quarter_not_adjusted             | `This quarter's workloads can't be compared.`
   no_difference                    | `On the compared purposes, this workload made no difference.`
   harder(gap: Text)                | `On the compared purposes, this workload held the score down by {gap} stars.`
   easier(gap: Text)                | `On the compared purposes, this workload lifted the score by {gap} stars.`

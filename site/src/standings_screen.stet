@@ -1,7 +1,7 @@
-// The manager's view of a month: raw and adjusted standings together, and what they rest on.
+// The manager's view of a period: raw and adjusted standings together, and what they rest on.
 import messages
 import time { YearMonth }
-import ../../share/periods { Period }
+import ../../share/periods { Period, Quarter }
 import ../../share/ranking { ratings_to_be_ranked }
 import ../../src/standings { ClerkResults, Yardstick }
 import ./averages_table { AveragesTable }
@@ -9,14 +9,15 @@ import ./figures { score_text }
 import ./layout { Shell }
 import ./left_out { LeftOut }
 import ./mix_bar { MixBar, adjusted_mix, raw_mix }
-import ./month_picker { MonthPicker }
 import ./period_links { period_in_address, results_link }
+import ./period_picker { PeriodPicker }
 import ./purpose_labels { Legend }
 import ./slope_chart { SlopeChart, in_raw_order }
 import ./standings_table { StandingsTable }
+import ./uncounted_months { UncountedMonths }
 
-view Standings(month: YearMonth? = none) at "/standings" in Shell {
-  live report = await Server.standings.everyone(period_in_address(month))
+view Standings(month: YearMonth? = none, quarter: Quarter? = none) at "/standings" in Shell {
+  live report = await Server.standings.everyone(period_in_address(month, quarter))
   live yardstick = @report.yardstick
   live ranked = @report.clerks.filter(clerk => clerk.standing is not none)
   live unranked = @report.clerks.filter(clerk => clerk.standing is none)
@@ -24,10 +25,11 @@ view Standings(month: YearMonth? = none) at "/standings" in Shell {
   <title>{say(:title)}</title>
   <header>
     <hgroup><h1>{say(:title)}</h1><p>{say(:subtitle)}</p></hgroup>
-    <MonthPicker month={@yardstick.period.first_month()}/>
+    <PeriodPicker period={@yardstick.period}/>
   </header>
+  <UncountedMonths period={@yardstick.period} clerks={@report.clerks}/>
   if @ranked.is_empty() {
-    <p class="empty">{say(:nobody_ranked(ratings_to_be_ranked(@yardstick.period)))}</p>
+    <p class="empty">{why_empty(@yardstick.period)}</p>
   } else {
     <Comparison ranked={@ranked} yardstick={@yardstick}/>
   }
@@ -79,6 +81,11 @@ view UnrankedRow(clerk: ClerkResults, period: Period) {
   </li>
 }
 
+fn why_empty(period: Period) -> Text {
+  needed = ratings_to_be_ranked(period)
+  say(if period is :month(_) { :nobody_ranked(needed) } else { :nobody_in_quarter(needed) })
+}
+
 fn why_unranked(clerk: ClerkResults, period: Period) -> Text {
   if period is :month(_) and clerk.set_asides is [only] { return say(:set_aside(only.reason)) }
   say(:too_few(clerk.workload.total().ratings, ratings_to_be_ranked(period)))
@@ -88,6 +95,7 @@ table Say                          | text: Literal? {
   title                            | `Standings`
   subtitle                         | `As customers rated them, and as though every clerk had served the same customers.`
   nobody_ranked(needed: Int)       | `Nobody is ranked for this month. It takes {needed} ratings to be ranked.`
+  nobody_in_quarter(needed: Int)   | `Nobody is ranked for this quarter. It takes {needed} ratings to be ranked.`
   who_moves                        | `Who moves`
   mixes                            | `Who rated each clerk, and the mix they're adjusted to`
   store_mix                        | `Store's mix`

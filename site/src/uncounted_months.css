@@ -1,0 +1,1 @@
+ul { display: grid; gap: 0.375rem; margin: 0; padding: 0; list-style: none; overflow-wrap: anywhere }

@@ -77,12 +77,29 @@ pub fn visit(db: State, user: User, id: Str) -> Visit {
   fail no_such_visit()
 }
 
+pub spec fn is_provisional(db: State, month: YearMonth) -> Bool {
+  db.final_months.row(month.first_day()) is none
+}
+
+// The second half only matters if the clock is set back.
+pub spec fn is_in_time(db: State, saved: Visit, now: Moment) -> Bool {
+  now < saved.at + 72h and is_provisional(db, korea.month(saved.at))
+}
+
+pub fn check_provisional(db: State, month: YearMonth) {
+  claim succeeds == is_provisional(db, month)
+
+  if db.is_final(month) {
+    fail calls.invalid("This month is final, so it can't be changed.")
+  }
+}
+
 pub spec fn may_change(db: State, tx: Tx, id: Str) -> Bool {
   db.visits.row(id) is some(saved)
     and (saved.clerk_id == tx.user_id or tx.role >= Role.manager.rank())
     and db.ratings.row(id) is none
     and saved.removal is none
-    and tx.now < saved.at + 72h
+    and is_in_time(db, saved, tx.now)
 }
 
 pub fn visit_to_change(db: State, tx: Tx, id: Str) -> Visit {

@@ -90,10 +90,10 @@ fn ticket(db: State, visit: Visit, typed: Str) -> Ticket {
 
 // ## What the claims mean
 
-// The visit that has this code, with its id, if it's unrated and under 72 hours old.
+// The visit that has this code, with its id, if it's unrated and there's still time to rate it.
 spec fn open_visit(db: State, typed: Str, now: Moment) -> (Text, Visit)? {
   (id, saved) = try access.visit_with_code(db, typed)
-  if db.ratings.row(id) is none and now < saved.at + 72h { (id, saved) } else { none }
+  if db.ratings.row(id) is none and access.is_in_time(db, saved, now) { (id, saved) } else { none }
 }
 
 spec fn describes(shown: Ticket, db: State, saved: Visit) -> Bool {

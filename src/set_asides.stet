@@ -3,6 +3,7 @@
 import calls { Seen }
 import time { YearMonth }
 import server/backend { Staff }
+import ./access
 import ./account
 import ./state { State }
 
@@ -10,11 +11,15 @@ pub type Reason = state.Reason
 
 export mutation add(_: Staff, edit db: State, clerk_id: Text, month: YearMonth, reason: Reason) {
   spec slot = (month.first_day(), clerk_id)
-  claim succeeds == (old db.names.row(clerk_id) is not none and old db.set_asides.row(slot) is none)
+  claim succeeds
+    == (access.is_provisional(old db, month)
+      and old db.names.row(clerk_id) is not none
+      and old db.set_asides.row(slot) is none)
   claim if succeeds {
     db.set_asides.row(slot) == reason and db.set_asides.differs_only_at(old db.set_asides, slot)
   }
 
+  access.check_provisional(db, month)
   account.check_exists(db, clerk_id)
   key = (month.first_day(), clerk_id)
   if db.set_asides.has(key) { fail calls.invalid("This clerk has already been set aside.") }
@@ -23,11 +28,14 @@ export mutation add(_: Staff, edit db: State, clerk_id: Text, month: YearMonth, 
 
 export mutation undo(_: Staff, edit db: State, clerk_id: Text, month: YearMonth, seen: Seen<Text>) {
   spec slot = (month.first_day(), clerk_id)
-  claim fails == (old db.set_asides.row(slot) is some(saved) and saved != seen.value)
+  claim fails
+    == (not access.is_provisional(old db, month)
+      or (old db.set_asides.row(slot) is some(saved) and saved != seen.value))
   claim if succeeds {
     db.set_asides.row(slot) is none and db.set_asides.differs_only_at(old db.set_asides, slot)
   }
 
+  access.check_provisional(db, month)
   key = (month.first_day(), clerk_id)
   reason = db.set_asides.get(key) else return
   seen.check_unchanged(reason)

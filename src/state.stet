@@ -1,6 +1,6 @@
 // What the server saves, and the rules that every change has to follow. access.stet says who may
 // see what.
-import time { Date }
+import time { Date, YearMonth }
 import server/members
 import server/private_rows { Private }
 import server/saved_state
@@ -46,6 +46,22 @@ pub fn Visit.expose_code(self) -> Text { @code }
 // A visit is open until it's rated or removed, or until this much time has passed.
 const time_to_rate = 72h
 
+// By the 4th of the next month, all of a month's visits have closed. This is none for the
+// calendar's last month.
+pub fn first_day_to_make_final(month: YearMonth) -> Date? {
+  (try month.plus_months(1)).first_day().with_day(4)
+}
+
+pub fn may_be_made_final(month: YearMonth, now: Moment) -> Bool {
+  claim result
+    == (month.months_until(korea.month(now)) > 1
+      or (month.months_until(korea.month(now)) == 1 and korea.date(now).day >= 4))
+
+  first_day_to_make_final(month) is some(day) and day <= korea.date(now)
+}
+
+pub data MadeFinal { manager_id: Text, at: Moment }
+
 pub type Status = open | rated | closed | removed
 
 // A month is known by its first day.
@@ -80,13 +96,22 @@ pub type State {
   // Who last sent each invitation that hasn't been accepted, by the invitee's id. An invitation
   // from before senders were saved has no row.
   pub senders: store.Table<Text, Text, store.InMemory, SenderIndexes> = store.Table(),
+
+  // By the month's first day. No figures are saved, since the rows that they come from are frozen.
+  pub final_months: store.Table<Date, MadeFinal> = store.Table(),
 }
 
 pub State is store.Tables
 
+pub fn State.is_final(self, month: YearMonth) -> Bool { @final_months.has(month.first_day()) }
+
 pub fn State.status(self, id: Str, visit: Visit, now: Moment) -> Status {
   if visit.removal is not none { return :removed }
-  if @ratings.has(id) { :rated } else if now < visit.at + time_to_rate { :open } else { :closed }
+  if @ratings.has(id) { return :rated }
+
+  // A final month's visits stay closed even if the clock is set back.
+  is_open = now < visit.at + time_to_rate and not @is_final(korea.month(visit.at))
+  if is_open { :open } else { :closed }
 }
 
 // This reads one row for each sender, however many invitations they've sent.
@@ -119,7 +144,7 @@ pub State is saved_state.Stored {
   // This runs after every change, and if a rule is broken, nothing is saved. Each `keeps_rule` is
   // also proved for every mutation.
   fn rules(before: State, after: State, edit tx: saved_state.Tx) {
-    State { names, visits, ratings, set_asides, senders } = after
+    State { names, visits, ratings, set_asides, senders, final_months } = after
     is_manager = tx.role >= Role.manager.rank()
 
     named_by_manager = names.all_changes(before.names, (id, _, _) => is_manager or id == tx.user_id)
@@ -238,5 +263,42 @@ pub State is saved_state.Stored {
     set_by_manager = set_asides.all_changes(before.set_asides, (_, _, _) => is_manager)
     kept_set_asides = tx.keeps_rule("only a manager sets a clerk aside", set_by_manager)
     proved require kept_set_asides
+
+    is_signed_and_due = final_months.all_changes(before.final_months, (day, _, made_final) => {
+      is_manager
+        and made_final == MadeFinal { manager_id: tx.user_id, at: tx.now }
+        and may_be_made_final(day.year_month(), tx.now)
+    })
+
+    kept_signed_and_due = tx.keeps_rule(
+      "only a manager makes a month final, from the 4th, and it says who and when",
+      is_signed_and_due,
+    )
+    proved require kept_signed_and_due
+
+    stays_final = final_months.all_old_rows(before.final_months, _ => false)
+    kept_final_months = tx.keeps_rule("a final month stays final, as it was made", stays_final)
+    proved require kept_final_months
+
+    spares_visits = visits.all_changes(before.visits, (_, _, new_visit) => {
+      visit = new_visit else return true
+      not after.is_final(korea.month(visit.at))
+    })
+
+    kept_final_visits = tx.keeps_rule("a final month's visits never change", spares_visits)
+    proved require kept_final_visits
+
+    spares_ratings = ratings.all_changes(before.ratings, (id, _, _) => {
+      visits.get(id) is some(visit) and not after.is_final(korea.month(visit.at))
+    })
+
+    kept_final_ratings = tx.keeps_rule("a final month's ratings never change", spares_ratings)
+    proved require kept_final_ratings
+
+    spares_set_asides =
+      set_asides.all_changes(before.set_asides, (key, _, _) => not final_months.has(key.0))
+    kept_final_set_asides =
+      tx.keeps_rule("a final month's set-asides never change", spares_set_asides)
+    proved require kept_final_set_asides
   }
 }

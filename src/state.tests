@@ -26,8 +26,12 @@ fn sample_state() -> State {
 }
 
 // Returns whether the rules let someone make this edit to the sample. Only "boss" is a manager.
-fn is_allowed(user_id: Str, now: Moment = opening, make_edit: fn(edit State)) -> Bool {
-  before = sample_state()
+fn is_allowed(
+  user_id: Str,
+  now: Moment = opening,
+  before: State = sample_state(),
+  make_edit: fn(edit State),
+) -> Bool {
   role = if user_id == "boss" { Role.manager } else { Role.clerk }
   var after = copy before, tx = saved_state.fake_tx(user_id, now, role.rank())
   make_edit(edit after)
@@ -191,4 +195,77 @@ test "only a manager sets a clerk aside" {
   key: (Date, Text) = (time.date(opening), "ann")
   expect is_allowed("boss", db => db.set_asides.put(key, "Ill"))
   expect not is_allowed("ann", db => db.set_asides.put(key, "Ill"))
+}
+
+// ## Final months
+
+const first_month = Date { year: 1970, month: 1, day: 1 }
+
+// This is 00:00 on 4 February in Korea.
+const the_fourth = opening + 24h * 34 - 9h
+
+fn State.make_final(edit self, manager_id: Str, at: Moment) {
+  @final_months.put(first_month, MadeFinal { manager_id, at })
+}
+
+fn final_sample() -> State {
+  var sample = sample_state()
+  sample.set_asides.insert((first_month, "bo"), "Ill")
+  sample.make_final("boss", the_fourth)
+  sample
+}
+
+test "only a manager makes a month final, from the 4th, and it says who and when" {
+  expect is_allowed("boss", now: the_fourth, db => db.make_final("boss", the_fourth))
+  expect not is_allowed(
+    "ann",
+    now: the_fourth,
+    db => db.make_final(each("ann", "boss"), the_fourth),
+  )
+  expect not is_allowed("boss", now: the_fourth, db => db.make_final("ann", the_fourth))
+  expect not is_allowed("boss", now: the_fourth + 1h, db => db.make_final("boss", the_fourth))
+  expect not is_allowed(
+    "boss",
+    now: the_fourth - 1ms,
+    db => db.make_final("boss", the_fourth - 1ms),
+  )
+}
+
+test "a month can be made final just as its last possible visit closes" {
+  month = YearMonth { year: each(2027, 2028), month: each(1..=12) }
+  next_begins = (month.last_day().plus_days(1) else never).start_of_day() - 9h
+  last = Visit { ..repair_by("ann"), at: next_begins - 1ms }
+  expect korea.month(last.at) == month
+  for now in [next_begins + 72h - 2ms, next_begins + 72h, next_begins + 24h * 31] {
+    expect may_be_made_final(month, now) == (State {}.status("last", last, now) is :closed)
+  }
+}
+
+test "a final month stays final, as it was made" {
+  (later, before) = (the_fourth + 1h, final_sample())
+  expect not is_allowed("boss", now: later, before: before, db => db.make_final("boss", later))
+  expect not is_allowed(
+    "boss",
+    now: later,
+    before: before,
+    db => db.final_months.remove(first_month),
+  )
+}
+
+// The clock has been set back, so no other rule refuses these.
+test "a final month's visits and ratings never change" {
+  before = final_sample()
+  expect not is_allowed("bo", before: before, db => db.visits.put("new", repair_by("bo")))
+  expect not is_allowed("ann", before: before, make_cancellation)
+  expect not is_allowed("boss", before: before, db => db.mark("open", done_by("boss")))
+  expect not is_allowed("", before: before, db => db.ratings.put("open", stars_for("ann", 5)))
+}
+
+test "a final month's set-asides never change" {
+  (before, february) = (final_sample(), Date { ..first_month, month: 2 })
+  expect is_allowed("boss", before: before, db => db.set_asides.put((february, "ann"), "Away"))
+  expect not is_allowed("boss", before: before, db => db.set_asides.remove((first_month, "bo")))
+  expect not is_allowed("boss", before: before, db => {
+    db.set_asides.put((first_month, each("ann", "bo")), "Away")
+  })
 }

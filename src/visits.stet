@@ -63,7 +63,8 @@ spec fn is_theirs_and_as_saved(db: State, user: User, now: Moment, shown: Listed
       shown.status is not :removed
         and shown.removal is none
         and (shown.status is :rated) == (db.ratings.row(shown.id) is not none)
-        and (shown.status is :open) == (db.ratings.row(shown.id) is none and now < saved.at + 72h)
+        and (shown.status is :open)
+          == (db.ratings.row(shown.id) is none and access.is_in_time(db, saved, now))
     }
     and shown.stars == rating?.stars
     and shown.comment == (rating?.comment else "")
@@ -127,12 +128,15 @@ export query details(user: User, now: Now, db: State, id: Text) -> VisitDetails 
 
 // Returns the new visit's id.
 export mutation record(edit db: State, edit tx: Tx, purpose: Purpose) -> Text {
-  claim succeeds and db.visits.row(result)?.purpose == purpose
+  claim succeeds == access.is_provisional(old db, korea.month(old tx.now))
+  claim if succeeds { db.visits.row(result)?.purpose == purpose }
 
   // A second visit would shift the store's mix.
-  claim succeeds
-    and (old db.visits).row(result) is none
-    and db.visits.differs_only_at(old db.visits, result)
+  claim if succeeds {
+    (old db.visits).row(result) is none and db.visits.differs_only_at(old db.visits, result)
+  }
+
+  access.check_provisional(db, korea.month(tx.now))  // in case the clock has been set back
 
   // The code comes from an id of its own, since managers are shown the visit's.
   (id, code) = (tx.new_id(), codes.from_id(tx.new_id()))

@@ -319,6 +319,7 @@
   "text: This isn't valid.": "올바르지 않은 값입니다.",
   "text: This link has been used or has expired.": "이미 사용했거나 만료된 링크입니다.",
   "text: This may or may not have been saved. Please check.": "저장되었는지 알 수 없습니다. 확인해 주세요.",
+  "text: This month is final, so it can't be changed.": "이 달은 확정되어 바꿀 수 없습니다.",
   "text: This page changed as it loaded, so nothing was done. Please try again.": "불러오는 중에 화면이 바뀌어 처리하지 않았습니다. 다시 시도해 주세요.",
   "text: This page changed before you could answer “{text}”": "“{text}”에 답하기 전에 화면이 바뀌었습니다.",
   "text: This page couldn't be brought up to date. It will keep trying.": "화면을 갱신하지 못했습니다. 계속 시도합니다.",

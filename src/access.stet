@@ -165,6 +165,21 @@ pub fn rating(db: State, user: User, visit_id: Str) -> Rating? {
   copy try stored.read(private_rows.read_as(stored.owner))
 }
 
+// The id of each clerk who is set aside for the month, even with no visits, and the reason.
+pub fn set_asides_in(db: State, user: User, month: YearMonth) -> List<(Text, Text)> {
+  claim every id: Text {
+    every reason: Text {
+      result.has((id, reason))
+        == (db.set_asides.row((month.first_day(), id)) == reason and is_clerk_or_manager(user, id))
+    }
+  }
+
+  saved = db.set_asides.all().under(month.first_day()).to_list()
+  saved
+    .map(((key, reason)) => (copy key.1, Text(reason)))
+    .filter(it => may_see(user.id, user.role, it.0))
+}
+
 pub fn check_sees_standings(user: User) {
   claim succeeds == (user.role >= Role.manager.rank())
 

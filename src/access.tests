@@ -127,7 +127,7 @@ fn set_up_users(name: Str) -> Customer {
     staff: [copy manager],
     staff_only: [
       "/_calls/people/*", "/_calls/corrections/remove", "/_calls/set_asides/*",
-      "/_calls/standings/everyone", "/_calls/standings/of_clerk",
+      "/_calls/finals/*", "/_calls/standings/everyone", "/_calls/standings/of_clerk",
     ],
     refused: [(signed_out, "/_calls/account/me /_calls/visits/*")],
     leavers: [(leaver, manager.new_call(Server.people.set_disabled(leaver_id, true)))],

@@ -185,7 +185,7 @@ test "a removed visit stays on show to the managers, and is gone for everyone el
     }
 
     expect a.send(Server.visits.today()).is_empty()
-    expect a.send(Server.standings.everyone(none)).clerks.map(clerk => clerk.name) == ["D"]
+    expect a.send(Server.standings.everyone(none)).report.clerks.map(clerk => clerk.name) == ["D"]
     expect c.send(Server.visits.log(none)).visits.is_empty()
     expect c.send(Server.visits.details(id)) fails e and e.kind is :not_found
     expect c.post_call(Server.visits.details(id)).body

@@ -59,7 +59,7 @@ pub fn work_a_quarter(has_e: Bool, last_of_cs: Str = "2") {
 }
 
 pub fn report_for(period: Period) -> Report {
-  signed_in("manager").send(Server.standings.everyone(period))
+  signed_in("manager").send(Server.standings.everyone(period)).report
 }
 
 // Gives each clerk's ratings and visits, and then their raw and adjusted scores and places.

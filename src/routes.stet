@@ -4,6 +4,7 @@ import server/http
 import ./account
 import ./account_mail
 import ./corrections
+import ./finals
 import ./people
 import ./ratings
 import ./reset
@@ -23,6 +24,7 @@ pub fn config() -> http.Config {
 pub fn add(edit router: backend.Router) {
   account.add_routes(edit router)
   corrections.add_routes(edit router)
+  finals.add_routes(edit router)
   people.add_routes(edit router)
   ratings.add_routes(edit router)
   reset.add_routes(edit router)

@@ -6,6 +6,7 @@ import ../share/periods { Period }
 import ../share/workloads { Workload }
 import ./access
 import ./account
+import ./finals { Finality, Offer }
 import ./reports
 import ./roles { Role }
 import ./state { State }
@@ -15,19 +16,31 @@ pub type Report = reports.Report
 pub type SetAside = reports.SetAside
 pub type Yardstick = reports.Yardstick
 
-pub data Results { yardstick: Yardstick, clerk: ClerkResults }
+// `offer` is none for a quarter, and for a month that's final already.
+pub data Overview { report: Report, finality: Finality, offer: Offer? }
 
-export query everyone(user: User, now: Now, db: State, period: Period?) -> Report {
+pub data Results { yardstick: Yardstick, clerk: ClerkResults, finality: Finality }
+
+export query everyone(user: User, now: Now, db: State, period: Period?) -> Overview {
   claim succeeds == (user.role >= Role.manager.rank())
-  claim if succeeds { result == access.report(db, user, period else present(now)) }
+  claim if succeeds {
+    result.report == access.report(db, user, period else present(now))
+      and result.finality == finals.finality(db, period else present(now))
+  }
 
   access.check_sees_standings(user)
-  access.report(db, user, period else present(now))
+  shown = period else present(now)
+  report = access.report(db, user, shown)
+  Overview {
+    finality: finals.finality(db, shown),
+    offer: finals.offer(db, user, now, report),
+    report,
+  }
 }
 
 export query mine(user: User, now: Now, db: State, period: Period?) -> Results {
   claim succeeds and result.are_from(access.report(db, user, period else present(now)), user.id)
-  claim succeeds and result.say_why_set_aside(db)
+  claim succeeds and result.say_why_set_aside(db) and result.say_if_final(db)
 
   results(db, user, user.id, period else present(now))
 }
@@ -37,6 +50,7 @@ export query of_clerk(user: User, now: Now, db: State, id: Text, period: Period?
   claim if succeeds {
     result.are_from(access.report(db, user, period else present(now)), id)
       and result.say_why_set_aside(db)
+      and result.say_if_final(db)
   }
 
   access.check_sees_standings(user)
@@ -54,6 +68,7 @@ fn results(db: State, user: User, clerk_id: Str, period: Period) -> Results {
   Results {
     yardstick: report.yardstick,
     clerk: found else reports.unranked(db, period, clerk_id, Workload {}),
+    finality: finals.finality(db, period),
   }
 }
 
@@ -71,4 +86,8 @@ spec fn Results.are_from(self, report: Report, clerk_id: Str) -> Bool {
 // This covers a clerk who has no visits in the period too.
 spec fn Results.say_why_set_aside(self, db: State) -> Bool {
   @clerk.set_asides == reports.set_asides_in(db, @yardstick.period, @clerk.id)
+}
+
+spec fn Results.say_if_final(self, db: State) -> Bool {
+  @finality == finals.finality(db, @yardstick.period)
 }

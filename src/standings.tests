@@ -39,7 +39,7 @@ pub fn uneven_month() -> (TestClient, TestClient, TestClient) {
 }
 
 fn report_for(month: YearMonth? = none) -> Report {
-  signed_in("manager").send(Server.standings.everyone(month.map(it => Period.month(it))))
+  signed_in("manager").send(Server.standings.everyone(month.map(it => Period.month(it)))).report
 }
 
 pub fn adjusted_scores() -> List<(Text, Int)> {

@@ -200,13 +200,13 @@ def logged_visits(client, month):
 
 
 def check_month(manager, month, visits, set_asides):
-    report = manager.call("standings/everyone", period={"month": month})
+    report = manager.call("standings/everyone", period={"month": month})["report"]
     check_report(report, month, [it for it in visits if not it.removed_by], set_asides)
     assert logged_visits(manager, month) == sorted(visits)
     for row in report["clerks"]:
         clerk = Client(row["name"])
         results = clerk.call("standings/mine", period={"month": month})
-        assert results == {"yardstick": report["yardstick"], "clerk": row}, results
+        assert (results["yardstick"], results["clerk"]) == (report["yardstick"], row), results
         assert logged_visits(clerk, month) == sorted(it for it in visits if it.clerk == row["name"])
 
 

@@ -244,6 +244,7 @@
   "text: (what you haven't saved will be lost)": "(저장하지 않은 내용은 사라집니다)",
   "text: A change made by the previous account may or may not have been saved.": "이전 계정의 변경 내용이 저장되었는지 알 수 없습니다.",
   "text: A change wasn't kept, because its item has been closed, replaced or removed.": "항목이 닫히거나 바뀌거나 삭제되어 변경 내용을 저장하지 못했습니다.",
+  "text: A month can't be made final until the 4th of the next month.": "다음 달 4일부터 확정할 수 있습니다.",
   "text: A password has to be 1 to 4,096 bytes.": "비밀번호는 1~4,096바이트여야 합니다.",
   "text: A service that this site needs isn't available. Please try again.": "필요한 서비스를 지금 이용할 수 없습니다. 다시 시도해 주세요.",
   "text: Cancel": "취소",

@@ -17,7 +17,8 @@ import ./standings_table { StandingsTable }
 import ./uncounted_months { UncountedMonths }
 
 view Standings(month: YearMonth? = none, quarter: Quarter? = none) at "/standings" in Shell {
-  live report = await Server.standings.everyone(period_in_address(month, quarter))
+  live overview = await Server.standings.everyone(period_in_address(month, quarter))
+  live report = @overview.report
   live yardstick = @report.yardstick
   live ranked = @report.clerks.filter(clerk => clerk.standing is not none)
   live unranked = @report.clerks.filter(clerk => clerk.standing is none)

@@ -1,6 +1,7 @@
 import calls { Edit }
 import tasks
-import server/scenarios { anonymous, kill, move_clock, start, wait }
+import test_tabs { BrowserTab, css }
+import server/scenarios { anonymous, becomes_true, kill, move_clock, start, wait }
 import ./account { signed_in }
 import ./corrections
 import ./main { play }
@@ -192,5 +193,114 @@ test "setting the clock back doesn't reopen a final month" {
 
     expect c.send(Server.visits.record(:repair)) fails e and e.message == is_final
     expect summary(:month(march)) == ["C 0/1"]
+  })
+}
+
+// ## Through the page
+
+fn finality_on(tab: BrowserTab) -> List<Text> { tab.texts(css(".finality > *")) }
+
+test "a month's standings say from when it can be made final, and then ask first" with test_tabs {
+  play(() => {
+    wait_until("04-03T23:58")
+    office = signed_in("manager").open_tab("/standings?month=2028-03")
+    expect finality_on(office) == ["Provisional", "It can be made final from April 4, 2028."]
+    wait_until("04-04T00:00")
+    office.reload()
+    office.click("Make this month final")
+    expect office.is_visible("Make March 2028 final?")
+    expect office.has_text(css("dialog"), "Nobody can undo this.")
+    office.click("Cancel")
+    expect finality_on(office) == ["Provisional", "Make this month final"]
+
+    office.click("Make this month final")
+    office.set_network(each(:ok, :lost_reply(1)))
+    office.click("Make final")
+    wait(10s)
+    expect finality_on(office) == ["Final", "Made final by Manager on April 4, 2028, 12:00 AM"]
+    office.click("Next month")
+    expect finality_on(office) == ["Provisional", "It can be made final from May 4, 2028."]
+  })
+}
+
+test "everyone is told what's final, and nobody is offered a change to it" with test_tabs {
+  play(() => {
+    work_a_quarter(has_e: true)
+    wait_until("04-05T10:00")
+    (a, b, c) = (signed_in("A"), signed_in("B"), signed_in("C"))
+    a.send(confirming(january))
+    screens = [
+      (a, Text("/standings")),
+      (b, "/standings/{id("E")}"),
+      (b, "/standings/{id("C")}"),
+      (c, "/results"),
+    ]
+    for (user, path) in screens {
+      tab = user.open_tab("{path}?month=2028-01")
+      expect finality_on(tab) == ["Final", "Made final by A on April 5, 2028, 10:00 AM"]
+      expect not tab.is_visible("Setting aside")
+      tab.click("Quarter")
+      expect finality_on(tab) == ["Provisional", "Not final yet: February and March"]
+      tab.close()
+    }
+
+    own = c.open_tab("/results?month=2028-02")
+    expect finality_on(own) == ["Provisional"]
+    own.click("Quarter")
+    for month in [march, february] { b.send(confirming(month)) }
+    expect becomes_true(5s, () => finality_on(own) == ["Final"])
+    own.visit("/results?month=2028-01&lang=ko")
+    expect finality_on(own)[0] == "확정" and own.has_text(css(".finality"), "10:00에 A 님이 확정")
+  })
+}
+
+test "a manager who was asked before a clerk was set aside has to start again" with test_tabs {
+  play(() => {
+    work_a_quarter(has_e: true)
+    wait_until("04-05T10:00")
+    office = signed_in("A").open_tab("/standings?month=2028-02")
+    office.click("Make this month final")
+    signed_in("B").send(setting_aside("D", february))
+    wait(each(0s, 5s))  // The screen behind the question may or may not have caught up.
+    office.click("Make final")
+    expect office.has_text(css("body"), "has changed since you saw it")
+    expect finality_of(:month(february)) == :provisional([february])
+
+    wait(5s)
+    office.click("Make this month final")
+    office.click("Make final")
+    expect finality_on(office)[0] == "Final" and office.is_visible("Set aside: Ill")
+    expect summary(first_quarter) == ["C 30/30 400 #1 348 #2", "D 12/12", "E 30/30 400 #1 400 #1"]
+    office.click("Quarter")
+    expect office.texts(css(".unranked small")) == ["Has 12 of the 30 ratings needed"]
+    expect office.texts(css(".uncounted li")) == [
+      "February 2028 isn't counted for D, who was set aside: Ill",
+      "January 2028 isn't counted for E, who was set aside: Training",
+    ]
+  })
+}
+
+test "a change from before the question doesn't stop its answer" with test_tabs {
+  play(() => {
+    hire_everyone()
+    office = signed_in("A").open_tab("/standings?month=2027-01")
+    signed_in("B").send(setting_aside("D", YearMonth { year: 2027, month: 1 }))
+    wait(5s)
+    office.click("Make this month final")
+    office.click("Make final")
+    expect finality_on(office)[0] == "Final"
+  })
+}
+
+test "a form that was open as its month became final says so" with test_tabs {
+  play(() => {
+    hire_everyone()
+    office = signed_in("B").open_tab("/standings/{id("C")}?month=2027-01")
+    office.type("A reason, which they'll see", "Ill")
+    office.set_network(:late_request(5s))
+    office.click("Set aside")
+    signed_in("A").send(confirming(YearMonth { year: 2027, month: 1 }))
+    wait(10s)
+    expect office.has_text(css("body"), is_final)
   })
 }

@@ -3,6 +3,7 @@ import test_tabs { css }
 import server/scenarios { anonymous, kill, start, wait }
 import ./account { signed_in }
 import ./corrections
+import ./finals
 import ./main { play }
 import ./people { hired, invited }
 import ./ratings { giving, serve }
@@ -125,11 +126,17 @@ test "the longest name, reason and comment fit on every screen that shows them" 
     (removed_id, _) = serve(ann, :repair)
     bo.send(Server.corrections.remove(removed_id, Seen.of(Purpose.repair)))
 
+    january = YearMonth { year: 2027, month: 1 }
+    offer = bo.send(Server.standings.everyone(:month(january))).offer else never
+    bo.send(Server.finals.make_final(january, Seen.of(offer.outcome)))
+
     office = manager.open_tab("/account?lang={language}")
     var too_wide = List<Text>()
     paths: List<Text> = [
       "/visits", "/visits/{visit_id}", "/visits/{removed_id}", "/people",
       "/standings", "/standings/{ann_id}", "/standings/{bo_id}",
+      "/standings?quarter=2027-Q1", "/standings/{bo_id}?quarter=2027-Q1",
+      "/standings?month=2027-01", "/standings?month=2027-02",
     ]
     for path in paths {
       office.visit(path)

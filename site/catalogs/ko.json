@@ -62,6 +62,15 @@
   "site/src/counter_screen.Say.today: {count, plural, =0 {Today} one {# visit today} other {# visits today}}": "오늘 방문 {count}건",
   "site/src/figures.Say.place: {place, selectordinal, one {#st} two {#nd} few {#rd} other {#th}}": "{place}위",
   "site/src/figures.Say.thin: * Fewer than {count} ratings, so one more could move it a long way.": "* 평가가 {count}건 미만이어서 한 건만 늘어도 크게 달라질 수 있습니다.",
+  "site/src/finality_bar.Say.accept: Make final": "확정하기",
+  "site/src/finality_bar.Say.consequence: Its scores, places and set-asides will never change again. Nobody can undo this.": "이 달의 점수, 순위, 순위 제외는 더 이상 바뀌지 않습니다. 누구도 되돌릴 수 없습니다.",
+  "site/src/finality_bar.Say.final: Final": "확정",
+  "site/src/finality_bar.Say.made_by: Made final by {manager} on {day}, {time}": "{day} {time}에 {manager} 님이 확정",
+  "site/src/finality_bar.Say.make_final: Make this month final": "이 달 확정하기",
+  "site/src/finality_bar.Say.not_before: It can be made final from {day}.": "{day}부터 확정할 수 있습니다.",
+  "site/src/finality_bar.Say.provisional: Provisional": "잠정",
+  "site/src/finality_bar.Say.still_open: Not final yet: {months}": "아직 확정되지 않은 달: {months}",
+  "site/src/finality_bar.Say.sure: Make {month} final?": "{month} 순위를 확정할까요?",
   "site/src/layout.Say.account: Your account": "내 계정",
   "site/src/layout.Say.app_name: Same Customers": "같은 손님",
   "site/src/layout.Say.counter: Counter": "창구",

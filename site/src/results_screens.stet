@@ -6,6 +6,7 @@ import ../../share/purposes { Purpose }
 import ../../share/ranking { Placing, ratings_to_be_ranked }
 import ../../src/standings { ClerkResults, Results, Yardstick }
 import ./figures { Shift, place_text, score_text }
+import ./finality_bar { FinalityBar }
 import ./layout { Shell }
 import ./left_out { LeftOut }
 import ./mix_bar { MixBar, adjusted_mix, raw_mix }
@@ -30,7 +31,7 @@ view TheirResults(
   live results = await Server.standings.of_clerk(id, period_in_address(month, quarter))
 
   <ResultsView title={@results.clerk.name} results={@results}/>
-  if @results.yardstick.period is :month(shown) {
+  if @results.yardstick.period is :month(shown) and @results.finality is :provisional(_) {
     <SetAsideForm key="{shown}" clerk={@results.clerk} month={shown}/>
   }
 }
@@ -45,6 +46,7 @@ view ResultsView(title: Str, results: Results) {
     <hgroup><h1>{title}</h1><p>{say(:rated(@total.ratings, @total.visits))}</p></hgroup>
     <PeriodPicker period={@yardstick.period}/>
   </header>
+  <FinalityBar period={@yardstick.period} finality={results.finality}/>
   <UncountedMonths period={@yardstick.period} clerks={[@clerk]}/>
   <p class="verdict">{verdict(@clerk, @yardstick)}</p>
   <Scores clerk={@clerk} ranked_count={@yardstick.ranked_count}/>

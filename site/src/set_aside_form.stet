@@ -1,4 +1,4 @@
-// Where a manager sets a clerk aside for a month, or ranks them again.
+// Where a manager sets a clerk aside for a provisional month, or ranks them again.
 import calls
 import messages
 import time { YearMonth }

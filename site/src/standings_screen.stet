@@ -6,6 +6,7 @@ import ../../share/ranking { ratings_to_be_ranked }
 import ../../src/standings { ClerkResults, Yardstick }
 import ./averages_table { AveragesTable }
 import ./figures { score_text }
+import ./finality_bar { FinalityBar }
 import ./layout { Shell }
 import ./left_out { LeftOut }
 import ./mix_bar { MixBar, adjusted_mix, raw_mix }
@@ -28,6 +29,7 @@ view Standings(month: YearMonth? = none, quarter: Quarter? = none) at "/standing
     <hgroup><h1>{say(:title)}</h1><p>{say(:subtitle)}</p></hgroup>
     <PeriodPicker period={@yardstick.period}/>
   </header>
+  <FinalityBar period={@yardstick.period} finality={@overview.finality} offer={@overview.offer}/>
   <UncountedMonths period={@yardstick.period} clerks={@report.clerks}/>
   if @ranked.is_empty() {
     <p class="empty">{why_empty(@yardstick.period)}</p>

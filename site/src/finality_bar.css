@@ -1,0 +1,1 @@
+.finality { overflow-wrap: anywhere }

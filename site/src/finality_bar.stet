@@ -1,0 +1,74 @@
+// Says whether a period is final, and lets a manager make a month so.
+import calls { Seen }
+import icons { Icon }
+import locale
+import messages
+import widgets/dialog
+import ../../share/korea
+import ../../share/periods { Period }
+import ../../src/finals { Finality, Offer }
+import ./period_picker { month_name }
+import ./visit_parts { store_time }
+
+pub view FinalityBar(period: Period, finality: Finality, offer: Offer? = none) {
+  <div class="row finality">
+    if finality is :provisional(_) {
+      <span class="badge warning">{say(:provisional)}</span>
+    } else {
+      <span class="badge success">{say(:final)}</span>
+    }
+    if details(period, finality) is some(text) { <span class="muted">{text}</span> }
+    if offer is some(it) {
+      if it.is_due {
+        <MakeFinalButton key="{it.month}" offer={it}/>
+      } else {
+        <span class="muted">{say(:not_before(locale.date(it.from, :long)))}</span>
+      }
+    }
+  </div>
+}
+
+fn details(period: Period, finality: Finality) -> Text? {
+  match finality {
+    :final_month(manager, at) =>
+      say(:made_by(manager, locale.date(korea.date(at), :long), store_time(at)))
+    :provisional(months) if period is :quarter(_) =>
+      say(:still_open(locale.list(months.map(it => locale.date(it.first_day(), :month)))))
+    else => none
+  }
+}
+
+view MakeFinalButton(offer: Offer) {
+  action make_final() {
+    skip if running
+
+    // The screen follows other people's changes behind the question, so this is taken first.
+    // allow(unchecked-edit): only a change since the question was asked is to be refused
+    (month, asked_about) = (offer.month, Seen.of(offer.outcome))
+    is_sure = await dialog.confirm(
+      say(:sure(month_name(month))),
+      detail: say(:consequence),
+      accept: say(:accept),
+      is_destructive: true,
+    )
+    if is_sure { await Server.finals.make_final(month, asked_about) }
+  }
+
+  <button class="small screen-only" on.click={make_final()}>
+    <Icon name={icons.lock}/>{say(:make_final)}
+  </button>
+}
+
+table Say                                       | text: Literal? {
+  provisional                                   | `Provisional`
+  final                                         | `Final`
+  made_by(manager: Text, day: Text, time: Text) | `Made final by {manager} on {day}, {time}`
+  still_open(months: Text)                      | `Not final yet: {months}`
+  not_before(day: Text)                         | `It can be made final from {day}.`
+  make_final                                    | `Make this month final`
+  sure(month: Text)                             | `Make {month} final?`
+  consequence                                   | `Its scores, places and set-asides will never change again. Nobody can undo this.`
+  accept                                        | `Make final`
+}
+
+Say is translated

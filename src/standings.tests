@@ -350,6 +350,14 @@ test "a clerk is told how many more ratings they need, until they're ranked" wit
   })
 }
 
+test "how it works explains quarters and final months" with test_tabs {
+  play(() => {
+    tab = hired("Ann").open_tab("/how-it-works")
+    expect tab.is_visible("Each quarter") and tab.is_visible("It takes 30 ratings to be ranked.")
+    expect tab.is_visible("A quarter is final once all three of its months are.")
+  })
+}
+
 test "in the made-up store, moving the disputes moves only the raw scores" with test_tabs {
   play(() => {
     tab = hired("Ann").open_tab("/counter")

@@ -96,7 +96,15 @@
   "site/src/log_screen.Say.yours: The visits that you recorded, and what your customers said.": "내가 기록한 방문과 고객의 의견입니다.",
   "site/src/method_screen.Say.better_clerk: Seoyeon": "서연",
   "site/src/method_screen.Say.caution: The adjustment only knows each visit's purpose. It can't tell a mild dispute from a bitter one, and with few ratings, a small gap between two clerks may be luck.": "보정에는 방문 목적만 반영됩니다. 가벼운 이의와 심한 항의는 구별하지 못하며, 평가가 적을 때의 작은 점수 차이는 우연일 수 있습니다.",
+  "site/src/method_screen.Say.final_for_good: Its scores, places and set-asides then never change, and nobody can undo it.": "확정된 달의 점수, 순위, 순위 제외는 바뀌지 않으며, 누구도 되돌릴 수 없습니다.",
+  "site/src/method_screen.Say.final_quarter: A quarter is final once all three of its months are.": "석 달이 모두 확정되면 분기도 확정됩니다.",
+  "site/src/method_screen.Say.final_when: A month is provisional until a manager makes it final, from its standings. They can from the 4th of the next month, Korea's time, when all of its visits have closed.": "점장이 순위 화면에서 확정하기 전까지 그 달은 잠정입니다. 모든 방문의 평가가 마감되는 다음 달 4일(한국 시간)부터 확정할 수 있습니다.",
+  "site/src/method_screen.Say.finals: Provisional and final": "잠정과 확정",
   "site/src/method_screen.Say.other_clerk: Minjun": "민준",
+  "site/src/method_screen.Say.quarter_pooled: Quarters begin in January, April, July and October. The three months' visits are pooled and worked out in the same way, so a purpose that no month can compare may still count. Monthly scores are never averaged.": "분기는 1월, 4월, 7월, 10월에 시작합니다. 석 달의 방문을 한데 모아 같은 방법으로 계산하므로, 어느 달에도 비교하지 못한 목적이 반영될 수 있습니다. 월별 점수의 평균이 아닙니다.",
+  "site/src/method_screen.Say.quarter_ranked: It takes {needed} ratings to be ranked.": "순위에 들려면 평가 {needed}건이 필요합니다.",
+  "site/src/method_screen.Say.quarter_set_aside: Setting aside is by the month. That month is in none of the clerk's own figures for the quarter, but its visits stay in the store's mix. Their other months count, and can rank them.": "순위 제외는 달마다 합니다. 제외된 달은 그 직원의 분기 수치에 전혀 반영되지 않지만, 방문 건수는 매장의 방문 구성에 남습니다. 나머지 달은 반영되며, 그것만으로 순위에 들 수 있습니다.",
+  "site/src/method_screen.Say.quarters: Each quarter": "분기는 이렇게 계산합니다",
   "site/src/method_screen.Say.share: Seoyeon takes {count} of the 100 disputes": "요금 이의 100건 중 {count}건을 서연이 맡으면",
   "site/src/method_screen.Say.step_average: Each clerk's ratings are averaged, purpose by purpose.": "직원마다 방문 목적별로 평균 별점을 구합니다.",
   "site/src/method_screen.Say.step_combine: The averages are combined using the whole store's visits as weights, rated or not. Everyone gets the same weights.": "평가 여부와 관계없이 매장 전체의 방문 건수를 가중치로 삼아 평균을 합칩니다. 가중치는 모두에게 같습니다.",

@@ -21,10 +21,10 @@ pub view PeriodPicker(period: Period) {
   live this_month = Server.standings.this_month()
   live is_month = period is :month(_)
 
-  // From the present quarter, this goes to the present month, and not to one that's still to come.
+  // This never goes to a month that's still to come.
   fn show_month() {
     var month = period.last_month()
-    if @this_month is some(present) and period.months().has(present) { month = present }
+    if @this_month is some(present) and present < month { month = present }
     router.push(link_here(:month(month)))
   }
 

@@ -1,7 +1,8 @@
 #!/usr/bin/env python3
-"""Puts two of a large store's months through the built server, with every clerk working at once,
-and compares the standings with ones that are worked out here in exact fractions. It also reads
-a slip as the server draws it, which only a built server does."""
+"""Puts four of a large store's months through the built server, with every clerk working at once,
+and compares the standings with ones that are worked out here in exact fractions. Three of them are
+a quarter, which is made final. It also reads a slip as the server draws it, which only a built
+server does."""
 import http.client
 import json
 import math
@@ -16,7 +17,7 @@ import uuid
 from collections import Counter
 from concurrent.futures import ThreadPoolExecutor
 from contextlib import contextmanager
-from datetime import datetime, timedelta
+from datetime import date, datetime, timedelta
 from fractions import Fraction
 from pathlib import Path
 from typing import NamedTuple
@@ -26,19 +27,20 @@ REGULARS = [f"clerk{number}" for number in range(8)]
 TRAINEE = "trainee"  # Only sells phones, so nothing else is compared unless they're set aside.
 NEWCOMER = "newcomer"  # Has too few ratings to be ranked.
 CLERKS = [*REGULARS, TRAINEE, NEWCOMER]
-VISITS_EACH = 500
+BUSY, QUIET = 500, 40  # A regular's visits in a month.
 PASSWORD = "a long test password"
 
-LAST_MONTHS_MAIN = """
-data LastMonth {}
+PAST_MAIN = """
+data Past { by: Duration }
 
-LastMonth is Clock {
-  fn now(self) -> Moment { Clock.now() - 24h * 31 }
+Past is Clock {
+  fn now(self) -> Moment { Clock.now() - @by }
   forward monotonic, monotonic_micros
 }
 
 fn main() {
-  with Clock = LastMonth {} { real_main() }
+  days = Env.get("DAYS_AGO")?.to_int() else panic("DAYS_AGO isn't set")
+  with Clock = Past { by: 24h * days } { real_main() }
 }
 """
 
@@ -95,21 +97,21 @@ def hire_everyone(manager, log):
         Client().call("reset/set_password", code=code, password=PASSWORD)
 
 
-def purposes_for(name, chance):
+def purposes_for(name, chance, count):
     if name == TRAINEE:
-        return ["new_phone"] * 40
+        return ["new_phone"] * 29  # One such month can rank them, but not for a quarter.
     if name == NEWCOMER:
         return ["repair"] * 9
     weights = [chance.randint(1, 9) for _ in PURPOSES]
     if name == REGULARS[0]:
         weights[-1] = 0  # So cancellations are left out whenever this clerk is ranked.
-    return chance.choices(PURPOSES, weights, k=VISITS_EACH)
+    return chance.choices(PURPOSES, weights, k=count)
 
 
-def work(name, manager, seed):
+def work(name, manager, seed, count):
     """Serves one clerk's customers, and returns the visits that should be in the log."""
     clerk, customer, chance, visits = Client(name), Client(), random.Random(name + seed), []
-    for purpose in purposes_for(name, chance):
+    for purpose in purposes_for(name, chance, count):
         first_purpose = chance.choice(PURPOSES) if chance.random() < 0.1 else purpose
         visit_id = clerk.call("visits/record", purpose=first_purpose)
         if first_purpose != purpose:
@@ -133,13 +135,13 @@ def work(name, manager, seed):
     return visits
 
 
-def work_a_month(manager, clerk_set_aside):
+def work_a_month(manager, clerk_set_aside, seed, count):
     """Returns the visits, and the month and name of whoever was set aside."""
     month = manager.call("standings/this_month")
     ids = {person["name"]: person["id"] for person in manager.call("people/list")}
     manager.call("set_asides/add", clerk_id=ids[clerk_set_aside], month=month, reason="Training")
     with ThreadPoolExecutor(len(CLERKS)) as pool:
-        by_clerk = pool.map(lambda name: work(name, manager, seed=clerk_set_aside), CLERKS)
+        by_clerk = pool.map(lambda name: work(name, manager, seed, count), CLERKS)
     return [visit for own in by_clerk for visit in own], (month, clerk_set_aside)
 
 
@@ -167,25 +169,36 @@ def expected_standings(visits, ranked, shared):
     return {name: {"raw": raw[name], "adjusted": adjusted[name]} for name in ranked}
 
 
-def check_report(report, month, visits, set_asides):
+def check_report(report, period, visits, set_asides):
     names = {visit.clerk for visit in visits}
-    rated = {name: [it for it in visits if it.clerk == name and it.stars] for name in names}
-    ranked = {
-        name: own for name, own in rated.items()
-        if len(own) >= 10 and (month, name) not in set_asides
-    }
+    counted = [it for it in visits if (it.month, it.clerk) not in set_asides]
+    rated = {name: [it for it in counted if it.clerk == name and it.stars] for name in names}
+    needed = 30 if "quarter" in period else 10
+    ranked = {name: own for name, own in rated.items() if len(own) >= needed}
     shared = [
         purpose for purpose in PURPOSES
         if ranked and all(purpose in {it.purpose for it in own} for own in ranked.values())
     ]
     counts = Counter(visit.purpose for visit in visits)
     mix = {"tallies": [{"visits": counts[it], "ratings": 0, "stars": 0} for it in PURPOSES]}
-    yardstick = {"period": {"month": month}, "mix": mix, "compared": shared, "ranked_count": len(ranked)}
+    yardstick = {"period": period, "mix": mix, "compared": shared, "ranked_count": len(ranked)}
     assert report["yardstick"] == yardstick, (report["yardstick"], yardstick)
 
     standings = {clerk["name"]: clerk.get("standing") for clerk in report["clerks"]}
     expected = dict.fromkeys(names) | expected_standings(visits, ranked, shared)
     assert standings == expected, (standings, expected)
+
+    months = {visit.month for visit in visits}
+    for row in report["clerks"]:
+        own = [it for it in (counted if "quarter" in period else visits) if it.clerk == row["name"]]
+        assert row["workload"]["tallies"] == [tally(own, purpose) for purpose in PURPOSES], row
+        away = sorted(it for it in months if (it, row["name"]) in set_asides)
+        assert row["set_asides"] == [{"month": it, "reason": "Training"} for it in away], row
+
+
+def tally(visits, purpose):
+    stars = [it.stars for it in visits if it.purpose == purpose]
+    return {"visits": len(stars), "ratings": len(stars) - stars.count(0), "stars": sum(stars)}
 
 
 def logged_visits(client, month):
@@ -199,15 +212,33 @@ def logged_visits(client, month):
     )
 
 
-def check_month(manager, month, visits, set_asides):
-    report = manager.call("standings/everyone", period={"month": month})["report"]
-    check_report(report, month, [it for it in visits if not it.removed_by], set_asides)
-    assert logged_visits(manager, month) == sorted(visits)
+def check_standings(manager, period, visits, set_asides):
+    overview = manager.call("standings/everyone", period=period)
+    report = overview["report"]
+    check_report(report, period, [it for it in visits if not it.removed_by], set_asides)
+    shared = {"yardstick": report["yardstick"], "finality": overview["finality"]}
     for row in report["clerks"]:
-        clerk = Client(row["name"])
-        results = clerk.call("standings/mine", period={"month": month})
-        assert (results["yardstick"], results["clerk"]) == (report["yardstick"], row), results
-        assert logged_visits(clerk, month) == sorted(it for it in visits if it.clerk == row["name"])
+        results = Client(row["name"]).call("standings/mine", period=period)
+        assert results == shared | {"clerk": row}, results
+    return overview["finality"]
+
+
+def check_month(manager, month, visits, set_asides):
+    check_standings(manager, {"month": month}, visits, set_asides)
+    assert logged_visits(manager, month) == sorted(visits)
+    for name in {visit.clerk for visit in visits}:
+        assert logged_visits(Client(name), month) == sorted(it for it in visits if it.clerk == name)
+
+
+def check_quarter(manager, year, visits, set_asides):
+    """Checks the year's first quarter, before and after it's made final."""
+    quarter, months = {"quarter": f"{year}-Q1"}, [f"{year}-0{number}" for number in (1, 2, 3)]
+    visits = [it for it in visits if it.month in months]
+    assert check_standings(manager, quarter, visits, set_asides) == {"provisional": months}
+    for month in months:
+        offer = manager.call("standings/everyone", period={"month": month})["offer"]
+        manager.call("finals/make_final", month=month, seen=offer["outcome"])
+    assert check_standings(manager, quarter, visits, set_asides) == "final_quarter"
 
 
 def check_slip(clerk):
@@ -219,13 +250,15 @@ def check_slip(clerk):
 
 
 @contextmanager
-def serving(program, folder):
+def serving(program, folder, **more_settings):
     """Runs a server on the folder's data, and gives a client who is signed in as its manager."""
     settings = dict(
         os.environ, ADMIN_EMAIL="manager@example.com", ADMIN_PASSWORD=PASSWORD, SMTP="log"
     )
     with (folder / "server.log").open("w") as output:
-        server = subprocess.Popen([program], cwd=folder, env=settings, stdout=output, stderr=output)
+        server = subprocess.Popen(
+            [program], cwd=folder, env=settings | more_settings, stdout=output, stderr=output
+        )
     try:
         yield eventually(lambda: Client("manager"))
     finally:
@@ -233,29 +266,35 @@ def serving(program, folder):
         server.wait()
 
 
-def build_last_months_server(folder):
-    """Builds a copy of the server whose clock is 31 days behind. The real one has no such setting,
+def build_past_server(folder):
+    """Builds a copy of the server whose clock is DAYS_AGO behind. The real one has no such setting,
     since nobody may record a visit for another time."""
-    project, copy = Path(__file__).resolve().parent.parent, folder / "last_month"
+    project, copy = Path(__file__).resolve().parent.parent, folder / "past"
     for name in ["src", "share", "site", "saved"]:
         shutil.copytree(project / name, copy / name, ignore=shutil.ignore_patterns("tmp"))
     shutil.copy(project / "package.stet", copy)
     main = copy / "src/main.stet"
-    main.write_text(main.read_text().replace("fn main()", "fn real_main()") + LAST_MONTHS_MAIN)
+    main.write_text(main.read_text().replace("fn main()", "fn real_main()") + PAST_MAIN)
     subprocess.run(["stet", "build", "--dev"], cwd=copy, check=True)
     return copy / "tmp/main"
 
 
 def check(folder):
-    with serving(build_last_months_server(folder), folder) as manager:
-        hire_everyone(manager, folder / "server.log")
-        earlier_visits, earlier_set_aside = work_a_month(manager, TRAINEE)
+    past_server, year, worked = build_past_server(folder), date.today().year - 2, []
+    for number, name, count in [(1, TRAINEE, BUSY), (2, REGULARS[1], QUIET), (3, TRAINEE, QUIET)]:
+        days_ago = (date.today() - date(year, number, 15)).days
+        with serving(past_server, folder, DAYS_AGO=str(days_ago)) as manager:
+            if number == 1:
+                hire_everyone(manager, folder / "server.log")
+            worked.append(work_a_month(manager, name, str(number), count))
 
     with serving(os.environ["PROGRAM"], folder) as manager:
-        later_visits, later_set_aside = work_a_month(manager, REGULARS[0])
-        visits, set_asides = earlier_visits + later_visits, [earlier_set_aside, later_set_aside]
+        worked.append(work_a_month(manager, REGULARS[0], "now", BUSY))
+        visits = [visit for own, _ in worked for visit in own]
+        set_asides = [set_aside for _, set_aside in worked]
+        check_quarter(manager, year, visits, set_asides)
         months = {visit.month for visit in visits}
-        assert len(months) >= 2, months  # There's a third if this runs over a month's end.
+        assert len(months) >= 4, months  # There's a fifth if this runs over a month's end.
         for month in months:
             check_month(manager, month, [it for it in visits if it.month == month], set_asides)
         check_slip(Client(NEWCOMER))

@@ -60,7 +60,21 @@ fn counted_visits_in(db: State, period: Period) -> List<(Text, Visit)> {
   }
 
   var visits = List<(Text, Visit)>()
-  for month in period.months() { visits.append(all_visits_in(db, month)) }
+  months = period.months()
+  for done, month in months {
+    invariant every (id, listed) in visits { db.visits.row(id) == listed }
+    invariant every id: Text {
+      visits.count(it => it.0 == id)
+        == if db.visits.row(id) is some(saved) {
+          months[..done].count_of(korea.month(saved.at))
+        } else {
+          0
+        }
+    }
+
+    visits.append(all_visits_in(db, month))
+  }
+
   visits.retain(((_, visit)) => visit.removal is none)
   visits
 }
@@ -175,6 +189,16 @@ pub fn set_asides_in(db: State, user: User, month: YearMonth) -> List<(Text, Tex
   }
 
   saved = db.set_asides.all().under(month.first_day()).to_list()
+  prove every (key, reason) in saved {
+    key.0 == month.first_day() and db.set_asides.row(key) == reason
+  }
+
+  prove every id: Text {
+    if db.set_asides.row((month.first_day(), id)) is some(reason) {
+      saved.has(((month.first_day(), id), reason))
+    }
+  }
+
   saved
     .map(((key, reason)) => (copy key.1, Text(reason)))
     .filter(it => may_see(user.id, user.role, it.0))
@@ -227,7 +251,14 @@ fn whole_report(db: State, period: Period) -> Report {
   }
 
   visits = counted_visits_in(db, period)
-  reports.report(db, period, store_mix(visits), workloads_by_clerk(db, period, visits))
+  whole = reports.report(db, period, store_mix(visits), workloads_by_clerk(db, period, visits))
+  prove every clerk in whole.clerks {
+    every purpose: Purpose {
+      if clerk.workload.tally(purpose).ratings > 0 { whole.yardstick.mix.tally(purpose).visits > 0 }
+    }
+  }
+
+  whole
 }
 
 fn store_mix(visits: [(Text, Visit)]) -> Workload {
@@ -245,6 +276,7 @@ fn store_mix(visits: [(Text, Visit)]) -> Workload {
 fn workloads_by_clerk(db: State, period: Period, visits: [(Text, Visit)]) -> Map<Text, Workload> {
   claim every id: Text { result.has(id) == visits.any(it => it.1.clerk_id == id) }
   claim every id, workload in result { adds_up(workload, db, period, visits, id) }
+  claim every _, workload in result { rates_only_visits(workload, visits) }
 
   var by_clerk = Map<Text, Workload>()
   for done, (id, recorded) in visits {
@@ -255,6 +287,8 @@ fn workloads_by_clerk(db: State, period: Period, visits: [(Text, Visit)]) -> Map
     invariant every clerk_id: Text {
       adds_up(by_clerk.get(clerk_id) else Workload {}, db, period, visits[..done], clerk_id)
     }
+
+    invariant every _, workload in by_clerk { rates_only_visits(workload, visits[..done]) }
 
     // A clerk is listed even if all of their months were set aside.
     edit workload = by_clerk.get_or_insert(recorded.clerk_id, Workload {})
@@ -298,6 +332,12 @@ spec fn adds_up(
     workload.tally(purpose).visits == own.size
       and workload.tally(purpose).ratings == own.sum(it => Int(tally_of(db, it.0).ratings))
       and workload.tally(purpose).stars == own.sum(it => Int(tally_of(db, it.0).stars))
+  }
+}
+
+spec fn rates_only_visits(workload: Workload, visits: [(Text, Visit)]) -> Bool {
+  every purpose: Purpose {
+    workload.tally(purpose).ratings <= visits.count(it => it.1.purpose == purpose)
   }
 }
 

@@ -80,7 +80,9 @@ export mutation make_final(
   spec report = access.report(old db, user, :month(month))
   spec signed = MadeFinal { manager_id: old tx.user_id, at: old tx.now }
   claim succeeds
-    == (may_be_made_final(month, old tx.now) and seen.value == outcome(old db, user, month, report))
+    == (access.is_manager(user)
+      and may_be_made_final(month, old tx.now)
+      and seen.value == outcome(old db, user, month, report))
 
   // A second time changes nothing.
   claim if succeeds {
@@ -107,11 +109,12 @@ export mutation make_final(
     }
   }
 
+  manager = User.of_staff(staff)
+  access.check_sees_standings(manager)  // Anyone else's outcome would only have their own row.
   if not may_be_made_final(month, tx.now) {
     fail calls.invalid("A month can't be made final until the 4th of the next month.")
   }
 
-  manager = User.of_staff(staff)
   seen.check_unchanged(outcome(db, manager, month, access.report(db, manager, :month(month))))
   if db.is_final(month) { return }
   db.final_months.insert(month.first_day(), MadeFinal { manager_id: tx.user_id, at: tx.now })

@@ -24,12 +24,12 @@ pub data Results { yardstick: Yardstick, clerk: ClerkResults, finality: Finality
 export query everyone(user: User, now: Now, db: State, period: Period?) -> Overview {
   claim succeeds == (user.role >= Role.manager.rank())
   claim if succeeds {
-    result.report == access.report(db, user, period else present(now))
-      and result.finality == finals.finality(db, period else present(now))
+    result.report == access.report(db, user, period else :month(korea.month(now)))
+      and result.finality == finals.finality(db, period else :month(korea.month(now)))
   }
 
   access.check_sees_standings(user)
-  shown = period else present(now)
+  shown = period else :month(korea.month(now))
   report = access.report(db, user, shown)
   Overview {
     finality: finals.finality(db, shown),
@@ -39,28 +39,27 @@ export query everyone(user: User, now: Now, db: State, period: Period?) -> Overv
 }
 
 export query mine(user: User, now: Now, db: State, period: Period?) -> Results {
-  claim succeeds and result.are_from(access.report(db, user, period else present(now)), user.id)
+  claim succeeds
+    and result.are_from(access.report(db, user, period else :month(korea.month(now))), user.id)
   claim succeeds and result.say_why_set_aside(db) and result.say_if_final(db)
 
-  results(db, user, user.id, period else present(now))
+  results(db, user, user.id, period else :month(korea.month(now)))
 }
 
 export query of_clerk(user: User, now: Now, db: State, id: Text, period: Period?) -> Results {
   claim succeeds == (user.role >= Role.manager.rank() and db.names.row(id) is not none)
   claim if succeeds {
-    result.are_from(access.report(db, user, period else present(now)), id)
+    result.are_from(access.report(db, user, period else :month(korea.month(now))), id)
       and result.say_why_set_aside(db)
       and result.say_if_final(db)
   }
 
   access.check_sees_standings(user)
   account.check_exists(db, id)
-  results(db, user, id, period else present(now))
+  results(db, user, id, period else :month(korea.month(now)))
 }
 
 export query this_month(_: User, now: Now) -> YearMonth { korea.month(now) }
-
-fn present(now: Moment) -> Period { :month(korea.month(now)) }
 
 fn results(db: State, user: User, clerk_id: Str, period: Period) -> Results {
   report = access.report(db, user, period)

@@ -4,9 +4,15 @@ A phone shop's service ratings, recalculated as though every clerk had served th
 
 - A **clerk** taps the purpose of each visit, and gets a QR code to show or print. They see their own ratings, and how far their workload moved their score.
 - The **customer** scans the code, or types it at /rate, and gives 1 to 5 stars. That locks the visit's purpose.
-- The **manager** sees each month's raw and adjusted standings together, and each purpose that was left out. Managers also invite people, and can demote or disable each other, which withdraws that manager's unaccepted invitations. A manager can remove a visit that's still open, and it stays in the log, marked with who did.
+- The **manager** sees each month's or quarter's raw and adjusted standings together, and each purpose that was left out. Managers also invite people, and can demote or disable each other, which withdraws that manager's unaccepted invitations. Each may have 100 of those. A manager can remove a visit that's still open, and it stays in the log, marked with who did.
 
 NOTES.md has the rules, and any question that's still open.
+
+## Quarters and final months
+
+Standings and results can be switched between month and **quarter**, and each has its own link, such as /standings?quarter=2027-Q1. A quarter pools its three months' visits, so it can compare a purpose that none of them can, and it takes 30 ratings to be ranked. Setting aside stays monthly. That month is then in none of the clerk's own figures for the quarter, though its visits stay in the store's mix.
+
+From the 4th of the next month, a manager can make a month **final** from its standings. Its scores, places and set-asides then never change, and nobody can undo it. A quarter is final once its three months are, so pay a bonus when the screen says "Final", and not "Provisional".
 
 ## Limits
 
@@ -14,6 +20,7 @@ NOTES.md has the rules, and any question that's still open.
 - The mix is all visits that weren't removed, rated or not, so made-up visits can shift it.
 - A manager who serves customers is ranked like anyone else, and can remove their own open visits or set a rival aside. Other managers can see that, but a store's only manager has nobody to check them.
 - Clerks see their own place, and may infer what follows from it and from the left-out purposes. When their place changes, a colleague's score is about where theirs is, and with two ranked clerks they know whose.
+- A final month's visits, ratings and set-asides are frozen, and its scores are still worked out from them. So a release that changed the arithmetic, or the ratings needed, would change final standings too.
 - Guesses at codes aren't limited. At 50,000 a second, with 400 slips open, a stranger would find one about every three weeks.
 
 ## Starting it
@@ -35,19 +42,23 @@ For every mutation, including any that's added later (src/state.stet):
 - No rating is saved in the name of someone who is signed in. A rating is for its visit's clerk, and comes within 72 hours.
 - A visit keeps the clerk who recorded it, its time, its first purpose and its code.
 - Only its clerk or a manager changes a visit, and only within 72 hours. Only a manager removes one, or sets a clerk aside.
-- Nobody saves someone else as an invitation's sender.
+- Nobody saves someone else as an invitation's sender, and nobody is saved as the sender of another once they have 100.
+- Only a manager makes a month final, no sooner than the 4th of the next, and it says who and when. That is never changed or undone.
+- No visit, rating or set-aside of a final month is added, changed or removed, whatever the clock says. Those rows are all that its figures, and its quarter's, come from.
 
 For today's mutations:
 - A rating is accepted exactly when its sender isn't signed in, their code is an open visit's, and that visit is still as they were shown it. It's saved with the stars and the comment that were given, and locks the purpose that they saw.
-- Recording adds just one visit, with the purpose that was asked for. A valid correction, removal or setting aside is accepted, and saved as it was asked for.
+- Unless its month is final, recording adds just one visit, with the purpose that was asked for, and a valid correction, removal or setting aside is accepted, and saved as it was asked for.
+- A manager's making a month final is accepted exactly when the 4th has come, and what they confirm is its present scores, places and set-asides. A second time changes nothing. That the screen sends what it showed as it asked is only tested.
 
-For a month's standings, from the saved rows to what the queries return (`whole_report` in src/access.stet, and `is_fair` in src/reports.stet):
-- Each of the month's visits that wasn't removed counts once, for its own clerk and its present purpose, with its saved stars. A removed one counts for nothing, and puts nobody in the standings.
-- A clerk is ranked exactly when they have at least 10 ratings and haven't been set aside for that month.
-- Every ranked clerk gets the same weights, which are the whole store's visits, rated or not.
-- A purpose is compared exactly when someone is ranked and every ranked clerk has a rating for it. Each compared purpose has some weight in the adjusted scores, and the list of those left out has just the others.
+For a month's or a quarter's standings, from the saved rows to what the queries return (`whole_report` in src/access.stet, and `is_fair` in src/reports.stet):
+- Each of its visits that wasn't removed counts once, for its own clerk and its present purpose, with its saved stars. In a quarter, one from a month that its clerk was set aside for is in none of their figures, but still has them listed. A removed one counts for nothing, and puts nobody in the standings.
+- A clerk is ranked for a month exactly when they have at least 10 ratings and haven't been set aside for it, and for a quarter exactly when they have at least 30 that count.
+- Every ranked clerk gets the same weights, which are the whole store's visits, rated or not, and set aside or not.
+- A purpose is compared exactly when someone is ranked and every ranked clerk has a counted rating for it. Each compared purpose has some weight in the adjusted scores, and the list of those left out has just the others.
 - A raw score is the plain average, and an adjusted score is the clerk's averages under those weights. Each is worked out exactly, and then rounded to the nearest hundredth. A place is one more than the number of ranked clerks who scored higher.
 - For all ratings of one to five stars, and whatever the mix, a clerk who does at least as well as another on every compared purpose gets an adjusted score, and never a lower one. Working it out always ends, and can't panic unless Stet's big integers run out of stack. Nobody is adjusted to below their worst average or above their best, but for rounding.
+- Standings and results are called final exactly when each of their months is. A final month comes with who made it so and when, and a provisional quarter with just its months that aren't final (`finality` in src/finals.stet).
 
 For how far a workload moved a clerk (`effect_on_score` in share/workloads.stet):
 - It's their score with their own mix of the compared purposes, less their score with the store's, and is zero if those mixes are the same. That the screen passes it the right values is only tested.
@@ -56,7 +67,7 @@ For who is sent what (src/access.stet, src/privacy.stet and each query):
 - A manager gets every visit, rating and row of results, and a clerk gets all of their own and no others. That includes removed visits, except at the counter. Of the staff, only a visit's own clerk gets its code, and not once it's removed.
 - A visit is sent with its own clerk's name, and is called open, rated, closed or removed exactly when it is. A removed one is sent with its remover's name and the time.
 - A customer is only told that a visit has been rated if it has. Looking up a removed visit's code gives the same answer as an unknown one.
-- A clerk's results say why they were set aside for that month, even if they had no visits.
+- A clerk's results, and their row of the standings, give just their own set-aside months in that period, each with its reason. Their results do so even if they had no visits.
 - The yardstick that every clerk gets has the store's visits, and no count of ratings or stars.
 - A colleague's rating makes no difference to a clerk's replies for the counter, the log or a visit, or even to a refusal.
 
@@ -80,8 +91,9 @@ The compiler also checks that only the customer's mutation can make a rating to 
 ## What's only tested
 
 - That a clerk's results give away nothing of a colleague's stars, comments or reason for being set aside, beyond what's under Limits. src/access.tests plays the same scene with two different secrets, and compares the replies.
-- That the built server agrees with the proofs. test/busy_month.py compares two months of about 4,000 visits each with exact fractions. They have corrected and removed visits, and unranked and set-aside clerks.
+- That the built server agrees with the proofs. test/busy_month.py compares two months of about 4,000 visits each, two quiet ones and a quarter with exact fractions. They have corrected and removed visits, and unranked and set-aside clerks.
 - That inviting saves the sender, and that a withdrawn invitation's link is refused. src/people.tests compares drawn runs of inviting, accepting, disabling and demoting with a model.
+- That an invitation stops counting toward the 100 once it's accepted or withdrawn, and that a refused one sends no mail.
 - That codes and comments stay out of the server's log.
 - Accounts and invitations, races, lost replies and restarts, and everything on the screens, including that they name the purposes that were left out.
 
@@ -89,7 +101,7 @@ Three things haven't been tried: scanning a QR code with a real phone, printing 
 
 ## Stet's parts
 
-Every table is an extra/data_table, and the menus, dialogs, tooltips, avatars, icons and look are Stet's too. This toolchain has no part for charts or QR codes, so those are drawn here. Withdrawn invitations are listed in an alert, and not a toast or a dialog, since the list has to stay while they're typed in again.
+Every table is an extra/data_table, and the menus, dialogs, tooltips, avatars, icons and look are Stet's too. This toolchain has no part for charts or QR codes, so those are drawn here. Withdrawn invitations are listed in an alert, and not a toast or a dialog, since the list has to stay while they're typed in again. Month and Quarter are the look's segmented buttons, and not widgets/tabs, since they go to another address and have no panel of their own.
 
 ## Putting it online
 Stet's pages are experimental. Have clerks open the app at an address that customers' phones can reach, since their slips link to it.

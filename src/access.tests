@@ -1,12 +1,14 @@
 import calls { Seen }
+import time { YearMonth }
 import server/access_test { Customer }
-import server/scenarios { anonymous }
+import server/scenarios { TestClient, anonymous }
 import server/two_worlds
-import ../share/periods { Quarter }
+import ../share/periods { Period, Quarter }
 import ./corrections
 import ./account { signed_in }
+import ./finals { Outcome }
 import ./main { play }
-import ./people { hired, invited }
+import ./people { hired, id_of, invited }
 import ./ratings { giving, serve }
 import ./standings { work }
 import ./set_asides
@@ -28,6 +30,18 @@ test "each route keeps users apart" with scenarios {
   ])
 }
 
+const this_month = YearMonth { year: 2027, month: 3 }
+const this_quarter = Period.quarter(Quarter.of(this_month))
+
+// The search can't make up a quarter, so this shows it one.
+fn ask_for_results(clerk: TestClient) {
+  for period in [Period.month(this_month), this_quarter] {
+    _ = clerk.send(Server.standings.mine(period))
+    _ = clerk.post_call(Server.standings.everyone(period))
+    _ = clerk.post_call(Server.standings.of_clerk(id_of(signed_in("manager"), "manager"), period))
+  }
+}
+
 // Each `two_worlds` test plays a scene twice, changing only a secret, and fails if any route then
 // sends an outsider something different.
 test "only a manager can tell what a clerk's email address is" with scenarios {
@@ -40,6 +54,8 @@ test "only a manager can tell what a clerk's email address is" with scenarios {
       () => manager.post_call(Server.people.invite("Ann", "ann@example.com", :clerk)),
       () => manager.post_call(Server.people.invite("Ann", "amy@example.com", :clerk)),
     )
+    nothing = Seen.of(Outcome { figures: [], set_asides: [] })
+    _ = bo.post_call(Server.finals.make_final(YearMonth { ..this_month, month: 1 }, nothing))
   })
 }
 
@@ -57,6 +73,7 @@ test "a clerk can't tell how a ranked colleague was rated" with scenarios {
       () => anonymous().post_call(giving(shown, 1, "Rude")),
       () => anonymous().post_call(giving(shown, 5, "Kind")),
     )
+    ask_for_results(bo)
   })
 }
 
@@ -66,6 +83,7 @@ test "a clerk can't tell whether an unranked colleague was rated at all" with sc
     (ann, bo) = (hired("ann"), hired("bo"))
     (_, shown) = serve(ann, :repair)
     _ = worlds.secretly(owner: ann, outsiders: [bo], () => anonymous().post_call(giving(shown, 1)))
+    ask_for_results(bo)
   })
 }
 
@@ -79,6 +97,8 @@ test "a colleague's removed visit makes no difference to anything that a clerk i
       (id, _) = serve(ann, :repair)
       manager.post_call(Server.corrections.remove(id, Seen.of(Purpose.repair)))
     })
+
+    ask_for_results(bo)
   })
 }
 
@@ -94,22 +114,22 @@ test "a clerk can't tell why a colleague was set aside" with scenarios {
       () => manager.post_call(Server.set_asides.add(ann_id, month, "Ill")),
       () => manager.post_call(Server.set_asides.add(ann_id, month, "Suspended")),
     )
+    ask_for_results(bo)
   })
 }
 
-// The search for leaks may not think of asking for this quarter, so this asks for it by name.
+// In the scenes above, nobody has enough ratings to be ranked for the quarter.
 test "a clerk's quarter is the same whatever a colleague's stars, reason or set-aside month"
     with scenarios {
   play(() => {
     ((ann, ann_id), bo, manager) = (invited("ann"), hired("bo"), signed_in("manager"))
-    month = manager.send(Server.standings.this_month())
-    asking = Server.standings.mine(:quarter(Quarter.of(month)))
+    asking = Server.standings.mine(this_quarter)
     work(ann, :repair, "4".repeat(30))
     work(bo, :repair, "2".repeat(30))
     (_, shown) = serve(ann, :repair)
     before = bo.post_call(asking).body
     anonymous().send(giving(shown, 1, "Rude"))
-    manager.send(Server.set_asides.add(ann_id, month.plus_months(-1) else never, "Ill"))
+    manager.send(Server.set_asides.add(ann_id, YearMonth { ..this_month, month: 2 }, "Ill"))
     expect bo.post_call(asking).body == before and ann.post_call(asking).contains("Ill")
   })
 }
@@ -122,6 +142,12 @@ fn set_up_users(name: Str) -> Customer {
   _ = serve(leaver, :repair)
   _ = serve(clerk, :new_phone)
   anonymous().send(giving(serve(clerk, :repair).1, 4, "Thank you, {name}"))
+  for period in [Period.month(this_month), this_quarter] {
+    _ = manager.send(Server.standings.everyone(period))
+    _ = manager.send(Server.standings.of_clerk(leaver_id, period))
+  }
+
+  ask_for_results(clerk)
   Customer {
     people: [clerk],
     staff: [copy manager],

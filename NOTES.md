@@ -1,13 +1,13 @@
 # Notes
 
 ## Open questions
-None.
+- Is it right that final standings don't follow the threshold (the number of ratings that it takes to be ranked)? The ticket says that standings follow it at once, but final ones may never change, so each keeps its own. A quarter's is the one in force as its last remaining month is made final, so it can differ from those that its months kept.
 
 ## Rules that always hold
 Who may see and do what:
 - A **customer** doesn't sign in. Their code shows them that one visit, and lets them rate it.
 - A **clerk** records their own visits, corrects their purposes, and sees their own visits, ratings and results. They never see a colleague's ratings, scores or reasons for being set aside, nor which months those were.
-- A **manager** can do what a clerk can. They also see every visit and everyone's standings, correct or remove any open visit, set a clerk aside for a month, make a month final, and invite, rename and disable people.
+- A **manager** can do what a clerk can. They also see every visit and everyone's standings, correct or remove any open visit, set a clerk aside for a month, make a month final, change the threshold, and invite, rename and disable people.
 - Nobody joins without an invitation, or by one whose sender has since been disabled or demoted. An invitation is its latest sender's.
 - A manager who has 100 unaccepted invitations, expired or not, gets no more. They lose none, and can still resend their own.
 - Only the person who recorded a visit is shown its code.
@@ -27,7 +27,10 @@ Visits and ratings:
 
 Standings:
 - A quarter is worked out from its three months' visits pooled, and never from their scores.
-- A clerk is ranked for a month if they have at least 10 ratings in it, unless a manager has set them aside. For a quarter it takes 30 counted ratings.
+- The store has one **threshold**, a whole number from 5 to 100, which is 10 until it's changed. Only a manager changes it, and it says who last did, and when.
+- A clerk is ranked for a month if they have at least that many ratings in it, unless a manager has set them aside. For a quarter it takes three times as many counted ratings.
+- Every provisional month and quarter follows the threshold at once.
+- All of a month's or quarter's clerks are held to the same number, which its standings and results always give.
 - Setting aside is by the month. In a quarter, a clerk's set-aside month is counted in none of their own figures, and their other months are.
 - Everyone who has a visit that wasn't removed is listed, ranked or not. The standings and that clerk's results name each of their set-aside months, with its reason.
 - The store's mix is all of the month's or quarter's visits that weren't removed, rated or not, including those of clerks who aren't ranked and of months that were set aside.
@@ -38,8 +41,9 @@ Standings:
 - How far a workload moved a clerk is the difference between their averages weighted by their own visits, and by the store's, over the compared purposes. So a clerk who had the store's mix is never told that it moved them.
 
 Final months:
-- A final month's or quarter's figures, places, left-out purposes and set-asides never change, and it never stops being final. Nor does who made a month final change, or when.
-- Only a manager makes a month final, from 00:00 on the 4th of the next month, and only if its scores, places and set-asides are those that they were asked to confirm.
+- A final month's or quarter's figures, places, left-out purposes, set-asides and ratings needed never change, and it never stops being final. Nor does who made a month final change, or when.
+- Only a manager makes a month final, from 00:00 on the 4th of the next month, and only if its scores, places, set-asides and ratings needed are those that they were asked to confirm.
+- Making a month final doesn't change how many ratings it or its quarter takes. Those that were final before there was a threshold take 10 and 30.
 - A quarter is final exactly when its three months are.
 - Standings and results always say "Final" or "Provisional". A final month says who made it so and when, and a provisional quarter names its months that aren't final.
 
@@ -55,8 +59,11 @@ Final months:
 - An average of fewer than 3 ratings counts in full, but is marked as thin.
 - Setting a clerk aside takes a reason, which that clerk sees. It lasts for one month, and can be done or undone for a past month too, until that's final. A quarter's screens don't offer it.
 - Someone who was set aside, and has no visit in the month or quarter, isn't in its standings. Their own results still give the reason.
+- A provisional quarter follows the threshold even if some of its months are final. A final month's or quarter's standings don't offer to change it, and "How it works" gives the store's present one.
+- A change to the threshold is refused if there's been another since that manager began, even one that was undone. Saving the number that's already set changes nothing, and the server accepts it however old the screen is.
+- Who last changed the threshold is shown to managers alone, by their present name.
 - Switching from a quarter to months shows its last month, or the present one if that's earlier.
-- A confirmation to make a month final is refused after any change to that month's set-asides, even to a reason or for a clerk who has no visits. It isn't refused after a renaming, or a change that has been undone.
+- A confirmation to make a month final is refused after any change to that month's set-asides, even to a reason or for a clerk who has no visits, and after a change to the threshold, even one that moves no score. It isn't refused after a renaming, or a change that has been undone.
 - Making a final month final again is accepted and does nothing, unless it confirms other figures than those that became final.
 - If the server's clock is set back into a final month, or its last visits' 72 hours, those visits stay closed, and none can be recorded in that month.
 - Final standings show people's present names, including that of the manager who made them final.

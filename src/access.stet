@@ -230,6 +230,7 @@ pub fn report(db: State, user: User, period: Period) -> Report {
 fn whole_report(db: State, period: Period) -> Report {
   spec saved = counted_visits_in(db, period)
   claim result.yardstick.period == period and result.yardstick.has_no_ratings() and result.is_fair()
+  claim result.yardstick.ratings_needed == if period is :month(_) { 10 } else { 30 }
   claim every id: Text {
     result.clerks.count(clerk => clerk.id == id)
       == if saved.any(it => it.1.clerk_id == id) { 1 } else { 0 }

@@ -154,6 +154,25 @@ test "the manager sees raw and adjusted standings together, and what was left ou
   })
 }
 
+test "standings and results say how many ratings it takes, even when everyone is ranked"
+    with test_tabs {
+  play(() => {
+    ((ann, id), manager) = (invited("Ann"), signed_in("manager"))
+    work(ann, :repair, "4".repeat(30))
+    for (user, path) in [
+      (manager, Text("/standings")),
+      (manager, "/standings/{id}"),
+      (ann, "/results"),
+    ] {
+      tab = user.open_tab(path)
+      expect tab.is_visible("It takes 10 ratings to be ranked.")
+      tab.click("Quarter")
+      expect tab.is_visible("It takes 30 ratings to be ranked.")
+      tab.close()
+    }
+  })
+}
+
 test "a clerk with only one-star ratings is ranked like any other" with test_tabs {
   play(() => {
     (c, d) = (hired("C"), hired("D"))

@@ -181,7 +181,10 @@ def check_report(report, period, visits, set_asides):
     ]
     counts = Counter(visit.purpose for visit in visits)
     mix = {"tallies": [{"visits": counts[it], "ratings": 0, "stars": 0} for it in PURPOSES]}
-    yardstick = {"period": period, "mix": mix, "compared": shared, "ranked_count": len(ranked)}
+    yardstick = {
+        "period": period, "ratings_needed": needed, "mix": mix, "compared": shared,
+        "ranked_count": len(ranked),
+    }
     assert report["yardstick"] == yardstick, (report["yardstick"], yardstick)
 
     standings = {clerk["name"]: clerk.get("standing") for clerk in report["clerks"]}

@@ -243,6 +243,7 @@
   "site/src/standings_table.Say.raw: Raw score": "원점수",
   "site/src/standings_table.Say.raw_place: Raw place": "원점수 순위",
   "site/src/standings_table.Say.shift: Adjustment": "보정 폭",
+  "site/src/threshold_bar.Say.takes: It takes {needed} ratings to be ranked.": "순위에 들려면 평가 {needed}건이 필요합니다.",
   "site/src/uncounted_months.Say.uncounted: {month} isn't counted for {name}, who was set aside: {reason}": "{name} 님의 {month} 실적은 순위에서 제외되어 반영하지 않았습니다: {reason}",
   "site/src/visit_parts.Say.not_rated: Not rated": "평가 없음",
   "site/src/visit_parts.Say.removed: Removed": "삭제됨",

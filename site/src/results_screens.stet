@@ -3,7 +3,7 @@ import messages
 import time { YearMonth }
 import ../../share/periods { Quarter }
 import ../../share/purposes { Purpose }
-import ../../share/ranking { Placing, ratings_to_be_ranked }
+import ../../share/ranking { Placing }
 import ../../src/standings { ClerkResults, Results, Yardstick }
 import ./figures { Shift, place_text, score_text }
 import ./finality_bar { FinalityBar }
@@ -15,6 +15,7 @@ import ./period_picker { PeriodPicker }
 import ./purpose_labels { Legend }
 import ./purpose_table { PurposeTable }
 import ./set_aside_form { SetAsideForm }
+import ./threshold_bar { ThresholdBar }
 import ./uncounted_months { UncountedMonths }
 
 view MyResults(month: YearMonth? = none, quarter: Quarter? = none) at "/results" in Shell {
@@ -47,6 +48,7 @@ view ResultsView(title: Str, results: Results) {
     <PeriodPicker period={@yardstick.period}/>
   </header>
   <FinalityBar period={@yardstick.period} finality={results.finality}/>
+  <ThresholdBar needed={@yardstick.ratings_needed}/>
   <UncountedMonths period={@yardstick.period} clerks={[@clerk]}/>
   <p class="verdict">{verdict(@clerk, @yardstick)}</p>
   <Scores clerk={@clerk} ranked_count={@yardstick.ranked_count}/>
@@ -75,7 +77,7 @@ fn verdict(clerk: ClerkResults, yardstick: Yardstick) -> Text {
   is_month = yardstick.period is :month(_)
   if is_month and clerk.set_asides is [only] { return say(:set_aside(only.reason)) }
   if clerk.standing is none {
-    (count, needed) = (clerk.workload.total().ratings, ratings_to_be_ranked(yardstick.period))
+    (count, needed) = (clerk.workload.total().ratings, yardstick.ratings_needed)
     return say(if is_month { :needs_more(needed - count) } else { :too_few(count, needed) })
   }
 

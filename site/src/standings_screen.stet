@@ -1,8 +1,7 @@
 // The manager's view of a period: raw and adjusted standings together, and what they rest on.
 import messages
 import time { YearMonth }
-import ../../share/periods { Period, Quarter }
-import ../../share/ranking { ratings_to_be_ranked }
+import ../../share/periods { Quarter }
 import ../../src/standings { ClerkResults, Yardstick }
 import ./averages_table { AveragesTable }
 import ./figures { score_text }
@@ -15,6 +14,7 @@ import ./period_picker { PeriodPicker }
 import ./purpose_labels { Legend }
 import ./slope_chart { SlopeChart, in_raw_order }
 import ./standings_table { StandingsTable }
+import ./threshold_bar { ThresholdBar }
 import ./uncounted_months { UncountedMonths }
 
 view Standings(month: YearMonth? = none, quarter: Quarter? = none) at "/standings" in Shell {
@@ -30,9 +30,10 @@ view Standings(month: YearMonth? = none, quarter: Quarter? = none) at "/standing
     <PeriodPicker period={@yardstick.period}/>
   </header>
   <FinalityBar period={@yardstick.period} finality={@overview.finality} offer={@overview.offer}/>
+  <ThresholdBar needed={@yardstick.ratings_needed}/>
   <UncountedMonths period={@yardstick.period} clerks={@report.clerks}/>
   if @ranked.is_empty() {
-    <p class="empty">{why_empty(@yardstick.period)}</p>
+    <p class="empty">{why_empty(@yardstick)}</p>
   } else {
     <Comparison ranked={@ranked} yardstick={@yardstick}/>
   }
@@ -40,7 +41,7 @@ view Standings(month: YearMonth? = none, quarter: Quarter? = none) at "/standing
     <section>
       <h2>{say(:not_ranked)}</h2>
       <ul class="list unranked">
-        for clerk in @unranked { <UnrankedRow clerk={clerk} period={@yardstick.period}/> }
+        for clerk in @unranked { <UnrankedRow clerk={clerk} yardstick={@yardstick}/> }
       </ul>
     </section>
   }
@@ -74,24 +75,24 @@ view Mixes(ranked: List<ClerkResults>, yardstick: Yardstick) {
   <Legend/>
 }
 
-view UnrankedRow(clerk: ClerkResults, period: Period) {
+view UnrankedRow(clerk: ClerkResults, yardstick: Yardstick) {
   <li>
     <div>
-      <a href={results_link(clerk.id, period)}>{clerk.name}</a>
-      <small>{why_unranked(clerk, period)}</small>
+      <a href={results_link(clerk.id, yardstick.period)}>{clerk.name}</a>
+      <small>{why_unranked(clerk, yardstick)}</small>
     </div>
     <span class="muted">{say(:raw(score_text(clerk.workload.raw_score())))}</span>
   </li>
 }
 
-fn why_empty(period: Period) -> Text {
-  needed = ratings_to_be_ranked(period)
+fn why_empty(yardstick: Yardstick) -> Text {
+  (period, needed) = (yardstick.period, yardstick.ratings_needed)
   say(if period is :month(_) { :nobody_ranked(needed) } else { :nobody_in_quarter(needed) })
 }
 
-fn why_unranked(clerk: ClerkResults, period: Period) -> Text {
-  if period is :month(_) and clerk.set_asides is [only] { return say(:set_aside(only.reason)) }
-  say(:too_few(clerk.workload.total().ratings, ratings_to_be_ranked(period)))
+fn why_unranked(clerk: ClerkResults, yardstick: Yardstick) -> Text {
+  if yardstick.period is :month(_) and clerk.set_asides is [only] { return say(:set_aside(only.reason)) }
+  say(:too_few(clerk.workload.total().ratings, yardstick.ratings_needed))
 }
 
 table Say                          | text: Literal? {

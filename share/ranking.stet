@@ -1,14 +1,14 @@
 // Which purposes the ranked clerks are compared on, and where each of them then stands.
-import ./periods { Period }
 import ./purposes { Purpose }
 import ./workloads { Score, Workload, all_ratings, plain_average, weighted_average }
 
-pub const ratings_for_a_month = 10
-pub const ratings_for_a_quarter = 30
+// How many ratings it takes to be ranked for a month.
+pub type Threshold = Int where 5 <= it <= 100, "Enter a whole number from 5 to 100."
 
-pub fn ratings_to_be_ranked(period: Period) -> Int {
-  if period is :month(_) { ratings_for_a_month } else { ratings_for_a_quarter }
-}
+// Saved data relies on this, for whatever was final before there was a choice.
+pub const first_threshold: Threshold = 10
+
+pub fn ratings_for_a_quarter(threshold: Threshold) -> Int { 3 * threshold }
 
 pub fn compared_purposes(ranked: [Workload]) -> List<Purpose> {
   claim every purpose: Purpose {

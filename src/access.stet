@@ -230,7 +230,7 @@ pub fn report(db: State, user: User, period: Period) -> Report {
 fn whole_report(db: State, period: Period) -> Report {
   spec saved = counted_visits_in(db, period)
   claim result.yardstick.period == period and result.yardstick.has_no_ratings() and result.is_fair()
-  claim result.yardstick.ratings_needed == if period is :month(_) { 10 } else { 30 }
+  claim is_ratings_needed(result.yardstick.ratings_needed, db, period)
   claim every id: Text {
     result.clerks.count(clerk => clerk.id == id)
       == if saved.any(it => it.1.clerk_id == id) { 1 } else { 0 }
@@ -318,6 +318,19 @@ fn tally_of(db: State, visit_id: Str) -> Tally {
   stored = db.ratings.get(visit_id) else return Tally { visits: 1 }
   given = stored.read(private_rows.read_as(stored.owner)) else never
   Tally { visits: 1, ratings: 1, stars: given.stars }
+}
+
+// What's provisional follows the store's threshold, and what's final depends only on its months'
+// rows, which never change.
+spec fn is_ratings_needed(needed: Int, db: State, period: Period) -> Bool {
+  rows = period.months().filter_map(month => db.final_months.row(month.first_day()))
+  match period {
+    :month(month) => needed == (db.final_months.row(month.first_day())?.threshold else db.threshold)
+    :quarter(_) if rows.size < 3 => needed == 3 * db.threshold
+    :quarter(_) if rows.any(it => it.completes_quarter) =>
+      rows.any(it => it.completes_quarter and needed == 3 * it.threshold)
+    :quarter(_) => needed == 30
+  }
 }
 
 // For each purpose, the workload has the totals of that clerk's visits, and of nobody else's.

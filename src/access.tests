@@ -54,7 +54,7 @@ test "only a manager can tell what a clerk's email address is" with scenarios {
       () => manager.post_call(Server.people.invite("Ann", "ann@example.com", :clerk)),
       () => manager.post_call(Server.people.invite("Ann", "amy@example.com", :clerk)),
     )
-    nothing = Seen.of(Outcome { figures: [], set_asides: [] })
+    nothing = Seen.of(Outcome { ratings_needed: 10, figures: [], set_asides: [] })
     _ = bo.post_call(Server.finals.make_final(YearMonth { ..this_month, month: 1 }, nothing))
   })
 }

@@ -40,7 +40,7 @@ pub fn finality(db: State, period: Period) -> Finality {
 pub data Figures { clerk_id: Text, workload: Workload, standing: Standing? }
 
 // What a manager confirms. It's in order of ids and has no names, since those may still change.
-pub data Outcome { figures: List<Figures>, set_asides: List<(Text, Text)> }
+pub data Outcome { ratings_needed: Int, figures: List<Figures>, set_asides: List<(Text, Text)> }
 
 fn outcome(db: State, user: User, month: YearMonth, report: Report) -> Outcome {
   figures = report.clerks.map(clerk => Figures {
@@ -50,6 +50,7 @@ fn outcome(db: State, user: User, month: YearMonth, report: Report) -> Outcome {
   })
 
   Outcome {
+    ratings_needed: report.yardstick.ratings_needed,
     figures: figures.sorted_by(it => it.clerk_id[..]),
     set_asides: access.set_asides_in(db, user, month),
   }
@@ -78,7 +79,13 @@ export mutation make_final(
 ) {
   spec user = User.of_staff(staff)
   spec report = access.report(old db, user, :month(month))
-  spec signed = MadeFinal { manager_id: old tx.user_id, at: old tx.now }
+  spec signed = MadeFinal {
+    manager_id: old tx.user_id,
+    at: old tx.now,
+    threshold: old db.threshold,
+    completes_quarter: (old db).completes_quarter(month),
+  }
+
   claim succeeds
     == (access.is_manager(user)
       and may_be_made_final(month, old tx.now)
@@ -89,6 +96,12 @@ export mutation make_final(
     db.final_months.row(month.first_day())
         == (old db.final_months.row(month.first_day()) else signed)
       and db.final_months.differs_only_at(old db.final_months, month.first_day())
+  }
+
+  // It never changes how many ratings any month or quarter takes, and this month's was confirmed.
+  claim every period: Period { db.ratings_needed(period) == (old db).ratings_needed(period) }
+  claim if succeeds {
+    seen.value.ratings_needed == db.ratings_needed(:month(month))
   }
 
   // No score, place or set-aside becomes final unless it was confirmed.
@@ -117,5 +130,10 @@ export mutation make_final(
 
   seen.check_unchanged(outcome(db, manager, month, access.report(db, manager, :month(month))))
   if db.is_final(month) { return }
-  db.final_months.insert(month.first_day(), MadeFinal { manager_id: tx.user_id, at: tx.now })
+  db.final_months.insert(month.first_day(), MadeFinal {
+    manager_id: tx.user_id,
+    at: tx.now,
+    threshold: db.threshold,
+    completes_quarter: db.completes_quarter(month),
+  })
 }

@@ -64,7 +64,7 @@ test "a manager can make a month final from the 4th of the next, and a clerk nev
     }
 
     last = YearMonth { year: 9999, month: 12 }
-    nothing = Seen.of(Outcome { figures: [], set_asides: [] })
+    nothing = Seen.of(Outcome { ratings_needed: 10, figures: [], set_asides: [] })
     expect a.send(Server.standings.everyone(:month(last))).offer is none
     expect a.send(Server.finals.make_final(last, nothing)) fails e and e.message == too_soon
   })

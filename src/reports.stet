@@ -2,7 +2,7 @@
 import time { YearMonth }
 import ../share/periods { Period }
 import ../share/purposes { Purpose }
-import ../share/ranking { Standing, ratings_to_be_ranked }
+import ../share/ranking { Standing }
 import ../share/workloads { Tally, Workload, all_ratings }
 import ./account
 import ./state { State }
@@ -34,14 +34,14 @@ pub data Report { yardstick: Yardstick, clerks: List<ClerkResults> }
 // `by_clerk` has the workload of each clerk who recorded a visit in the period, by their id.
 pub fn report(db: State, period: Period, mix: Workload, by_clerk: Map<Text, Workload>) -> Report {
   claim result.yardstick.period == period and result.yardstick.mix == mix
-  claim result.yardstick.ratings_needed == if period is :month(_) { 10 } else { 30 }
+  claim result.yardstick.ratings_needed == db.ratings_needed(period)
   claim lists_each_once(result.clerks, db, period, by_clerk)
   claim result.is_fair()
 
   var clerks = by_clerk.map((id, workload) => unranked(db, period, id, workload))
   clerks.sort_by(clerk => clerk.name[..])
   prove lists_each_once(clerks, db, period, by_clerk)
-  rank(period, ratings_to_be_ranked(period), mix, clerks)
+  rank(period, db.ratings_needed(period), mix, clerks)
 }
 
 fn rank(period: Period, needed: Int, mix: Workload, everyone: [ClerkResults]) -> Report {

@@ -6,7 +6,9 @@ import server/private_rows { Private }
 import server/saved_state
 import server/store
 import ../share/korea
+import ../share/periods { Period, Quarter }
 import ../share/purposes { Purpose }
+import ../share/ranking { Threshold, first_threshold, ratings_for_a_quarter }
 import ./roles { Role }
 
 // A form shows the message that follows each `where`.
@@ -60,7 +62,16 @@ pub fn may_be_made_final(month: YearMonth, now: Moment) -> Bool {
   first_day_to_make_final(month) is some(day) and day <= korea.date(now)
 }
 
-pub data MadeFinal { manager_id: Text, at: Moment }
+// `threshold` is what the store's was then. The month keeps it, and so does a quarter that the
+// month completes, by being the last of its three to be made final.
+pub data MadeFinal {
+  manager_id: Text,
+  at: Moment,
+  threshold: Threshold = first_threshold,
+  completes_quarter: Bool = false,
+}
+
+pub data ThresholdChange { manager_id: Text, at: Moment }
 
 pub type Status = open | rated | closed | removed
 
@@ -99,11 +110,30 @@ pub type State {
 
   // By the month's first day. No figures are saved, since the rows that they come from are frozen.
   pub final_months: store.Table<Date, MadeFinal> = store.Table(),
+
+  // Only provisional months and quarters follow this.
+  pub threshold: Threshold = first_threshold,
+  pub last_threshold_change: ThresholdChange? = none,
 }
 
 pub State is store.Tables
 
 pub fn State.is_final(self, month: YearMonth) -> Bool { @final_months.has(month.first_day()) }
+
+// Whether the other two months of its quarter are final.
+pub fn State.completes_quarter(self, month: YearMonth) -> Bool {
+  Period.quarter(Quarter.of(month)).months().all(other => other == month or @is_final(other))
+}
+
+pub fn State.ratings_needed(self, period: Period) -> Int {
+  made_final = period.months().map(month => @final_months.get(month.first_day()))
+  if period is :month(_) { return made_final[0]?.threshold else @threshold }
+  if made_final.has(none) { return ratings_for_a_quarter(@threshold) }
+
+  // No month is marked in a quarter that was final before there was a choice.
+  last = made_final.first_where(it => it?.completes_quarter == true) else none
+  ratings_for_a_quarter(last?.threshold else first_threshold)
+}
 
 pub fn State.status(self, id: Str, visit: Visit, now: Moment) -> Status {
   if visit.removal is not none { return :removed }
@@ -144,7 +174,17 @@ pub State is saved_state.Stored {
   // This runs after every change, and if a rule is broken, nothing is saved. Each `keeps_rule` is
   // also proved for every mutation.
   fn rules(before: State, after: State, edit tx: saved_state.Tx) {
-    State { names, visits, ratings, set_asides, senders, final_months } = after
+    State {
+      names,
+      visits,
+      ratings,
+      set_asides,
+      senders,
+      final_months,
+      threshold,
+      last_threshold_change,
+    } = after
+
     is_manager = tx.role >= Role.manager.rank()
 
     named_by_manager = names.all_changes(before.names, (id, _, _) => is_manager or id == tx.user_id)
@@ -264,9 +304,22 @@ pub State is saved_state.Stored {
     kept_set_asides = tx.keeps_rule("only a manager sets a clerk aside", set_by_manager)
     proved require kept_set_asides
 
+    is_threshold_signed = if threshold == before.threshold {
+      last_threshold_change == before.last_threshold_change
+    } else {
+      is_manager and last_threshold_change == ThresholdChange { manager_id: tx.user_id, at: tx.now }
+    }
+
+    kept_threshold_signed = tx.keeps_rule(
+      "only a manager changes the threshold, and it says who and when",
+      is_threshold_signed,
+    )
+    proved require kept_threshold_signed
+
     is_signed_and_due = final_months.all_changes(before.final_months, (day, _, made_final) => {
       is_manager
-        and made_final == MadeFinal { manager_id: tx.user_id, at: tx.now }
+        and made_final?.manager_id == tx.user_id
+        and made_final?.at == tx.now
         and may_be_made_final(day.year_month(), tx.now)
     })
 
@@ -275,6 +328,15 @@ pub State is saved_state.Stored {
       is_signed_and_due,
     )
     proved require kept_signed_and_due
+
+    keeps_threshold = final_months.all_changes(before.final_months, (day, _, made_final) => {
+      made_final?.threshold == before.threshold
+        and made_final?.completes_quarter == after.completes_quarter(day.year_month())
+    })
+
+    kept_threshold =
+      tx.keeps_rule("what becomes final keeps the threshold that it had", keeps_threshold)
+    proved require kept_threshold
 
     stays_final = final_months.all_old_rows(before.final_months, _ => false)
     kept_final_months = tx.keeps_rule("a final month stays final, as it was made", stays_final)

@@ -197,6 +197,23 @@ test "only a manager sets a clerk aside" {
   expect not is_allowed("ann", db => db.set_asides.put(key, "Ill"))
 }
 
+fn State.set_threshold(edit self, threshold: Threshold, manager_id: Str, at: Moment = opening) {
+  @threshold = threshold
+  @last_threshold_change = ThresholdChange { manager_id, at }
+}
+
+test "only a manager changes the threshold, and it says who and when" {
+  expect is_allowed("boss", db => db.set_threshold(15, "boss"))
+  for user_id in ["ann", ""] {
+    expect not is_allowed(user_id, db => db.set_threshold(15, each(user_id, "boss")))
+  }
+
+  expect not is_allowed("boss", db => db.set_threshold(15, "ann"))
+  expect not is_allowed("boss", db => db.set_threshold(15, "boss", opening + 1h))
+  expect not is_allowed("boss", db => { db.threshold = 15 })
+  expect not is_allowed("boss", db => db.set_threshold(10, "boss"))
+}
+
 // ## Final months
 
 const first_month = Date { year: 1970, month: 1, day: 1 }
@@ -239,6 +256,42 @@ test "a month can be made final just as its last possible visit closes" {
   for now in [next_begins + 72h - 2ms, next_begins + 72h, next_begins + 24h * 31] {
     expect may_be_made_final(month, now) == (State {}.status("last", last, now) is :closed)
   }
+}
+
+test "what becomes final keeps the threshold that it had" {
+  (now, others_are_final) = (opening + 24h * 100, each(false, true))
+  var before = State { threshold: 15 }
+  for month in 2..=if others_are_final { 3 } else { 2 } {
+    before.final_months.put(
+      Date { ..first_month, month },
+      MadeFinal { manager_id: "boss", at: now },
+    )
+  }
+
+  (threshold, completes_quarter) = (each(10, 15), each(false, true))
+  made_final = MadeFinal { manager_id: "boss", at: now, threshold, completes_quarter }
+  expect is_allowed(
+    "boss",
+    now: now,
+    before: before,
+    db => db.final_months.put(first_month, made_final),
+  ) == (threshold == 15 and completes_quarter == others_are_final)
+}
+
+test "what was final before there was a choice takes 10 ratings, or 30" {
+  (month, quarter) =
+    (Period.month(first_month.year_month()), Period.quarter(Quarter { year: 1970, number: 1 }))
+  var db = State { threshold: 7 }
+  for number in 1..=3 {
+    expect db.ratings_needed(quarter) == 21
+    db.final_months.put(
+      Date { ..first_month, month: number },
+      MadeFinal { manager_id: "boss", at: opening },
+    )
+    expect db.ratings_needed(month) == 10
+  }
+
+  expect db.ratings_needed(quarter) == 30
 }
 
 test "a final month stays final, as it was made" {

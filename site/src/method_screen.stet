@@ -1,6 +1,6 @@
 // How the scores are worked out, with a made-up store to play with. It uses the real arithmetic.
 import messages
-import ../../share/ranking { ratings_for_a_month, ratings_for_a_quarter }
+import ../../share/ranking { first_threshold, ratings_for_a_quarter }
 import ../../share/workloads { Tally, Workload }
 import ../../src/standings { ClerkResults }
 import ./layout { Shell }
@@ -15,7 +15,7 @@ view Method() at "/how-it-works" in Shell {
     <section>
       <h2>{say(:steps)}</h2>
       <ol>
-        <li>{say(:step_ranked(ratings_for_a_month))}</li>
+        <li>{say(:step_ranked(first_threshold))}</li>
         <li>{say(:step_average)}</li>
         <li>{say(:step_compare)}</li>
         <li>{say(:step_combine)}</li>
@@ -29,7 +29,7 @@ view Method() at "/how-it-works" in Shell {
       <h2>{say(:quarters)}</h2>
       <ul>
         <li>{say(:quarter_pooled)}</li>
-        <li>{say(:quarter_ranked(ratings_for_a_quarter))}</li>
+        <li>{say(:quarter_ranked(ratings_for_a_quarter(first_threshold)))}</li>
         <li>{say(:quarter_set_aside)}</li>
       </ul>
     </section>

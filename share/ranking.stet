@@ -3,7 +3,7 @@ import ./purposes { Purpose }
 import ./workloads { Score, Workload, all_ratings, plain_average, weighted_average }
 
 // How many ratings it takes to be ranked for a month.
-pub type Threshold = Int where 5 <= it <= 100, "Enter a whole number from 5 to 100."
+pub type Threshold = Int where 5 <= it <= 100
 
 // Saved data relies on this, for whatever was final before there was a choice.
 pub const first_threshold: Threshold = 10

@@ -154,6 +154,7 @@ fn set_up_users(name: Str) -> Customer {
     staff_only: [
       "/_calls/people/*", "/_calls/corrections/remove", "/_calls/set_asides/*",
       "/_calls/finals/*", "/_calls/standings/everyone", "/_calls/standings/of_clerk",
+      "/_calls/threshold/change",
     ],
     refused: [(signed_out, "/_calls/account/me /_calls/visits/*")],
     leavers: [(leaver, manager.new_call(Server.people.set_disabled(leaver_id, true)))],

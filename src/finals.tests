@@ -21,7 +21,7 @@ const is_final = "This month is final, so it can't be changed."
 const too_soon = "A month can't be made final until the 4th of the next month."
 
 // Returns the call that confirms the month as it now stands.
-fn confirming(month: YearMonth) -> calls.ExportCall<()> {
+pub fn confirming(month: YearMonth) -> calls.ExportCall<()> {
   shown = signed_in("manager").send(Server.standings.everyone(:month(month)))
   Server.finals.make_final(month, Seen.of(shown.offer?.outcome else panic("it isn't offered")))
 }

@@ -11,6 +11,7 @@ import ./reset
 import ./set_asides
 import ./standings
 import ./state { database }
+import ./threshold
 import ./visits
 
 // To keep one user from filling the server, add `calls_per_tenant` (`stet doc OVERLOAD`).
@@ -30,6 +31,7 @@ pub fn add(edit router: backend.Router) {
   reset.add_routes(edit router)
   set_asides.add_routes(edit router)
   standings.add_routes(edit router)
+  threshold.add_routes(edit router)
   visits.add_routes(edit router)
   backend.add_sign_out(edit router, database)
   router.background(() => account_mail.send_links(database))

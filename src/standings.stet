@@ -10,6 +10,7 @@ import ./finals { Finality, Offer }
 import ./reports
 import ./roles { Role }
 import ./state { State }
+import ./threshold { Setting }
 
 pub type ClerkResults = reports.ClerkResults
 pub type Report = reports.Report
@@ -17,7 +18,7 @@ pub type SetAside = reports.SetAside
 pub type Yardstick = reports.Yardstick
 
 // `offer` is none for a quarter, and for a month that's final already.
-pub data Overview { report: Report, finality: Finality, offer: Offer? }
+pub data Overview { report: Report, finality: Finality, offer: Offer?, setting: Setting }
 
 pub data Results { yardstick: Yardstick, clerk: ClerkResults, finality: Finality }
 
@@ -26,6 +27,7 @@ export query everyone(user: User, now: Now, db: State, period: Period?) -> Overv
   claim if succeeds {
     result.report == access.report(db, user, period else :month(korea.month(now)))
       and result.finality == finals.finality(db, period else :month(korea.month(now)))
+      and result.setting == threshold.setting(db)
   }
 
   access.check_sees_standings(user)
@@ -34,6 +36,7 @@ export query everyone(user: User, now: Now, db: State, period: Period?) -> Overv
   Overview {
     finality: finals.finality(db, shown),
     offer: finals.offer(db, user, now, report),
+    setting: threshold.setting(db),
     report,
   }
 }

@@ -271,6 +271,7 @@
   "text: Dismiss": "닫기",
   "text: Done": "완료",
   "text: Enter a name of up to 100 characters.": "이름을 100자 이내로 입력해 주세요.",
+  "text: Enter a whole number from 5 to 100.": "5에서 100 사이의 정수를 입력해 주세요.",
   "text: Enter a whole number.": "정수를 입력해 주세요.",
   "text: Enter the code that your clerk gave you.": "직원에게 받은 코드를 입력해 주세요.",
   "text: Give a reason of up to 200 characters.": "사유를 200자 이내로 입력해 주세요.",

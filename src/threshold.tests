@@ -1,0 +1,239 @@
+import calls { Edit }
+import tasks
+import server/scenarios { anonymous, kill, move_clock, start, wait }
+import ./account { signed_in }
+import ./finals { confirming }
+import ./main { play }
+import ./people
+import ./quarters {
+  february, first_quarter, hire_everyone, id, january, march, report_for, summary, wait_until,
+  with_e_set_aside, work_a_quarter,
+}
+import ./set_asides
+import ./standings { work }
+
+with scenarios
+
+const out_of_range = "Enter a whole number from 5 to 100."
+
+fn shown() -> Setting {
+  signed_in("manager").send(Server.standings.everyone(none)).setting
+}
+
+// Returns the call of a manager who has just looked.
+fn changing_to(typed: Str) -> calls.ExportCall<()> {
+  Server.threshold.change(Seen.of(shown().choice), typed)
+}
+
+fn change_to(threshold: Int) { signed_in("A").send(changing_to("{threshold}")) }
+
+// A manager and a clerk have to be told the same.
+fn needed_for(period: Period) -> Int {
+  needed = report_for(period).yardstick.ratings_needed
+  expect signed_in("C").send(Server.standings.mine(period)).yardstick.ratings_needed == needed
+  needed
+}
+
+// E has just ten ratings, and no billing dispute.
+fn work_january() {
+  hire_everyone()
+  wait_until("01-10T09:00")
+  work(signed_in("C"), :new_phone, "5".repeat(15))
+  work(signed_in("C"), :billing_dispute, "2".repeat(5))
+  work(signed_in("D"), :new_phone, "4".repeat(5))
+  work(signed_in("D"), :billing_dispute, "4".repeat(15))
+  work(signed_in("E"), :new_phone, "5".repeat(10))
+}
+
+fn work_february() {
+  wait_until("02-10T09:00")
+  work(signed_in("C"), :new_phone, "5".repeat(13))
+  work(signed_in("D"), :billing_dispute, "4".repeat(12))
+  work(signed_in("E"), :billing_dispute, "3".repeat(5))
+  wait_until("03-02T09:00")
+}
+
+test "raising the threshold past a part-timer brings billing disputes back" {
+  play(() => {
+    work_january()
+    at_first = report_for(:month(january))
+    expect needed_for(:month(january)) == 10 and at_first.yardstick.compared == [:new_phone]
+    expect summary(:month(january))
+      == ["C 20/20 425 #2 500 #1", "D 20/20 400 #3 400 #3", "E 10/10 500 #1 500 #1"]
+
+    for threshold in [11, 20] {
+      change_to(threshold)
+      expect needed_for(:month(january)) == threshold
+      expect report_for(:month(january)).yardstick.compared == [:new_phone, :billing_dispute]
+      expect summary(:month(january))
+        == ["C 20/20 425 #1 380 #2", "D 20/20 400 #2 400 #1", "E 10/10"]
+    }
+
+    change_to(21)
+    expect summary(:month(january)) == ["C 20/20", "D 20/20", "E 10/10"]
+    change_to(10)
+    expect report_for(:month(january)) == at_first
+  })
+}
+
+test "last month follows the threshold, and a quarter takes three times as many" {
+  play(() => {
+    work_january()
+    work_february()
+    expect summary(:month(february)) == ["C 13/13 500 #1", "D 12/12 400 #2", "E 5/5"]
+    expect summary(first_quarter) == ["C 33/33 455 #1 361 #2", "D 32/32 400 #2 400 #1", "E 15/15"]
+
+    change_to(5)
+    expect summary(:month(february)) == ["C 13/13 500 #1", "D 12/12 400 #2", "E 5/5 300 #3"]
+    expect needed_for(first_quarter) == 15
+    expect summary(first_quarter)
+      == ["C 33/33 455 #1 361 #3", "D 32/32 400 #3 400 #2", "E 15/15 433 #2 408 #1"]
+
+    change_to(11)
+    expect needed_for(first_quarter) == 33
+    expect summary(first_quarter) == ["C 33/33 455 #1 361 #1", "D 32/32", "E 15/15"]
+  })
+}
+
+test "no threshold ranks a clerk who is set aside" {
+  play(() => {
+    work_january()
+    signed_in("A").send(Server.set_asides.add(id("D"), january, "Training"))
+    change_to(5)
+    expect summary(:month(january)) == ["C 20/20 425 #2 500 #1", "D 20/20", "E 10/10 500 #1 500 #1"]
+  })
+}
+
+test "only a manager changes the threshold, and only to a whole number from 5 to 100" {
+  play(() => {
+    hire_everyone()
+    a = signed_in("A")
+    for typed in ["4", "101", "7.5", "", " ", "-10", "ten", "1e1", "99999999999999999999"] {
+      expect a.send(changing_to(typed)) fails e and e.message == out_of_range
+    }
+
+    expect signed_in("C").send(changing_to("20")) fails e and e.kind is :forbidden
+    expect anonymous().send(changing_to("20")) fails e and e.kind is :signed_out
+    a.send(changing_to("10"))
+    expect shown()
+      == Setting { choice: Choice { threshold: 10, changed_at: none }, changed_by: none }
+
+    for threshold in [5, 100] {
+      a.send(changing_to(" {threshold} "))
+      expect shown().choice.threshold == threshold
+    }
+  })
+}
+
+test "a change is refused after another manager's, and the same number changes nothing" {
+  play(() => {
+    hire_everyone()
+    wait_until("01-10T10:00")
+    (a, b) = (signed_in("A"), signed_in("B"))
+    (stale_15, stale_20) = (changing_to("15"), changing_to("20"))
+    a.send(changing_to("15"))
+    by_a = shown()
+    expect by_a.choice.threshold == 15 and by_a.changed_by == "A"
+    expect b.send(stale_20) fails e and e.code == "changed_elsewhere"
+    wait_until("01-10T10:05")
+    for same in [stale_15, changing_to("15")] { b.send(same) }
+    expect shown() == by_a
+
+    b.send(changing_to("20"))
+    kill()
+    start([])
+    expect shown().choice.threshold == 20 and shown().changed_by == "B"
+    expect shown().choice.changed_at is some(at) and "{at}".starts_with("2028-01-10T01:05")
+  })
+}
+
+test "a change is refused after one that was undone, but not after a renaming" {
+  play(() => {
+    hire_everyone()
+    (b, stale) = (signed_in("B"), changing_to("20"))
+    for threshold in [15, 10] { change_to(threshold) }
+    expect b.send(stale) fails e and e.code == "changed_elsewhere"
+
+    fresh = changing_to("20")
+    _ = b.send(Server.people.rename(id("A"), Edit.of("A", "Ann")))
+    expect shown().changed_by == "Ann"
+    b.send(fresh)
+  })
+}
+
+test "of two changes at once, one is saved and the other is refused" {
+  play(() => {
+    managers = [signed_in("manager"), people.invited("B", :manager).0]
+    changes = [changing_to("15"), changing_to("20")]
+    replies = simulate(only: [], () => tasks.map_index(2, i => managers[i].post_call(changes[i])))
+    saved = shown()
+    expect (
+      saved.choice.threshold,
+      saved.changed_by else "",
+      replies.map(it => it.status() == 200),
+    ) is (15, "Manager", [true, false]) | (20, "B", [false, true])
+  })
+}
+
+// ## Final months
+
+test "a final month keeps its threshold, and a quarter the one that it became final with" {
+  play(() => {
+    work_a_quarter(has_e: true)
+    wait_until("04-05T10:00")
+    periods: List<Period> = [:month(january), :month(february), :month(march), first_quarter]
+    for (month, threshold) in [(march, 6), (january, 13), (february, 8)] {
+      change_to(threshold)
+      expect needed_for(first_quarter) == 3 * threshold
+      as_confirmed = periods.map(report_for)
+      signed_in("B").send(confirming(month))
+      expect periods.map(report_for) == as_confirmed
+      move_clock(-1h)  // So the times don't say which month was last.
+    }
+
+    as_paid = periods.map(report_for)
+    for threshold in [5, 100] {
+      change_to(threshold)
+      expect periods.map(report_for) == as_paid
+    }
+
+    kill()
+    start([])
+    expect periods.map(needed_for) == [13, 8, 6, 24] and summary(first_quarter) == with_e_set_aside
+    expect summary(:month(january)) == ["C 12/12", "D 12/12", "E 20/20"]
+    expect summary(:month(march)) == ["C 6/6 200 #2 200 #2", "E 15/15 400 #1 400 #1"]
+    expect needed_for(:month(YearMonth { ..march, month: 4 })) == 100
+  })
+}
+
+// At 11, nothing moves in February, but nobody would be ranked for the quarter that it completes.
+test "a confirmation is refused after a change to the threshold, unless that's been undone" {
+  play(() => {
+    work_a_quarter(has_e: true)
+    wait_until("04-05T10:00")
+    b = signed_in("B")
+    for month in [january, march] { b.send(confirming(month)) }
+    (asked, before) = (confirming(february), summary(:month(february)))
+    change_to(11)
+    expect summary(:month(february)) == before
+    expect b.send(asked) fails e and e.code == "changed_elsewhere"
+
+    change_to(10)
+    b.send(asked)
+    change_to(11)
+    b.send(asked)
+    expect needed_for(:month(february)) == 10 and summary(first_quarter) == with_e_set_aside
+  })
+}
+
+test "a month that's made final as the threshold changes keeps the one that was confirmed" {
+  play(() => {
+    managers = [signed_in("manager"), people.invited("B", :manager).0]
+    month = YearMonth { year: 2027, month: 1 }
+    both = [confirming(month), changing_to("20")]
+    replies = simulate(only: [], () => tasks.map_index(2, i => managers[i].post_call(both[i])))
+    expect replies[1].status() == 200
+    expect report_for(:month(month)).yardstick.ratings_needed
+      == if replies[0].status() == 200 { 10 } else { 20 }
+  })
+}

@@ -52,13 +52,18 @@ fn rank(period: Period, needed: Int, mix: Workload, everyone: [ClerkResults]) ->
   claim differ_only_in_standings(everyone, result.clerks)
   claim result.is_fair()
 
-  ranked = everyone.filter(clerk => can_be_ranked(clerk, period, needed)).map(clerk => clerk.workload)
+  ranked =
+    everyone.filter(clerk => can_be_ranked(clerk, period, needed)).map(clerk => clerk.workload)
   compared = ranking.compared_purposes(ranked)
   clerks = everyone.map(clerk => with_standing(clerk, period, needed, ranked, mix))
   prove differ_only_in_standings(everyone, clerks)
   proof standings_leave_workloads_alone(everyone, clerks, period, needed)
   prove identical(ranked, qualified(clerks, period, needed)) by {
-    filter_same(everyone, clerk => can_be_ranked(clerk, period, needed), clerk => qualifies(clerk, period, needed))
+    filter_same(
+      everyone,
+      clerk => can_be_ranked(clerk, period, needed),
+      clerk => qualifies(clerk, period, needed),
+    )
   }
 
   yardstick = Yardstick { period, ratings_needed: needed, mix, compared, ranked_count: ranked.size }
@@ -126,7 +131,8 @@ pub spec fn Yardstick.has_no_ratings(self) -> Bool {
 }
 
 spec fn Report.ranks_those_who_qualify(self) -> Bool {
-  @yardstick.ranked_count == @clerks.count(clerk => qualifies(clerk, @yardstick.period, @yardstick.ratings_needed))
+  @yardstick.ranked_count
+      == @clerks.count(clerk => qualifies(clerk, @yardstick.period, @yardstick.ratings_needed))
     and every clerk in @clerks {
       (clerk.standing is not none) == qualifies(clerk, @yardstick.period, @yardstick.ratings_needed)
     }
@@ -195,6 +201,11 @@ proof fn standings_leave_workloads_alone(
   claim identical(qualified(before, period, needed), qualified(after, period, needed))
 
   if before.size > 0 {
-    standings_leave_workloads_alone(before[..before.size - 1], after[..after.size - 1], period, needed)
+    standings_leave_workloads_alone(
+      before[..before.size - 1],
+      after[..after.size - 1],
+      period,
+      needed,
+    )
   }
 }

@@ -1,6 +1,7 @@
 import calls { Edit }
 import tasks
-import server/scenarios { anonymous, kill, move_clock, start, wait }
+import test_tabs { BrowserTab, css }
+import server/scenarios { anonymous, becomes_true, kill, move_clock, start, wait }
 import ./account { signed_in }
 import ./finals { confirming }
 import ./main { play }
@@ -10,7 +11,7 @@ import ./quarters {
   with_e_set_aside, work_a_quarter,
 }
 import ./set_asides
-import ./standings { work }
+import ./standings { table_rows, work }
 
 with scenarios
 
@@ -235,5 +236,140 @@ test "a month that's made final as the threshold changes keeps the one that was 
     expect replies[1].status() == 200
     expect report_for(:month(month)).yardstick.ratings_needed
       == if replies[0].status() == 200 { 10 } else { 20 }
+  })
+}
+
+// ## Through the page
+
+const field = "Ratings for a month, from 5 to 100"
+
+fn bar_on(tab: BrowserTab) -> List<Text> { tab.texts(css(".threshold > *")) }
+fn in_dialog(tab: BrowserTab) -> List<Text> { tab.texts(css("dialog [role=status] p")) }
+
+fn save(tab: BrowserTab, typed: Str) {
+  tab.type(field, typed)
+  tab.click("Save")
+}
+
+fn change_on(tab: BrowserTab, typed: Str) {
+  tab.click("Change the number")
+  save(tab, typed)
+}
+
+test "a manager changes the number from the standings, and everyone's screens follow"
+    with test_tabs {
+  play(() => {
+    work_january()
+    (office, own) = (signed_in("A").open_tab("/standings"), signed_in("E").open_tab("/results"))
+    expect bar_on(office) == ["It takes 10 ratings to be ranked.", "Change the number"]
+    change_on(office, "11")
+    expect bar_on(office)[..2]
+      == ["It takes 11 ratings to be ranked.", "Last changed by A on January 10, 2028, 9:00 AM"]
+    expect table_rows(office, ".standings") == [
+      "D | 2nd | 4.00 | 0.00 | 4.00 | 1st | 20 | 100%",
+      "C | 1st | 4.25 | −0.45 | 3.80 | 2nd | 20 | 100%",
+    ]
+    expect office.texts(css(".common .mix-bar > div")) == ["60%", "40%"]
+    expect office.texts(css(".left-out strong"))
+      == ["Plan change", "Setup help", "Repair", "Cancellation"]
+    expect office.texts(css(".unranked small")) == ["Has 10 of the 11 ratings needed"]
+    expect becomes_true(5s, () => bar_on(own) == ["It takes 11 ratings to be ranked."])
+    expect own.is_visible("Not ranked. That takes 1 more rating in this month.")
+
+    change_on(office, "21")
+    expect office.is_visible("Nobody is ranked for this month. It takes 21 ratings to be ranked.")
+    office.click("Quarter")
+    expect office.is_visible("Nobody is ranked for this quarter. It takes 63 ratings to be ranked.")
+  })
+}
+
+test "a quarter's screens give three times the number" with test_tabs {
+  play(() => {
+    work_january()
+    work_february()
+    office = signed_in("A").open_tab("/standings?quarter=2028-Q1")
+    expect office.texts(css(".unranked small")) == ["Has 15 of the 30 ratings needed"]
+    office.click("Change the number")
+    expect in_dialog(office) == ["It now takes 10 for a month, and 30 for a quarter."]
+    expect office.value(field) == "10"
+    save(office, "11")
+    expect bar_on(office)[0] == "It takes 33 ratings to be ranked."
+    expect office.texts(css(".unranked small"))
+      == ["Has 32 of the 33 ratings needed", "Has 15 of the 33 ratings needed"]
+    office.click("D")
+    expect office.is_visible("Not ranked. This quarter has 32 of the 33 ratings needed.")
+    expect bar_on(office) == ["It takes 33 ratings to be ranked."]
+  })
+}
+
+test "any other value is refused with the range, in both languages" with test_tabs {
+  play(() => {
+    office = signed_in("manager").open_tab("/standings")
+    for typed in ["4", "101", "7.5", ""] {
+      change_on(office, typed)
+      expect office.texts(css(".field-error")) == [out_of_range]
+      office.click("Cancel")
+    }
+
+    expect shown().choice == Choice { threshold: 10, changed_at: none }
+    office.click("한국어")
+    office.click("기준 바꾸기")
+    office.type(css("dialog input"), "4")
+    office.click("저장")
+    expect office.texts(css(".field-error")) == ["5에서 100 사이의 정수를 입력해 주세요."]
+    office.type(css("dialog input"), "100")
+    office.set_network(each(:ok, :lost_reply(1)))
+    office.click("저장")
+    wait(10s)
+    expect bar_on(office)[0] == "순위에 들려면 평가 100건이 필요합니다."
+      and in_dialog(office).is_empty()
+  })
+}
+
+test "a manager who began before another saved is refused, and shown the new number"
+    with test_tabs {
+  play(() => {
+    hire_everyone()
+    wait_until("01-10T10:00")
+    (a, b) = (signed_in("A").open_tab("/standings"), signed_in("B").open_tab("/standings"))
+    for tab in [a, b] { tab.click("Change the number") }
+    if each(true, false) {
+      save(a, "15")
+      wait(5s)  // B's screen has caught up.
+      save(b, "20")
+    } else {
+      b.set_network(:late_request(5s))
+      save(b, "20")
+      save(a, "15")
+      b.set_network(:ok)
+      wait(10s)
+    }
+
+    by_a: Text = "Last changed by A on January 10, 2028, 10:00 AM"
+    expect b.has_text(css("dialog"), "has changed since you")
+    expect in_dialog(b) == ["It now takes 15 for a month, and 45 for a quarter.", by_a]
+
+    wait_until("01-10T10:05")
+    save(b, "15")
+    expect in_dialog(b).is_empty() and bar_on(b)[..2] == ["It takes 15 ratings to be ranked.", by_a]
+    change_on(b, "20")
+    expect bar_on(b)[..2]
+      == ["It takes 20 ratings to be ranked.", "Last changed by B on January 10, 2028, 10:05 AM"]
+  })
+}
+
+test "a final month's screens give its own number, and offer no change" with test_tabs {
+  play(() => {
+    work_january()
+    wait_until("02-04T09:00")
+    signed_in("A").send(confirming(january))
+    change_to(21)
+    for (name, path) in [("A", "/standings"), ("E", "/results")] {
+      tab = signed_in(name).open_tab("{path}?month=2028-01")
+      expect bar_on(tab) == ["It takes 10 ratings to be ranked."]
+      tab.click("Next month")
+      expect bar_on(tab)[0] == "It takes 21 ratings to be ranked."
+      expect tab.is_visible("Change the number") == (name == "A")
+    }
   })
 }

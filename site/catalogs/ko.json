@@ -243,6 +243,14 @@
   "site/src/standings_table.Say.raw: Raw score": "원점수",
   "site/src/standings_table.Say.raw_place: Raw place": "원점수 순위",
   "site/src/standings_table.Say.shift: Adjustment": "보정 폭",
+  "site/src/threshold_bar.Say.at_present: It now takes {monthly} for a month, and {quarterly} for a quarter.": "지금은 한 달에 {monthly}건, 분기에 {quarterly}건이 필요합니다.",
+  "site/src/threshold_bar.Say.cancel: Cancel": "취소",
+  "site/src/threshold_bar.Say.change: Change the number": "기준 바꾸기",
+  "site/src/threshold_bar.Say.changed_by: Last changed by {manager} on {day}, {time}": "{day} {time}에 {manager} 님이 마지막으로 변경",
+  "site/src/threshold_bar.Say.heading: Ratings needed to be ranked": "순위에 필요한 평가 건수",
+  "site/src/threshold_bar.Say.label: Ratings for a month, from 5 to 100": "한 달에 필요한 평가 건수 (5~100)",
+  "site/src/threshold_bar.Say.reach: A quarter takes three times as many. Every provisional month and quarter follows at once, even a past one. Final ones keep their number.": "분기에는 그 세 배가 필요합니다. 잠정인 달과 분기에는 지난 기간까지 모두 바로 적용됩니다. 확정된 달과 분기의 기준은 바뀌지 않습니다.",
+  "site/src/threshold_bar.Say.save: Save": "저장",
   "site/src/threshold_bar.Say.takes: It takes {needed} ratings to be ranked.": "순위에 들려면 평가 {needed}건이 필요합니다.",
   "site/src/uncounted_months.Say.uncounted: {month} isn't counted for {name}, who was set aside: {reason}": "{name} 님의 {month} 실적은 순위에서 제외되어 반영하지 않았습니다: {reason}",
   "site/src/visit_parts.Say.not_rated: Not rated": "평가 없음",

@@ -30,7 +30,10 @@ view Standings(month: YearMonth? = none, quarter: Quarter? = none) at "/standing
     <PeriodPicker period={@yardstick.period}/>
   </header>
   <FinalityBar period={@yardstick.period} finality={@overview.finality} offer={@overview.offer}/>
-  <ThresholdBar needed={@yardstick.ratings_needed}/>
+  <ThresholdBar
+    needed={@yardstick.ratings_needed}
+    setting={if @overview.finality is :provisional(_) { @overview.setting } else { none }}
+  />
   <UncountedMonths period={@yardstick.period} clerks={@report.clerks}/>
   if @ranked.is_empty() {
     <p class="empty">{why_empty(@yardstick)}</p>
@@ -91,7 +94,10 @@ fn why_empty(yardstick: Yardstick) -> Text {
 }
 
 fn why_unranked(clerk: ClerkResults, yardstick: Yardstick) -> Text {
-  if yardstick.period is :month(_) and clerk.set_asides is [only] { return say(:set_aside(only.reason)) }
+  if yardstick.period is :month(_) and clerk.set_asides is [only] {
+    return say(:set_aside(only.reason))
+  }
+
   say(:too_few(clerk.workload.total().ratings, yardstick.ratings_needed))
 }
 

@@ -1,0 +1,1 @@
+.threshold, .threshold-dialog { overflow-wrap: anywhere }

@@ -1,7 +1,7 @@
 // Choosing how many ratings it takes to be ranked. `State.ratings_needed` says what follows it.
 import calls { Seen }
 import time { YearMonth }
-import server/backend { Staff, Tx }
+import server/backend { Staff, Tx, User }
 import ../share/periods { Period }
 import ../share/ranking { Threshold }
 import ./access
@@ -27,6 +27,12 @@ pub fn setting(db: State) -> Setting {
 
   changed_by = db.last_threshold_change.map(last => account.name_of(db, last.manager_id))
   Setting { choice: choice(db), changed_by }
+}
+
+export query present(_: User, db: State) -> Threshold {
+  claim succeeds and result == db.threshold
+
+  db.threshold
 }
 
 // This takes what was typed, so that a blank or a fraction is also refused with the range.

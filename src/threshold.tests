@@ -373,3 +373,16 @@ test "a final month's screens give its own number, and offer no change" with tes
     }
   })
 }
+
+test "how it works gives the store's number, and three times that" with test_tabs {
+  play(() => {
+    hire_everyone()
+    tab = signed_in("C").open_tab("/how-it-works")
+    expect tab.has_text(css("ol"), "at least 10 ratings")
+    change_to(5)
+    expect becomes_true(5s, () => tab.is_visible("It takes 15 ratings to be ranked."))
+    expect tab.is_visible(
+      "Every clerk with at least 5 ratings is ranked, unless a manager has set them aside."
+    )
+  })
+}

@@ -97,9 +97,11 @@
   "site/src/method_screen.Say.better_clerk: Seoyeon": "서연",
   "site/src/method_screen.Say.caution: The adjustment only knows each visit's purpose. It can't tell a mild dispute from a bitter one, and with few ratings, a small gap between two clerks may be luck.": "보정에는 방문 목적만 반영됩니다. 가벼운 이의와 심한 항의는 구별하지 못하며, 평가가 적을 때의 작은 점수 차이는 우연일 수 있습니다.",
   "site/src/method_screen.Say.final_for_good: Its scores, places and set-asides then never change, and nobody can undo it.": "확정된 달의 점수, 순위, 순위 제외는 바뀌지 않으며, 누구도 되돌릴 수 없습니다.",
+  "site/src/method_screen.Say.final_number: A final month or quarter keeps the number of ratings that it took as it became final.": "확정된 달과 분기에는 확정될 때의 필요 평가 건수가 그대로 적용됩니다.",
   "site/src/method_screen.Say.final_quarter: A quarter is final once all three of its months are.": "석 달이 모두 확정되면 분기도 확정됩니다.",
   "site/src/method_screen.Say.final_when: A month is provisional until a manager makes it final, from its standings. They can from the 4th of the next month, Korea's time, when all of its visits have closed.": "점장이 순위 화면에서 확정하기 전까지 그 달은 잠정입니다. 모든 방문의 평가가 마감되는 다음 달 4일(한국 시간)부터 확정할 수 있습니다.",
   "site/src/method_screen.Say.finals: Provisional and final": "잠정과 확정",
+  "site/src/method_screen.Say.managers_choose: Managers choose how many ratings it takes, from 5 to 100. A quarter takes three times as many.": "필요한 평가 건수는 점장이 5건에서 100건 사이로 정합니다. 분기에는 그 세 배가 필요합니다.",
   "site/src/method_screen.Say.other_clerk: Minjun": "민준",
   "site/src/method_screen.Say.quarter_pooled: Quarters begin in January, April, July and October. The three months' visits are pooled and worked out in the same way, so a purpose that no month can compare may still count. Monthly scores are never averaged.": "분기는 1월, 4월, 7월, 10월에 시작합니다. 석 달의 방문을 한데 모아 같은 방법으로 계산하므로, 어느 달에도 비교하지 못한 목적이 반영될 수 있습니다. 월별 점수의 평균이 아닙니다.",
   "site/src/method_screen.Say.quarter_ranked: It takes {needed} ratings to be ranked.": "순위에 들려면 평가 {needed}건이 필요합니다.",

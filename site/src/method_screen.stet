@@ -1,25 +1,29 @@
 // How the scores are worked out, with a made-up store to play with. It uses the real arithmetic.
 import messages
-import ../../share/ranking { first_threshold, ratings_for_a_quarter }
+import ../../share/ranking { ratings_for_a_quarter }
 import ../../share/workloads { Tally, Workload }
 import ../../src/standings { ClerkResults }
+import ../../src/threshold
 import ./layout { Shell }
 import ./mix_bar { MixBar, raw_mix }
 import ./purpose_labels { Legend }
 import ./slope_chart { SlopeChart }
 
 view Method() at "/how-it-works" in Shell {
+  live threshold = await Server.threshold.present()
+
   <title>{say(:title)}</title>
   <header><hgroup><h1>{say(:title)}</h1><p>{say(:why)}</p></hgroup></header>
   <div class="columns" style.--column-width="26rem">
     <section>
       <h2>{say(:steps)}</h2>
       <ol>
-        <li>{say(:step_ranked(first_threshold))}</li>
+        <li>{say(:step_ranked(@threshold))}</li>
         <li>{say(:step_average)}</li>
         <li>{say(:step_compare)}</li>
         <li>{say(:step_combine)}</li>
       </ol>
+      <p>{say(:managers_choose)}</p>
       <p class="muted">{say(:caution)}</p>
     </section>
     <Example/>
@@ -29,7 +33,7 @@ view Method() at "/how-it-works" in Shell {
       <h2>{say(:quarters)}</h2>
       <ul>
         <li>{say(:quarter_pooled)}</li>
-        <li>{say(:quarter_ranked(ratings_for_a_quarter(first_threshold)))}</li>
+        <li>{say(:quarter_ranked(ratings_for_a_quarter(@threshold)))}</li>
         <li>{say(:quarter_set_aside)}</li>
       </ul>
     </section>
@@ -39,6 +43,7 @@ view Method() at "/how-it-works" in Shell {
         <li>{say(:final_when)}</li>
         <li>{say(:final_for_good)}</li>
         <li>{say(:final_quarter)}</li>
+        <li>{say(:final_number)}</li>
       </ul>
     </section>
   </div>
@@ -83,7 +88,7 @@ fn example_clerks(disputes: Int) -> List<ClerkResults> {
   })
 }
 
-// The averages are given in tenths of a star.
+// The averages are given in tenths of a star. A hundred ratings meet any threshold.
 fn hundred_visits(disputes: Int, phone_tenths: Int, dispute_tenths: Int) -> Workload {
   var workload = Workload {}
   workload.add(:new_phone, averaging(100 - disputes, phone_tenths))
@@ -103,6 +108,7 @@ table Say                     | text: Literal? {
   step_average                | `Each clerk's ratings are averaged, purpose by purpose.`
   step_compare                | `A purpose is compared only if every ranked clerk has a rating for it. The others are left out, and named.`
   step_combine                | `The averages are combined using the whole store's visits as weights, rated or not. Everyone gets the same weights.`
+  managers_choose             | `Managers choose how many ratings it takes, from 5 to 100. A quarter takes three times as many.`
   caution                     | `The adjustment only knows each visit's purpose. It can't tell a mild dispute from a bitter one, and with few ratings, a small gap between two clerks may be luck.`
   quarters                    | `Each quarter`
   quarter_pooled              | `Quarters begin in January, April, July and October. The three months' visits are pooled and worked out in the same way, so a purpose that no month can compare may still count. Monthly scores are never averaged.`
@@ -112,6 +118,7 @@ table Say                     | text: Literal? {
   final_when                  | `A month is provisional until a manager makes it final, from its standings. They can from the 4th of the next month, Korea's time, when all of its visits have closed.`
   final_for_good              | `Its scores, places and set-asides then never change, and nobody can undo it.`
   final_quarter               | `A quarter is final once all three of its months are.`
+  final_number                | `A final month or quarter keeps the number of ratings that it took as it became final.`
   try_it                      | `Try it on a made-up store`
   story                       | `Seoyeon averages 4.8 on new phones and 3.0 on disputes. Minjun is behind on both, with 4.5 and 2.5. Each serves 100 customers.`
   share(count: Int)           | `Seoyeon takes {count} of the 100 disputes`

@@ -1,8 +1,8 @@
 #!/usr/bin/env python3
 """Puts four of a large store's months through the built server, with every clerk working at once,
 and compares the standings with ones that are worked out here in exact fractions. Three of them are
-a quarter, which is made final. It also reads a slip as the server draws it, which only a built
-server does."""
+a quarter, which is made final between two changes to the threshold. It also reads a slip as the
+server draws it, which only a built server does."""
 import http.client
 import json
 import math
@@ -25,9 +25,10 @@ from typing import NamedTuple
 PURPOSES = ["new_phone", "plan_change", "setup_help", "repair", "billing_dispute", "cancellation"]
 REGULARS = [f"clerk{number}" for number in range(8)]
 TRAINEE = "trainee"  # Only sells phones, so nothing else is compared unless they're set aside.
-NEWCOMER = "newcomer"  # Has too few ratings to be ranked.
+NEWCOMER = "newcomer"  # Has too few ratings to be ranked, until the threshold is lowered.
 CLERKS = [*REGULARS, TRAINEE, NEWCOMER]
 BUSY, QUIET = 500, 40  # A regular's visits in a month.
+LOWERED, RAISED = 5, 100  # The thresholds as the quarter is made final, and afterwards.
 PASSWORD = "a long test password"
 
 PAST_MAIN = """
@@ -169,11 +170,11 @@ def expected_standings(visits, ranked, shared):
     return {name: {"raw": raw[name], "adjusted": adjusted[name]} for name in ranked}
 
 
-def check_report(report, period, visits, set_asides):
+def check_report(report, period, visits, set_asides, threshold):
     names = {visit.clerk for visit in visits}
     counted = [it for it in visits if (it.month, it.clerk) not in set_asides]
     rated = {name: [it for it in counted if it.clerk == name and it.stars] for name in names}
-    needed = 30 if "quarter" in period else 10
+    needed = 3 * threshold if "quarter" in period else threshold
     ranked = {name: own for name, own in rated.items() if len(own) >= needed}
     shared = [
         purpose for purpose in PURPOSES
@@ -215,10 +216,10 @@ def logged_visits(client, month):
     )
 
 
-def check_standings(manager, period, visits, set_asides):
+def check_standings(manager, period, visits, set_asides, threshold):
     overview = manager.call("standings/everyone", period=period)
     report = overview["report"]
-    check_report(report, period, [it for it in visits if not it.removed_by], set_asides)
+    check_report(report, period, [it for it in visits if not it.removed_by], set_asides, threshold)
     shared = {"yardstick": report["yardstick"], "finality": overview["finality"]}
     for row in report["clerks"]:
         results = Client(row["name"]).call("standings/mine", period=period)
@@ -226,8 +227,13 @@ def check_standings(manager, period, visits, set_asides):
     return overview["finality"]
 
 
-def check_month(manager, month, visits, set_asides):
-    check_standings(manager, {"month": month}, visits, set_asides)
+def change_threshold(manager, threshold):
+    seen = manager.call("standings/everyone")["setting"]["choice"]
+    manager.call("threshold/change", seen=seen, typed=str(threshold))
+
+
+def check_month(manager, month, visits, set_asides, threshold):
+    check_standings(manager, {"month": month}, visits, set_asides, threshold)
     assert logged_visits(manager, month) == sorted(visits)
     for name in {visit.clerk for visit in visits}:
         assert logged_visits(Client(name), month) == sorted(it for it in visits if it.clerk == name)
@@ -237,11 +243,13 @@ def check_quarter(manager, year, visits, set_asides):
     """Checks the year's first quarter, before and after it's made final."""
     quarter, months = {"quarter": f"{year}-Q1"}, [f"{year}-0{number}" for number in (1, 2, 3)]
     visits = [it for it in visits if it.month in months]
-    assert check_standings(manager, quarter, visits, set_asides) == {"provisional": months}
+    assert check_standings(manager, quarter, visits, set_asides, 10) == {"provisional": months}
+    change_threshold(manager, LOWERED)
     for month in months:
         offer = manager.call("standings/everyone", period={"month": month})["offer"]
         manager.call("finals/make_final", month=month, seen=offer["outcome"])
-    assert check_standings(manager, quarter, visits, set_asides) == "final_quarter"
+    change_threshold(manager, RAISED)
+    assert check_standings(manager, quarter, visits, set_asides, LOWERED) == "final_quarter"
 
 
 def check_slip(clerk):
@@ -295,11 +303,15 @@ def check(folder):
         worked.append(work_a_month(manager, REGULARS[0], "now", BUSY))
         visits = [visit for own, _ in worked for visit in own]
         set_asides = [set_aside for _, set_aside in worked]
-        check_quarter(manager, year, visits, set_asides)
         months = {visit.month for visit in visits}
         assert len(months) >= 4, months  # There's a fifth if this runs over a month's end.
-        for month in months:
-            check_month(manager, month, [it for it in visits if it.month == month], set_asides)
+        by_month = {month: [it for it in visits if it.month == month] for month in months}
+        for month, own in by_month.items():
+            check_standings(manager, {"month": month}, own, set_asides, 10)
+        check_quarter(manager, year, visits, set_asides)
+        for month, own in by_month.items():
+            is_final = month.startswith(str(year))
+            check_month(manager, month, own, set_asides, LOWERED if is_final else RAISED)
         check_slip(Client(NEWCOMER))
 
 

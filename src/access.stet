@@ -5,7 +5,7 @@ import time { YearMonth }
 import server/backend { Tx, User }
 import server/private_rows { Private }
 import ../share/korea
-import ../share/periods { Period }
+import ../share/periods { Period, Quarter }
 import ../share/workloads { Tally, Workload }
 import ./codes
 import ./reports { Report }
@@ -320,16 +320,16 @@ fn tally_of(db: State, visit_id: Str) -> Tally {
   Tally { visits: 1, ratings: 1, stars: given.stars }
 }
 
-// What's provisional follows the store's threshold, and what's final depends only on its months'
-// rows, which never change.
+// What's provisional follows the store's threshold, and what's final has its own, which never
+// changes.
 spec fn is_ratings_needed(needed: Int, db: State, period: Period) -> Bool {
-  rows = period.months().filter_map(month => db.final_months.row(month.first_day()))
   match period {
     :month(month) => needed == (db.final_months.row(month.first_day())?.threshold else db.threshold)
-    :quarter(_) if rows.size < 3 => needed == 3 * db.threshold
-    :quarter(_) if rows.any(it => it.completes_quarter) =>
-      rows.any(it => it.completes_quarter and needed == 3 * it.threshold)
-    :quarter(_) => needed == 30
+    :quarter(Quarter { year, number }) => {
+      saved = db.quarter_thresholds.row(YearMonth { year, month: 3 * number - 2 }.first_day())
+      is_open = any month: YearMonth { period.has(month) and is_provisional(db, month) }
+      needed == 3 * if is_open { db.threshold } else { saved else 10 }
+    }
   }
 }
 

@@ -2,7 +2,7 @@
 import calls { Seen }
 import time { Date, YearMonth }
 import server/backend { Staff, Tx, User }
-import ../share/periods { Period }
+import ../share/periods { Period, Quarter }
 import ../share/ranking { Standing }
 import ../share/workloads { Workload }
 import ./access
@@ -83,7 +83,6 @@ export mutation make_final(
     manager_id: old tx.user_id,
     at: old tx.now,
     threshold: old db.threshold,
-    completes_quarter: (old db).completes_quarter(month),
   }
 
   claim succeeds
@@ -134,6 +133,10 @@ export mutation make_final(
     manager_id: tx.user_id,
     at: tx.now,
     threshold: db.threshold,
-    completes_quarter: db.completes_quarter(month),
   })
+
+  quarter = Period.quarter(Quarter.of(month))
+  if db.is_all_final(quarter) {
+    db.quarter_thresholds.put(quarter.first_month().first_day(), db.threshold)
+  }
 }

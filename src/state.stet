@@ -62,14 +62,8 @@ pub fn may_be_made_final(month: YearMonth, now: Moment) -> Bool {
   first_day_to_make_final(month) is some(day) and day <= korea.date(now)
 }
 
-// `threshold` is what the store's was then. The month keeps it, and so does a quarter that the
-// month completes, by being the last of its three to be made final.
-pub data MadeFinal {
-  manager_id: Text,
-  at: Moment,
-  threshold: Threshold = first_threshold,
-  completes_quarter: Bool = false,
-}
+// `threshold` is what the store's was then, which the month keeps.
+pub data MadeFinal { manager_id: Text, at: Moment, threshold: Threshold = first_threshold }
 
 pub data ThresholdChange { manager_id: Text, at: Moment }
 
@@ -111,6 +105,10 @@ pub type State {
   // By the month's first day. No figures are saved, since the rows that they come from are frozen.
   pub final_months: store.Table<Date, MadeFinal> = store.Table(),
 
+  // The store's threshold as each quarter became final, by its first day. A quarter that was final
+  // before there was a choice has no row.
+  pub quarter_thresholds: store.Table<Date, Threshold> = store.Table(),
+
   // Only provisional months and quarters follow this.
   pub threshold: Threshold = first_threshold,
   pub last_threshold_change: ThresholdChange? = none,
@@ -120,19 +118,15 @@ pub State is store.Tables
 
 pub fn State.is_final(self, month: YearMonth) -> Bool { @final_months.has(month.first_day()) }
 
-// Whether the other two months of its quarter are final.
-pub fn State.completes_quarter(self, month: YearMonth) -> Bool {
-  Period.quarter(Quarter.of(month)).months().all(other => other == month or @is_final(other))
+pub fn State.is_all_final(self, period: Period) -> Bool {
+  period.months().all(month => @is_final(month))
 }
 
 pub fn State.ratings_needed(self, period: Period) -> Int {
-  made_final = period.months().map(month => @final_months.get(month.first_day()))
-  if period is :month(_) { return made_final[0]?.threshold else @threshold }
-  if made_final.has(none) { return ratings_for_a_quarter(@threshold) }
-
-  // No month is marked in a quarter that was final before there was a choice.
-  last = made_final.first_where(it => it?.completes_quarter == true) else none
-  ratings_for_a_quarter(last?.threshold else first_threshold)
+  day = period.first_month().first_day()
+  if period is :month(_) { return @final_months.get(day)?.threshold else @threshold }
+  if not @is_all_final(period) { return ratings_for_a_quarter(@threshold) }
+  ratings_for_a_quarter(@quarter_thresholds.get(day) else first_threshold)
 }
 
 pub fn State.status(self, id: Str, visit: Visit, now: Moment) -> Status {
@@ -181,6 +175,7 @@ pub State is saved_state.Stored {
       set_asides,
       senders,
       final_months,
+      quarter_thresholds,
       threshold,
       last_threshold_change,
     } = after
@@ -330,13 +325,21 @@ pub State is saved_state.Stored {
     proved require kept_signed_and_due
 
     keeps_threshold = final_months.all_changes(before.final_months, (day, _, made_final) => {
+      quarter = Period.quarter(Quarter.of(day.year_month()))
       made_final?.threshold == before.threshold
-        and made_final?.completes_quarter == after.completes_quarter(day.year_month())
+        and after.ratings_needed(quarter) == before.ratings_needed(quarter)
     })
 
     kept_threshold =
       tx.keeps_rule("what becomes final keeps the threshold that it had", keeps_threshold)
     proved require kept_threshold
+
+    spares_quarters = quarter_thresholds.all_changes(before.quarter_thresholds, (day, _, _) => {
+      not before.is_all_final(:quarter(Quarter.of(day.year_month())))
+    })
+
+    kept_quarters = tx.keeps_rule("a final quarter's threshold never changes", spares_quarters)
+    proved require kept_quarters
 
     stays_final = final_months.all_old_rows(before.final_months, _ => false)
     kept_final_months = tx.keeps_rule("a final month stays final, as it was made", stays_final)

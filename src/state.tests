@@ -258,40 +258,50 @@ test "a month can be made final just as its last possible visit closes" {
   }
 }
 
-test "what becomes final keeps the threshold that it had" {
-  (now, others_are_final) = (opening + 24h * 100, each(false, true))
-  var before = State { threshold: 15 }
-  for month in 2..=if others_are_final { 3 } else { 2 } {
-    before.final_months.put(
-      Date { ..first_month, month },
-      MadeFinal { manager_id: "boss", at: now },
+const first_quarter = Period.quarter(Quarter { year: 1970, number: 1 })
+const in_april = opening + 24h * 100
+
+// These months were made final before there was a choice, and the threshold is now 15.
+fn with_final_months(numbers: [Int]) -> State {
+  var sample = State { threshold: 15 }
+  for number in numbers {
+    sample.final_months.put(
+      Date { ..first_month, month: number },
+      MadeFinal { manager_id: "boss", at: in_april },
     )
   }
 
-  (threshold, completes_quarter) = (each(10, 15), each(false, true))
-  made_final = MadeFinal { manager_id: "boss", at: now, threshold, completes_quarter }
-  expect is_allowed(
-    "boss",
-    now: now,
-    before: before,
-    db => db.final_months.put(first_month, made_final),
-  ) == (threshold == 15 and completes_quarter == others_are_final)
+  sample
 }
 
 test "what was final before there was a choice takes 10 ratings, or 30" {
-  (month, quarter) =
-    (Period.month(first_month.year_month()), Period.quarter(Quarter { year: 1970, number: 1 }))
-  var db = State { threshold: 7 }
-  for number in 1..=3 {
-    expect db.ratings_needed(quarter) == 21
-    db.final_months.put(
-      Date { ..first_month, month: number },
-      MadeFinal { manager_id: "boss", at: opening },
-    )
-    expect db.ratings_needed(month) == 10
-  }
+  expect with_final_months([1]).ratings_needed(:month(first_month.year_month())) == 10
+  expect with_final_months([1, 3]).ratings_needed(first_quarter) == 45
+  expect with_final_months([1, 2, 3]).ratings_needed(first_quarter) == 30
+}
 
-  expect db.ratings_needed(quarter) == 30
+test "what becomes final keeps the threshold that it had" {
+  for_month: Threshold = each(10, 15)
+  for_quarter: Threshold? = each(none, some(10), some(15))
+  is_kept = is_allowed("boss", now: in_april, before: with_final_months([2, 3]), db => {
+    db.final_months.put(first_month, MadeFinal {
+      manager_id: "boss",
+      at: in_april,
+      threshold: for_month,
+    })
+
+    if for_quarter is some(saved) { db.quarter_thresholds.put(first_month, saved) }
+  })
+
+  expect is_kept == (for_month == 15 and for_quarter == 15)
+}
+
+test "a final quarter's threshold never changes" {
+  var before = with_final_months([1, 2, 3])
+  expect not is_allowed("boss", before: before, db => db.quarter_thresholds.put(first_month, 15))
+  before.quarter_thresholds.put(first_month, 7)
+  expect not is_allowed("boss", before: before, db => db.quarter_thresholds.put(first_month, 15))
+  expect not is_allowed("boss", before: before, db => db.quarter_thresholds.remove(first_month))
 }
 
 test "a final month stays final, as it was made" {

@@ -8,9 +8,15 @@ A phone shop's service ratings, recalculated as though every clerk had served th
 
 NOTES.md has the rules, and any question that's still open.
 
+## How many ratings it takes
+
+A clerk needs a number of ratings to be ranked for a month, and three times as many counted ratings for a quarter. The store has one such number, from 5 to 100, which the code calls the **threshold**. It's 10 until a manager presses "Change the number" on the standings, which then say who did and when. Lower it if too few clerks are ranked, and raise it if a part-timer's few ratings get a purpose left out for everyone.
+
+Every provisional month and quarter follows it at once, including past ones. A final month keeps the number that it had when it was made final. A quarter keeps the one that it had when its last remaining month was, so look at the quarter before you make that month final. Standings and results always give their own number.
+
 ## Quarters and final months
 
-Standings and results can be switched between month and **quarter**, and each has its own link, such as /standings?quarter=2027-Q1. A quarter pools its three months' visits, so it can compare a purpose that none of them can, and it takes 30 ratings to be ranked. Setting aside stays monthly. That month is then in none of the clerk's own figures for the quarter, though its visits stay in the store's mix.
+Standings and results can be switched between month and **quarter**, and each has its own link, such as /standings?quarter=2027-Q1. A quarter pools its three months' visits, so it can compare a purpose that none of them can. Setting aside stays monthly. That month is then in none of the clerk's own figures for the quarter, though its visits stay in the store's mix.
 
 From the 4th of the next month, a manager can make a month **final** from its standings. Its scores, places and set-asides then never change, and nobody can undo it. A quarter is final once its three months are, so pay a bonus when the screen says "Final", and not "Provisional".
 
@@ -18,9 +24,9 @@ From the 4th of the next month, a manager can make a month **final** from its st
 
 - Clerks hand over the codes, so one who is signed out could use a code themselves, or withhold it. The share of each clerk's visits that were rated only shows the second.
 - The mix is all visits that weren't removed, rated or not, so made-up visits can shift it.
-- A manager who serves customers is ranked like anyone else, and can remove their own open visits or set a rival aside. Other managers can see that, but a store's only manager has nobody to check them.
+- A manager who serves customers is ranked like anyone else, and can remove their own open visits, set a rival aside or choose the threshold that suits them. Other managers can see that, though only the threshold's last change is kept, and a store's only manager has nobody to check them.
 - Clerks see their own place, and may infer what follows from it and from the left-out purposes. When their place changes, a colleague's score is about where theirs is, and with two ranked clerks they know whose.
-- A final month's visits, ratings and set-asides are frozen, and its scores are still worked out from them. So a release that changed the arithmetic, or the ratings needed, would change final standings too.
+- A final month's visits, ratings, set-asides and threshold are frozen, and its scores are still worked out from them. So a release that changed the arithmetic would change final standings too.
 - Guesses at codes aren't limited. At 50,000 a second, with 400 slips open, a stranger would find one about every three weeks.
 
 ## Starting it
@@ -28,7 +34,7 @@ From the 4th of the next month, a manager can make a month **final** from its st
     stet build
     ADMIN_EMAIL=you@example.com ADMIN_PASSWORD='a long password' SMTP=log tmp/main
 
-Open http://127.0.0.1:8080, sign in as that manager, and invite clerks under People. `SMTP=log` prints their invitations. To play the customer, use a private window, since nobody who is signed in can rate. Standings appear once a clerk has 10 ratings, and until then "How it works" has a made-up store to try.
+Open http://127.0.0.1:8080, sign in as that manager, and invite clerks under People. `SMTP=log` prints their invitations. To play the customer, use a private window, since nobody who is signed in can rate. Standings appear once a clerk has enough ratings, which is 10 at first, and until then "How it works" has a made-up store to try.
 
 To check a change, run `stet prove --thorough` and `stet test --thorough --scripts`. The tests need Node 22.15 or later, Chromium, Python 3.9 or later, and `stet` on the PATH.
 
@@ -44,16 +50,20 @@ For every mutation, including any that's added later (src/state.stet):
 - Only its clerk or a manager changes a visit, and only within 72 hours. Only a manager removes one, or sets a clerk aside.
 - Nobody saves someone else as an invitation's sender, and nobody is saved as the sender of another once they have 100.
 - Only a manager makes a month final, no sooner than the 4th of the next, and it says who and when. That is never changed or undone.
-- No visit, rating or set-aside of a final month is added, changed or removed, whatever the clock says. Those rows are all that its figures, and its quarter's, come from.
+- No visit, rating or set-aside of a final month is added, changed or removed, whatever the clock says.
+- A month or a quarter keeps the threshold that it had as it became final, and that never changes. It and the rows above are all that its figures come from.
+- Only a manager changes the store's threshold, and it says who and when. Its type keeps it from 5 to 100.
 
 For today's mutations:
 - A rating is accepted exactly when its sender isn't signed in, their code is an open visit's, and that visit is still as they were shown it. It's saved with the stars and the comment that were given, and locks the purpose that they saw.
 - Unless its month is final, recording adds just one visit, with the purpose that was asked for, and a valid correction, removal or setting aside is accepted, and saved as it was asked for.
-- A manager's making a month final is accepted exactly when the 4th has come, and what they confirm is its present scores, places and set-asides. A second time changes nothing. That the screen sends what it showed as it asked is only tested.
+- A manager's making a month final is accepted exactly when the 4th has come, and what they confirm is its present scores, places, set-asides and ratings needed. A second time changes nothing, and neither time changes how many ratings any month or quarter takes. That the screen sends what it showed as it asked is only tested.
+- A manager's new threshold is accepted, and saved, exactly when it's a whole number from 5 to 100 and the threshold and the time of its last change are still as they saw them. The number that's already set is always accepted, and changes nothing. No final month or quarter follows a change.
 
 For a month's or a quarter's standings, from the saved rows to what the queries return (`whole_report` in src/access.stet, and `is_fair` in src/reports.stet):
 - Each of its visits that wasn't removed counts once, for its own clerk and its present purpose, with its saved stars. In a quarter, one from a month that its clerk was set aside for is in none of their figures, but still has them listed. A removed one counts for nothing, and puts nobody in the standings.
-- A clerk is ranked for a month exactly when they have at least 10 ratings and haven't been set aside for it, and for a quarter exactly when they have at least 30 that count.
+- Standings and results come with one number of ratings needed. A clerk is ranked for a month exactly when they have at least that many and haven't been set aside for it, and for a quarter exactly when they have at least that many that count.
+- That number is the store's threshold while a month is provisional, and then the one that it kept. A quarter's is three times the store's or its own, in the same way, or 30 if it was final before there was a choice.
 - Every ranked clerk gets the same weights, which are the whole store's visits, rated or not, and set aside or not.
 - A purpose is compared exactly when someone is ranked and every ranked clerk has a counted rating for it. Each compared purpose has some weight in the adjusted scores, and the list of those left out has just the others.
 - A raw score is the plain average, and an adjusted score is the clerk's averages under those weights. Each is worked out exactly, and then rounded to the nearest hundredth. A place is one more than the number of ranked clerks who scored higher.

@@ -42,54 +42,59 @@ Start reading at src/state.stet, which has the data and its rules, and src/acces
 
 ## What's proved
 
-For every mutation, including any that's added later (src/state.stet):
+For every change to the data, even by code that's added later (src/state.stet):
 - A rated visit is never changed or removed, and nor is its rating.
 - A visit is never deleted. A removed one says which manager removed it and when, and is never changed, restored or rated.
-- No rating is saved in the name of someone who is signed in. A rating is for its visit's clerk, and comes within 72 hours.
+- No rating is saved in the name of someone who is signed in. That doesn't stop a clerk who signs out (see Limits).
+- A rating is for its visit's clerk, and comes within 72 hours.
 - A visit keeps the clerk who recorded it, its time, its first purpose and its code.
 - Only its clerk or a manager changes a visit, and only within 72 hours. Only a manager removes one, or sets a clerk aside.
-- Nobody saves someone else as an invitation's sender, and nobody is saved as the sender of another once they have 100.
+- An invitation is never saved as sent by someone else, and no sender who has 100 gains another.
 - Only a manager makes a month final, no sooner than the 4th of the next, and it says who and when. That is never changed or undone.
 - No visit, rating or set-aside of a final month is added, changed or removed, whatever the clock says.
-- A month or a quarter keeps the threshold that it had as it became final, and that never changes. It and the rows above are all that its figures come from.
-- Only a manager changes the store's threshold, and it says who and when. Its type keeps it from 5 to 100.
+- A month or a quarter keeps the threshold that it had as it became final, and that never changes.
+- Only a manager changes the store's threshold, and it says who and when. It's always from 5 to 100.
 
-For today's mutations:
-- A rating is accepted exactly when its sender isn't signed in, their code is an open visit's, and that visit is still as they were shown it. It's saved with the stars and the comment that were given, and locks the purpose that they saw.
-- Unless its month is final, recording adds just one visit, with the purpose that was asked for, and a valid correction, removal or setting aside is accepted, and saved as it was asked for.
-- A manager's making a month final is accepted exactly when the 4th has come, and what they confirm is its present scores, places, set-asides and ratings needed. A second time changes nothing, and neither time changes how many ratings any month or quarter takes. That the screen sends what it showed as it asked is only tested.
-- A manager's new threshold is accepted, and saved, exactly when it's a whole number from 5 to 100 and the threshold and the time of its last change are still as they saw them. The number that's already set is always accepted, and changes nothing. No final month or quarter follows a change.
+For what people can do today:
+- A rating is accepted exactly when the customer isn't signed in, their code is an open visit's, and that visit is still as they saw it. It's saved with their stars and comment, and locks the purpose that they saw.
+- Recording adds just one visit, with the purpose that was chosen. An allowed correction, removal or setting aside is accepted, and saved as it was asked for. All four are refused in a final month.
+- A manager can make a month final exactly when the 4th has come, and they confirm its present scores, places, set-asides and ratings needed. Doing it again changes nothing. It never changes how many ratings a month or a quarter takes.
+- A manager's new threshold is saved exactly when it's a whole number from 5 to 100, and the threshold and the time of its last change are still as they saw them. The number that's already set is always accepted, and changes nothing. No final month or quarter follows a change.
 
-For a month's or a quarter's standings, from the saved rows to what the queries return (`whole_report` in src/access.stet, and `is_fair` in src/reports.stet):
-- Each of its visits that wasn't removed counts once, for its own clerk and its present purpose, with its saved stars. In a quarter, one from a month that its clerk was set aside for is in none of their figures, but still has them listed. A removed one counts for nothing, and puts nobody in the standings.
-- Standings and results come with one number of ratings needed. A clerk is ranked for a month exactly when they have at least that many and haven't been set aside for it, and for a quarter exactly when they have at least that many that count.
-- That number is the store's threshold while a month is provisional, and then the one that it kept. A quarter's is three times the store's or its own, in the same way, or 30 if it was final before there was a choice.
+For a month's or a quarter's standings (`whole_report` in src/access.stet, and `is_fair` in src/reports.stet):
+- Each visit counts once, for its own clerk and its present purpose, with its saved stars. A removed one counts for nothing, and puts nobody in the standings.
+- In a quarter, a month that a clerk was set aside for is in none of their figures, but they're still listed.
+- All clerks need the same number of ratings, which comes with the standings and results. A clerk is ranked for a month exactly when they have that many and aren't set aside, and for a quarter exactly when they have that many that count.
+- A month takes the store's threshold while it's provisional, and then the one that it kept. A quarter does the same, times three. One that was final before there was a choice takes 30.
 - Every ranked clerk gets the same weights, which are the whole store's visits, rated or not, and set aside or not.
-- A purpose is compared exactly when someone is ranked and every ranked clerk has a counted rating for it. Each compared purpose has some weight in the adjusted scores, and the list of those left out has just the others.
+- A purpose is compared exactly when someone is ranked and every ranked clerk has a counted rating for it. Each compared purpose has some weight, and all the others are listed as left out.
 - A raw score is the plain average, and an adjusted score is the clerk's averages under those weights. Each is worked out exactly, and then rounded to the nearest hundredth. A place is one more than the number of ranked clerks who scored higher.
-- For all ratings of one to five stars, and whatever the mix, a clerk who does at least as well as another on every compared purpose gets an adjusted score, and never a lower one. Working it out always ends, and can't panic unless Stet's big integers run out of stack. Nobody is adjusted to below their worst average or above their best, but for rounding.
-- Standings and results are called final exactly when each of their months is. A final month comes with who made it so and when, and a provisional quarter with just its months that aren't final (`finality` in src/finals.stet).
+- If any purpose is compared, every ranked clerk gets an adjusted score. One who does at least as well as another on every compared purpose never gets a lower one, whatever the mix.
+- Nobody is adjusted to below their worst average or above their best, but for rounding.
+- Standings and results are called final exactly when each of their months is. A final month says who made it so and when, and a provisional quarter names just its months that aren't final (`finality` in src/finals.stet).
 
 For how far a workload moved a clerk (`effect_on_score` in share/workloads.stet):
-- It's their score with their own mix of the compared purposes, less their score with the store's, and is zero if those mixes are the same. That the screen passes it the right values is only tested.
+- It's their score with their own mix of the compared purposes, less their score with the store's, and is zero if those mixes are the same.
 
-For who is sent what (src/access.stet, src/privacy.stet and each query):
-- A manager gets every visit, rating and row of results, and a clerk gets all of their own and no others. That includes removed visits, except at the counter. Of the staff, only a visit's own clerk gets its code, and not once it's removed.
-- A visit is sent with its own clerk's name, and is called open, rated, closed or removed exactly when it is. A removed one is sent with its remover's name and the time.
-- A customer is only told that a visit has been rated if it has. Looking up a removed visit's code gives the same answer as an unknown one.
+For what today's screens are sent (src/access.stet, src/privacy.stet and each query):
+- A manager can get every visit, rating and row of results. A clerk can get all of their own, and no others. Both get removed visits too, but the counter lists only one's own visits of today that weren't removed.
+- Of the staff, only a visit's own clerk is given its code, and not once it's removed. That nobody can work a code out, as from the visit's id, is only tested.
+- A visit comes with its own clerk's name, and is called open, rated, closed or removed exactly when it is. A removed one comes with its remover's name and the time.
+- A customer is only told that a visit has been rated if it has. A removed visit's code gets the same answer as an unknown one.
 - A clerk's results, and their row of the standings, give just their own set-aside months in that period, each with its reason. Their results do so even if they had no visits.
-- The yardstick that every clerk gets has the store's visits, and no count of ratings or stars.
-- A colleague's rating makes no difference to a clerk's replies for the counter, the log or a visit, or even to a refusal.
+- A clerk is told the store's visits for each purpose, which purposes are compared and how many clerks are ranked, but not the store's ratings or stars.
+- A colleague's rating makes no difference to what a clerk gets when they open the counter, the log or a visit, even if they're refused. This doesn't cover their results, or their attempts to change something.
 
-The compiler also checks that only the customer's mutation can make a rating to save, that only two functions can look inside one, and that outside src/state.stet only one can read a saved code.
+The compiler also checks that only the customer's call can make a rating to save, that only two functions can look inside one, and that outside src/state.stet only one can read a saved code.
 
 ### Where the proofs stop
-- They end at what an export returns. Sending it and drawing it are only tested.
-- They take Stet's word for its store, and for who is signed in and their role.
-- They share three things with the code, which are only tested: which month and day a time is in, how a typed code is tidied, and a manager's rank.
-- Any query can search the index of codes, so one that was written to could work a code out. None does.
-- They say nothing of a failed disk, or, but for working out an adjusted score, of a call that panics. That the rest of the standings work at both ends of the scale is only tested.
-- The rules for every mutation are about changes, so they don't check rows that are already saved.
+- **The screens are only tested.** That includes drawing what the server sent, sending back what a person saw as they rated or confirmed, and using the right figures for a workload's effect. It also includes what a screen works out for itself: each purpose's average, the percentages, and the steps from raw to adjusted.
+- **Who is a manager is only tested.** The proofs take Stet's word for who is signed in and their role, and say nothing of who may be invited or promoted. They trust its store too.
+- **"Accepted" isn't the last word.** The four checks in the next section come afterwards, and that they let every honest change through is only tested.
+- The proofs share three things with the code, which are only tested: which month and day a time is in, how a typed code is tidied, and which role counts as a manager.
+- A query that's added later could show a colleague's visits, or search the index of codes to work one out. None does today.
+- They say nothing of a failed disk, or of a call that panics. Only working out an adjusted score is proved to finish and not to panic, unless Stet's big integers run out of stack. That the rest of the standings work at both ends of the scale is only tested.
+- The rules for every change don't check data that's already saved.
 
 ## What's checked on every change, but not proved
 

@@ -1,6 +1,6 @@
 import tasks
-import test_tabs { css, open_tab }
-import server/scenarios { anonymous, kill, start, wait }
+import test_tabs { BrowserTab, css, open_tab }
+import server/scenarios { TestClient, anonymous, becomes_true, kill, start, wait }
 import ./account { signed_in }
 import ./main { play }
 import ./people { hired, invited }
@@ -242,5 +242,33 @@ test "a removed visit is marked in Korean too" with test_tabs {
     manager.send(removing(id))
     tab = ann.open_tab(each("/visits?lang=ko", "/visits/{id}?lang=ko"))
     expect tab.is_visible("삭제됨") and tab.has_text(css("main"), "6:00에 Manager 님이 삭제")
+  })
+}
+
+// ## Asking first
+
+// Touches whatever is at this point of the window.
+fn tap_at(tab: BrowserTab, x: F64, y: F64) {
+  tab.finger_down(css("html"), x, y)
+  tab.finger_up()
+}
+
+fn purposes_of(clerk: TestClient) -> List<(Purpose, Purpose?)> {
+  clerk.send(Server.visits.log(none)).visits.map(visit => (visit.purpose, visit.corrected_from))
+}
+
+test "a second tap on a tile, just as its slip appears, leaves the purpose alone" with test_tabs {
+  play(() => {
+    c = hired("C")
+    tab = c.open_tab("/counter")
+    tab.resize(1024, 768)
+    tile = tab.bounding_box("Cancellation")
+    tab.set_network(:late_reply(600ms))
+    tap_at(tab, tile.x + 150.0, tile.y + 15.0)
+    expect becomes_true(1s, () => tab.is_visible("Wrong purpose?"))
+    wait(each(120ms, 1s))
+    tap_at(tab, tile.x + 150.0, tile.y + 15.0)
+    wait(5s)
+    expect purposes_of(c) == [(:cancellation, none)]
   })
 }

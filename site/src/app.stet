@@ -3,7 +3,9 @@ import calls { CallError }
 import messages
 import router
 import site
+import widgets/dialog
 import ../../src/account
+import ../../src/corrections
 import ./layout { Layout, LobbyFrame, Shell }
 import ./account_screen
 import ./counter_screen
@@ -16,6 +18,9 @@ import ./results_screens
 import ./sign_in { SignInForm }
 import ./standings_screen
 import ./visit_screen
+
+// Nobody can tell a stray tap from a meant one, so no screen changes a purpose without asking.
+claim before Server.corrections.change_purpose(_, _, _) { dialog.confirm returned true }
 
 // Clerks share the store's computers, so what one has typed goes when they sign out.
 const config = site.Config { erase_unsent_at_sign_out: true }

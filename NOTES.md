@@ -20,6 +20,7 @@ Visits and ratings:
 - A rating counts for the clerk who recorded the visit.
 - Nobody records a visit in someone else's name or for another time, or moves one to another clerk or time.
 - A visit's code never changes, so nobody can cancel a slip that they've handed over by giving its visit a new one.
+- Once a visit is recorded, no single tap changes its purpose. A change always asks first, naming the present purpose and the new one.
 - A corrected visit still shows the purpose that it was first given.
 - A removed visit stays on show, unchanged, to its clerk and the managers alone, with who removed it and when. It can't be rated, corrected, restored or removed again.
 - A removed visit counts for nothing: it's in no score, mix, number of visits or share rated, and puts nobody in the standings.
@@ -49,6 +50,7 @@ Final months:
 
 ## Other rules that a user would notice
 - The purposes are new phone, plan change, setup help, repair, billing dispute and cancellation. The list is fixed, since renaming one would change what rated visits were about.
+- Pressing the purpose that a visit already has asks nothing. Accepting a change is refused if the visit no longer has the purpose that the question named.
 - A rating is 1 to 5 stars, with an optional comment of up to 500 characters.
 - Days, months and quarters are Korea's, and quarters begin in January, April, July and October. A rating belongs to the month of its visit, so a month's scores can move for three days after it ends.
 - Scores are rounded to hundredths, with halves going up. Clerks whose rounded scores are equal share a place, as in 1, 1, 3.

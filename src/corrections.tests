@@ -24,7 +24,12 @@ fn removing(id: Str) -> calls.ExportCall<()> {
 test "a clerk corrects a purpose twice, and the first one still shows" with test_tabs {
   play(() => {
     tab = hired("ann").open_tab("/counter")
-    for purpose in ["Repair", "Plan change", "Cancellation"] { tab.click(purpose) }
+    tab.click("Repair")
+    for purpose in ["Plan change", "Cancellation"] {
+      tab.click(purpose)
+      tab.click("Change it")
+    }
+
     expect tab.texts(css("h1")) == ["Cancellation"]
     expect tab.is_visible("First recorded as: Repair") and not tab.is_visible("Remove this visit")
   })
@@ -49,8 +54,9 @@ test "a clerk whose change is overtaken by the rating is told so" with test_tabs
     ann = hired("ann")
     (id, shown) = serve(ann, :repair)
     tab = ann.open_tab("/visits/{id}")
-    tab.set_network(:late_request(2s))
     tab.click("Billing dispute")
+    tab.set_network(:late_request(2s))
+    tab.click("Change it")
     anonymous().send(giving(shown, 1))
     wait(5s)
     expect tab.has_text(css("body"), too_late) and tab.is_visible("The purpose is locked")
@@ -270,5 +276,67 @@ test "a second tap on a tile, just as its slip appears, leaves the purpose alone
     tap_at(tab, tile.x + 150.0, tile.y + 15.0)
     wait(5s)
     expect purposes_of(c) == [(:cancellation, none)]
+  })
+}
+
+test "a change names both purposes, and is only made if it's accepted in time" with test_tabs {
+  play(() => {
+    c = hired("C")
+    (id, shown) = serve(c, :cancellation)
+    tab = c.open_tab("/visits/{id}")
+    tab.click("Cancellation")
+    expect tab.count(css("dialog")) == 0
+
+    tab.click("Repair")
+    expect tab.is_visible("Change the purpose from Cancellation to Repair?")
+    if each(true, false) { tab.click("Keep it") } else { tab.press("escape") }
+    expect purposes_of(c) == [(:cancellation, none)]
+
+    tab.click("Repair")
+    tab.click("Change it")
+    expect purposes_of(c) == [(:repair, some(:cancellation))]
+
+    tab.click("New phone")
+    expect tab.is_visible("Change the purpose from Repair to New phone?")
+    anonymous().send(giving(Ticket { ..shown, purpose: :repair }, 1))
+    wait(each(0s, 5s))  // The screen behind the question may or may not have caught up.
+    tab.click("Change it")
+    expect tab.has_text(css("body"), too_late)
+    expect purposes_of(c) == [(:repair, some(:cancellation))]
+  })
+}
+
+test "an acceptance is refused if the purpose is no longer the one that it named" with test_tabs {
+  play(() => {
+    c = hired("C")
+    (id, _) = serve(c, :repair)
+    tab = c.open_tab("/visits/{id}")
+    tab.click("New phone")
+    signed_in("manager").send(repair_to_dispute(id))
+    wait(each(0s, 5s))
+    tab.click("Change it")
+    expect tab.has_text(css("body"), "has changed since you saw it")
+    expect purposes_of(c) == [(:billing_dispute, some(:repair))]
+
+    wait(1s)
+    tab.click("New phone")
+    expect tab.is_visible("Change the purpose from Billing dispute to New phone?")
+    tab.click("Change it")
+    expect purposes_of(c) == [(:new_phone, some(:repair))]
+    expect not tab.has_text(css("body"), "has changed since you saw it")
+  })
+}
+
+test "a double tap doesn't answer its own question, which is in Korean too" with test_tabs {
+  play(() => {
+    c = hired("C")
+    tab = c.open_tab("/visits/{serve(c, :cancellation).0}?lang=ko")
+    tab.resize(390, 800)
+    tab.double_click("수리")
+    expect tab.is_visible("방문 목적을 ‘해지’에서 ‘수리’(으)로 바꿀까요?")
+    expect purposes_of(c) == [(:cancellation, none)]
+    expect not tab.overflows_horizontally(css("html"))
+    tab.click("바꾸기")
+    expect purposes_of(c) == [(:repair, some(:cancellation))]
   })
 }

@@ -44,8 +44,10 @@
   "site/src/averages_table.Say.label: Averages by purpose": "목적별 평균",
   "site/src/averages_table.Say.left_out: {purpose} (left out)": "{purpose} (제외)",
   "site/src/corrections_panel.Say.ask_manager: If there was no such visit, ask a manager to remove it.": "실제로 없었던 방문이라면 점장에게 삭제를 요청하세요.",
+  "site/src/corrections_panel.Say.change: Change it": "바꾸기",
   "site/src/corrections_panel.Say.consequence: Its code will stop working, and it won't count toward the store's mix. It will stay in the log, marked as removed by you.": "평가 코드를 더 이상 쓸 수 없고, 매장의 방문 구성에서도 빠집니다. 방문 목록에는 삭제한 사람의 이름과 함께 남습니다.",
   "site/src/corrections_panel.Say.first_recorded: First recorded as: {purpose}": "처음 기록: {purpose}",
+  "site/src/corrections_panel.Say.keep: Keep it": "그대로 두기",
   "site/src/corrections_panel.Say.locked: The purpose is locked": "방문 목적이 확정되었습니다",
   "site/src/corrections_panel.Say.locked_by_rating: Once the customer has rated a visit, nobody can change its purpose.": "고객이 평가한 뒤에는 누구도 방문 목적을 바꿀 수 없습니다.",
   "site/src/corrections_panel.Say.locked_by_removal: Once a visit has been removed, nobody can change or restore it.": "삭제된 방문은 누구도 바꾸거나 되돌릴 수 없습니다.",
@@ -53,6 +55,7 @@
   "site/src/corrections_panel.Say.remove: Remove": "삭제",
   "site/src/corrections_panel.Say.remove_visit: Remove this visit": "이 방문 삭제",
   "site/src/corrections_panel.Say.sure: Remove this visit?": "이 방문을 삭제할까요?",
+  "site/src/corrections_panel.Say.sure_to_change: Change the purpose from {present} to {next}?": "방문 목적을 ‘{present}’에서 ‘{next}’(으)로 바꿀까요?",
   "site/src/corrections_panel.Say.until_rated: You can change it until the customer rates the visit.": "고객이 평가하기 전까지 바꿀 수 있습니다.",
   "site/src/corrections_panel.Say.wrong_purpose: Wrong purpose?": "방문 목적이 잘못되었나요?",
   "site/src/counter_screen.Say.heading: What brings this customer in?": "어떤 일로 오신 고객인가요?",

@@ -1,5 +1,5 @@
 // Changing a visit's purpose or removing it, or why that can no longer be done.
-import calls
+import calls { Seen }
 import icons { Icon }
 import messages
 import router
@@ -10,10 +10,27 @@ import ../../src/visits { ListedVisit }
 import ./purpose_labels { PurposeLabel, purpose_name }
 
 pub view CorrectionsPanel(visit: ListedVisit, may_remove: Bool) {
+  action change_to(purpose: Purpose) {
+    skip if running
+
+    // The screen follows other people's changes behind the question, so this is taken first.
+    (id, present) = (visit.id, visit.purpose)
+    if purpose == present { return }
+    is_sure = await dialog.confirm(
+      say(:sure_to_change(purpose_name(present), purpose_name(purpose))),
+      accept: say(:change),
+      decline: say(:keep),
+    )
+
+    // allow(unchecked-edit): the question has named this purpose
+    if is_sure { await Server.corrections.change_purpose(id, Seen.of(present), purpose) }
+  }
+
   <div class="stack screen-only">
-    if visit.status is :open {
+    // A question goes if its button does, so the buttons stay until it's been answered.
+    if visit.status is :open or change_to.running {
       <hgroup><h2>{say(:wrong_purpose)}</h2><p>{say(:until_rated)}</p></hgroup>
-      <PurposeButtons visit={visit}/>
+      <PurposeButtons present={visit.purpose} on.choose={change_to(value)}/>
       if may_remove {
         <RemoveButton visit={visit}/>
       } else {
@@ -34,15 +51,10 @@ fn why_locked(visit: ListedVisit) -> Text {
 
 pub fn first_recorded_as(purpose: Purpose) -> Text { say(:first_recorded(purpose_name(purpose))) }
 
-view PurposeButtons(visit: ListedVisit) {
-  live decision = calls.deciding_on(visit.purpose)
-
+view PurposeButtons(present: Purpose, on.choose: Purpose) {
   <div class="choices">
     for purpose in Purpose.all {
-      <button
-        aria-pressed={purpose == visit.purpose}
-        on.click={await Server.corrections.change_purpose(visit.id, @decision.seen, purpose)}
-      >
+      <button aria-pressed={purpose == present} on.click={on.choose(purpose)}>
         <PurposeLabel purpose={purpose}/>
       </button>
     }
@@ -76,6 +88,9 @@ view RemoveButton(visit: ListedVisit) {
 table Say                       | text: Literal? {
   wrong_purpose                 | `Wrong purpose?`
   until_rated                   | `You can change it until the customer rates the visit.`
+  sure_to_change(present: Text, next: Text) | `Change the purpose from {present} to {next}?`
+  change | `Change it`
+  keep | `Keep it`
   ask_manager                   | `If there was no such visit, ask a manager to remove it.`
   locked                        | `The purpose is locked`
   locked_by_rating              | `Once the customer has rated a visit, nobody can change its purpose.`

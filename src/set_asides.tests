@@ -2,8 +2,9 @@ import test_tabs { css }
 import server/scenarios
 import ./account { signed_in }
 import ./main { play }
-import ./people { invited }
-import ./standings { SetAside, adjusted_scores, uneven_month }
+import ./people { id_of, invited }
+import ./quarters { first_quarter, wait_until }
+import ./standings { SetAside, adjusted_scores, uneven_month, work }
 
 with scenarios
 
@@ -73,5 +74,67 @@ test "a manager whose screen is behind can't replace or undo another's reason" {
       and e.message == "This clerk has already been set aside."
     expect second.send(Server.set_asides.undo(id, march, Seen.of("In training"))) fails e
       and e.code == "changed_elsewhere"
+  })
+}
+
+// ## Setting oneself aside
+
+const not_your_own = "Another manager has to set you aside, or undo that."
+
+// Leaves A and B as the store's only managers, and returns the ids of A, B and C.
+fn open_with_two_managers() -> (Text, Text, Text) {
+  (a_id, b_id, c_id) = (invited("A", :manager).1, invited("B", :manager).1, invited("C").1)
+  _ = signed_in("A").send(Server.people.set_role(id_of(signed_in("A"), "manager"), :clerk))
+  (a_id, b_id, c_id)
+}
+
+fn setting_aside(id: Str) -> calls.ExportCall<()> {
+  Server.set_asides.add(id, quarters.march, "Ill")
+}
+
+fn undoing(id: Str) -> calls.ExportCall<()> {
+  Server.set_asides.undo(id, quarters.march, Seen.of("Ill"))
+}
+
+// Gives each ranked clerk's adjusted score and place for the quarter.
+fn placings() -> List<Text> {
+  shown = signed_in("B").send(Server.standings.everyone(first_quarter))
+  shown.report.clerks.filter_map(clerk => {
+    placing = try clerk.standing?.adjusted
+    "{clerk.name} {placing.score} #{placing.place}"
+  })
+}
+
+test "a manager can't drop their own worst month, unless they're the only one" {
+  play(() => {
+    (a_id, b_id, c_id) = open_with_two_managers()
+    for (day, stars) in [("01-10", "5"), ("02-10", "5"), ("03-10", "1")] {
+      wait_until("{day}T12:00")
+      work(signed_in("B"), :new_phone, stars.repeat(15))
+      work(signed_in("C"), :new_phone, "4".repeat(15))
+    }
+
+    wait_until("04-05T10:00")
+    (a, b) = (signed_in("A"), signed_in("B"))
+    as_worked: List<Text> = ["B 367 #2", "C 400 #1"]
+    without_march: List<Text> = ["B 500 #1", "C 400 #2"]
+    expect b.send(setting_aside(b_id)) fails e and e.message == not_your_own
+    expect placings() == as_worked
+    a.send(setting_aside(b_id))
+    expect b.send(undoing(b_id)) fails e and e.message == not_your_own
+    expect placings() == without_march
+    a.send(undoing(b_id))
+    for id in [c_id, a_id] {
+      b.send(setting_aside(id))
+      b.send(undoing(id))
+    }
+
+    expect placings() == as_worked
+    _ = b.send(Server.people.set_disabled(a_id, true))
+    b.send(Server.people.invite("New", "new@example.com", :manager))
+    for change in [setting_aside(b_id), undoing(b_id), setting_aside(b_id)] { b.send(change) }
+    _ = b.send(Server.people.set_disabled(a_id, false))
+    expect b.send(undoing(b_id)) fails e and e.message == not_your_own
+    expect placings() == without_march
   })
 }

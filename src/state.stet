@@ -148,6 +148,15 @@ fn State.sender_ids(self) -> List<Text> {
   ids
 }
 
+pub fn has_another_manager(everyone: members.Members, user_id: Str) -> Bool {
+  everyone.list().items.any(member => {
+    member.id != user_id
+      and member.role >= Role.manager.rank()
+      and not member.invited
+      and not member.disabled
+  })
+}
+
 pub const database = saved_state.Database<State>.new()
 
 // Users sign in with an email address that they've shown is theirs. Their session is in a cookie.
@@ -298,6 +307,13 @@ pub State is saved_state.Stored {
     set_by_manager = set_asides.all_changes(before.set_asides, (_, _, _) => is_manager)
     kept_set_asides = tx.keeps_rule("only a manager sets a clerk aside", set_by_manager)
     proved require kept_set_asides
+
+    spares_own = set_asides.all_changes(before.set_asides, (key, _, _) => {
+      key.1 != tx.user_id or not has_another_manager(tx.members, tx.user_id)
+    })
+
+    kept_own = tx.keeps_rule("only a store's only manager changes their own set-aside", spares_own)
+    proved require kept_own
 
     is_threshold_signed = if threshold == before.threshold {
       last_threshold_change == before.last_threshold_change

@@ -1,5 +1,6 @@
 // These tests break each rule in `State.rules` on purpose. The mutations never do, so nothing else
 // would notice if a rule were weakened or removed.
+import system
 
 const opening = Moment.epoch()
 
@@ -195,6 +196,41 @@ test "only a manager sets a clerk aside" {
   key: (Date, Text) = (time.date(opening), "ann")
   expect is_allowed("boss", db => db.set_asides.put(key, "Ill"))
   expect not is_allowed("ann", db => db.set_asides.put(key, "Ill"))
+}
+
+test "only a store's only manager changes their own set-aside" {
+  (role, has_accepted, is_disabled) = (each(Role.all), each(true, false), each(true, false))
+  var tx = saved_state.fake_tx("boss", opening, Role.manager.rank())
+  password = if has_accepted { chosen_password() } else { members.no_password() }
+  other = members.add_account(edit tx, "bo@example.com", password, database)
+  members.set_role(edit tx, other.id, role.rank(), members.allowed_by_app(), database)
+  if is_disabled {
+    members.disable(edit tx, other.id, members.allowed_by_app(), database)
+  }
+
+  whose = each("boss", "ann")
+  (was, becomes) = each(("", "Ill"), ("Ill", ""), ("Ill", "Away"))
+  saved_state.run_rules(set_aside_for(whose, was), set_aside_for(whose, becomes), edit tx)
+  expect (tx.broken_rule is not none)
+    == (whose == "boss" and role is :manager and has_accepted and not is_disabled)
+}
+
+fn chosen_password() -> members.PasswordHash {
+  with Fs, Disk, FileInfo, FileControl = system.FakeDisk.new() {
+    with saved_state.Store = database.open(store_options) {
+      members.hash_password("a-password", database)
+    }
+  }
+}
+
+// With no reason, nobody is set aside.
+fn set_aside_for(clerk_id: Str, reason: Str) -> State {
+  var sample = State {}
+  if Reason.of(reason) is some(given) {
+    sample.set_asides.put((time.date(opening), clerk_id), given)
+  }
+
+  sample
 }
 
 fn State.set_threshold(edit self, threshold: Threshold, manager_id: Str, at: Moment = opening) {

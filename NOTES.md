@@ -8,6 +8,7 @@ Who may see and do what:
 - A **customer** doesn't sign in. Their code shows them that one visit, and lets them rate it.
 - A **clerk** records their own visits, corrects their purposes, and sees their own visits, ratings and results. They never see a colleague's ratings, scores or reasons for being set aside, nor which months those were.
 - A **manager** can do what a clerk can. They also see every visit and everyone's standings, correct or remove any open visit, set a clerk aside for a month, make a month final, change the threshold, and invite, rename and disable people.
+- While the store has another manager, who has accepted their invitation and isn't disabled, nobody makes or undoes their own set-aside. Their screen offers neither, and says that another manager has to. A store's only manager can do both.
 - Nobody joins without an invitation, or by one whose sender has since been disabled or demoted. An invitation is its latest sender's.
 - A manager who has 100 unaccepted invitations, expired or not, gets no more. They lose none, and can still resend their own.
 - Only the person who recorded a visit is shown its code.
@@ -60,6 +61,7 @@ Final months:
 - If the ranked clerks have no purpose in common, they have raw scores and places, but no adjusted ones.
 - An average of fewer than 3 ratings counts in full, but is marked as thin.
 - Setting a clerk aside takes a reason, which that clerk sees. It lasts for one month, and can be done or undone for a past month too, until that's final. A quarter's screens don't offer it.
+- A set-aside stays when the managers change, even one that a manager made for themselves.
 - Someone who was set aside, and has no visit in the month or quarter, isn't in its standings. Their own results still give the reason.
 - A provisional quarter follows the threshold even if some of its months are final. A final month's or quarter's standings don't offer to change it, and "How it works" gives the store's present one.
 - A change to the threshold is refused if there's been another since that manager began, even one that was undone. Saving the number that's already set changes nothing, and the server accepts it however old the screen is.

@@ -3,6 +3,7 @@
 import calls
 import time { YearMonth }
 import server/backend { Tx, User }
+import server/members { Members }
 import server/private_rows { Private }
 import ../share/korea
 import ../share/periods { Period, Quarter }
@@ -10,7 +11,7 @@ import ../share/workloads { Tally, Workload }
 import ./codes
 import ./reports { Report }
 import ./roles { Role }
-import ./state { Rating, State, Visit }
+import ./state { Rating, State, Visit, has_another_manager }
 import ../share/purposes { Purpose }
 
 pub fn is_manager(user: User) -> Bool { user.role >= Role.manager.rank() }
@@ -202,6 +203,18 @@ pub fn set_asides_in(db: State, user: User, month: YearMonth) -> List<(Text, Tex
   saved
     .map(((key, reason)) => (copy key.1, Text(reason)))
     .filter(it => may_see(user.id, user.role, it.0))
+}
+
+// Whether this manager may set that clerk aside, or undo it. A store's only manager may need to
+// stay out of the ranking, and has nobody else to ask.
+pub fn may_set_aside(everyone: Members, manager_id: Str, clerk_id: Str) -> Bool {
+  clerk_id != manager_id or not has_another_manager(everyone, manager_id)
+}
+
+pub fn check_may_set_aside(tx: Tx, clerk_id: Str) {
+  if not may_set_aside(tx.members, tx.user_id, clerk_id) {
+    fail calls.forbidden("Another manager has to set you aside, or undo that.")
+  }
 }
 
 pub fn check_sees_standings(user: User) {

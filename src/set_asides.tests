@@ -1,5 +1,6 @@
+import tasks
 import test_tabs { css }
-import server/scenarios
+import server/scenarios { becomes_true }
 import ./account { signed_in }
 import ./main { play }
 import ./people { id_of, invited }
@@ -136,5 +137,41 @@ test "a manager can't drop their own worst month, unless they're the only one" {
     _ = b.send(Server.people.set_disabled(a_id, false))
     expect b.send(undoing(b_id)) fails e and e.message == not_your_own
     expect placings() == without_march
+  })
+}
+
+test "a manager's own page offers neither change, while there's another manager" with test_tabs {
+  play(() => {
+    (a_id, b_id, _) = open_with_two_managers()
+    (a, b) = (signed_in("A"), signed_in("B"))
+    is_aside = each(false, true)
+    if is_aside { a.send(setting_aside(b_id)) }
+    button = if is_aside { "Stop setting aside" } else { "Set aside" }
+    expect a.open_tab("/standings/{b_id}?month=2028-03").is_visible(button)
+
+    tab = b.open_tab("/standings/{b_id}?month=2028-03")
+    expect tab.is_visible(not_your_own) and tab.count(css("section button, input")) == 0
+    _ = b.send(Server.people.set_role(a_id, :clerk))
+    expect becomes_true(5s, () => tab.is_visible(button)) and not tab.is_visible(not_your_own)
+    _ = b.send(Server.people.set_role(a_id, :manager))
+    tab.click("한국어")
+    expect becomes_true(
+      5s,
+      () => tab.is_visible("본인의 순위 제외와 그 해제는 다른 점장이 해야 합니다."),
+    )
+  })
+}
+
+test "of two managers who disable each other and set themselves aside, at most one does" {
+  play(() => {
+    (a_id, b_id, _) = open_with_two_managers()
+    (managers, ids) = ([signed_in("A"), signed_in("B")], [a_id, b_id])
+    replies = simulate(only: [], () => tasks.map_index(4, i => {
+      if i < 2 { return managers[i].post_call(setting_aside(ids[i])) }
+      managers[i - 2].post_call(Server.people.set_disabled(ids[3 - i], true))
+    }))
+
+    is_done = replies.map(reply => reply.status() == 200)
+    expect is_done[..] is [_, false, true, false] | [false, _, false, true]
   })
 }

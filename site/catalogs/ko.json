@@ -216,6 +216,7 @@
   "site/src/results_screens.Say.up: Up {count, plural, one {# place} other {# places}}": "{count}계단 상승",
   "site/src/set_aside_form.Say.heading: Setting aside": "순위 제외",
   "site/src/set_aside_form.Say.hint: A clerk who is set aside isn't ranked this month, so purposes that they lack can still be compared. Their visits stay in the store's mix.": "제외된 직원은 이 달의 순위에 들지 않으므로, 그 직원에게 평가가 없는 목적도 비교할 수 있습니다. 방문 건수는 매장의 방문 구성에 그대로 남습니다.",
+  "site/src/set_aside_form.Say.not_your_own: Another manager has to set you aside, or undo that.": "본인의 순위 제외와 그 해제는 다른 점장이 해야 합니다.",
   "site/src/set_aside_form.Say.reason: A reason, which they'll see": "사유 (본인에게 표시됩니다)",
   "site/src/set_aside_form.Say.set_aside: Set aside": "순위에서 제외",
   "site/src/set_aside_form.Say.undo: Stop setting aside": "순위 제외 해제",
@@ -278,6 +279,7 @@
   "text: A month can't be made final until the 4th of the next month.": "다음 달 4일부터 확정할 수 있습니다.",
   "text: A password has to be 1 to 4,096 bytes.": "비밀번호는 1~4,096바이트여야 합니다.",
   "text: A service that this site needs isn't available. Please try again.": "필요한 서비스를 지금 이용할 수 없습니다. 다시 시도해 주세요.",
+  "text: Another manager has to set you aside, or undo that.": "본인의 순위 제외와 그 해제는 다른 점장이 해야 합니다.",
   "text: Cancel": "취소",
   "text: Choose from 1 to 5 stars.": "별 1개에서 5개 사이로 선택해 주세요.",
   "text: Choose one of the options.": "항목 중 하나를 선택해 주세요.",

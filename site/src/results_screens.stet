@@ -4,6 +4,7 @@ import time { YearMonth }
 import ../../share/periods { Quarter }
 import ../../share/purposes { Purpose }
 import ../../share/ranking { Placing }
+import ../../src/set_asides
 import ../../src/standings { ClerkResults, Results, Yardstick }
 import ./figures { Shift, place_text, score_text }
 import ./finality_bar { FinalityBar }
@@ -30,10 +31,11 @@ view TheirResults(
   quarter: Quarter? = none,
 ) at "/standings/{id}" in Shell {
   live results = await Server.standings.of_clerk(id, period_in_address(month, quarter))
+  live may_set_aside = await Server.set_asides.may_change(id)
 
   <ResultsView title={@results.clerk.name} results={@results}/>
   if @results.yardstick.period is :month(shown) and @results.finality is :provisional(_) {
-    <SetAsideForm key="{shown}" clerk={@results.clerk} month={shown}/>
+    <SetAsideForm key="{shown}" clerk={@results.clerk} month={shown} may_change={@may_set_aside}/>
   }
 }
 

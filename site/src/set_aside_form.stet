@@ -5,10 +5,12 @@ import time { YearMonth }
 import ../../src/set_asides
 import ../../src/standings { ClerkResults }
 
-pub view SetAsideForm(clerk: ClerkResults, month: YearMonth) {
+pub view SetAsideForm(clerk: ClerkResults, month: YearMonth, may_change: Bool) {
   <section class="screen-only">
     <hgroup><h2>{say(:heading)}</h2><p>{say(:hint)}</p></hgroup>
-    if clerk.set_asides.first()?.reason is some(reason) {
+    if not may_change {
+      <p>{say(:not_your_own)}</p>
+    } else if clerk.set_asides.first()?.reason is some(reason) {
       <UndoButton clerk_id={clerk.id} month={month} reason={reason}/>
     } else {
       <form class="row" on.submit={await Server.set_asides.add(clerk.id, month, form)}>
@@ -34,6 +36,7 @@ view UndoButton(clerk_id: Text, month: YearMonth, reason: Text) {
 table Say   | text: Literal? {
   heading   | `Setting aside`
   hint      | `A clerk who is set aside isn't ranked this month, so purposes that they lack can still be compared. Their visits stay in the store's mix.`
+  not_your_own | `Another manager has to set you aside, or undo that.`
   reason    | `A reason, which they'll see`
   set_aside | `Set aside`
   undo      | `Stop setting aside`

@@ -13,6 +13,7 @@ import ./quarters {
 import ./ratings { giving, serve }
 import ./set_asides
 import ./standings { work }
+import ./threshold { change_to }
 import ./visits
 
 with scenarios
@@ -302,5 +303,87 @@ test "a form that was open as its month became final says so" with test_tabs {
     signed_in("A").send(confirming(YearMonth { year: 2027, month: 1 }))
     wait(10s)
     expect office.has_text(css("body"), is_final)
+  })
+}
+
+// ## A quarter's last remaining month
+
+const for_good = "Its scores, places and set-asides will never change again. Nobody can undo this."
+
+// Opens a month's question, and returns what it says.
+fn question_on(office: BrowserTab, month: YearMonth) -> List<Text> {
+  office.visit("/standings?month={month}")
+  office.click("Make this month final")
+  office.texts(css("dialog :is(h2, p)"))
+}
+
+fn with_the_quarter_at(needed: Int) -> Text {
+  "Q1 2028 becomes final too, since this is its last remaining month. "
+    + "It takes {needed} ratings to be ranked for the quarter. "
+    + "Neither the month's nor the quarter's scores, places and set-asides will ever change again. "
+    + "Nobody can undo this."
+}
+
+// C has 24 new phones at 5 and 6 billing disputes at 2, D has 6 and 24 at 4, and E 15 phones at 5.
+pub fn work_a_busy_january() {
+  hire_everyone()
+  wait_until("01-10T12:00")
+  work(signed_in("C"), :new_phone, "5".repeat(24))
+  work(signed_in("C"), :billing_dispute, "2".repeat(6))
+  work(signed_in("D"), :new_phone, "4".repeat(6))
+  work(signed_in("D"), :billing_dispute, "4".repeat(24))
+  work(signed_in("E"), :new_phone, "5".repeat(15))
+}
+
+test "only the last remaining month's question names the quarter and its ratings" with test_tabs {
+  play(() => {
+    work_a_busy_january()
+    wait_until("04-05T10:00")
+    office = signed_in("A").open_tab("/standings")
+    for (month, name) in [(january, "January"), (february, "February")] {
+      expect question_on(office, month) == ["Make {name} 2028 final?", for_good]
+      office.click("Make final")
+    }
+
+    for (threshold, needed, answer) in [
+      (10, 30, "Cancel"), (5, 15, "Cancel"), (10, 30, "Make final"),
+    ] {
+      change_to(threshold)
+      expect finality_of(first_quarter) == :provisional([march])
+      expect question_on(office, march) == ["Make March 2028 final?", with_the_quarter_at(needed)]
+      office.click(answer)
+    }
+
+    expect finality_of(first_quarter) is :final_quarter
+    expect report_for(first_quarter).yardstick.ratings_needed == 30
+    expect summary(first_quarter) == ["C 30/30 440 #1 380 #2", "D 30/30 400 #2 400 #1", "E 15/15"]
+  })
+}
+
+test "a confirmation is refused if its month has since become the last remaining one"
+    with test_tabs {
+  play(() => {
+    hire_everyone()
+    wait_until("04-05T10:00")
+    signed_in("A").send(confirming(march))
+    (a, b) = (signed_in("A").open_tab("/standings"), signed_in("B").open_tab("/standings"))
+    catching_up = each(0s, 5s)
+    expect question_on(a, january)[1] == for_good
+    signed_in("B").send(confirming(february))
+    wait(catching_up)
+    a.click("Make final")
+    expect a.has_text(css("body"), "has changed since you saw it")
+    expect finality_of(first_quarter) == :provisional([january])
+
+    for tab in [a, b] {
+      expect question_on(tab, january)[1] == with_the_quarter_at(30)
+    }
+
+    a.click("Make final")
+    expect finality_of(first_quarter) is :final_quarter
+    wait(catching_up)
+    b.click("Make final")
+    expect b.texts(css("[role=alert]")).all(text => text.is_empty())
+    expect finality_on(b) == ["Final", "Made final by A on April 5, 2028, 10:00 AM"]
   })
 }

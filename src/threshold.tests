@@ -26,7 +26,7 @@ fn changing_to(typed: Str) -> calls.ExportCall<()> {
   Server.threshold.change(Seen.of(shown().choice), typed)
 }
 
-fn change_to(threshold: Int) { signed_in("A").send(changing_to("{threshold}")) }
+pub fn change_to(threshold: Int) { signed_in("A").send(changing_to("{threshold}")) }
 
 // A manager and a clerk have to be told the same.
 fn needed_for(period: Period) -> Int {

@@ -22,8 +22,10 @@ pub view CorrectionsPanel(visit: ListedVisit, may_remove: Bool) {
       decline: say(:keep),
     )
 
-    // allow(unchecked-edit): the question has named this purpose
-    if is_sure { await Server.corrections.change_purpose(id, Seen.of(present), purpose) }
+    if is_sure {
+      // allow(unchecked-edit): the question has named this purpose
+      await Server.corrections.change_purpose(id, Seen.of(present), purpose)
+    }
   }
 
   <div class="stack screen-only">
@@ -85,22 +87,22 @@ view RemoveButton(visit: ListedVisit) {
   </div>
 }
 
-table Say                       | text: Literal? {
-  wrong_purpose                 | `Wrong purpose?`
-  until_rated                   | `You can change it until the customer rates the visit.`
+table Say                                   | text: Literal? {
+  wrong_purpose                             | `Wrong purpose?`
+  until_rated                               | `You can change it until the customer rates the visit.`
   sure_to_change(present: Text, next: Text) | `Change the purpose from {present} to {next}?`
-  change | `Change it`
-  keep | `Keep it`
-  ask_manager                   | `If there was no such visit, ask a manager to remove it.`
-  locked                        | `The purpose is locked`
-  locked_by_rating              | `Once the customer has rated a visit, nobody can change its purpose.`
-  locked_by_removal             | `Once a visit has been removed, nobody can change or restore it.`
-  locked_by_time                | `After three days, nobody can change a visit's purpose.`
-  first_recorded(purpose: Text) | `First recorded as: {purpose}`
-  remove_visit                  | `Remove this visit`
-  sure                          | `Remove this visit?`
-  consequence                   | `Its code will stop working, and it won't count toward the store's mix. It will stay in the log, marked as removed by you.`
-  remove                        | `Remove`
+  change                                    | `Change it`
+  keep                                      | `Keep it`
+  ask_manager                               | `If there was no such visit, ask a manager to remove it.`
+  locked                                    | `The purpose is locked`
+  locked_by_rating                          | `Once the customer has rated a visit, nobody can change its purpose.`
+  locked_by_removal                         | `Once a visit has been removed, nobody can change or restore it.`
+  locked_by_time                            | `After three days, nobody can change a visit's purpose.`
+  first_recorded(purpose: Text)             | `First recorded as: {purpose}`
+  remove_visit                              | `Remove this visit`
+  sure                                      | `Remove this visit?`
+  consequence                               | `Its code will stop working, and it won't count toward the store's mix. It will stay in the log, marked as removed by you.`
+  remove                                    | `Remove`
 }
 
 Say is translated

@@ -33,13 +33,13 @@ view UndoButton(clerk_id: Text, month: YearMonth, reason: Text) {
   </div>
 }
 
-table Say   | text: Literal? {
-  heading   | `Setting aside`
-  hint      | `A clerk who is set aside isn't ranked this month, so purposes that they lack can still be compared. Their visits stay in the store's mix.`
+table Say      | text: Literal? {
+  heading      | `Setting aside`
+  hint         | `A clerk who is set aside isn't ranked this month, so purposes that they lack can still be compared. Their visits stay in the store's mix.`
   not_your_own | `Another manager has to set you aside, or undo that.`
-  reason    | `A reason, which they'll see`
-  set_aside | `Set aside`
-  undo      | `Stop setting aside`
+  reason       | `A reason, which they'll see`
+  set_aside    | `Set aside`
+  undo         | `Stop setting aside`
 }
 
 Say is translated

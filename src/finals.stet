@@ -39,8 +39,16 @@ pub fn finality(db: State, period: Period) -> Finality {
 
 pub data Figures { clerk_id: Text, workload: Workload, standing: Standing? }
 
+// The quarter that becomes final along with its last remaining month.
+pub data Completion { quarter: Quarter, ratings_needed: Int }
+
 // What a manager confirms. It's in order of ids and has no names, since those may still change.
-pub data Outcome { ratings_needed: Int, figures: List<Figures>, set_asides: List<(Text, Text)> }
+pub data Outcome {
+  ratings_needed: Int,
+  figures: List<Figures>,
+  set_asides: List<(Text, Text)>,
+  completion: Completion? = none,
+}
 
 fn outcome(db: State, user: User, month: YearMonth, report: Report) -> Outcome {
   figures = report.clerks.map(clerk => Figures {
@@ -79,11 +87,7 @@ export mutation make_final(
 ) {
   spec user = User.of_staff(staff)
   spec report = access.report(old db, user, :month(month))
-  spec signed = MadeFinal {
-    manager_id: old tx.user_id,
-    at: old tx.now,
-    threshold: old db.threshold,
-  }
+  spec signed = MadeFinal(old tx.user_id, old tx.now, old db.threshold)
 
   claim succeeds
     == (access.is_manager(user)
@@ -101,6 +105,16 @@ export mutation make_final(
   claim every period: Period { db.ratings_needed(period) == (old db).ratings_needed(period) }
   claim if succeeds {
     seen.value.ratings_needed == db.ratings_needed(:month(month))
+  }
+
+  // No quarter becomes final unless the confirmation named it, and the ratings that it takes.
+  claim every named: Quarter {
+    if succeeds
+        and db.is_all_final(:quarter(named))
+        and not (old db).is_all_final(:quarter(named)) {
+      seen.value.completion
+        == Completion { quarter: named, ratings_needed: db.ratings_needed(:quarter(named)) }
+    }
   }
 
   // No score, place or set-aside becomes final unless it was confirmed.
@@ -129,11 +143,7 @@ export mutation make_final(
 
   seen.check_unchanged(outcome(db, manager, month, access.report(db, manager, :month(month))))
   if db.is_final(month) { return }
-  db.final_months.insert(month.first_day(), MadeFinal {
-    manager_id: tx.user_id,
-    at: tx.now,
-    threshold: db.threshold,
-  })
+  db.final_months.insert(month.first_day(), MadeFinal(tx.user_id, tx.now, db.threshold))
 
   quarter = Period.quarter(Quarter.of(month))
   if db.is_all_final(quarter) {

@@ -13,6 +13,7 @@ import server/http
 import server/private_rows
 import server/saved_state
 import ./access
+import ./finals
 import ./people
 import ./privacy
 import ./ratings
@@ -29,6 +30,10 @@ claim never uses private_rows.Private.new except [ratings.rate]
 
 // Only this function can read a saved code.
 claim never uses state.Visit.expose_code except [access.code]
+
+// Only this function makes a month final, and so a quarter. `State.rules` can't see what a manager
+// confirmed.
+claim never uses state.MadeFinal.new except [finals.make_final]
 
 fn main() {
   system.private_file_modes()  // so that this machine's other users can't read what it saves

@@ -63,7 +63,18 @@ pub fn may_be_made_final(month: YearMonth, now: Moment) -> Bool {
 }
 
 // `threshold` is what the store's was then, which the month keeps.
-pub data MadeFinal { manager_id: Text, at: Moment, threshold: Threshold = first_threshold }
+pub type MadeFinal {
+  pub readonly manager_id: Text,
+  pub readonly at: Moment,
+  pub readonly threshold: Threshold = first_threshold,
+}
+
+pub MadeFinal is store.Row
+
+// A claim in main.stet lists the functions that may call this.
+pub fn MadeFinal.new(manager_id: Str, at: Moment, threshold: Threshold) -> MadeFinal {
+  MadeFinal { manager_id, at, threshold }
+}
 
 pub data ThresholdChange { manager_id: Text, at: Moment }
 

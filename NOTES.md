@@ -1,7 +1,7 @@
 # Notes
 
 ## Open questions
-- Is it right that final standings don't follow the threshold (the number of ratings that it takes to be ranked)? The ticket says that standings follow it at once, but final ones may never change, so each keeps its own. A quarter's is the one in force as its last remaining month is made final, so it can differ from those that its months kept.
+None.
 
 ## Rules that always hold
 Who may see and do what:
@@ -29,7 +29,7 @@ Visits and ratings:
 
 Standings:
 - A quarter is worked out from its three months' visits pooled, and never from their scores.
-- The store has one **threshold**, a whole number from 5 to 100, which is 10 until it's changed. Only a manager changes it, and it says who last did, and when.
+- The store has one **threshold** (the number of ratings that it takes to be ranked), a whole number from 5 to 100, which is 10 until it's changed. Only a manager changes it, and it says who last did, and when.
 - A clerk is ranked for a month if they have at least that many ratings in it, unless a manager has set them aside. For a quarter it takes three times as many counted ratings.
 - Every provisional month and quarter follows the threshold at once.
 - All of a month's or quarter's clerks are held to the same number, which its standings and results always give.
@@ -45,8 +45,9 @@ Standings:
 Final months:
 - A final month's or quarter's figures, places, left-out purposes, set-asides and ratings needed never change, and it never stops being final. Nor does who made a month final change, or when.
 - Only a manager makes a month final, from 00:00 on the 4th of the next month, and only if its scores, places, set-asides and ratings needed are those that they were asked to confirm.
-- Making a month final doesn't change how many ratings it or its quarter takes. Those that were final before there was a threshold take 10 and 30.
+- A final month keeps the threshold that it had as it was made final. A quarter keeps the one in force as its last remaining month is made final, which may differ from those that its other months kept. Those that were final before there was a threshold take 10 and 30.
 - A quarter is final exactly when its three months are.
+- A quarter only becomes final by a confirmation that named it and the ratings that it takes. Only its last remaining month's question does so.
 - Standings and results always say "Final" or "Provisional". A final month says who made it so and when, and a provisional quarter names its months that aren't final.
 
 ## Other rules that a user would notice
@@ -67,8 +68,8 @@ Final months:
 - A change to the threshold is refused if there's been another since that manager began, even one that was undone. Saving the number that's already set changes nothing, and the server accepts it however old the screen is.
 - Who last changed the threshold is shown to managers alone, by their present name.
 - Switching from a quarter to months shows its last month, or the present one if that's earlier.
-- A confirmation to make a month final is refused after any change to that month's set-asides, even to a reason or for a clerk who has no visits, and after a change to the threshold, even one that moves no score. It isn't refused after a renaming, or a change that has been undone.
-- Making a final month final again is accepted and does nothing, unless it confirms other figures than those that became final.
+- A confirmation to make a month final is refused after any change to that month's set-asides, even to a reason or for a clerk who has no visits, after a change to the threshold, even one that moves no score, and if the month has since become its quarter's last remaining one. It isn't refused after a renaming, or a change that has been undone.
+- Making a final month final again is accepted and does nothing, unless it confirms other figures than those that became final. What its question said of the quarter doesn't matter.
 - If the server's clock is set back into a final month, or its last visits' 72 hours, those visits stay closed, and none can be recorded in that month.
 - Final standings show people's present names, including that of the manager who made them final.
 - Disabling a manager, or making them a clerk, at once withdraws all of their invitations that haven't been accepted. People shows whoever did it each one's name, address and role, until they leave that screen. Enabling or promoting the sender brings none back.

@@ -61,7 +61,18 @@ fn outcome(db: State, user: User, month: YearMonth, report: Report) -> Outcome {
     ratings_needed: report.yardstick.ratings_needed,
     figures: figures.sorted_by(it => it.clerk_id[..]),
     set_asides: access.set_asides_in(db, user, month),
+    completion: completion(db, month),
   }
+}
+
+fn completion(db: State, month: YearMonth) -> Completion? {
+  quarter = Quarter.of(month)
+  period = Period.quarter(quarter)
+  if db.is_final(month) or period.months().any(it => it != month and not db.is_final(it)) {
+    return none
+  }
+
+  Completion { quarter, ratings_needed: db.ratings_needed(period) }
 }
 
 // What the standings of a provisional month need to offer making it final.
@@ -92,7 +103,12 @@ export mutation make_final(
   claim succeeds
     == (access.is_manager(user)
       and may_be_made_final(month, old tx.now)
-      and seen.value == outcome(old db, user, month, report))
+      and outcome(old db, user, month, report)
+        == if access.is_provisional(old db, month) {
+          seen.value
+        } else {
+          Outcome { ..seen.value, completion: none }
+        })
 
   // A second time changes nothing.
   claim if succeeds {
@@ -115,6 +131,13 @@ export mutation make_final(
       seen.value.completion
         == Completion { quarter: named, ratings_needed: db.ratings_needed(:quarter(named)) }
     }
+  }
+
+  // Nor is a manager told that a quarter becomes final when it doesn't.
+  claim if succeeds
+      and access.is_provisional(old db, month)
+      and seen.value.completion is some(told) {
+    db.is_all_final(:quarter(told.quarter))
   }
 
   // No score, place or set-aside becomes final unless it was confirmed.
@@ -141,8 +164,14 @@ export mutation make_final(
     fail calls.invalid("A month can't be made final until the 4th of the next month.")
   }
 
-  seen.check_unchanged(outcome(db, manager, month, access.report(db, manager, :month(month))))
-  if db.is_final(month) { return }
+  present = outcome(db, manager, month, access.report(db, manager, :month(month)))
+  if db.is_final(month) {
+    // This makes no quarter final, so it doesn't matter what the question said of one.
+    seen.check_unchanged(Outcome { ..present, completion: seen.value.completion })
+    return
+  }
+
+  seen.check_unchanged(present)
   db.final_months.insert(month.first_day(), MadeFinal(tx.user_id, tx.now, db.threshold))
 
   quarter = Period.quarter(Quarter.of(month))

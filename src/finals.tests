@@ -126,10 +126,10 @@ test "a confirmation is refused after any change to the month's set-asides" {
     wait_until("04-05T10:00")
     (a, b, asked) = (signed_in("A"), signed_in("B"), confirming(january))
 
-    // B had no visits, and a new reason moves no score.
+    // A had no visits, and a new reason moves no score.
     for changes in [
-      [setting_aside("B", january)][..],
-      [undoing("B", january), undoing("E", january, "Training")][..],
+      [setting_aside("A", january)][..],
+      [undoing("A", january), undoing("E", january, "Training")][..],
       [setting_aside("E", january, "Away")][..],
     ] {
       for change in changes { b.send(change) }
@@ -385,5 +385,44 @@ test "a confirmation is refused if its month has since become the last remaining
     b.click("Make final")
     expect b.texts(css("[role=alert]")).all(text => text.is_empty())
     expect finality_on(b) == ["Final", "Made final by A on April 5, 2028, 10:00 AM"]
+  })
+}
+
+test "the quarter is named in Korean too, and the question fits a phone" with test_tabs {
+  play(() => {
+    wait_until("04-05T10:00")
+    manager = signed_in("manager")
+    for month in [january, march] { manager.send(confirming(month)) }
+    office = manager.open_tab("/standings?month=2028-02&lang=ko")
+    office.resize(390, 600)
+    office.click("이 달 확정하기")
+    expect office.has_text(
+      css("dialog"),
+      "2028년 1분기도 함께 확정됩니다. 분기 순위에 들려면 평가 30건이",
+    )
+    box = office.bounding_box(css("dialog"))
+    expect box.x + box.width <= 390.0 and box.y + box.height <= 600.0
+  })
+}
+
+test "a final month can be confirmed again, whatever has become of its quarter" {
+  play(() => {
+    wait_until("04-05T10:00")
+    (manager, from_before) = (signed_in("manager"), confirming(january))
+    for month in [january, february, march] {
+      manager.send(confirming(month))
+      expect manager.send(from_before) succeeds
+    }
+  })
+}
+
+test "of a quarter's last two months, confirmed at once, just one becomes final" {
+  play(() => {
+    managers = [signed_in("manager"), people.invited("B", :manager).0]
+    months = Period.quarter(Quarter { year: 2026, number: 4 }).months()
+    managers[0].send(confirming(months[2]))
+    both = [confirming(months[0]), confirming(months[1])]
+    replies = simulate(only: [], () => tasks.map_index(2, i => managers[i].post_call(both[i])))
+    expect replies.count(reply => reply.status() == 200) == 1
   })
 }

@@ -74,6 +74,7 @@
   "site/src/finality_bar.Say.provisional: Provisional": "잠정",
   "site/src/finality_bar.Say.still_open: Not final yet: {months}": "아직 확정되지 않은 달: {months}",
   "site/src/finality_bar.Say.sure: Make {month} final?": "{month} 순위를 확정할까요?",
+  "site/src/finality_bar.Say.with_quarter: {quarter} becomes final too, since this is its last remaining month. It takes {needed} ratings to be ranked for the quarter. Neither the month's nor the quarter's scores, places and set-asides will ever change again. Nobody can undo this.": "분기에서 마지막으로 남은 달이므로 {quarter}도 함께 확정됩니다. 분기 순위에 들려면 평가 {needed}건이 필요합니다. 이 달과 분기의 점수, 순위, 순위 제외는 더 이상 바뀌지 않습니다. 누구도 되돌릴 수 없습니다.",
   "site/src/layout.Say.account: Your account": "내 계정",
   "site/src/layout.Say.app_name: Same Customers": "같은 손님",
   "site/src/layout.Say.counter: Counter": "창구",

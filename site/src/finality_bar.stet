@@ -6,8 +6,8 @@ import messages
 import widgets/dialog
 import ../../share/korea
 import ../../share/periods { Period }
-import ../../src/finals { Finality, Offer }
-import ./period_picker { month_name }
+import ../../src/finals { Completion, Finality, Offer }
+import ./period_picker { month_name, period_name }
 import ./visit_parts { store_time }
 
 pub view FinalityBar(period: Period, finality: Finality, offer: Offer? = none) {
@@ -18,13 +18,10 @@ pub view FinalityBar(period: Period, finality: Finality, offer: Offer? = none) {
       <span class="badge success">{say(:final)}</span>
     }
     if details(period, finality) is some(text) { <span class="muted">{text}</span> }
-    if offer is some(it) {
-      if it.is_due {
-        <MakeFinalButton key="{it.month}" offer={it}/>
-      } else {
-        <span class="muted">{say(:not_before(locale.date(it.from, :long)))}</span>
-      }
+    if offer is some(it) and not it.is_due {
+      <span class="muted">{say(:not_before(locale.date(it.from, :long)))}</span>
     }
+    <MakeFinalButton key="{period.first_month()}" offer={offer}/>
   </div>
 }
 
@@ -38,25 +35,34 @@ fn details(period: Period, finality: Finality) -> Text? {
   }
 }
 
-view MakeFinalButton(offer: Offer) {
+view MakeFinalButton(offer: Offer?) {
   action make_final() {
     skip if running
 
     // The screen follows other people's changes behind the question, so this is taken first.
-    // allow(unchecked-edit): only a change since the question was asked is to be refused
-    (month, asked_about) = (offer.month, Seen.of(offer.outcome))
+    Offer { month, outcome, .. } = offer else return
     is_sure = await dialog.confirm(
       say(:sure(month_name(month))),
-      detail: say(:consequence),
+      detail: consequence(outcome.completion),
       accept: say(:accept),
       is_destructive: true,
     )
-    if is_sure { await Server.finals.make_final(month, asked_about) }
+
+    // allow(unchecked-edit): only a change since the question was asked is to be refused
+    if is_sure { await Server.finals.make_final(month, Seen.of(outcome)) }
   }
 
-  <button class="small screen-only" on.click={make_final()}>
-    <Icon name={icons.lock}/>{say(:make_final)}
-  </button>
+  // A question goes if its button does, so the button stays until it's been answered.
+  if offer?.is_due == true or make_final.running {
+    <button class="small screen-only" on.click={make_final()}>
+      <Icon name={icons.lock}/>{say(:make_final)}
+    </button>
+  }
+}
+
+fn consequence(completion: Completion?) -> Text {
+  Completion { quarter, ratings_needed } = completion else return say(:consequence)
+  say(:with_quarter(period_name(:quarter(quarter)), ratings_needed))
 }
 
 table Say                                       | text: Literal? {
@@ -68,6 +74,7 @@ table Say                                       | text: Literal? {
   make_final                                    | `Make this month final`
   sure(month: Text)                             | `Make {month} final?`
   consequence                                   | `Its scores, places and set-asides will never change again. Nobody can undo this.`
+  with_quarter(quarter: Text, needed: Int)      | `{quarter} becomes final too, since this is its last remaining month. It takes {needed} ratings to be ranked for the quarter. Neither the month's nor the quarter's scores, places and set-asides will ever change again. Nobody can undo this.`
   accept                                        | `Make final`
 }
 

@@ -10,7 +10,7 @@ import ./period_links { link_here }
 
 pub fn month_name(month: YearMonth) -> Text { locale.date(month.first_day(), :month_and_year) }
 
-fn period_name(period: Period) -> Text {
+pub fn period_name(period: Period) -> Text {
   match period {
     :month(month) => month_name(month)
     :quarter(quarter) => say(:quarter_of(quarter.number, "{quarter.year}"))

@@ -1,9 +1,9 @@
 import calls { Edit, Seen }
-import test_tabs { css }
+import test_tabs { BrowserTab, css }
 import server/scenarios { anonymous, kill, start, wait }
 import ./account { signed_in }
 import ./corrections
-import ./finals
+import ./finals { work_a_busy_january }
 import ./main { play }
 import ./people { hired, invited }
 import ./ratings { giving, serve }
@@ -150,5 +150,35 @@ test "the longest name, reason and comment fit on every screen that shows them" 
     }
 
     expect too_wide == []
+  })
+}
+
+// ## Switching language in the log
+
+// Returns each choice in the filter's menu that's open, with its number of visits.
+fn choices_on(tab: BrowserTab) -> List<Text> { tab.texts(css("label:has([type=checkbox])")) }
+
+fn chosen_on(tab: BrowserTab) -> List<Text> { tab.texts(css("label:has(:checked)")) }
+
+test "a filtered log keeps its visits and its filters in the other language" with test_tabs {
+  play(() => {
+    work_a_busy_january()
+    office = signed_in("A").open_tab("/visits")
+    for target in ["Filter by Purpose", "Billing dispute", "Next page", "한국어"] {
+      office.click(target)
+    }
+
+    expect office.is_visible("30건 중 26–30")
+    office.click("목적 필터 (1)")
+    expect choices_on(office) == ["요금 이의 30", "휴대폰 구매 45"]
+    expect chosen_on(office) == ["요금 이의 30"]
+
+    for target in ["평가 필터", "별 2개", "English"] { office.click(target) }
+    expect table_rows(office, ".log")
+      == List.filled(6, Text("Jan 10, 12:00 PM | C | Billing dispute | ★★☆☆☆ | "))
+    for (filter, choice) in [("Purpose", "Billing dispute 6"), ("Rating", "2 stars 6")] {
+      office.click("Filter by {filter} (1)")
+      expect chosen_on(office) == [choice]
+    }
   })
 }

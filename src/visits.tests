@@ -158,7 +158,7 @@ test "the longest name, reason and comment fit on every screen that shows them" 
 // Returns each choice in the filter's menu that's open, with its number of visits.
 fn choices_on(tab: BrowserTab) -> List<Text> { tab.texts(css("label:has([type=checkbox])")) }
 
-fn chosen_on(tab: BrowserTab) -> List<Text> { tab.texts(css("label:has(:checked)")) }
+fn chosen_on(tab: BrowserTab) -> List<Text> { tab.texts(css("label:has(input:checked)")) }
 
 test "a filtered log keeps its visits and its filters in the other language" with test_tabs {
   play(() => {
@@ -180,5 +180,67 @@ test "a filtered log keeps its visits and its filters in the other language" wit
       office.click("Filter by {filter} (1)")
       expect chosen_on(office) == [choice]
     }
+  })
+}
+
+// Records a visit of each purpose, with each kind of outcome, and returns their ids.
+fn one_of_each() -> List<Text> {
+  (ann, bo) = (hired("Ann"), hired("Bo"))
+  var ids = List<Text>()
+  for stars, purpose in Purpose.all {
+    (id, shown) = serve(ann, purpose)
+    if stars > 0 { anonymous().send(giving(shown, stars)) }
+    ids.push(id)
+  }
+
+  ids.push(serve(bo, :repair).0)
+  signed_in("manager").send(Server.corrections.remove(ids[6], Seen.of(Purpose.repair)))
+  ids
+}
+
+fn listed_on(tab: BrowserTab, ids: [Text]) -> List<Text> {
+  ids.filter(id => tab.count(css("a[href='/visits/{id}']")) == 1)
+}
+
+// This finds the filters and their choices by itself, so it covers any that are added later.
+test "no choice in any filter means other visits in the other language" with test_tabs {
+  set_time_limit(120s)
+  play(() => {
+    ids = one_of_each()
+    (language, away, back) = each(("en", "한국어", "English"), ("ko", "English", "한국어"))
+    office = signed_in("manager").open_tab("/visits?lang={language}")
+    var tried = 0
+    for filter in office.texts(css("button[popovertarget][aria-label]")) {
+      menu = css("button[popovertarget]", showing: filter)
+      office.click(menu)
+      choices = choices_on(office)
+      office.press("escape")
+      for choice in choices {
+        for target in [menu, css("label", text: choice)] { office.click(target) }
+        shown = listed_on(office, ids)
+        office.click(away)
+        expect listed_on(office, ids) == shown and 0 < shown.size < ids.size
+        for target in [back, menu] { office.click(target) }
+        expect choices_on(office) == choices and chosen_on(office) == [choice]
+        office.click(css("label", text: choice))
+        office.press("escape")
+        tried += 1
+      }
+    }
+
+    expect tried == 2 + 6 + 7
+  })
+}
+
+test "a search stays as it was typed, and goes by the language that's showing" with test_tabs {
+  play(() => {
+    ids = one_of_each()
+    office = signed_in("manager").open_tab("/visits")
+    (typed, in_english, in_korean) = each(("billing", 1, 0), ("요금 이의", 0, 1), ("star", 5, 0))
+    office.type("Search", typed)
+    wait(1s)
+    expect listed_on(office, ids).size == in_english
+    office.click("한국어")
+    expect office.value("검색") == typed and listed_on(office, ids).size == in_korean
   })
 }

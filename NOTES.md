@@ -78,6 +78,7 @@ Final months:
 - Someone who has left stays in the standings of the months that they worked.
 - A slip's link has the address that its clerk opened the app at.
 - The log's search and filter know both waiting and expired visits as "No rating", and removed ones only as "Removed".
+- Switching language keeps the log's filters, and so its visits. A search stays as it was typed, and goes by the words of the language that's showing.
 - A removed visit keeps its page and its row in its month's log, which give its remover's present name. It has no slip, isn't listed at the counter, and its code is answered as an unknown one. Visits that were removed before removals were kept are gone.
 - A code's case, spaces and hyphens don't matter.
 - The page is in Korean or English, by the browser's language or a link in the header. Mail is in both.

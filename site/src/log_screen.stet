@@ -2,7 +2,8 @@
 import fields
 import messages
 import time { YearMonth }
-import extra/data_table { Column, DataTable, column }
+import extra/data_table { Column, DataTable, Query, column }
+import ../../share/purposes { Purpose }
 import ../../src/account
 import ../../src/visits { ListedVisit }
 import ./corrections_panel { first_recorded_as }
@@ -26,7 +27,19 @@ view VisitLog(month: YearMonth? = none) at "/visits" in Shell {
   })
 
   live columns = columns_for(@me.is_manager)
-  live table = data_table.table(@rows, row => row.visit.id, @columns, default_sort: "-visit.at")
+
+  // The filters hold the words of the language that they were chosen in.
+  var asked = Query {}
+  var asked_in = filter_words()
+  live query = reworded(@asked, @asked_in, filter_words())
+  live table = data_table.table(
+    @rows,
+    row => row.visit.id,
+    @columns,
+    @query,
+    default_sort: "-visit.at",
+    on.query: (@asked, @asked_in) = (value, filter_words()),
+  )
 
   <title>{say(:title)}</title>
   <header>
@@ -46,6 +59,26 @@ view VisitLog(month: YearMonth? = none) at "/visits" in Shell {
 fn rating_label(visit: ListedVisit) -> Text {
   if visit.status is :removed { return removed_label() }
   visit.stars.map(stars_label) else say(:no_rating)
+}
+
+// Each translated choice that a filter can have, with its column. The order is the same in every
+// language.
+fn filter_words() -> List<(Text, Text)> {
+  ratings = List.filled_by(5, i => stars_label(i + 1)) + [say(:no_rating), removed_label()]
+  Purpose.all.map(it => (Text("purpose"), purpose_name(it)))
+    + ratings.map(it => (Text("rating"), it))
+}
+
+// Returns the same query, with its filters in the words of another language.
+fn reworded(query: Query, before: [(Text, Text)], after: [(Text, Text)]) -> Query {
+  var result = copy query
+  for i, (field, words) in before {
+    if query.filter_values(field).has(words) {
+      result = result.with_filter(field, words, false).with_filter(field, after[i].1, true)
+    }
+  }
+
+  result.with_page(query.page)
 }
 
 fn columns_for(is_manager: Bool) -> List<Column> {

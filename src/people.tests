@@ -410,3 +410,48 @@ test "a manager who was already over the limit loses none, and can resend their 
   expect save_sender(edit db, "y", "b") fails e and e.message == over_the_limit
   expect db.senders.size() == 150
 }
+
+// ## Refusals in the reader's language
+
+test "People refuses a clerk in their own language, even if it was already open"
+    with scenarios, test_tabs {
+  play(() => {
+    ((b, b_id), c) = (invited("b", :manager), hired("c"))
+    (language, refusal) =
+      each(("ko", "이 작업을 할 권한이 없습니다."), ("en", "You don't have permission to do that."))
+    expect c.open_tab("/people?lang={language}").texts(css("h1")) == [refusal]
+
+    office = b.open_tab("/people?lang={language}")
+    _ = signed_in("manager").send(Server.people.set_role(b_id, :clerk))
+    wait(5s)
+    expect office.texts(css("h1")) == [refusal]
+  })
+}
+
+test "withdrawing an invitation that has just been accepted is refused in the reader's language"
+    with scenarios, test_tabs {
+  play(() => {
+    link = send_invitation(signed_in("manager"), "x")
+    (language, menu, withdraw, refusal) = each(
+      (
+        "ko",
+        "x@example.com 관리",
+        "초대 취소",
+        "이미 사용 중인 계정일 수 있어 초대를 취소할 수 없습니다.",
+      ),
+      (
+        "en",
+        "Change x@example.com",
+        "Withdraw invitation",
+        "That account may be in use, so it can't be withdrawn.",
+      ),
+    )
+    office = signed_in("manager").open_tab("/people?lang={language}")
+    office.click(menu)
+    office.set_network(:late_request(1s))
+    office.click(withdraw)
+    expect joins_by(link)
+    wait(5s)
+    expect office.has_text(css("[role=alert]"), refusal)
+  })
+}

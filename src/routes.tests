@@ -1,0 +1,216 @@
+// `stet build` lists the app's own refusals that ko.json lacks, but not all of those that Stet
+// makes for it. So these tests provoke refusals, and look for any that would be left in English.
+import calls { Edit, Seen, Template }
+import json { Json }
+import messages
+import tasks
+import test_tabs { css, open_tab }
+import time { YearMonth }
+import server/scenarios { Reply, TestClient, anonymous }
+import ./account { address_of, signed_in }
+import ./finals { confirming }
+import ./main { play }
+import ./people { id_of, invited }
+import ./roles { Role }
+import ./threshold { Choice }
+
+with scenarios
+
+const korean: Str = embed "../site/catalogs/ko.json"
+const past_month = YearMonth { year: 2027, month: 1 }
+
+// A sentence that has values in it is translated by its template.
+data Refusal { message: Text, template: Template? = none }
+
+Refusal is Json
+
+// The sentences that calls have been refused with.
+type Refusals { sentences: Set<Text> = Set() }
+
+fn Refusals.try_call<T: Owned>(edit self, caller: TestClient, call: calls.ExportCall<T>) {
+  @add(caller.post_call(call))
+}
+
+fn Refusals.add(edit self, reply: Reply) {
+  if reply.status() == 200 { return }
+  refusal = json.decode<Refusal>(reply.body)
+  @sentences.add(refusal.template?.sentence else refusal.message)
+}
+
+fn Refusals.untranslated(self) -> List<Text> {
+  expect @sentences.size > 0
+  catalog = messages.read_catalog(korean)
+  var missing = List<Text>()
+  for sentence in @sentences {
+    if not catalog.has("text: {sentence}") { missing.push(sentence) }
+  }
+
+  missing
+}
+
+// A screen may be behind, so its user and the account that it shows can each be in any state.
+type Account = manager | clerk | disabled | invited | invited_manager | disabled_invitee | withdrawn
+
+fn add_account(name: Str, kind: Account) -> Text {
+  manager = signed_in("manager")
+  if kind is :manager | :clerk | :disabled {
+    _ = invited(name, if kind is :clerk { :clerk } else { :manager })
+  } else {
+    role = if kind is :invited_manager { Role.manager } else { Role.clerk }
+    manager.send(Server.people.invite(name, address_of(name), role))
+  }
+
+  id = id_of(manager, name)
+  if kind is :disabled | :disabled_invitee {
+    _ = manager.send(Server.people.set_disabled(id, true))
+  }
+
+  if kind is :withdrawn { manager.send(Server.people.withdraw(id)) }
+  id
+}
+
+// Returns a client who signed in as a manager, and may have lost that since, and their id.
+fn former_manager(kind: Account) -> (TestClient, Text) {
+  ((client, id), manager) = (invited("me", :manager), signed_in("manager"))
+  if kind is :clerk { _ = manager.send(Server.people.set_role(id, :clerk)) }
+  if kind is :disabled { _ = manager.send(Server.people.set_disabled(id, true)) }
+  (client, id)
+}
+
+test "whatever anyone does to any account, a refusal has its Korean" {
+  set_time_limit(120s)
+  play(() => {
+    (caller, own_id) = former_manager(each(Account.manager, Account.clerk, Account.disabled))
+    var refusals = Refusals {}
+    accounts = Account.all.map(kind => (Text("{kind.name}1"), add_account("{kind.name}1", kind)))
+    for (name, id) in accounts + [("me", own_id)] {
+      refusals.try_call(anonymous(), Server.account.sign_in(address_of(name), "a-password"))
+      refusals.try_call(caller, Server.reset.send_link(address_of(name)))
+      refusals.try_call(caller, Server.standings.of_clerk(id, none))
+      refusals.try_call(caller, Server.people.rename(id, Edit.of("An older name", "A new name")))
+      for reason in ["Ill", "Away"] {
+        refusals.try_call(caller, Server.set_asides.add(id, past_month, reason))
+      }
+
+      refusals.try_call(caller, Server.set_asides.undo(id, past_month, Seen.of("Away")))
+      for role in Role.all { refusals.try_call(caller, Server.people.set_role(id, role)) }
+      for is_disabled in [true, false] {
+        refusals.try_call(caller, Server.people.set_disabled(id, is_disabled))
+      }
+
+      refusals.try_call(caller, Server.people.withdraw(id))
+    }
+
+    for kind in Account.all {
+      _ = add_account("{kind.name}2", kind)
+      for role in Role.all {
+        refusals.try_call(caller, Server.people.invite("Again", address_of("{kind.name}2"), role))
+      }
+    }
+
+    expect refusals.untranslated() == []
+  })
+}
+
+test "whatever is typed in a field or an address, a refusal has its Korean" {
+  set_time_limit(120s)
+  play(() => {
+    caller = signed_in("manager")
+    var refusals = Refusals {}
+    odd: List<Text> = [
+      "",
+      " ",
+      "x",
+      "password",
+      "\u{0}",
+      "a@b",
+      "a b@example.com",
+      "\u{200b}@example.com",
+      "{"x".repeat(300)}@example.com",
+      "가".repeat(5_000),
+      "x".repeat(100_000),
+      "x".repeat(2_000_000),
+    ]
+    for typed in odd {
+      refusals.try_call(anonymous(), Server.account.sign_in(typed, "a-password"))
+      refusals.try_call(anonymous(), Server.account.sign_in(address_of("manager"), typed))
+      refusals.try_call(caller, Server.account.change_password(typed, "another-password"))
+      refusals.try_call(caller, Server.reset.send_link(typed))
+      refusals.try_call(caller, Server.reset.set_password(typed, "a-password"))
+      refusals.try_call(caller, Server.people.invite("Ann", typed, :clerk))
+      refusals.try_call(
+        caller,
+        Server.threshold.change(Seen.of(Choice { threshold: 10, changed_at: none }), typed),
+      )
+      refusals.try_call(caller, Server.ratings.look_up(typed))
+      refusals.try_call(caller, Server.visits.details(typed))
+      refusals.try_call(caller, Server.standings.of_clerk(typed, none))
+    }
+
+    // A password that's accepted ends its sessions, so each try has its own account.
+    for i, typed in odd {
+      refusals.try_call(invited("user{i}").0, Server.account.change_password("a-password", typed))
+    }
+
+    for _ in 0..70 {
+      refusals.try_call(caller, Server.reset.send_link("nobody@example.com"))
+      refusals.try_call(caller, Server.reset.set_password("wrong", "a-password"))
+      refusals.try_call(anonymous(), Server.account.sign_in("nobody@example.com", "a-wrong-one"))
+      refusals.try_call(caller, Server.account.change_password("a-wrong-one", "another-password"))
+    }
+
+    expect refusals.untranslated() == []
+  })
+}
+
+test "a manager who is demoted or disabled during a call is refused with its Korean" {
+  set_time_limit(120s)
+  play(() => {
+    ((caller, id), manager) = (invited("me", :manager), signed_in("manager"))
+    removing = each(Server.people.set_role(id, :clerk), Server.people.set_disabled(id, true))
+    saving = confirming(past_month)
+    var refusals = Refusals {}
+    replies = simulate(only: [], () => tasks.map_index(2, i => {
+      if i == 0 { caller.post_call(saving) } else { manager.post_call(removing) }
+    }))
+
+    refusals.add(replies[0])
+    refusals.try_call(caller, saving)
+    expect refusals.untranslated() == []
+  })
+}
+
+// A browser has refusals of its own, which are in its language and not the page's.
+test "every form refuses a malformed address in the page's language" with test_tabs {
+  set_time_limit(120s)
+  play(() => {
+    path = each("/", "/forgot-password", "/people")
+    tab = if path == "/people" {
+      signed_in("manager").open_tab("{path}?lang=ko")
+    } else {
+      open_tab("{path}?lang=ko")
+    }
+
+    for field in ["name", "password"] {
+      if tab.count(css("[name={field}]")) == 1 { tab.type(css("[name={field}]"), "a-password") }
+    }
+
+    malformed: List<Text> = [
+      "x", "x@", "@x.kr", "a@b@x.kr", "a b@x.kr", "a,b@x.kr", "가@x.kr", "a@x..kr", "a@x.kr.",
+      "a@-x.kr", "a@x-.kr", "a@x_y.kr", "a@{"x".repeat(64)}.kr",
+    ]
+    for typed in malformed {
+      tab.type("이메일", typed)
+      tab.click(css("form button"))
+      expect tab.texts(css(".field-error")) == ["올바른 이메일 주소가 아닙니다."]
+    }
+
+    // What a browser lets through still goes to the server.
+    for typed in ["a..b+c'@x-y.kr", " a@x.kr ", "a@한국.kr"] {
+      if path == "/people" { tab.type("이름", "Ann") }
+      tab.type("이메일", typed)
+      tab.click(css("form button"))
+      expect not tab.is_visible("올바른 이메일 주소가 아닙니다.")
+    }
+  })
+}

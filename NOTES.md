@@ -81,4 +81,4 @@ Final months:
 - Switching language keeps the log's filters, and so its visits. A search stays as it was typed, and goes by the words of the language that's showing.
 - A removed visit keeps its page and its row in its month's log, which give its remover's present name. It has no slip, isn't listed at the counter, and its code is answered as an unknown one. Visits that were removed before removals were kept are gone.
 - A code's case, spaces and hyphens don't matter.
-- The page is in Korean or English, by the browser's language or a link in the header. Mail is in both.
+- The page is in Korean or English, by the browser's language or a link in the header, and so is every refusal that the screens can lead to. Mail is in both.

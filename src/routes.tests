@@ -6,7 +6,7 @@ import messages
 import tasks
 import test_tabs { css, open_tab }
 import time { YearMonth }
-import server/scenarios { Reply, TestClient, anonymous }
+import server/scenarios { TestClient, anonymous }
 import ./account { address_of, signed_in }
 import ./finals { confirming }
 import ./main { play }
@@ -20,21 +20,24 @@ const korean: Str = embed "../site/catalogs/ko.json"
 const past_month = YearMonth { year: 2027, month: 1 }
 
 // A sentence that has values in it is translated by its template.
-data Refusal { message: Text, template: Template? = none }
+data RefusalBody { template: Template? = none }
 
-Refusal is Json
+RefusalBody is Json
 
 // The sentences that calls have been refused with.
 type Refusals { sentences: Set<Text> = Set() }
 
-fn Refusals.try_call<T: Owned>(edit self, caller: TestClient, call: calls.ExportCall<T>) {
-  @add(caller.post_call(call))
+fn refusal_of<T: Owned>(caller: TestClient, call: calls.ExportCall<T>) -> Text? {
+  _ = caller.send(call) catch refusal {
+    body = json.decode<RefusalBody>(refusal.reply else "\{}")
+    return body.template?.sentence else refusal.message
+  }
+
+  none
 }
 
-fn Refusals.add(edit self, reply: Reply) {
-  if reply.status() == 200 { return }
-  refusal = json.decode<Refusal>(reply.body)
-  @sentences.add(refusal.template?.sentence else refusal.message)
+fn Refusals.try_call<T: Owned>(edit self, caller: TestClient, call: calls.ExportCall<T>) {
+  if refusal_of(caller, call) is some(sentence) { @sentences.add(sentence) }
 }
 
 fn Refusals.untranslated(self) -> List<Text> {
@@ -169,12 +172,11 @@ test "a manager who is demoted or disabled during a call is refused with its Kor
     ((caller, id), manager) = (invited("me", :manager), signed_in("manager"))
     removing = each(Server.people.set_role(id, :clerk), Server.people.set_disabled(id, true))
     saving = confirming(past_month)
-    var refusals = Refusals {}
-    replies = simulate(only: [], () => tasks.map_index(2, i => {
-      if i == 0 { caller.post_call(saving) } else { manager.post_call(removing) }
+    said = simulate(only: [], () => tasks.map_index(2, i => {
+      if i == 0 { refusal_of(caller, saving) } else { refusal_of(manager, removing) }
     }))
 
-    refusals.add(replies[0])
+    var refusals = Refusals { sentences: Set.of(said.filter_map(it => it)) }
     refusals.try_call(caller, saving)
     expect refusals.untranslated() == []
   })

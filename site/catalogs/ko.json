@@ -63,6 +63,7 @@
   "site/src/counter_screen.Say.none_today: No customers yet today.": "오늘은 아직 방문한 고객이 없습니다.",
   "site/src/counter_screen.Say.title: Counter": "창구",
   "site/src/counter_screen.Say.today: {count, plural, =0 {Today} one {# visit today} other {# visits today}}": "오늘 방문 {count}건",
+  "site/src/email_field.Say.malformed: That isn't a valid email address.": "올바른 이메일 주소가 아닙니다.",
   "site/src/figures.Say.place: {place, selectordinal, one {#st} two {#nd} few {#rd} other {#th}}": "{place}위",
   "site/src/figures.Say.thin: * Fewer than {count} ratings, so one more could move it a long way.": "* 평가가 {count}건 미만이어서 한 건만 늘어도 크게 달라질 수 있습니다.",
   "site/src/finality_bar.Say.accept: Make final": "확정하기",
@@ -310,6 +311,7 @@
   "text: Something went wrong.": "문제가 발생했습니다.",
   "text: Staff can't rate a visit.": "직원은 방문을 평가할 수 없습니다.",
   "text: That account has been disabled.": "정지된 계정입니다.",
+  "text: That account may be in use, so it can't be withdrawn.": "이미 사용 중인 계정일 수 있어 초대를 취소할 수 없습니다.",
   "text: That account needs a code to sign in, and this page can't take one.": "로그인에 인증 코드가 필요한 계정이지만, 이 화면에서는 입력할 수 없습니다.",
   "text: That changed just as you pressed it, so nothing was done. Please check it and press again.": "누르는 순간 내용이 바뀌어 처리하지 않았습니다. 확인 후 다시 눌러 주세요.",
   "text: That could be two numbers. Write {whole} or {decimal}.": "두 가지로 읽히는 숫자입니다. {whole} 또는 {decimal} 형식으로 써 주세요.",
@@ -346,6 +348,7 @@
   "text: There have been too many tries. Please wait a while, and try again.": "시도 횟수가 너무 많습니다. 잠시 후 다시 시도해 주세요.",
   "text: There's no such clerk.": "해당 직원이 없습니다.",
   "text: There's nothing at this address.": "없는 주소입니다.",
+  "text: There's nothing here.": "대상을 찾을 수 없습니다.",
   "text: This browser is too old for this page, so parts of it may not work.": "브라우저가 오래되어 일부 기능이 작동하지 않을 수 있습니다.",
   "text: This changed to “{text}” while you were editing.": "수정하는 동안 내용이 바뀌었습니다: “{text}”",
   "text: This changed while you were editing.": "수정하는 동안 내용이 바뀌었습니다.",
@@ -373,6 +376,7 @@
   "text: What you had typed here has been put back.": "입력하던 내용을 복원했습니다.",
   "text: You can have at most {limit} invitations that haven't been accepted.": "아직 수락되지 않은 초대는 최대 {limit}건까지만 둘 수 있습니다.",
   "text: You don't have enough storage left for that.": "남은 저장 공간이 부족합니다.",
+  "text: You don't have permission to do that.": "이 작업을 할 권한이 없습니다.",
   "text: You sign in with your organization's account, so you can't add another way to sign in.": "조직 계정으로 로그인하고 있어 다른 로그인 방법을 추가할 수 없습니다.",
   "text: You're signed in now. Please try again.": "로그인되었습니다. 다시 시도해 주세요.",
   "text: You're signed out on this device. Waiting for the server.": "이 기기에서 로그아웃되었습니다. 서버의 응답을 기다리고 있습니다.",
@@ -380,5 +384,6 @@
   "text: Your earlier try was saved, so this one wasn't sent. Please check.": "앞선 시도가 저장되어 이번에는 보내지 않았습니다. 확인해 주세요.",
   "text: Your last change may not have been saved before you left. Please check.": "나가기 전의 마지막 변경이 저장되지 않았을 수 있습니다. 확인해 주세요.",
   "text: Your last change wasn't saved before you left.": "나가기 전의 마지막 변경이 저장되지 않았습니다.",
+  "text: the request is too large": "입력한 내용이 너무 깁니다.",
   "text: {reason} An earlier try may have been saved, so please check.": "{reason} 앞선 시도가 저장되었을 수 있으니 확인해 주세요."
 }

@@ -8,6 +8,7 @@ import widgets/dialog { Dialog }
 import widgets/menus { Menu, MenuItem }
 import ../../src/people { Invitation, Person }
 import ../../src/roles { Role }
+import ./email_field { EmailField }
 import ./layout { Field, Shell }
 
 view PeopleScreen() at "/people" in Shell {
@@ -60,7 +61,7 @@ view InvitationForm() {
   >
     <hgroup><h2>{say(:invite_someone)}</h2><p>{say(:invite_hint)}</p></hgroup>
     <Field label={say(:their_name)} name="name" required autocomplete="off"/>
-    <Field label={say(:their_email)} name="email" type="email" required autocomplete="off"/>
+    <EmailField label={say(:their_email)} autocomplete="off"/>
     <label>
       {say(:their_role)}
       <select name="role">

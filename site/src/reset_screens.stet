@@ -2,6 +2,7 @@
 import messages
 import router
 import ../../src/reset
+import ./email_field { EmailField }
 import ./layout { Field, Lobby }
 
 view ForgotPassword() at "/forgot-password" in Lobby {
@@ -17,7 +18,7 @@ view ForgotPassword() at "/forgot-password" in Lobby {
       @is_sent = true
     }
   >
-    <Field label={say(:email)} name="email" type="email" required autocomplete="email" autofocus/>
+    <EmailField label={say(:email)} autocomplete="email" autofocus/>
     <button class="primary">{say(:send)}</button>
     <p role="status">
       if @is_sent { {say(:sent)} }

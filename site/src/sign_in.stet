@@ -1,13 +1,14 @@
 // Signing in, which loads the page afresh at the same address.
 import messages
 import ../../src/account
+import ./email_field { EmailField }
 import ./layout { Field }
 
 pub view SignInForm() {
   <div class="card stack">
     <hgroup><h1>{say(:heading)}</h1><p>{say(:pitch)}</p></hgroup>
     <form on.submit={await Server.account.sign_in(form)}>
-      <Field label={say(:email)} name="email" type="email" required autocomplete="username"/>
+      <EmailField label={say(:email)} autocomplete="username"/>
       <Field
         label={say(:password)}
         name="password"

@@ -247,6 +247,8 @@ def check_quarter(manager, year, visits, set_asides):
     change_threshold(manager, LOWERED)
     for month in months:
         offer = manager.call("standings/everyone", period={"month": month})["offer"]
+        completion = {**quarter, "ratings_needed": 3 * LOWERED} if month == months[-1] else None
+        assert offer["outcome"].get("completion") == completion, offer
         manager.call("finals/make_final", month=month, seen=offer["outcome"])
     change_threshold(manager, RAISED)
     assert check_standings(manager, quarter, visits, set_asides, LOWERED) == "final_quarter"

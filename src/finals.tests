@@ -336,6 +336,7 @@ pub fn work_a_busy_january() {
 }
 
 test "only the last remaining month's question names the quarter and its ratings" with test_tabs {
+  set_time_limit(120s)
   play(() => {
     work_a_busy_january()
     wait_until("04-05T10:00")

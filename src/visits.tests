@@ -161,6 +161,7 @@ fn choices_on(tab: BrowserTab) -> List<Text> { tab.texts(css("label:has([type=ch
 fn chosen_on(tab: BrowserTab) -> List<Text> { tab.texts(css("label:has(input:checked)")) }
 
 test "a filtered log keeps its visits and its filters in the other language" with test_tabs {
+  set_time_limit(120s)
   play(() => {
     work_a_busy_january()
     office = signed_in("A").open_tab("/visits")

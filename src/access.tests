@@ -5,12 +5,11 @@ import server/scenarios { TestClient, anonymous }
 import server/two_worlds
 import ../share/periods { Period, Quarter }
 import ./corrections
-import ./account { signed_in }
 import ./finals { Outcome }
 import ./main { play }
-import ./people { hired, id_of, invited }
-import ./ratings { giving, serve }
-import ./standings { work }
+import ./people
+import ./scenes { giving, hired, id_of, invited, opening_month, past_month, serve, signed_in, work }
+import ./standings
 import ./set_asides
 
 // This fails if a clerk can see or change what's another's, or use what's only for managers. It
@@ -30,12 +29,11 @@ test "each route keeps users apart" with scenarios {
   ])
 }
 
-const this_month = YearMonth { year: 2027, month: 3 }
-const this_quarter = Period.quarter(Quarter.of(this_month))
+const opening_quarter = Period.quarter(Quarter.of(opening_month))
 
 // The search can't make up a quarter, so this shows it one.
 fn ask_for_results(clerk: TestClient) {
-  for period in [Period.month(this_month), this_quarter] {
+  for period in [Period.month(opening_month), opening_quarter] {
     _ = clerk.send(Server.standings.mine(period))
     _ = clerk.post_call(Server.standings.everyone(period))
     _ = clerk.post_call(Server.standings.of_clerk(id_of(signed_in("manager"), "manager"), period))
@@ -55,7 +53,7 @@ test "only a manager can tell what a clerk's email address is" with scenarios {
       () => manager.post_call(Server.people.invite("Ann", "amy@example.com", :clerk)),
     )
     nothing = Seen.of(Outcome { ratings_needed: 10, figures: [], set_asides: [] })
-    _ = bo.post_call(Server.finals.make_final(YearMonth { ..this_month, month: 1 }, nothing))
+    _ = bo.post_call(Server.finals.make_final(past_month, nothing))
   })
 }
 
@@ -123,13 +121,13 @@ test "a clerk's quarter is the same whatever a colleague's stars, reason or set-
     with scenarios {
   play(() => {
     ((ann, ann_id), bo, manager) = (invited("ann"), hired("bo"), signed_in("manager"))
-    asking = Server.standings.mine(this_quarter)
+    asking = Server.standings.mine(opening_quarter)
     work(ann, :repair, "4".repeat(30))
     work(bo, :repair, "2".repeat(30))
     (_, shown) = serve(ann, :repair)
     before = bo.post_call(asking).body
     anonymous().send(giving(shown, 1, "Rude"))
-    manager.send(Server.set_asides.add(ann_id, YearMonth { ..this_month, month: 2 }, "Ill"))
+    manager.send(Server.set_asides.add(ann_id, YearMonth { ..opening_month, month: 2 }, "Ill"))
     expect bo.post_call(asking).body == before and ann.post_call(asking).contains("Ill")
   })
 }
@@ -142,7 +140,7 @@ fn set_up_users(name: Str) -> Customer {
   _ = serve(leaver, :repair)
   _ = serve(clerk, :new_phone)
   anonymous().send(giving(serve(clerk, :repair).1, 4, "Thank you, {name}"))
-  for period in [Period.month(this_month), this_quarter] {
+  for period in [Period.month(opening_month), opening_quarter] {
     _ = manager.send(Server.standings.everyone(period))
     _ = manager.send(Server.standings.of_clerk(leaver_id, period))
   }

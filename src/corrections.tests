@@ -1,11 +1,10 @@
 import tasks
 import test_tabs { BrowserTab, css, open_tab }
 import server/scenarios { TestClient, anonymous, becomes_true, kill, start, wait }
-import ./account { signed_in }
 import ./main { play }
-import ./people { hired, invited }
-import ./ratings { Ticket, giving, serve }
-import ./standings { adjusted_scores, table_rows, work }
+import ./ratings { Ticket }
+import ./scenes { adjusted_scores, giving, hired, invited, serve, signed_in, table_rows, work }
+import ./standings
 import ./visits
 
 with scenarios

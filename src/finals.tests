@@ -2,30 +2,23 @@ import calls { Edit }
 import tasks
 import test_tabs { BrowserTab, css }
 import server/scenarios { anonymous, becomes_true, kill, move_clock, start, wait }
-import ./account { signed_in }
 import ./corrections
 import ./main { play }
 import ./people
-import ./quarters {
-  february, first_quarter, hire_everyone, id, january, march, report_for, summary, wait_until,
-  with_e_set_aside, work_a_quarter,
+import ./ratings
+import ./scenes {
+  change_to, confirming, february, first_quarter, giving, hire_everyone, id, invited, january,
+  march, past_month, report_for, serve, signed_in, summary, wait_until, with_e_set_aside, work,
+  work_a_busy_january, work_a_quarter,
 }
-import ./ratings { giving, serve }
 import ./set_asides
-import ./standings { work }
-import ./threshold { change_to }
+import ./standings
 import ./visits
 
 with scenarios
 
 const is_final = "This month is final, so it can't be changed."
 const too_soon = "A month can't be made final until the 4th of the next month."
-
-// Returns the call that confirms the month as it now stands.
-pub fn confirming(month: YearMonth) -> calls.ExportCall<()> {
-  shown = signed_in("manager").send(Server.standings.everyone(:month(month)))
-  Server.finals.make_final(month, Seen.of(shown.offer?.outcome else panic("it isn't offered")))
-}
 
 fn setting_aside(name: Str, month: YearMonth, reason: Str = "Ill") -> calls.ExportCall<()> {
   Server.set_asides.add(id(name), month, reason)
@@ -156,17 +149,16 @@ test "a confirmation isn't refused after a renaming, or a change to another mont
 
 test "of two confirmations and a setting aside at once, only what was confirmed becomes final" {
   play(() => {
-    (_, c_id) = people.invited("C")
-    (a, b) = (signed_in("manager"), people.invited("B", :manager).0)
-    month = YearMonth { year: 2027, month: 1 }
-    asked = confirming(month)
+    (_, c_id) = invited("C")
+    (a, b) = (signed_in("manager"), invited("B", :manager).0)
+    asked = confirming(past_month)
     replies = simulate(only: [], () => tasks.map_index(3, i => match i {
       0 => a.post_call(asked)
       1 => b.post_call(asked)
-      else => b.post_call(Server.set_asides.add(c_id, month, "Ill"))
+      else => b.post_call(Server.set_asides.add(c_id, past_month, "Ill"))
     }))
 
-    results = a.send(Server.standings.of_clerk(c_id, :month(month)))
+    results = a.send(Server.standings.of_clerk(c_id, :month(past_month)))
     was_made_final = results.finality is :final_month(_, _)
     expect replies.map(it => it.status() == 200)
       == [was_made_final, was_made_final, not was_made_final]
@@ -285,7 +277,7 @@ test "a change from before the question doesn't stop its answer" with test_tabs 
   play(() => {
     hire_everyone()
     office = signed_in("A").open_tab("/standings?month=2027-01")
-    signed_in("B").send(setting_aside("D", YearMonth { year: 2027, month: 1 }))
+    signed_in("B").send(setting_aside("D", past_month))
     wait(5s)
     office.click("Make this month final")
     office.click("Make final")
@@ -300,7 +292,7 @@ test "a form that was open as its month became final says so" with test_tabs {
     office.type("A reason, which they'll see", "Ill")
     office.set_network(:late_request(5s))
     office.click("Set aside")
-    signed_in("A").send(confirming(YearMonth { year: 2027, month: 1 }))
+    signed_in("A").send(confirming(past_month))
     wait(10s)
     expect office.has_text(css("body"), is_final)
   })
@@ -322,17 +314,6 @@ fn with_the_quarter_at(needed: Int) -> Text {
     + "It takes {needed} ratings to be ranked for the quarter. "
     + "Neither the month's nor the quarter's scores, places and set-asides will ever change again. "
     + "Nobody can undo this."
-}
-
-// C has 24 new phones at 5 and 6 billing disputes at 2, D has 6 and 24 at 4, and E 15 phones at 5.
-pub fn work_a_busy_january() {
-  hire_everyone()
-  wait_until("01-10T12:00")
-  work(signed_in("C"), :new_phone, "5".repeat(24))
-  work(signed_in("C"), :billing_dispute, "2".repeat(6))
-  work(signed_in("D"), :new_phone, "4".repeat(6))
-  work(signed_in("D"), :billing_dispute, "4".repeat(24))
-  work(signed_in("E"), :new_phone, "5".repeat(15))
 }
 
 test "only the last remaining month's question names the quarter and its ratings" with test_tabs {
@@ -419,7 +400,7 @@ test "a final month can be confirmed again, whatever has become of its quarter" 
 
 test "of a quarter's last two months, confirmed at once, just one becomes final" {
   play(() => {
-    managers = [signed_in("manager"), people.invited("B", :manager).0]
+    managers = [signed_in("manager"), invited("B", :manager).0]
     months = Period.quarter(Quarter { year: 2026, number: 4 }).months()
     managers[0].send(confirming(months[2]))
     both = [confirming(months[0]), confirming(months[1])]

@@ -1,29 +1,15 @@
 import tasks
-import test_tabs { BrowserTab, css, open_tab }
+import test_tabs { BrowserTab, css }
 import server/rules
 import server/saved_state
 import server/scenarios { TestClient, anonymous, checkpoint, kill, start, wait, wait_for }
-import ./account { address_of, mailed_code, signed_in }
+import ./account
 import ./main { play, play_preparing }
 import ./people
 import ./reset
 import ./roles { Role }
+import ./scenes { address_of, hired, id_of, invited, mailed_code, signed_in }
 import ./state
-
-// Returns someone whom the manager has invited, and their account's id.
-pub fn invited(name: Str, role: Role = :clerk) -> (TestClient, Text) {
-  (manager, since) = (signed_in("manager"), checkpoint())
-  manager.send(Server.people.invite(name, address_of(name), role))
-  anonymous().send(Server.reset.set_password(mailed_code(name, since), "a-password"))
-  (signed_in(name), id_of(manager, name))
-}
-
-pub fn hired(name: Str) -> TestClient { invited(name).0 }
-
-pub fn id_of(staff: TestClient, name: Str) -> Text {
-  everyone = staff.send(Server.people.list())
-  copy (everyone.first_where(it => it.email == address_of(name)) else panic("not listed")).id
-}
 
 test "a manager invites another, demotes them, and disables them" with scenarios, test_tabs {
   play(() => {

@@ -1,79 +1,19 @@
-// Standings for a quarter. The scenes are in 2028, which is the first whole year that they have.
+// Standings for a quarter.
 import calls { Seen }
 import test_tabs { css }
-import time { YearMonth }
-import server/scenarios { anonymous, wait }
+import server/scenarios { anonymous }
 import ../share/periods { Period, Quarter }
 import ../share/purposes { Purpose }
-import ./account { signed_in }
 import ./corrections
 import ./main { play }
-import ./people { id_of, invited }
-import ./ratings { giving, serve }
+import ./scenes {
+  february, first_quarter, giving, hire_everyone, id, january, march, report_for, serve, signed_in,
+  summary, table_rows, wait_until, with_e_set_aside, work, work_a_quarter,
+}
 import ./set_asides
-import ./standings { ClerkResults, Report, SetAside, table_rows, work }
+import ./standings { SetAside }
 
 with scenarios
-
-pub const january = YearMonth { year: 2028, month: 1 }
-pub const february = YearMonth { year: 2028, month: 2 }
-pub const march = YearMonth { year: 2028, month: 3 }
-pub const first_quarter = Period.quarter(Quarter { year: 2028, number: 1 })
-
-// Waits until a day and a time in Korea, such as "04-03T23:58".
-pub fn wait_until(day_and_time: Str) {
-  wait((time.parse("2028-{day_and_time}:00+09:00") else panic("not a time")) - Clock.now())
-}
-
-// A and B are managers, and C, D and E are clerks.
-pub fn hire_everyone() {
-  for name in ["A", "B"] { _ = invited(name, :manager) }
-  for name in ["C", "D", "E"] { _ = invited(name) }
-}
-
-pub fn id(name: Str) -> Text { id_of(signed_in("manager"), name) }
-
-// No month compares billing disputes, and the quarter does. It ends on 10 March.
-//
-//        January                      February             March
-//   C    12 phones at 5               12 phones at 4       6 disputes at 2
-//   D    6 phones at 5, 6 disputes 2  18 disputes at 3
-//   E    20 phones at 1               15 phones at 4       15 disputes at 4
-pub fn work_a_quarter(has_e: Bool, last_of_cs: Str = "2") {
-  hire_everyone()
-  wait_until("01-10T12:00")
-  work(signed_in("C"), :new_phone, "5".repeat(12))
-  work(signed_in("D"), :new_phone, "5".repeat(6))
-  work(signed_in("D"), :billing_dispute, "2".repeat(6))
-  if has_e { work(signed_in("E"), :new_phone, "1".repeat(20)) }
-  wait_until("02-10T12:00")
-  work(signed_in("C"), :new_phone, "4".repeat(12))
-  work(signed_in("D"), :billing_dispute, "3".repeat(18))
-  if has_e { work(signed_in("E"), :new_phone, "4".repeat(15)) }
-  wait_until("03-10T12:00")
-  work(signed_in("C"), :billing_dispute, "22222{last_of_cs}")
-  if has_e {
-    work(signed_in("E"), :billing_dispute, "4".repeat(15))
-    signed_in("A").send(Server.set_asides.add(id("E"), january, "Training"))
-  }
-}
-
-pub fn report_for(period: Period) -> Report {
-  signed_in("manager").send(Server.standings.everyone(period)).report
-}
-
-// Gives each clerk's ratings and visits, and then their raw and adjusted scores and places.
-pub fn summary(period: Period) -> List<Text> {
-  report_for(period).clerks.map(clerk => {
-    total = clerk.workload.total()
-    var line: Text = "{clerk.name} {total.ratings}/{total.visits}"
-    for placing in [clerk.standing?.raw, clerk.standing?.adjusted] {
-      if placing is some(it) { line.add(" {it.score} #{it.place}") }
-    }
-
-    line
-  })
-}
 
 fn mix(period: Period) -> List<Int> {
   report_for(period).yardstick.mix.tallies.map(tally => Int(tally.visits))
@@ -106,12 +46,6 @@ test "a quarter takes 30 ratings, and leaves out removed visits" {
     expect summary(:month(february))[0] == "C 12/12 400 #1"
   })
 }
-
-pub const with_e_set_aside: List<Text> = [
-  "C 30/30 400 #1 348 #3",
-  "D 30/30 320 #3 408 #1",
-  "E 30/30 400 #1 400 #2",
-]
 
 test "a set-aside month is in the store's mix, and in none of the clerk's own figures" {
   play(() => {

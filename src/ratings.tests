@@ -1,26 +1,13 @@
 import json
 import tasks
 import test_tabs { css, open_tab }
-import server/scenarios { TestClient, anonymous, becomes_true, checkpoint, wait }
+import server/scenarios { anonymous, becomes_true, checkpoint, wait }
 import ../site/src/qr_code
-import ./account { signed_in }
 import ./main { play }
-import ./people { hired }
+import ./scenes { giving, hired, serve, signed_in }
 import ./visits
 
 with scenarios
-
-// Records a visit, and returns its id and what its customer sees.
-pub fn serve(clerk: TestClient, purpose: Purpose) -> (Text, Ticket) {
-  id = clerk.send(Server.visits.record(purpose))
-  code = clerk.send(Server.visits.details(id)).code else panic("a clerk sees their own code")
-  :open(shown) = anonymous().send(Server.ratings.look_up(code)) else panic("a new visit is open")
-  (id, shown)
-}
-
-pub fn giving(shown: Ticket, stars: Int, comment: Str = "") -> calls.ExportCall<()> {
-  Server.ratings.rate(Seen.of(shown), stars, comment)
-}
 
 test "a customer types the code from the slip, and the clerk sees their rating" with test_tabs {
   play(() => {

@@ -5,19 +5,17 @@ import json { Json }
 import messages
 import tasks
 import test_tabs { css, open_tab }
-import time { YearMonth }
 import server/scenarios { TestClient, anonymous }
-import ./account { address_of, signed_in }
-import ./finals { confirming }
+import ./account
 import ./main { play }
-import ./people { id_of, invited }
+import ./people
 import ./roles { Role }
+import ./scenes { address_of, confirming, id_of, invited, past_month, signed_in }
 import ./threshold { Choice }
 
 with scenarios
 
 const korean: Str = embed "../site/catalogs/ko.json"
-const past_month = YearMonth { year: 2027, month: 1 }
 
 // A sentence that has values in it is translated by its template.
 data RefusalBody { template: Template? = none }

@@ -1,15 +1,15 @@
 import tasks
 import test_tabs { css }
 import server/scenarios { becomes_true }
-import ./account { signed_in }
 import ./main { play }
-import ./people { id_of, invited }
-import ./quarters { first_quarter, wait_until }
-import ./standings { SetAside, adjusted_scores, uneven_month, work }
+import ./people
+import ./scenes {
+  adjusted_scores, first_quarter, id_of, invited, march, opening_month, signed_in, uneven_month,
+  wait_until, work,
+}
+import ./standings { SetAside }
 
 with scenarios
-
-const march = YearMonth { year: 2027, month: 3 }
 
 test "setting a clerk aside brings back a purpose that they lacked, until it's undone"
     with test_tabs {
@@ -40,17 +40,17 @@ test "setting a clerk aside brings back a purpose that they lacked, until it's u
 test "only a manager sets a clerk aside, and only for the month that they name" {
   play(() => {
     ((ann, id), manager) = (invited("ann"), signed_in("manager"))
-    february = YearMonth { year: 2027, month: 2 }
-    expect ann.send(Server.set_asides.add(id, march, "A bad month")) fails e
+    last_month = YearMonth { ..opening_month, month: 2 }
+    expect ann.send(Server.set_asides.add(id, opening_month, "A bad month")) fails e
       and e.kind is :forbidden
-    expect manager.send(Server.set_asides.add("nobody", march, "Ill")) fails e
+    expect manager.send(Server.set_asides.add("nobody", opening_month, "Ill")) fails e
       and e.kind is :not_found
-    manager.send(Server.set_asides.add(id, february, "Ill"))
-    expect ann.send(Server.set_asides.undo(id, february, Seen.of("Ill"))) fails e
+    manager.send(Server.set_asides.add(id, last_month, "Ill"))
+    expect ann.send(Server.set_asides.undo(id, last_month, Seen.of("Ill"))) fails e
       and e.kind is :forbidden
-    expect ann.send(Server.standings.mine(:month(february))).clerk.set_asides
-      == [SetAside { month: february, reason: "Ill" }]
-    expect ann.send(Server.standings.mine(:month(march))).clerk.set_asides.is_empty()
+    expect ann.send(Server.standings.mine(:month(last_month))).clerk.set_asides
+      == [SetAside { month: last_month, reason: "Ill" }]
+    expect ann.send(Server.standings.mine(:month(opening_month))).clerk.set_asides.is_empty()
   })
 }
 
@@ -70,10 +70,10 @@ test "the form sets a clerk aside for the month that's on the screen" with test_
 test "a manager whose screen is behind can't replace or undo another's reason" {
   play(() => {
     (id, first, second) = (invited("ann").1, signed_in("manager"), invited("bo", :manager).0)
-    first.send(Server.set_asides.add(id, march, "Ill"))
-    expect second.send(Server.set_asides.add(id, march, "In training")) fails e
+    first.send(Server.set_asides.add(id, opening_month, "Ill"))
+    expect second.send(Server.set_asides.add(id, opening_month, "In training")) fails e
       and e.message == "This clerk has already been set aside."
-    expect second.send(Server.set_asides.undo(id, march, Seen.of("In training"))) fails e
+    expect second.send(Server.set_asides.undo(id, opening_month, Seen.of("In training"))) fails e
       and e.code == "changed_elsewhere"
   })
 }
@@ -89,13 +89,9 @@ fn open_with_two_managers() -> (Text, Text, Text) {
   (a_id, b_id, c_id)
 }
 
-fn setting_aside(id: Str) -> calls.ExportCall<()> {
-  Server.set_asides.add(id, quarters.march, "Ill")
-}
+fn setting_aside(id: Str) -> calls.ExportCall<()> { Server.set_asides.add(id, march, "Ill") }
 
-fn undoing(id: Str) -> calls.ExportCall<()> {
-  Server.set_asides.undo(id, quarters.march, Seen.of("Ill"))
-}
+fn undoing(id: Str) -> calls.ExportCall<()> { Server.set_asides.undo(id, march, Seen.of("Ill")) }
 
 // Gives each ranked clerk's adjusted score and place for the quarter.
 fn placings() -> List<Text> {

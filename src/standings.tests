@@ -1,50 +1,16 @@
 import calls { Edit }
-import test_tabs { BrowserTab, css }
-import server/scenarios { TestClient, anonymous, becomes_true, kill, start, wait }
+import test_tabs { css }
+import server/scenarios { anonymous, becomes_true, kill, start, wait }
 import ../share/purposes { Purpose }
-import ./account { signed_in }
 import ./main { play }
-import ./people { hired, invited }
-import ./ratings { giving, serve }
+import ./people
+import ./scenes {
+  adjusted_scores, giving, hired, invited, opening_month, report_for, serve, signed_in, table_rows,
+  uneven_month, work,
+}
 import ./visits
 
 with scenarios
-
-// Records a visit for each character, which is its number of stars, or "-" if it isn't rated.
-pub fn work(clerk: TestClient, purpose: Purpose, stars: Str) {
-  for digit in stars.bytes {
-    (_, shown) = serve(clerk, purpose)
-    if digit.to_digit(10) is some(count) { anonymous().send(giving(shown, count)) }
-  }
-}
-
-// Ann mostly sells phones, and Bo mostly takes disputes. Bo is better at both, and has the lower
-// raw score. Only Bo has a rating for a cancellation, and Cy has too few ratings to be ranked.
-//
-//            New phone    Billing dispute   Raw            Adjusted
-//   Ann      36/8 = 4.5   4/2 = 2           40/10 = 4.00   0.6 × 4.5 + 0.4 × 2 = 3.50
-//   Bo       15/3 = 5     21/7 = 3          38/12 = 3.17   0.6 × 5 + 0.4 × 3 = 4.20
-//   Store    15 visits    10 visits, with 3 cancellations and 2 repairs
-pub fn uneven_month() -> (TestClient, TestClient, TestClient) {
-  (ann, bo, cy) = (hired("Ann"), hired("Bo"), hired("Cy"))
-  work(ann, :new_phone, "55554444--")
-  work(ann, :billing_dispute, "13")
-  work(ann, :cancellation, "-")
-  work(bo, :new_phone, "555")
-  work(bo, :billing_dispute, "1233345-")
-  work(bo, :cancellation, "11")
-  work(cy, :new_phone, "3-")
-  work(cy, :repair, "44")
-  (ann, bo, cy)
-}
-
-fn report_for(month: YearMonth? = none) -> Report {
-  signed_in("manager").send(Server.standings.everyone(month.map(it => Period.month(it)))).report
-}
-
-pub fn adjusted_scores() -> List<(Text, Int)> {
-  report_for().clerks.filter_map(clerk => (copy clerk.name, try clerk.standing?.adjusted?.score))
-}
 
 test "the mix has every visit, and only ranked clerks decide what's compared" {
   play(() => {
@@ -78,8 +44,8 @@ test "a month ends at midnight in Korea, and a late rating goes with its visit" 
     anonymous().send(giving(shown, 2))
     work(ann, :new_phone, "5")
     expect report_for().clerks[0].workload.raw_score() == 500
-    expect report_for(YearMonth { year: 2027, month: 3 }).clerks[0].workload.raw_score() == 200
-    expect report_for(YearMonth { year: 9999, month: 12 }).clerks.is_empty()
+    expect report_for(:month(opening_month)).clerks[0].workload.raw_score() == 200
+    expect report_for(:month(YearMonth { year: 9999, month: 12 })).clerks.is_empty()
   })
 }
 
@@ -125,12 +91,6 @@ test "a clerk can't ask for a colleague's results" {
 }
 
 // ## Through the page
-
-// Returns each row of a table, with a bar between its cells.
-pub fn table_rows(tab: BrowserTab, selector: Str) -> List<Text> {
-  cells = tab.texts(css("{selector} tbody td"))
-  cells.chunks(tab.count(css("{selector} thead th"))).map(row => row.join(" | "))
-}
 
 test "the manager sees raw and adjusted standings together, and what was left out" with test_tabs {
   play(() => {

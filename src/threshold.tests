@@ -2,31 +2,19 @@ import calls { Edit }
 import tasks
 import test_tabs { BrowserTab, css }
 import server/scenarios { anonymous, becomes_true, kill, move_clock, start, wait }
-import ./account { signed_in }
-import ./finals { confirming }
 import ./main { play }
 import ./people
-import ./quarters {
-  february, first_quarter, hire_everyone, id, january, march, report_for, summary, wait_until,
-  with_e_set_aside, work_a_quarter,
+import ./scenes {
+  change_to, changing_to, confirming, february, first_quarter, hire_everyone, id, invited, january,
+  march, past_month, report_for, signed_in, summary, table_rows, threshold_setting, wait_until,
+  with_e_set_aside, work, work_a_quarter,
 }
 import ./set_asides
-import ./standings { table_rows, work }
+import ./standings
 
 with scenarios
 
 const out_of_range = "Enter a whole number from 5 to 100."
-
-fn shown() -> Setting {
-  signed_in("manager").send(Server.standings.everyone(none)).setting
-}
-
-// Returns the call of a manager who has just looked.
-fn changing_to(typed: Str) -> calls.ExportCall<()> {
-  Server.threshold.change(Seen.of(shown().choice), typed)
-}
-
-pub fn change_to(threshold: Int) { signed_in("A").send(changing_to("{threshold}")) }
 
 // A manager and a clerk have to be told the same.
 fn needed_for(period: Period) -> Int {
@@ -116,12 +104,12 @@ test "only a manager changes the threshold, and only to a whole number from 5 to
     expect signed_in("C").send(changing_to("20")) fails e and e.kind is :forbidden
     expect anonymous().send(changing_to("20")) fails e and e.kind is :signed_out
     a.send(changing_to("10"))
-    expect shown()
+    expect threshold_setting()
       == Setting { choice: Choice { threshold: 10, changed_at: none }, changed_by: none }
 
     for threshold in [5, 100] {
       a.send(changing_to(" {threshold} "))
-      expect shown().choice.threshold == threshold
+      expect threshold_setting().choice.threshold == threshold
     }
   })
 }
@@ -133,18 +121,19 @@ test "a change is refused after another manager's, and the same number changes n
     (a, b) = (signed_in("A"), signed_in("B"))
     (stale_15, stale_20) = (changing_to("15"), changing_to("20"))
     a.send(changing_to("15"))
-    by_a = shown()
+    by_a = threshold_setting()
     expect by_a.choice.threshold == 15 and by_a.changed_by == "A"
     expect b.send(stale_20) fails e and e.code == "changed_elsewhere"
     wait_until("01-10T10:05")
     for same in [stale_15, changing_to("15")] { b.send(same) }
-    expect shown() == by_a
+    expect threshold_setting() == by_a
 
     b.send(changing_to("20"))
     kill()
     start([])
-    expect shown().choice.threshold == 20 and shown().changed_by == "B"
-    expect shown().choice.changed_at is some(at) and "{at}".starts_with("2028-01-10T01:05")
+    expect threshold_setting().choice.threshold == 20 and threshold_setting().changed_by == "B"
+    expect threshold_setting().choice.changed_at is some(at)
+      and "{at}".starts_with("2028-01-10T01:05")
   })
 }
 
@@ -157,17 +146,17 @@ test "a change is refused after one that was undone, but not after a renaming" {
 
     fresh = changing_to("20")
     _ = b.send(Server.people.rename(id("A"), Edit.of("A", "Ann")))
-    expect shown().changed_by == "Ann"
+    expect threshold_setting().changed_by == "Ann"
     b.send(fresh)
   })
 }
 
 test "of two changes at once, one is saved and the other is refused" {
   play(() => {
-    managers = [signed_in("manager"), people.invited("B", :manager).0]
+    managers = [signed_in("manager"), invited("B", :manager).0]
     changes = [changing_to("15"), changing_to("20")]
     replies = simulate(only: [], () => tasks.map_index(2, i => managers[i].post_call(changes[i])))
-    saved = shown()
+    saved = threshold_setting()
     expect (
       saved.choice.threshold,
       saved.changed_by else "",
@@ -186,16 +175,16 @@ test "a final month keeps its threshold, and a quarter the one that it became fi
     for (month, threshold) in [(march, 6), (january, 13), (february, 8)] {
       change_to(threshold)
       expect needed_for(first_quarter) == 3 * threshold
-      as_confirmed = periods.map(report_for)
+      as_confirmed = periods.map(it => report_for(it))
       signed_in("B").send(confirming(month))
-      expect periods.map(report_for) == as_confirmed
+      expect periods.map(it => report_for(it)) == as_confirmed
       move_clock(-1h)  // So the times don't say which month was last.
     }
 
-    as_paid = periods.map(report_for)
+    as_paid = periods.map(it => report_for(it))
     for threshold in [5, 100] {
       change_to(threshold)
-      expect periods.map(report_for) == as_paid
+      expect periods.map(it => report_for(it)) == as_paid
     }
 
     kill()
@@ -229,12 +218,11 @@ test "a confirmation is refused after a change to the threshold, unless that's b
 
 test "a month that's made final as the threshold changes keeps the one that was confirmed" {
   play(() => {
-    managers = [signed_in("manager"), people.invited("B", :manager).0]
-    month = YearMonth { year: 2027, month: 1 }
-    both = [confirming(month), changing_to("20")]
+    managers = [signed_in("manager"), invited("B", :manager).0]
+    both = [confirming(past_month), changing_to("20")]
     replies = simulate(only: [], () => tasks.map_index(2, i => managers[i].post_call(both[i])))
     expect replies[1].status() == 200
-    expect report_for(:month(month)).yardstick.ratings_needed
+    expect report_for(:month(past_month)).yardstick.ratings_needed
       == if replies[0].status() == 200 { 10 } else { 20 }
   })
 }
@@ -311,7 +299,7 @@ test "any other value is refused with the range, in both languages" with test_ta
       office.click("Cancel")
     }
 
-    expect shown().choice == Choice { threshold: 10, changed_at: none }
+    expect threshold_setting().choice == Choice { threshold: 10, changed_at: none }
     office.click("한국어")
     office.click("기준 바꾸기")
     office.type(css("dialog input"), "4")

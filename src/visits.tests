@@ -1,14 +1,15 @@
 import calls { Edit, Seen }
 import test_tabs { BrowserTab, css }
 import server/scenarios { anonymous, kill, start, wait }
-import ./account { signed_in }
 import ./corrections
-import ./finals { work_a_busy_january }
 import ./main { play }
-import ./people { hired, invited }
-import ./ratings { giving, serve }
+import ./people
+import ./scenes {
+  confirming, giving, hired, invited, past_month, serve, signed_in, table_rows, work,
+  work_a_busy_january,
+}
 import ./set_asides
-import ./standings { table_rows, work }
+import ./standings
 
 with scenarios
 
@@ -126,9 +127,7 @@ test "the longest name, reason and comment fit on every screen that shows them" 
     (removed_id, _) = serve(ann, :repair)
     bo.send(Server.corrections.remove(removed_id, Seen.of(Purpose.repair)))
 
-    january = YearMonth { year: 2027, month: 1 }
-    offer = bo.send(Server.standings.everyone(:month(january))).offer else never
-    bo.send(Server.finals.make_final(january, Seen.of(offer.outcome)))
+    bo.send(confirming(past_month))
 
     office = manager.open_tab("/account?lang={language}")
     var too_wide = List<Text>()

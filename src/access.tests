@@ -8,9 +8,10 @@ import ./corrections
 import ./finals { Outcome }
 import ./main { play }
 import ./people
-import ./scenes { giving, hired, id_of, invited, opening_month, past_month, serve, signed_in, work }
+import ./scenes {
+  giving, hired, id_of, invited, opening_month, past_month, serve, setting_aside, signed_in, work,
+}
 import ./standings
-import ./set_asides
 
 // This fails if a clerk can see or change what's another's, or use what's only for managers. It
 // finds each export by itself.
@@ -36,7 +37,7 @@ fn ask_for_results(clerk: TestClient) {
   for period in [Period.month(opening_month), opening_quarter] {
     _ = clerk.send(Server.standings.mine(period))
     _ = clerk.post_call(Server.standings.everyone(period))
-    _ = clerk.post_call(Server.standings.of_clerk(id_of(signed_in("manager"), "manager"), period))
+    _ = clerk.post_call(Server.standings.of_clerk(id_of("manager"), period))
   }
 }
 
@@ -109,8 +110,8 @@ test "a clerk can't tell why a colleague was set aside" with scenarios {
     _ = worlds.secretly_either(
       owner: ann,
       outsiders: [bo, anonymous()],
-      () => manager.post_call(Server.set_asides.add(ann_id, month, "Ill")),
-      () => manager.post_call(Server.set_asides.add(ann_id, month, "Suspended")),
+      () => manager.post_call(setting_aside(ann_id, month)),
+      () => manager.post_call(setting_aside(ann_id, month, "Suspended")),
     )
     ask_for_results(bo)
   })
@@ -127,7 +128,7 @@ test "a clerk's quarter is the same whatever a colleague's stars, reason or set-
     (_, shown) = serve(ann, :repair)
     before = bo.post_call(asking).body
     anonymous().send(giving(shown, 1, "Rude"))
-    manager.send(Server.set_asides.add(ann_id, YearMonth { ..opening_month, month: 2 }, "Ill"))
+    manager.send(setting_aside(ann_id, YearMonth { ..opening_month, month: 2 }))
     expect bo.post_call(asking).body == before and ann.post_call(asking).contains("Ill")
   })
 }

@@ -3,7 +3,7 @@ import test_tabs { BrowserTab, css, open_tab }
 import server/scenarios { TestClient, anonymous, becomes_true, kill, start, wait }
 import ./main { play }
 import ./ratings { Ticket }
-import ./scenes { adjusted_scores, giving, hired, invited, serve, signed_in, table_rows, work }
+import ./scenes { giving, hired, invited, serve, signed_in, summary, table_rows, work }
 import ./standings
 import ./visits
 
@@ -206,14 +206,15 @@ test "removed visits count for nothing, and the log finds them as removed" with 
     work(c, :billing_dispute, "22")
     work(d, :new_phone, "55")
     work(d, :billing_dispute, "33333333")
-    expect adjusted_scores() == [("C", 350), ("D", 400)]
+    as_worked: List<Text> = ["C 10/10 440 #1 350 #2", "D 10/10 340 #2 400 #1"]
+    expect summary() == as_worked
     made_up = List.filled_by(5, _ => serve(c, :new_phone).0)
-    expect adjusted_scores() == [("C", 380), ("D", 420)]
+    expect summary() == ["C 10/15 440 #1 380 #2", "D 10/10 340 #2 420 #1"]
     for id in made_up {
       a.send(Server.corrections.remove(id, Seen.of(Purpose.new_phone)))
     }
 
-    expect adjusted_scores() == [("C", 350), ("D", 400)]
+    expect summary() == as_worked
     expect table_rows(d.open_tab("/visits"), ".log").size == 10
 
     tab = c.open_tab("/results")

@@ -7,11 +7,10 @@ import ./main { play }
 import ./people
 import ./ratings
 import ./scenes {
-  change_to, confirming, february, first_quarter, giving, hire_everyone, id, invited, january,
-  march, past_month, report_for, serve, signed_in, summary, wait_until, with_e_set_aside, work,
-  work_a_busy_january, work_a_quarter,
+  change_to, confirming, february, first_quarter, giving, hire_everyone, id_of, invited, january,
+  march, past_month, report_for, serve, setting_aside, signed_in, summary, undoing, wait_until,
+  with_e_set_aside, work, work_a_busy_january, work_a_quarter,
 }
-import ./set_asides
 import ./standings
 import ./visits
 
@@ -20,18 +19,10 @@ with scenarios
 const is_final = "This month is final, so it can't be changed."
 const too_soon = "A month can't be made final until the 4th of the next month."
 
-fn setting_aside(name: Str, month: YearMonth, reason: Str = "Ill") -> calls.ExportCall<()> {
-  Server.set_asides.add(id(name), month, reason)
-}
-
-fn undoing(name: Str, month: YearMonth, reason: Str = "Ill") -> calls.ExportCall<()> {
-  Server.set_asides.undo(id(name), month, Seen.of(Text(reason)))
-}
-
 // A manager and a clerk have to be told the same.
 fn finality_of(period: Period) -> Finality {
   shown = signed_in("B").send(Server.standings.everyone(period)).finality
-  expect signed_in("B").send(Server.standings.of_clerk(id("C"), period)).finality == shown
+  expect signed_in("B").send(Server.standings.of_clerk(id_of("C"), period)).finality == shown
   expect signed_in("C").send(Server.standings.mine(period)).finality == shown
   shown
 }
@@ -74,12 +65,12 @@ test "a final month keeps its set-asides, and who made it final" {
     expect made is :final_month("A", at) and "{at}".starts_with("2028-04-05T01:00")
 
     for manager in [a, b] {
-      for change in [undoing("E", january, "Training"), setting_aside("C", january)] {
+      for change in [undoing(id_of("E"), january, "Training"), setting_aside(id_of("C"), january)] {
         expect manager.send(change) fails e and e.message == is_final
       }
 
-      manager.send(setting_aside("C", february))
-      manager.send(undoing("C", february))
+      manager.send(setting_aside(id_of("C"), february))
+      manager.send(undoing(id_of("C"), february))
     }
 
     wait(1h)
@@ -103,8 +94,8 @@ test "a quarter is final once its months are, and then only its names change" {
 
     periods: List<Period> = [first_quarter, :month(january), :month(february), :month(march)]
     var expected = periods.map(it => (report_for(it), finality_of(it)))
-    for name in ["A", "D"] { _ = b.send(Server.people.set_disabled(id(name), true)) }
-    _ = b.send(Server.people.rename(id("C"), Edit.of("C", "Cy")))
+    for name in ["A", "D"] { _ = b.send(Server.people.set_disabled(id_of(name), true)) }
+    _ = b.send(Server.people.rename(id_of("C"), Edit.of("C", "Cy")))
     for name in ["C", "E"] { work(signed_in(name), :repair, "15-") }
     kill()
     start([])
@@ -121,9 +112,9 @@ test "a confirmation is refused after any change to the month's set-asides" {
 
     // A had no visits, and a new reason moves no score.
     for changes in [
-      [setting_aside("A", january)][..],
-      [undoing("A", january), undoing("E", january, "Training")][..],
-      [setting_aside("E", january, "Away")][..],
+      [setting_aside(id_of("A"), january)][..],
+      [undoing(id_of("A"), january), undoing(id_of("E"), january, "Training")][..],
+      [setting_aside(id_of("E"), january, "Away")][..],
     ] {
       for change in changes { b.send(change) }
       expect a.send(asked) fails e and e.code == "changed_elsewhere"
@@ -138,11 +129,11 @@ test "a confirmation isn't refused after a renaming, or a change to another mont
     work_a_quarter(has_e: true)
     wait_until("04-05T10:00")
     (a, b, asked) = (signed_in("A"), signed_in("B"), confirming(january))
-    _ = b.send(Server.people.rename(id("C"), Edit.of("C", "Zoe")))
-    b.send(setting_aside("D", february))
+    _ = b.send(Server.people.rename(id_of("C"), Edit.of("C", "Zoe")))
+    b.send(setting_aside(id_of("D"), february))
     work(signed_in("D"), :repair, "3")
     a.send(asked)
-    _ = b.send(Server.people.rename(id("A"), Edit.of("A", "Ann")))
+    _ = b.send(Server.people.rename(id_of("A"), Edit.of("A", "Ann")))
     expect finality_of(:month(january)) is :final_month("Ann", _)
   })
 }
@@ -155,7 +146,7 @@ test "of two confirmations and a setting aside at once, only what was confirmed 
     replies = simulate(only: [], () => tasks.map_index(3, i => match i {
       0 => a.post_call(asked)
       1 => b.post_call(asked)
-      else => b.post_call(Server.set_asides.add(c_id, past_month, "Ill"))
+      else => b.post_call(setting_aside(c_id, past_month))
     }))
 
     results = a.send(Server.standings.of_clerk(c_id, :month(past_month)))
@@ -224,8 +215,8 @@ test "everyone is told what's final, and nobody is offered a change to it" with 
     a.send(confirming(january))
     screens = [
       (a, Text("/standings")),
-      (b, "/standings/{id("E")}"),
-      (b, "/standings/{id("C")}"),
+      (b, "/standings/{id_of("E")}"),
+      (b, "/standings/{id_of("C")}"),
       (c, "/results"),
     ]
     for (user, path) in screens {
@@ -253,7 +244,7 @@ test "a manager who was asked before a clerk was set aside has to start again" w
     wait_until("04-05T10:00")
     office = signed_in("A").open_tab("/standings?month=2028-02")
     office.click("Make this month final")
-    signed_in("B").send(setting_aside("D", february))
+    signed_in("B").send(setting_aside(id_of("D"), february))
     wait(each(0s, 5s))  // The screen behind the question may or may not have caught up.
     office.click("Make final")
     expect office.has_text(css("body"), "has changed since you saw it")
@@ -277,7 +268,7 @@ test "a change from before the question doesn't stop its answer" with test_tabs 
   play(() => {
     hire_everyone()
     office = signed_in("A").open_tab("/standings?month=2027-01")
-    signed_in("B").send(setting_aside("D", past_month))
+    signed_in("B").send(setting_aside(id_of("D"), past_month))
     wait(5s)
     office.click("Make this month final")
     office.click("Make final")
@@ -288,7 +279,7 @@ test "a change from before the question doesn't stop its answer" with test_tabs 
 test "a form that was open as its month became final says so" with test_tabs {
   play(() => {
     hire_everyone()
-    office = signed_in("B").open_tab("/standings/{id("C")}?month=2027-01")
+    office = signed_in("B").open_tab("/standings/{id_of("C")}?month=2027-01")
     office.type("A reason, which they'll see", "Ill")
     office.set_network(:late_request(5s))
     office.click("Set aside")

@@ -46,7 +46,7 @@ test "a clerk can't invite anyone, or change an account" with scenarios {
 test "a manager can disable another, even the first, but not themselves" with scenarios {
   play(() => {
     ((ann, ann_id), first) = (invited("ann", :manager), signed_in("manager"))
-    _ = ann.send(Server.people.set_disabled(id_of(ann, "manager"), true))
+    _ = ann.send(Server.people.set_disabled(id_of("manager"), true))
     expect first.send(Server.people.list()) fails e and e.kind is :signed_out
     expect ann.send(Server.people.set_disabled(ann_id, true)) fails e and e.kind is :forbidden
   })
@@ -191,7 +191,7 @@ test "a manager can't save an invitation by disabling it, or by getting a new li
   play(() => {
     (a, (b, b_id)) = (signed_in("manager"), invited("b", :manager))
     _ = (send_invitation(b, "x", :manager), send_invitation(b, "y", :manager))
-    _ = b.send(Server.people.set_disabled(id_of(b, "x"), true))
+    _ = b.send(Server.people.set_disabled(id_of("x"), true))
     wait(11m)
     since = checkpoint()
     anonymous().send(Server.reset.send_link("y@example.com"))
@@ -238,7 +238,7 @@ test "an invitation with no saved sender goes when any manager does, and no soon
     start([])
     newer = send_invitation(a, "newer")
     _ = send_invitation(a, "not yet", :manager)
-    not_yet_id = id_of(a, "not yet")
+    not_yet_id = id_of("not yet")
     for harmless in [
       Server.people.set_role(c_id, :clerk),
       Server.people.set_disabled(c_id, true),
@@ -353,7 +353,7 @@ test "a manager's 101st invitation is refused, whether it's new or another's" wi
     _ = send_invitation(a, "x")
     match each("accepted", "withdrawn", "resent by another") {
       "accepted" => expect joins_by(resent)
-      "withdrawn" => b.send(Server.people.withdraw(id_of(a, "g0")))
+      "withdrawn" => b.send(Server.people.withdraw(id_of("g0")))
       else => a.send(inviting("g0"))
     }
 

@@ -7,10 +7,10 @@ import ../share/purposes { Purpose }
 import ./corrections
 import ./main { play }
 import ./scenes {
-  february, first_quarter, giving, hire_everyone, id, january, march, report_for, serve, signed_in,
-  summary, table_rows, wait_until, with_e_set_aside, work, work_a_quarter,
+  february, first_quarter, giving, hire_everyone, id_of, january, march, report_for, serve,
+  setting_aside, signed_in, summary, table_rows, undoing, wait_until, with_e_set_aside, work,
+  work_a_quarter,
 }
-import ./set_asides
 import ./standings { SetAside }
 
 with scenarios
@@ -55,7 +55,7 @@ test "a set-aside month is in the store's mix, and in none of the clerk's own fi
     training = SetAside { month: january, reason: "Training" }
     expect report_for(first_quarter).clerks.map(it => it.set_asides) == [[], [], [training]]
 
-    signed_in("A").send(Server.set_asides.undo(id("E"), january, Seen.of("Training")))
+    signed_in("A").send(undoing(id_of("E"), january, "Training"))
     expect summary(first_quarter)
       == ["C 30/30 400 #1 348 #2", "D 30/30 320 #2 408 #1", "E 50/50 280 #3 299 #3"]
   })
@@ -67,7 +67,7 @@ test "a clerk whose only month was set aside is listed, with each month that was
     wait_until("02-10T12:00")
     work(signed_in("C"), :repair, "44")
     for (name, month) in [("C", march), ("C", february), ("D", january)] {
-      signed_in("A").send(Server.set_asides.add(id(name), month, "{name} in {month}"))
+      signed_in("A").send(setting_aside(id_of(name), month, "{name} in {month}"))
     }
 
     expect summary(first_quarter) == ["C 0/0"] and mix(first_quarter) == [0, 0, 0, 2, 0, 0]

@@ -10,7 +10,9 @@ import ./account
 import ./main { play }
 import ./people
 import ./roles { Role }
-import ./scenes { address_of, confirming, id_of, invited, past_month, signed_in }
+import ./scenes {
+  address_of, confirming, id_of, invited, past_month, setting_aside, signed_in, undoing,
+}
 import ./threshold { Choice }
 
 with scenarios
@@ -61,7 +63,7 @@ fn add_account(name: Str, kind: Account) -> Text {
     manager.send(Server.people.invite(name, address_of(name), role))
   }
 
-  id = id_of(manager, name)
+  id = id_of(name)
   if kind is :disabled | :disabled_invitee {
     _ = manager.send(Server.people.set_disabled(id, true))
   }
@@ -90,10 +92,10 @@ test "whatever anyone does to any account, a refusal has its Korean" {
       refusals.try_call(caller, Server.standings.of_clerk(id, none))
       refusals.try_call(caller, Server.people.rename(id, Edit.of("An older name", "A new name")))
       for reason in ["Ill", "Away"] {
-        refusals.try_call(caller, Server.set_asides.add(id, past_month, reason))
+        refusals.try_call(caller, setting_aside(id, past_month, reason))
       }
 
-      refusals.try_call(caller, Server.set_asides.undo(id, past_month, Seen.of("Away")))
+      refusals.try_call(caller, undoing(id, past_month, "Away"))
       for role in Role.all { refusals.try_call(caller, Server.people.set_role(id, role)) }
       for is_disabled in [true, false] {
         refusals.try_call(caller, Server.people.set_disabled(id, is_disabled))

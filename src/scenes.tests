@@ -66,17 +66,15 @@ pub fn invited(name: Str, role: Role = :clerk) -> (TestClient, Text) {
   (manager, since) = (signed_in("manager"), checkpoint())
   manager.send(Server.people.invite(name, address_of(name), role))
   anonymous().send(Server.reset.set_password(mailed_code(name, since), "a-password"))
-  (signed_in(name), id_of(manager, name))
+  (signed_in(name), id_of(name))
 }
 
 pub fn hired(name: Str) -> TestClient { invited(name).0 }
 
-pub fn id_of(staff: TestClient, name: Str) -> Text {
-  everyone = staff.send(Server.people.list())
+pub fn id_of(name: Str) -> Text {
+  everyone = signed_in("manager").send(Server.people.list())
   copy (everyone.first_where(it => it.email == address_of(name)) else panic("not listed")).id
 }
-
-pub fn id(name: Str) -> Text { id_of(signed_in("manager"), name) }
 
 // A and B are managers, and C, D and E are clerks.
 pub fn hire_everyone() {
@@ -106,6 +104,14 @@ pub fn work(clerk: TestClient, purpose: Purpose, stars: Str) {
   }
 }
 
+pub fn setting_aside(clerk_id: Str, month: YearMonth, reason: Str = "Ill") -> calls.ExportCall<()> {
+  Server.set_asides.add(clerk_id, month, reason)
+}
+
+pub fn undoing(clerk_id: Str, month: YearMonth, reason: Str = "Ill") -> calls.ExportCall<()> {
+  Server.set_asides.undo(clerk_id, month, Seen.of(Text(reason)))
+}
+
 // Returns the call that confirms the month as it now stands.
 pub fn confirming(month: YearMonth) -> calls.ExportCall<()> {
   shown = signed_in("manager").send(Server.standings.everyone(:month(month)))
@@ -126,13 +132,14 @@ pub fn change_to(threshold: Int) { signed_in("A").send(changing_to("{threshold}"
 // ## What they're shown
 
 // With no period, this is about the present month.
-pub fn report_for(period: Period? = none) -> Report {
-  signed_in("manager").send(Server.standings.everyone(period)).report
+pub fn report_for(period: Period? = none, asked_by: Str = "manager") -> Report {
+  signed_in(asked_by).send(Server.standings.everyone(period)).report
 }
 
-// Gives each clerk's ratings and visits, and then their raw and adjusted scores and places.
-pub fn summary(period: Period) -> List<Text> {
-  report_for(period).clerks.map(clerk => {
+// Gives each clerk's ratings and visits, and then any raw and adjusted score and place, as in
+// "Ann 10/13 400 #1 350 #2". Scores are in hundredths.
+pub fn summary(period: Period? = none, asked_by: Str = "manager") -> List<Text> {
+  report_for(period, asked_by: asked_by).clerks.map(clerk => {
     total = clerk.workload.total()
     var line: Text = "{clerk.name} {total.ratings}/{total.visits}"
     for placing in [clerk.standing?.raw, clerk.standing?.adjusted] {
@@ -147,10 +154,6 @@ pub fn summary(period: Period) -> List<Text> {
 pub fn table_rows(tab: BrowserTab, selector: Str) -> List<Text> {
   cells = tab.texts(css("{selector} tbody td"))
   cells.chunks(tab.count(css("{selector} thead th"))).map(row => row.join(" | "))
-}
-
-pub fn adjusted_scores() -> List<(Text, Int)> {
-  report_for().clerks.filter_map(clerk => (copy clerk.name, try clerk.standing?.adjusted?.score))
 }
 
 // ## Stores that have been worked out by hand
@@ -174,6 +177,12 @@ pub fn uneven_month() -> (TestClient, TestClient, TestClient) {
   work(cy, :repair, "44")
   (ann, bo, cy)
 }
+
+pub const uneven_standings: List<Text> = [
+  "Ann 10/13 400 #1 350 #2",
+  "Bo 12/13 317 #2 420 #1",
+  "Cy 3/4",
+]
 
 // C has 24 new phones at 5 and 6 billing disputes at 2, D has 6 and 24 at 4, and E 15 phones at 5.
 pub fn work_a_busy_january() {
@@ -207,7 +216,7 @@ pub fn work_a_quarter(has_e: Bool, last_of_cs: Str = "2") {
   work(signed_in("C"), :billing_dispute, "22222{last_of_cs}")
   if has_e {
     work(signed_in("E"), :billing_dispute, "4".repeat(15))
-    signed_in("A").send(Server.set_asides.add(id("E"), january, "Training"))
+    signed_in("A").send(setting_aside(id_of("E"), january, "Training"))
   }
 }
 

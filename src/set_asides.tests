@@ -4,8 +4,8 @@ import server/scenarios { becomes_true }
 import ./main { play }
 import ./people
 import ./scenes {
-  adjusted_scores, first_quarter, id_of, invited, march, opening_month, signed_in, uneven_month,
-  wait_until, work,
+  first_quarter, id_of, invited, march, opening_month, setting_aside, signed_in, summary, undoing,
+  uneven_month, uneven_standings, wait_until, work,
 }
 import ./standings { SetAside }
 
@@ -21,7 +21,7 @@ test "setting a clerk aside brings back a purpose that they lacked, until it's u
     office.click("Set aside")
 
     // Ann's visits are still in the mix, so Bo has (15 × 5 + 10 × 3 + 3 × 1) / 28.
-    expect adjusted_scores() == [("Bo", 386)]
+    expect summary() == ["Ann 10/13", "Bo 12/13 317 #1 386 #1", "Cy 3/4"]
     expect ann.open_tab("/results").is_visible("Set aside for this month: In training")
     office.click("Standings")
     expect office.texts(css(".unranked small"))[0] == "Set aside: In training"
@@ -33,7 +33,7 @@ test "setting a clerk aside brings back a purpose that they lacked, until it's u
 
     office.click("Ann")
     office.click("Stop setting aside")
-    expect adjusted_scores() == [("Ann", 350), ("Bo", 420)]
+    expect summary() == uneven_standings
   })
 }
 
@@ -41,13 +41,11 @@ test "only a manager sets a clerk aside, and only for the month that they name" 
   play(() => {
     ((ann, id), manager) = (invited("ann"), signed_in("manager"))
     last_month = YearMonth { ..opening_month, month: 2 }
-    expect ann.send(Server.set_asides.add(id, opening_month, "A bad month")) fails e
+    expect ann.send(setting_aside(id, opening_month, "A bad month")) fails e
       and e.kind is :forbidden
-    expect manager.send(Server.set_asides.add("nobody", opening_month, "Ill")) fails e
-      and e.kind is :not_found
-    manager.send(Server.set_asides.add(id, last_month, "Ill"))
-    expect ann.send(Server.set_asides.undo(id, last_month, Seen.of("Ill"))) fails e
-      and e.kind is :forbidden
+    expect manager.send(setting_aside("nobody", opening_month)) fails e and e.kind is :not_found
+    manager.send(setting_aside(id, last_month))
+    expect ann.send(undoing(id, last_month)) fails e and e.kind is :forbidden
     expect ann.send(Server.standings.mine(:month(last_month))).clerk.set_asides
       == [SetAside { month: last_month, reason: "Ill" }]
     expect ann.send(Server.standings.mine(:month(opening_month))).clerk.set_asides.is_empty()
@@ -70,10 +68,10 @@ test "the form sets a clerk aside for the month that's on the screen" with test_
 test "a manager whose screen is behind can't replace or undo another's reason" {
   play(() => {
     (id, first, second) = (invited("ann").1, signed_in("manager"), invited("bo", :manager).0)
-    first.send(Server.set_asides.add(id, opening_month, "Ill"))
-    expect second.send(Server.set_asides.add(id, opening_month, "In training")) fails e
+    first.send(setting_aside(id, opening_month))
+    expect second.send(setting_aside(id, opening_month, "In training")) fails e
       and e.message == "This clerk has already been set aside."
-    expect second.send(Server.set_asides.undo(id, opening_month, Seen.of("In training"))) fails e
+    expect second.send(undoing(id, opening_month, "In training")) fails e
       and e.code == "changed_elsewhere"
   })
 }
@@ -85,21 +83,8 @@ const not_your_own = "Another manager has to set you aside, or undo that."
 // Leaves A and B as the store's only managers, and returns the ids of A, B and C.
 fn open_with_two_managers() -> (Text, Text, Text) {
   (a_id, b_id, c_id) = (invited("A", :manager).1, invited("B", :manager).1, invited("C").1)
-  _ = signed_in("A").send(Server.people.set_role(id_of(signed_in("A"), "manager"), :clerk))
+  _ = signed_in("A").send(Server.people.set_role(id_of("manager"), :clerk))
   (a_id, b_id, c_id)
-}
-
-fn setting_aside(id: Str) -> calls.ExportCall<()> { Server.set_asides.add(id, march, "Ill") }
-
-fn undoing(id: Str) -> calls.ExportCall<()> { Server.set_asides.undo(id, march, Seen.of("Ill")) }
-
-// Gives each ranked clerk's adjusted score and place for the quarter.
-fn placings() -> List<Text> {
-  shown = signed_in("B").send(Server.standings.everyone(first_quarter))
-  shown.report.clerks.filter_map(clerk => {
-    placing = try clerk.standing?.adjusted
-    "{clerk.name} {placing.score} #{placing.place}"
-  })
 }
 
 test "a manager can't drop their own worst month, unless they're the only one" {
@@ -113,26 +98,29 @@ test "a manager can't drop their own worst month, unless they're the only one" {
 
     wait_until("04-05T10:00")
     (a, b) = (signed_in("A"), signed_in("B"))
-    as_worked: List<Text> = ["B 367 #2", "C 400 #1"]
-    without_march: List<Text> = ["B 500 #1", "C 400 #2"]
-    expect b.send(setting_aside(b_id)) fails e and e.message == not_your_own
-    expect placings() == as_worked
-    a.send(setting_aside(b_id))
-    expect b.send(undoing(b_id)) fails e and e.message == not_your_own
-    expect placings() == without_march
-    a.send(undoing(b_id))
+    as_worked: List<Text> = ["B 45/45 367 #2 367 #2", "C 45/45 400 #1 400 #1"]
+    without_march: List<Text> = ["B 30/30 500 #1 500 #1", "C 45/45 400 #2 400 #2"]
+    expect b.send(setting_aside(b_id, march)) fails e and e.message == not_your_own
+    expect summary(first_quarter, asked_by: "B") == as_worked
+    a.send(setting_aside(b_id, march))
+    expect b.send(undoing(b_id, march)) fails e and e.message == not_your_own
+    expect summary(first_quarter, asked_by: "B") == without_march
+    a.send(undoing(b_id, march))
     for id in [c_id, a_id] {
-      b.send(setting_aside(id))
-      b.send(undoing(id))
+      b.send(setting_aside(id, march))
+      b.send(undoing(id, march))
     }
 
-    expect placings() == as_worked
+    expect summary(first_quarter, asked_by: "B") == as_worked
     _ = b.send(Server.people.set_disabled(a_id, true))
     b.send(Server.people.invite("New", "new@example.com", :manager))
-    for change in [setting_aside(b_id), undoing(b_id), setting_aside(b_id)] { b.send(change) }
+    for change in [setting_aside(b_id, march), undoing(b_id, march), setting_aside(b_id, march)] {
+      b.send(change)
+    }
+
     _ = b.send(Server.people.set_disabled(a_id, false))
-    expect b.send(undoing(b_id)) fails e and e.message == not_your_own
-    expect placings() == without_march
+    expect b.send(undoing(b_id, march)) fails e and e.message == not_your_own
+    expect summary(first_quarter, asked_by: "B") == without_march
   })
 }
 
@@ -141,7 +129,7 @@ test "a manager's own page offers neither change, while there's another manager"
     (a_id, b_id, _) = open_with_two_managers()
     (a, b) = (signed_in("A"), signed_in("B"))
     is_aside = each(false, true)
-    if is_aside { a.send(setting_aside(b_id)) }
+    if is_aside { a.send(setting_aside(b_id, march)) }
     button = if is_aside { "Stop setting aside" } else { "Set aside" }
     expect a.open_tab("/standings/{b_id}?month=2028-03").is_visible(button)
 
@@ -163,7 +151,7 @@ test "of two managers who disable each other and set themselves aside, at most o
     (a_id, b_id, _) = open_with_two_managers()
     (managers, ids) = ([signed_in("A"), signed_in("B")], [a_id, b_id])
     replies = simulate(only: [], () => tasks.map_index(4, i => {
-      if i < 2 { return managers[i].post_call(setting_aside(ids[i])) }
+      if i < 2 { return managers[i].post_call(setting_aside(ids[i], march)) }
       managers[i - 2].post_call(Server.people.set_disabled(ids[3 - i], true))
     }))
 

@@ -5,8 +5,8 @@ import ../share/purposes { Purpose }
 import ./main { play }
 import ./people
 import ./scenes {
-  adjusted_scores, giving, hired, invited, opening_month, report_for, serve, signed_in, table_rows,
-  uneven_month, work,
+  giving, hired, invited, opening_month, report_for, serve, signed_in, summary, table_rows,
+  uneven_month, uneven_standings, work,
 }
 import ./visits
 
@@ -20,7 +20,7 @@ test "the mix has every visit, and only ranked clerks decide what's compared" {
     yardstick = report_for().yardstick
     expect yardstick.mix.tallies.map(tally => tally.visits) == [15, 0, 0, 2, 10, 3]
     expect yardstick.compared == [:new_phone, :billing_dispute] and yardstick.ranked_count == 2
-    expect adjusted_scores() == [("Ann", 350), ("Bo", 420)]
+    expect summary() == uneven_standings
   })
 }
 
@@ -28,9 +28,10 @@ test "a clerk's tenth rating ranks them, and drops the purposes that they lack" 
   play(() => {
     (_, _, cy) = uneven_month()
     work(cy, :repair, "444444")
-    expect adjusted_scores() == [("Ann", 350), ("Bo", 420)]
+    expect summary() == ["Ann 10/13 400 #1 350 #2", "Bo 12/13 317 #2 420 #1", "Cy 9/10"]
     work(cy, :repair, "4")
-    expect adjusted_scores() == [("Ann", 450), ("Bo", 500), ("Cy", 300)]
+    expect summary()
+      == ["Ann 10/13 400 #1 450 #2", "Bo 12/13 317 #3 500 #1", "Cy 10/11 390 #2 300 #3"]
   })
 }
 
@@ -56,7 +57,7 @@ test "a clerk who has left stays in the standings, and namesakes aren't merged" 
     work(bo, :repair, "2222222222")
     _ = manager.send(Server.people.set_disabled(ann_id, true))
     _ = manager.send(Server.people.rename(bo_id, Edit.of("Bo", "Ann")))
-    expect adjusted_scores().sorted() == [("Ann", 200), ("Ann", 500)]
+    expect summary().sorted() == ["Ann 10/10 200 #2 200 #2", "Ann 10/10 500 #1 500 #1"]
     expect bo.send(Server.standings.mine(none)).clerk.standing?.raw.score == 200
   })
 }

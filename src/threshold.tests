@@ -5,11 +5,10 @@ import server/scenarios { anonymous, becomes_true, kill, move_clock, start, wait
 import ./main { play }
 import ./people
 import ./scenes {
-  change_to, changing_to, confirming, february, first_quarter, hire_everyone, id, invited, january,
-  march, past_month, report_for, signed_in, summary, table_rows, threshold_setting, wait_until,
-  with_e_set_aside, work, work_a_quarter,
+  change_to, changing_to, confirming, february, first_quarter, hire_everyone, id_of, invited,
+  january, march, past_month, report_for, setting_aside, signed_in, summary, table_rows,
+  threshold_setting, wait_until, with_e_set_aside, work, work_a_quarter,
 }
-import ./set_asides
 import ./standings
 
 with scenarios
@@ -87,7 +86,7 @@ test "last month follows the threshold, and a quarter takes three times as many"
 test "no threshold ranks a clerk who is set aside" {
   play(() => {
     work_january()
-    signed_in("A").send(Server.set_asides.add(id("D"), january, "Training"))
+    signed_in("A").send(setting_aside(id_of("D"), january, "Training"))
     change_to(5)
     expect summary(:month(january)) == ["C 20/20 425 #2 500 #1", "D 20/20", "E 10/10 500 #1 500 #1"]
   })
@@ -145,7 +144,7 @@ test "a change is refused after one that was undone, but not after a renaming" {
     expect b.send(stale) fails e and e.code == "changed_elsewhere"
 
     fresh = changing_to("20")
-    _ = b.send(Server.people.rename(id("A"), Edit.of("A", "Ann")))
+    _ = b.send(Server.people.rename(id_of("A"), Edit.of("A", "Ann")))
     expect threshold_setting().changed_by == "Ann"
     b.send(fresh)
   })

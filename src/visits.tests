@@ -5,10 +5,9 @@ import ./corrections
 import ./main { play }
 import ./people
 import ./scenes {
-  confirming, giving, hired, invited, past_month, serve, signed_in, table_rows, work,
+  confirming, giving, hired, invited, past_month, serve, setting_aside, signed_in, table_rows, work,
   work_a_busy_january,
 }
-import ./set_asides
 import ./standings
 
 with scenarios
@@ -120,7 +119,7 @@ test "the longest name, reason and comment fit on every screen that shows them" 
     }
 
     month = manager.send(Server.standings.this_month())
-    manager.send(Server.set_asides.add(bo_id, month, letter.repeat(200)))
+    manager.send(setting_aside(bo_id, month, letter.repeat(200)))
     work(ann, :repair, "3333333333")
     (visit_id, shown) = serve(bo, :new_phone)
     anonymous().send(giving(shown, 1, letter.repeat(500)))

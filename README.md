@@ -117,8 +117,8 @@ The compiler also checks that only the customer's call can make a rating to save
 - That the built server agrees with the proofs. test/busy_month.py compares two months of about 4,000 visits each, two quiet ones and a quarter with exact fractions. They have corrected and removed visits, and unranked and set-aside clerks.
 - That inviting saves the sender, and that a withdrawn invitation's link is refused. src/people.tests compares drawn runs of inviting, accepting, disabling and demoting with a model.
 - That an invitation stops counting toward the 100 once it's accepted or withdrawn, and that a refused one sends no mail.
-- That refusals are in the reader's language. `stet build` doesn't list all of Stet's own, so src/routes.tests provokes them and looks each up in the catalog. One that's already showing under a field keeps its language until the form is sent again.
-- That the log's filters survive a switch of language. src/visits.tests tries every choice of each, both ways.
+- That refusals are in the reader's language. `stet build` doesn't list all of Stet's own, so src/refusals.tests provokes them and looks each up in the catalog. One that's already showing under a field keeps its language until the form is sent again.
+- That the log's filters survive a switch of language. src/languages.tests tries every choice of each, both ways.
 - That codes and comments stay out of the server's log.
 - Accounts and invitations, races, lost replies and restarts, and everything on the screens, including that they name the purposes that were left out.
 

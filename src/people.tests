@@ -8,7 +8,9 @@ import ./main { play, play_preparing }
 import ./people
 import ./reset
 import ./roles { Role }
-import ./scenes { address_of, hired, id_of, invited, mailed_code, signed_in }
+import ./scenes {
+  address_of, hired, id_of, invited, joins_by, mailed_code, send_invitation, signed_in,
+}
 import ./state
 
 test "a manager invites another, demotes them, and disables them" with scenarios, test_tabs {
@@ -66,23 +68,6 @@ test "a manager can rename someone, and a clerk can't" with scenarios, test_tabs
 }
 
 // ## A former manager's invitations
-
-// Returns the code in the link that's mailed.
-fn send_invitation(sender: TestClient, name: Str, role: Role = :clerk) -> Text {
-  since = checkpoint()
-  sender.send(Server.people.invite(name, address_of(name), role))
-  mailed_code(name, since)
-}
-
-// Returns false if the link is refused.
-fn joins_by(code: Str) -> Bool {
-  anonymous().send(Server.reset.set_password(code, "a-password")) catch refusal {
-    expect refusal.code == "bad-link"
-    return false
-  }
-
-  true
-}
 
 test "a manager who is disabled or demoted can't come back by their own invitation" with scenarios {
   play(() => {
@@ -395,49 +380,4 @@ test "a manager who was already over the limit loses none, and can resend their 
   save_sender(edit db, "g0", "b")
   expect save_sender(edit db, "y", "b") fails e and e.message == over_the_limit
   expect db.senders.size() == 150
-}
-
-// ## Refusals in the reader's language
-
-test "People refuses a clerk in their own language, even if it was already open"
-    with scenarios, test_tabs {
-  play(() => {
-    ((b, b_id), c) = (invited("b", :manager), hired("c"))
-    (language, refusal) =
-      each(("ko", "이 작업을 할 권한이 없습니다."), ("en", "You don't have permission to do that."))
-    expect c.open_tab("/people?lang={language}").texts(css("h1")) == [refusal]
-
-    office = b.open_tab("/people?lang={language}")
-    _ = signed_in("manager").send(Server.people.set_role(b_id, :clerk))
-    wait(5s)
-    expect office.texts(css("h1")) == [refusal]
-  })
-}
-
-test "withdrawing an invitation that has just been accepted is refused in the reader's language"
-    with scenarios, test_tabs {
-  play(() => {
-    link = send_invitation(signed_in("manager"), "x")
-    (language, menu, withdraw, refusal) = each(
-      (
-        "ko",
-        "x@example.com 관리",
-        "초대 취소",
-        "이미 사용 중인 계정일 수 있어 초대를 취소할 수 없습니다.",
-      ),
-      (
-        "en",
-        "Change x@example.com",
-        "Withdraw invitation",
-        "That account may be in use, so it can't be withdrawn.",
-      ),
-    )
-    office = signed_in("manager").open_tab("/people?lang={language}")
-    office.click(menu)
-    office.set_network(:late_request(1s))
-    office.click(withdraw)
-    expect joins_by(link)
-    wait(5s)
-    expect office.has_text(css("[role=alert]"), refusal)
-  })
 }

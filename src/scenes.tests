@@ -61,11 +61,26 @@ pub fn sign_in_by_form(tab: BrowserTab, name: Str, password: Str) {
   tab.click("Sign in")
 }
 
+// Returns the code in the link that's mailed.
+pub fn send_invitation(sender: TestClient, name: Str, role: Role = :clerk) -> Text {
+  since = checkpoint()
+  sender.send(Server.people.invite(name, address_of(name), role))
+  mailed_code(name, since)
+}
+
+// Returns false if the link is refused.
+pub fn joins_by(code: Str) -> Bool {
+  anonymous().send(Server.reset.set_password(code, "a-password")) catch refusal {
+    expect refusal.code == "bad-link"
+    return false
+  }
+
+  true
+}
+
 // Returns someone whom the manager has invited, and their account's id.
 pub fn invited(name: Str, role: Role = :clerk) -> (TestClient, Text) {
-  (manager, since) = (signed_in("manager"), checkpoint())
-  manager.send(Server.people.invite(name, address_of(name), role))
-  anonymous().send(Server.reset.set_password(mailed_code(name, since), "a-password"))
+  expect joins_by(send_invitation(signed_in("manager"), name, role: role))
   (signed_in(name), id_of(name))
 }
 

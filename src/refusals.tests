@@ -1,19 +1,25 @@
-// `stet build` lists the app's own refusals that ko.json lacks, but not all of those that Stet
-// makes for it. So these tests provoke refusals, and look for any that would be left in English.
+// Refusals are in the reader's language. `stet build` lists the app's own that ko.json lacks, but
+// not all of those that Stet makes for it. So these tests provoke refusals, and look for any that
+// would be left in English.
 import calls { Edit, Seen, Template }
 import json { Json }
 import messages
 import tasks
 import test_tabs { css, open_tab }
-import server/scenarios { TestClient, anonymous }
+import server/scenarios { TestClient, anonymous, wait }
 import ./account
 import ./main { play }
 import ./people
+import ./ratings
+import ./reset
 import ./roles { Role }
 import ./scenes {
-  address_of, confirming, id_of, invited, past_month, setting_aside, signed_in, undoing,
+  address_of, confirming, hired, id_of, invited, joins_by, past_month, send_invitation,
+  setting_aside, signed_in, undoing,
 }
+import ./standings
 import ./threshold { Choice }
+import ./visits
 
 with scenarios
 
@@ -182,6 +188,8 @@ test "a manager who is demoted or disabled during a call is refused with its Kor
   })
 }
 
+// ## Through the page
+
 // A browser has refusals of its own, which are in its language and not the page's.
 test "every form refuses a malformed address in the page's language" with test_tabs {
   set_time_limit(120s)
@@ -214,5 +222,47 @@ test "every form refuses a malformed address in the page's language" with test_t
       tab.click(css("form button"))
       expect not tab.is_visible("올바른 이메일 주소가 아닙니다.")
     }
+  })
+}
+
+test "People refuses a clerk in their own language, even if it was already open" with test_tabs {
+  play(() => {
+    ((b, b_id), c) = (invited("b", :manager), hired("c"))
+    (language, refusal) =
+      each(("ko", "이 작업을 할 권한이 없습니다."), ("en", "You don't have permission to do that."))
+    expect c.open_tab("/people?lang={language}").texts(css("h1")) == [refusal]
+
+    office = b.open_tab("/people?lang={language}")
+    _ = signed_in("manager").send(Server.people.set_role(b_id, :clerk))
+    wait(5s)
+    expect office.texts(css("h1")) == [refusal]
+  })
+}
+
+test "withdrawing an invitation that has just been accepted is refused in the reader's language"
+    with test_tabs {
+  play(() => {
+    link = send_invitation(signed_in("manager"), "x")
+    (language, menu, withdraw, refusal) = each(
+      (
+        "ko",
+        "x@example.com 관리",
+        "초대 취소",
+        "이미 사용 중인 계정일 수 있어 초대를 취소할 수 없습니다.",
+      ),
+      (
+        "en",
+        "Change x@example.com",
+        "Withdraw invitation",
+        "That account may be in use, so it can't be withdrawn.",
+      ),
+    )
+    office = signed_in("manager").open_tab("/people?lang={language}")
+    office.click(menu)
+    office.set_network(:late_request(1s))
+    office.click(withdraw)
+    expect joins_by(link)
+    wait(5s)
+    expect office.has_text(css("[role=alert]"), refusal)
   })
 }

@@ -2,16 +2,25 @@ import tasks
 import test_tabs { BrowserTab, css }
 import server/rules
 import server/saved_state
-import server/scenarios { TestClient, anonymous, checkpoint, kill, start, wait, wait_for }
+import server/scenarios {
+  TestClient, anonymous, becomes_true, checkpoint, kill, start, wait, wait_for,
+}
 import ./account
 import ./main { play, play_preparing }
 import ./people
 import ./reset
 import ./roles { Role }
 import ./scenes {
-  address_of, hired, id_of, invited, joins_by, mailed_code, send_invitation, signed_in,
+  address_of, hired, id_of, invited, joins_by, mailed_code, send_invitation, serve, signed_in,
 }
 import ./state
+
+// Picks an action from someone's menu under People.
+fn choose(office: BrowserTab, name: Str, action: Str) {
+  wait(1s)  // The page ignores a click on a row that has only just changed.
+  office.click("Change {address_of(name)}")
+  office.click(action)
+}
 
 test "a manager invites another, demotes them, and disables them" with scenarios, test_tabs {
   play(() => {
@@ -67,6 +76,45 @@ test "a manager can rename someone, and a clerk can't" with scenarios, test_tabs
   })
 }
 
+test "a name can't be blank, or over 100 characters" with scenarios, test_tabs {
+  play(() => {
+    (c, office) = (hired("C"), signed_in("manager").open_tab("/people"))
+    choose(office, "C", "Rename")
+    for refused in ["   ", "가".repeat(101)] {
+      office.type("The name that customers see", refused)
+      office.click("Save")
+      expect office.texts(css(".field-error")) == ["Enter a name of up to 100 characters."]
+      expect c.send(Server.account.me()).name == "C"
+    }
+  })
+}
+
+test "a clerk who is disabled loses the screen that they had open" with scenarios, test_tabs {
+  play(() => {
+    (c, c_id) = invited("C")
+    _ = serve(c, :repair)
+    tab = c.open_tab("/visits")
+    expect tab.is_visible("Repair")
+    _ = signed_in("manager").send(Server.people.set_disabled(c_id, true))
+    expect becomes_true(10s, () => tab.is_visible("Your session has ended."))
+    expect not tab.is_visible("Repair")
+    tab.click("Continue as a visitor")
+    expect tab.is_visible("Staff sign-in") and tab.is_visible("Here as a customer? Rate your visit")
+  })
+}
+
+test "a clerk who is made a manager gets the managers' links with no reload"
+    with scenarios, test_tabs {
+  play(() => {
+    counter = hired("C").open_tab("/counter")
+    expect counter.texts(css("nav a")) == ["Counter", "Visits", "My results"]
+    choose(signed_in("manager").open_tab("/people"), "C", "Make manager")
+    expect becomes_true(5s, () => {
+      counter.texts(css("nav a")) == ["Standings", "Counter", "Visits", "My results", "People"]
+    })
+  })
+}
+
 // ## A former manager's invitations
 
 test "a manager who is disabled or demoted can't come back by their own invitation" with scenarios {
@@ -81,13 +129,6 @@ test "a manager who is disabled or demoted can't come back by their own invitati
 fn still_invited() -> List<Text> {
   everyone = signed_in("manager").send(Server.people.list())
   everyone.filter(person => person.is_invited).map(person => person.name)
-}
-
-// Picks an action from someone's menu under People.
-fn choose(office: BrowserTab, name: Str, action: Str) {
-  wait(1s)  // The page ignores a click on a row that has only just changed.
-  office.click("Change {address_of(name)}")
-  office.click(action)
 }
 
 test "whoever disables a manager is told whose invitations went, and none comes back"

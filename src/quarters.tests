@@ -141,6 +141,25 @@ test "a clerk who is short of a quarter's 30 ratings is told so" with test_tabs 
   })
 }
 
+test "with no purpose in common, a month's and a quarter's results say so" with test_tabs {
+  play(() => {
+    hire_everyone()
+    wait_until("01-10T12:00")
+    work(signed_in("C"), :new_phone, "5".repeat(30))
+    work(signed_in("D"), :repair, "3".repeat(30))
+    for (query, verdict) in [
+      ("month=2028-01", "This month's workloads can't be compared."),
+      ("quarter=2028-Q1", "This quarter's workloads can't be compared."),
+    ] {
+      tab = signed_in("D").open_tab("/results?{query}")
+      expect tab.texts(css(".stats dt, .stats dd")) == ["Raw score", "3.00", "2nd of 2"]
+      expect tab.texts(css(".verdict")) == [verdict]
+      expect tab.texts(css(".left-out strong"))
+        == ["New phone", "Plan change", "Setup help", "Repair", "Billing dispute", "Cancellation"]
+    }
+  })
+}
+
 test "only the managers and that clerk are told of a set-aside month" with test_tabs {
   play(() => {
     work_a_quarter(has_e: true)
@@ -178,5 +197,22 @@ test "one steps through quarters as far as this one, and back to months" with te
     expect tab.is_visible("February 2028") and tab.is_disabled("Next month")
     tab.visit("/visits")
     expect tab.is_visible("February 2028") and not tab.is_visible("Quarter")
+  })
+}
+
+test "an address with both periods shows the quarter, and one that's impossible this month"
+    with test_tabs {
+  play(() => {
+    wait_until("05-10T12:00")
+    tab = signed_in("manager").open_tab("/account")
+    for (address, shown) in [
+      ("/standings?month=2028-05&quarter=2028-Q1", "Q1 2028"),
+      ("/results?month=2028-05&quarter=2028-Q1", "Q1 2028"),
+      ("/standings?month=2028-13", "May 2028"),
+      ("/standings?quarter=2028-Q5", "May 2028"),
+    ] {
+      tab.visit(address)
+      expect tab.texts(css(".period strong")) == [shown]
+    }
   })
 }

@@ -65,6 +65,22 @@ test "the form sets a clerk aside for the month that's on the screen" with test_
   })
 }
 
+test "a reason can't be blank, and takes up to 200 characters" with test_tabs {
+  play(() => {
+    office = signed_in("manager").open_tab("/standings/{invited("C").1}")
+    for refused in ["   ", "가".repeat(201)] {
+      office.type("A reason, which they'll see", refused)
+      office.click("Set aside")
+      expect office.texts(css(".field-error")) == ["Give a reason of up to 200 characters."]
+      expect signed_in("C").send(Server.standings.mine(none)).clerk.set_asides.is_empty()
+    }
+
+    office.type("A reason, which they'll see", "가".repeat(200))
+    office.click("Set aside")
+    expect office.is_visible("Set aside for this month: {"가".repeat(200)}")
+  })
+}
+
 test "a manager whose screen is behind can't replace or undo another's reason" {
   play(() => {
     (id, first, second) = (invited("ann").1, signed_in("manager"), invited("bo", :manager).0)

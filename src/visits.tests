@@ -3,7 +3,7 @@ import test_tabs { css }
 import server/scenarios { anonymous, kill, start, wait }
 import ./corrections
 import ./main { play }
-import ./scenes { giving, hired, serve, signed_in, table_rows }
+import ./scenes { giving, hire_everyone, hired, serve, signed_in, table_rows, wait_until }
 
 with scenarios
 
@@ -62,6 +62,33 @@ test "a visit is recorded once, even if it's sent again after the server is kill
 test "a stranger can't record a visit" {
   play(() => {
     expect anonymous().send(Server.visits.record(:repair)) fails e and e.kind is :signed_out
+  })
+}
+
+test "a visit's page offers its code and its changes for 72 hours, and then says why not"
+    with test_tabs {
+  play(() => {
+    hire_everyone()
+    wait_until("01-10T12:00")
+    (id, shown) = serve(signed_in("C"), :repair)
+
+    wait_until("01-13T11:59")
+    (own, office) =
+      (signed_in("C").open_tab("/visits/{id}"), signed_in("A").open_tab("/visits/{id}"))
+    expect own.texts(css(".code")) == [shown.code] and not own.is_visible("Remove this visit")
+    expect own.is_visible("If there was no such visit, ask a manager to remove it.")
+    expect office.count(css(".qr, .code")) == 0 and office.is_visible("Remove this visit")
+    expect office.is_visible(
+      "The customer hasn't rated this visit yet. Only its clerk can see the code."
+    )
+
+    wait_until("01-13T12:01")
+    for tab in [own, office] {
+      tab.reload()
+      expect tab.is_visible("The customer didn't rate this visit within three days.")
+      expect tab.is_visible("After three days, nobody can change a visit's purpose.")
+      expect tab.count(css(".qr, .code, main button")) == 0
+    }
   })
 }
 

@@ -47,7 +47,7 @@ Start reading at src/state.stet, which has the data and its rules, and src/acces
 
 ## What's proved
 
-For every change to the data, even by code that's added later (src/state.stet):
+For every change to the data, even by code that's added later (src/state_rules.stet):
 - A rated visit is never changed or removed, and nor is its rating.
 - A visit is never deleted. A removed one says which manager removed it and when, and is never changed, restored or rated.
 - No rating is saved in the name of someone who is signed in. That doesn't stop a clerk who signs out (see Limits).
@@ -93,7 +93,7 @@ For what today's screens are sent (src/access.stet, src/privacy.stet and each qu
 - A clerk is told the store's visits for each purpose, which purposes are compared and how many clerks are ranked, but not the store's ratings or stars.
 - A colleague's rating makes no difference to what a clerk gets when they open the counter, the log or a visit, even if they're refused. This doesn't cover their results, or their attempts to change something.
 
-The compiler also checks that only the customer's call can make a rating to save, that only two functions can look inside one, and that outside src/state.stet only one can read a saved code, and only one can make a month's record of being final.
+The compiler also checks that only the customer's call can make a rating to save, that only two functions can look inside one, and that outside src/state.stet and its rules only one can read a saved code, and only one can make a month's record of being final.
 
 ### Where the proofs stop
 - **The screens are only tested,** apart from asking before a change of purpose. That includes drawing what the server sent, sending back what a person saw as they rated or confirmed, and using the right figures for a workload's effect. It also includes what a screen works out for itself: each purpose's average, the percentages, and the steps from raw to adjusted.

@@ -69,7 +69,7 @@ For what people can do today:
 - No screen sends a change of purpose until it has asked a question and been told yes (site/src/app.stet). That the question names both purposes is only tested.
 - A manager's new threshold is saved exactly when it's a whole number from 5 to 100, and the threshold and the time of its last change are still as they saw them. The number that's already set is always accepted, and changes nothing. No final month or quarter follows a change.
 
-For a month's or a quarter's standings (`whole_report` in src/access.stet, and `is_fair` in src/reports.stet):
+For a month's or a quarter's standings (`whole_report` and `is_fair` in src/reports.stet):
 - Each visit counts once, for its own clerk and its present purpose, with its saved stars. A removed one counts for nothing, and puts nobody in the standings.
 - In a quarter, a month that a clerk was set aside for is in none of their figures, but they're still listed.
 - All clerks need the same number of ratings, which comes with the standings and results. A clerk is ranked for a month exactly when they have that many and aren't set aside, and for a quarter exactly when they have that many that count.

@@ -4,6 +4,7 @@ import server/access_test { Customer }
 import server/scenarios { TestClient, anonymous }
 import server/two_worlds
 import ../share/periods { Period, Quarter }
+import ../share/purposes { Purpose }
 import ./corrections
 import ./finals { Outcome }
 import ./main { play }

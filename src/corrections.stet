@@ -38,5 +38,5 @@ export mutation remove(_: Staff, edit db: State, edit tx: Tx, id: Text, seen: Se
 }
 
 spec fn is_as_seen_and_may_change(db: State, tx: Tx, id: Str, seen: Seen<Purpose>) -> Bool {
-  access.may_change(db, tx, id) and db.visits.row(id)?.purpose == seen.value
+  access.may_change_visit(db, tx, id) and db.visits.row(id)?.purpose == seen.value
 }

@@ -8,7 +8,7 @@ import ../share/workloads { Workload }
 import ./access
 import ./account
 import ./reports { Report }
-import ./state { MadeFinal, State, first_day_to_make_final, may_be_made_final }
+import ./state { MadeFinal, State, first_day_to_make_final, is_provisional, may_be_made_final }
 
 pub type Finality =
   | provisional(open_months: List<YearMonth>)
@@ -17,10 +17,10 @@ pub type Finality =
 
 pub fn finality(db: State, period: Period) -> Finality {
   claim (result is :provisional(_))
-    == any month: YearMonth { period.has(month) and access.is_provisional(db, month) }
+    == any month: YearMonth { period.has(month) and is_provisional(db, month) }
   claim match result {
     :provisional(named) => every month: YearMonth {
-      named.has(month) == (period.has(month) and access.is_provisional(db, month))
+      named.has(month) == (period.has(month) and is_provisional(db, month))
     }
     :final_month(manager, at) => period is :month(own)
       and db.final_months.row(own.first_day()) is some(saved)
@@ -104,7 +104,7 @@ export mutation make_final(
     == (access.is_manager(user)
       and may_be_made_final(month, old tx.now)
       and outcome(old db, user, month, report)
-        == if access.is_provisional(old db, month) {
+        == if is_provisional(old db, month) {
           seen.value
         } else {
           Outcome { ..seen.value, completion: none }
@@ -134,9 +134,7 @@ export mutation make_final(
   }
 
   // Nor is a manager told that a quarter becomes final when it doesn't.
-  claim if succeeds
-      and access.is_provisional(old db, month)
-      and seen.value.completion is some(told) {
+  claim if succeeds and is_provisional(old db, month) and seen.value.completion is some(told) {
     db.is_all_final(:quarter(told.quarter))
   }
 

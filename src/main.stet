@@ -21,7 +21,8 @@ import ./routes
 import ./state
 import ./state { database }
 
-// Only these functions can look inside a saved rating.
+// Only these functions can look inside a saved rating. So nothing but `access.report` can call
+// `reports.whole_report`.
 claim never uses private_rows.read_as except [access.rating, access.report]
 
 // Only this function can make a rating to save. `State.rules` can't tell a customer from code that

@@ -5,7 +5,7 @@ import time { YearMonth }
 import server/backend { Staff, Tx }
 import ./access
 import ./account
-import ./state { State, database, has_another_manager }
+import ./state { State, database, has_another_manager, is_provisional }
 
 pub type Reason = state.Reason
 
@@ -23,7 +23,7 @@ export mutation add(
 ) {
   spec slot = (month.first_day(), clerk_id)
   claim succeeds
-    == (access.is_provisional(old db, month)
+    == (is_provisional(old db, month)
       and not needs_another_manager(old tx, clerk_id)
       and old db.names.row(clerk_id) is not none
       and old db.set_asides.row(slot) is none)
@@ -49,7 +49,7 @@ export mutation undo(
 ) {
   spec slot = (month.first_day(), clerk_id)
   claim fails
-    == (not access.is_provisional(old db, month)
+    == (not is_provisional(old db, month)
       or needs_another_manager(old tx, clerk_id)
       or (old db.set_asides.row(slot) is some(saved) and saved != seen.value))
   claim if succeeds {

@@ -87,7 +87,7 @@ spec fn Results.are_from(self, report: Report, clerk_id: Str) -> Bool {
 
 // This covers a clerk who has no visits in the period too.
 spec fn Results.say_why_set_aside(self, db: State) -> Bool {
-  @clerk.set_asides == reports.set_asides_in(db, @yardstick.period, @clerk.id)
+  @clerk.set_asides == reports.set_aside_months(db, @yardstick.period, @clerk.id)
 }
 
 spec fn Results.say_if_final(self, db: State) -> Bool {

@@ -131,6 +131,11 @@ pub State is store.Tables
 
 pub fn State.is_final(self, month: YearMonth) -> Bool { @final_months.has(month.first_day()) }
 
+// The claims use this and not `is_final`, so that a slip there can't change them too.
+pub spec fn is_provisional(db: State, month: YearMonth) -> Bool {
+  db.final_months.row(month.first_day()) is none
+}
+
 pub fn State.is_all_final(self, period: Period) -> Bool {
   period.months().all(month => @is_final(month))
 }
@@ -140,6 +145,17 @@ pub fn State.ratings_needed(self, period: Period) -> Int {
   if period is :month(_) { return @final_months.get(day)?.threshold else @threshold }
   if not @is_all_final(period) { return ratings_for_a_quarter(@threshold) }
   ratings_for_a_quarter(@quarter_thresholds.get(day) else first_threshold)
+}
+
+// Every clerk's visits in the month, even removed ones, with their ids, newest first.
+pub fn State.all_visits_in(self, month: YearMonth) -> List<(Text, Visit)> {
+  claim every (id, listed) in result { @visits.row(id) == listed }
+  claim every id: Text {
+    is_in_month = @visits.row(id) is some(saved) and korea.month(saved.at) == month
+    result.count(it => it.0 == id) == if is_in_month { 1 } else { 0 }
+  }
+
+  @visits.all_with_key(it => it.month, month.first_day()).reversed().to_list()
 }
 
 pub fn State.status(self, id: Str, visit: Visit, now: Moment) -> Status {

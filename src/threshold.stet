@@ -6,7 +6,7 @@ import ../share/periods { Period }
 import ../share/ranking { Threshold }
 import ./access
 import ./account
-import ./state { State, ThresholdChange }
+import ./state { State, ThresholdChange, is_provisional }
 
 // What a manager decides on. The time shows up a change that's been undone, and there's no name,
 // since a renaming is harmless.
@@ -46,9 +46,7 @@ export mutation change(_: Staff, edit db: State, edit tx: Tx, seen: Seen<Choice>
 
   // Nobody who has been paid on a final month or quarter is unranked by this, or passed.
   claim every period: Period {
-    if every month: YearMonth {
-      not (period.has(month) and access.is_provisional(old db, month))
-    } {
+    if every month: YearMonth { not (period.has(month) and is_provisional(old db, month)) } {
       db.ratings_needed(period) == (old db).ratings_needed(period)
     }
   }

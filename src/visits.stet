@@ -6,7 +6,7 @@ import ../share/purposes { Purpose }
 import ./access
 import ./account
 import ./codes
-import ./state { State, Visit }
+import ./state { State, Visit, is_provisional }
 
 pub type Status = state.Status
 
@@ -128,7 +128,7 @@ export query details(user: User, now: Now, db: State, id: Text) -> VisitDetails 
 
 // Returns the new visit's id.
 export mutation record(edit db: State, edit tx: Tx, purpose: Purpose) -> Text {
-  claim succeeds == access.is_provisional(old db, korea.month(old tx.now))
+  claim succeeds == is_provisional(old db, korea.month(old tx.now))
   claim if succeeds { db.visits.row(result)?.purpose == purpose }
 
   // A second visit would shift the store's mix.

@@ -9,14 +9,14 @@ import ../share/korea
 import ../share/periods { Period }
 import ./codes
 import ./reports { Report }
-import ./roles { Role }
-import ./state { Rating, State, Visit, has_another_manager, is_provisional }
+import ./roles { Role, has_another_manager }
+import ./state { Rating, State, Visit, is_provisional }
 
-pub fn is_manager(user: User) -> Bool { user.role >= Role.manager.rank() }
+pub fn is_manager(user: User) -> Bool { roles.is_manager(user.role) }
 
 // A clerk's work is open to that clerk and to managers.
 fn may_see(user_id: Str, rank: Int, clerk_id: Str) -> Bool {
-  user_id == clerk_id or rank >= Role.manager.rank()
+  user_id == clerk_id or roles.is_manager(rank)
 }
 
 // The claims use this and not `may_see`, so that a slip there can't change them too.

@@ -10,7 +10,6 @@ import server/password_reset
 import ./account
 import ./account { UserName }
 import ./account_mail
-import ./roles
 import ./roles { Role }
 import ./state { database, max_invitations, State }
 
@@ -109,7 +108,7 @@ export mutation set_role(
   id: Text,
   role: Role,
 ) -> List<Invitation> {
-  is_demoted = is_manager(tx, id) and role is not :manager
+  is_demoted = has_taken_office(tx, id) and role is not :manager
   members.set_role(edit tx, id, role.rank(), members.as_staff(staff), database)
   if is_demoted { withdraw_sent_by(staff, edit db, edit tx, id) } else { [] }
 }
@@ -129,12 +128,11 @@ export mutation set_disabled(
   }
 
   members.disable(edit tx, id, members.as_staff(staff), database)
-  if is_manager(tx, id) { withdraw_sent_by(staff, edit db, edit tx, id) } else { [] }
+  if has_taken_office(tx, id) { withdraw_sent_by(staff, edit db, edit tx, id) } else { [] }
 }
 
-// Someone who has only been invited as a manager isn't one yet, and has invited nobody.
-fn is_manager(tx: Tx, id: Str) -> Bool {
-  tx.members.get(id) is some(member) and not member.invited and member.role >= Role.manager.rank()
+fn has_taken_office(tx: Tx, id: Str) -> Bool {
+  tx.members.get(id) is some(member) and roles.has_taken_office(member)
 }
 
 // An invitation whose sender wasn't saved may be this manager's, so that goes too.

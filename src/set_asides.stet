@@ -5,7 +5,8 @@ import time { YearMonth }
 import server/backend { Staff, Tx }
 import ./access
 import ./account
-import ./state { State, database, has_another_manager, is_provisional }
+import ./roles { has_another_manager }
+import ./state { State, database, is_provisional }
 
 pub type Reason = state.Reason
 

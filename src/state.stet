@@ -9,7 +9,7 @@ import ../share/korea
 import ../share/periods { Period, Quarter }
 import ../share/purposes { Purpose }
 import ../share/ranking { Threshold, first_threshold, ratings_for_a_quarter }
-import ./roles { Role }
+import ./roles { Role, has_another_manager, may_keep_invitations }
 
 part state_rules
 
@@ -165,15 +165,6 @@ pub fn State.status(self, id: Str, visit: Visit, now: Moment) -> Status {
   // A final month's visits stay closed even if the clock is set back.
   is_open = now < visit.at + time_to_rate and not @is_final(korea.month(visit.at))
   if is_open { :open } else { :closed }
-}
-
-pub fn has_another_manager(everyone: members.Members, user_id: Str) -> Bool {
-  everyone.list().items.any(member => {
-    member.id != user_id
-      and member.role >= Role.manager.rank()
-      and not member.invited
-      and not member.disabled
-  })
 }
 
 pub const database = saved_state.Database<State>.new()

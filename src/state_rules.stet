@@ -2,7 +2,7 @@
 // proved for every mutation. state.tests breaks them in the same order.
 part of state
 
-// The rules compare the rank themselves, so that a slip in the mutations' test can't change them.
+// This doesn't call `roles.is_manager`, so that a slip there can't change the rules too.
 fn is_by_manager(tx: Tx) -> Bool { tx.role >= Role.manager.rank() }
 
 // ## People and their invitations
@@ -32,9 +32,7 @@ fn check_people(before: State, after: State, edit tx: Tx) {
 
   // Disabling or demoting someone edits no table here, so this has to look at every sender.
   tx.guard_rule("an invitation's sender is still a manager", after.sender_ids().all(id => {
-    tx.members.get(id) is some(sender)
-      and sender.role >= Role.manager.rank()
-      and not sender.disabled
+    tx.members.get(id) is some(sender) and may_keep_invitations(sender)
   }))
 }
 

@@ -50,6 +50,12 @@ pub data Outcome {
   completion: Completion? = none,
 }
 
+fn Outcome.agrees_on_the_month(self, other: Outcome) -> Bool {
+  @ratings_needed == other.ratings_needed
+    and @figures == other.figures
+    and @set_asides == other.set_asides
+}
+
 fn outcome(db: State, user: User, month: YearMonth, report: Report) -> Outcome {
   figures = report.clerks.map(clerk => Figures {
     clerk_id: clerk.id,
@@ -97,64 +103,24 @@ export mutation make_final(
   seen: Seen<Outcome>,
 ) {
   spec user = User.of_staff(staff)
-  spec report = access.report(old db, user, :month(month))
-  spec signed = MadeFinal(old tx.user_id, old tx.now, old db.threshold)
+  claim succeeds == may_make_final(old db, user, old tx.now, month, seen.value)
+  claim if succeeds { is_recorded_once(old db, db, old tx, month) }
+  claim keeps_ratings_needed(old db, db)
 
-  claim succeeds
-    == (access.is_manager(user)
-      and may_be_made_final(month, old tx.now)
-      and outcome(old db, user, month, report)
-        == if is_provisional(old db, month) {
-          seen.value
-        } else {
-          Outcome { ..seen.value, completion: none }
-        })
-
-  // A second time changes nothing.
+  // Nothing becomes final unless it was confirmed.
   claim if succeeds {
-    db.final_months.row(month.first_day())
-        == (old db.final_months.row(month.first_day()) else signed)
-      and db.final_months.differs_only_at(old db.final_months, month.first_day())
+    seen.value.has_figures_of(access.report(old db, user, :month(month)))
   }
 
-  // It never changes how many ratings any month or quarter takes, and this month's was confirmed.
-  claim every period: Period { db.ratings_needed(period) == (old db).ratings_needed(period) }
+  claim if succeeds { seen.value.has_set_asides_of(db, month) }
   claim if succeeds {
     seen.value.ratings_needed == db.ratings_needed(:month(month))
   }
 
-  // No quarter becomes final unless the confirmation named it, and the ratings that it takes.
-  claim every named: Quarter {
-    if succeeds
-        and db.is_all_final(:quarter(named))
-        and not (old db).is_all_final(:quarter(named)) {
-      seen.value.completion
-        == Completion { quarter: named, ratings_needed: db.ratings_needed(:quarter(named)) }
-    }
-  }
+  claim if succeeds { seen.value.names_any_newly_final_quarter(old db, db) }
 
   // Nor is a manager told that a quarter becomes final when it doesn't.
-  claim if succeeds and is_provisional(old db, month) and seen.value.completion is some(told) {
-    db.is_all_final(:quarter(told.quarter))
-  }
-
-  // No score, place or set-aside becomes final unless it was confirmed.
-  claim if succeeds {
-    every clerk in report.clerks {
-      seen.value.figures.any(it => {
-        it.clerk_id == clerk.id and it.workload == clerk.workload and it.standing == clerk.standing
-      })
-    }
-  }
-
-  claim if succeeds {
-    every id: Text {
-      every reason: Text {
-        seen.value.set_asides.has((id, reason))
-          == (db.set_asides.row((month.first_day(), id)) == reason)
-      }
-    }
-  }
+  claim if succeeds and is_provisional(old db, month) { seen.value.names_no_open_quarter(db) }
 
   manager = User.of_staff(staff)
   access.check_sees_standings(manager)  // Anyone else's outcome would only have their own row.
@@ -163,17 +129,82 @@ export mutation make_final(
   }
 
   present = outcome(db, manager, month, access.report(db, manager, :month(month)))
-  if db.is_final(month) {
-    // This makes no quarter final, so it doesn't matter what the question said of one.
-    seen.check_unchanged(Outcome { ..present, completion: seen.value.completion })
-    return
-  }
 
+  // A repeat makes no quarter final, so it doesn't matter what its question said of one. If it
+  // differs on the month, it's refused like any other.
+  if db.is_final(month) and seen.value.agrees_on_the_month(present) { return }
   seen.check_unchanged(present)
-  db.final_months.insert(month.first_day(), MadeFinal(tx.user_id, tx.now, db.threshold))
 
-  quarter = Period.quarter(Quarter.of(month))
-  if db.is_all_final(quarter) {
-    db.quarter_thresholds.put(quarter.first_month().first_day(), db.threshold)
+  db.final_months.insert(month.first_day(), MadeFinal(tx.user_id, tx.now, db.threshold))
+  if present.completion is some(completed) {
+    first_day = Period.quarter(completed.quarter).first_month().first_day()
+    db.quarter_thresholds.put(first_day, db.threshold)
   }
+}
+
+// ## What the claims mean
+
+// A manager confirms the month as it stands, once it's due. Unless it's final already, they also
+// confirm whether it completes its quarter.
+spec fn may_make_final(
+  db: State,
+  user: User,
+  now: Moment,
+  month: YearMonth,
+  seen: Outcome,
+) -> Bool {
+  // A new field won't compile until it's listed here.
+  Outcome { ratings_needed, figures, set_asides, completion: completed } =
+    outcome(db, user, month, access.report(db, user, :month(month)))
+
+  access.is_manager(user)
+    and may_be_made_final(month, now)
+    and seen.ratings_needed == ratings_needed
+    and seen.figures == figures
+    and seen.set_asides == set_asides
+    and if is_provisional(db, month) { seen.completion == completed }
+}
+
+spec fn keeps_ratings_needed(before: State, after: State) -> Bool {
+  every period: Period {
+    after.ratings_needed(period) == before.ratings_needed(period)
+  }
+}
+
+// The month says who made it final, and a second time changes nothing.
+spec fn is_recorded_once(before: State, after: State, tx: Tx, month: YearMonth) -> Bool {
+  day = month.first_day()
+  signed = MadeFinal(tx.user_id, tx.now, before.threshold)
+  after.final_months.row(day) == (before.final_months.row(day) else signed)
+    and after.final_months.differs_only_at(before.final_months, day)
+}
+
+spec fn Outcome.has_figures_of(self, report: Report) -> Bool {
+  every clerk in report.clerks {
+    @figures.any(it => {
+      it.clerk_id == clerk.id and it.workload == clerk.workload and it.standing == clerk.standing
+    })
+  }
+}
+
+spec fn Outcome.has_set_asides_of(self, db: State, month: YearMonth) -> Bool {
+  every id: Text {
+    every reason: Text {
+      @set_asides.has((id, reason)) == (db.set_asides.row((month.first_day(), id)) == reason)
+    }
+  }
+}
+
+// It gives the ratings that the quarter takes, too.
+spec fn Outcome.names_any_newly_final_quarter(self, before: State, after: State) -> Bool {
+  every quarter: Quarter {
+    period = Period.quarter(quarter)
+    if after.is_all_final(period) and not before.is_all_final(period) {
+      @completion == Completion { quarter, ratings_needed: after.ratings_needed(period) }
+    }
+  }
+}
+
+spec fn Outcome.names_no_open_quarter(self, db: State) -> Bool {
+  if @completion is some(told) { db.is_all_final(:quarter(told.quarter)) }
 }

@@ -235,6 +235,7 @@ test "everyone is told what's final, and nobody is offered a change to it" with 
     expect becomes_true(5s, () => finality_on(own) == ["Final"])
     own.visit("/results?month=2028-01&lang=ko")
     expect finality_on(own)[0] == "확정" and own.has_text(css(".finality"), "10:00에 A 님이 확정")
+    expect finality_on(own)[1].starts_with("2028년 4월 5일 ")
   })
 }
 

@@ -310,6 +310,10 @@ test "any other value is refused with the range, in both languages" with test_ta
     wait(10s)
     expect bar_on(office)[0] == "순위에 들려면 평가 100건이 필요합니다."
       and in_dialog(office).is_empty()
+
+    // The word for PM comes from the browser's own data, and differs between versions.
+    expect bar_on(office)[1].replace("PM", "오후")
+      == "2027년 3월 1일 오후 6:00에 Manager 님이 마지막으로 변경"
   })
 }
 

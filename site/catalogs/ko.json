@@ -69,7 +69,7 @@
   "site/src/finality_bar.Say.accept: Make final": "확정하기",
   "site/src/finality_bar.Say.consequence: Its scores, places and set-asides will never change again. Nobody can undo this.": "이 달의 점수, 순위, 순위 제외는 더 이상 바뀌지 않습니다. 누구도 되돌릴 수 없습니다.",
   "site/src/finality_bar.Say.final: Final": "확정",
-  "site/src/finality_bar.Say.made_by: Made final by {manager} on {day}, {time}": "{day} {time}에 {manager} 님이 확정",
+  "site/src/finality_bar.Say.made_by: Made final by {manager} on {when}": "{when}에 {manager} 님이 확정",
   "site/src/finality_bar.Say.make_final: Make this month final": "이 달 확정하기",
   "site/src/finality_bar.Say.not_before: It can be made final from {day}.": "{day}부터 확정할 수 있습니다.",
   "site/src/finality_bar.Say.provisional: Provisional": "잠정",
@@ -251,10 +251,11 @@
   "site/src/standings_table.Say.raw: Raw score": "원점수",
   "site/src/standings_table.Say.raw_place: Raw place": "원점수 순위",
   "site/src/standings_table.Say.shift: Adjustment": "보정 폭",
+  "site/src/store_clock.Say.long: {day}, {time}": "{day} {time}",
   "site/src/threshold_bar.Say.at_present: It now takes {monthly} for a month, and {quarterly} for a quarter.": "지금은 한 달에 {monthly}건, 분기에 {quarterly}건이 필요합니다.",
   "site/src/threshold_bar.Say.cancel: Cancel": "취소",
   "site/src/threshold_bar.Say.change: Change the number": "기준 바꾸기",
-  "site/src/threshold_bar.Say.changed_by: Last changed by {manager} on {day}, {time}": "{day} {time}에 {manager} 님이 마지막으로 변경",
+  "site/src/threshold_bar.Say.changed_by: Last changed by {manager} on {when}": "{when}에 {manager} 님이 마지막으로 변경",
   "site/src/threshold_bar.Say.heading: Ratings needed to be ranked": "순위에 필요한 평가 건수",
   "site/src/threshold_bar.Say.label: Ratings for a month, from 5 to 100": "한 달에 필요한 평가 건수 (5~100)",
   "site/src/threshold_bar.Say.reach: A quarter takes three times as many. Every provisional month and quarter follows at once, even a past one. Final ones keep their number.": "분기에는 그 세 배가 필요합니다. 잠정인 달과 분기에는 지난 기간까지 모두 바로 적용됩니다. 확정된 달과 분기의 기준은 바뀌지 않습니다.",

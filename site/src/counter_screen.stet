@@ -5,7 +5,8 @@ import ../../share/purposes { Purpose }
 import ../../src/visits { ListedVisit }
 import ./layout { Shell }
 import ./purpose_labels { PurposeLabel }
-import ./visit_parts { Outcome, store_time }
+import ./store_clock { store_time }
+import ./visit_parts { Outcome }
 
 view Counter() at "/counter" in Shell {
   live today = await Server.visits.today()

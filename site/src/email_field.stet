@@ -1,7 +1,7 @@
 // A field for an email address. A browser would refuse a malformed one in its own language, and not
 // the page's, so this refuses it first.
 import messages
-import ./layout { Field }
+import ./field { Field }
 
 pub view EmailField(label: Str, ...Field) {
   var typed = ""

@@ -4,11 +4,10 @@ import icons { Icon }
 import locale
 import messages
 import widgets/dialog
-import ../../share/korea
 import ../../share/periods { Period }
 import ../../src/finals { Completion, Finality, Offer }
 import ./period_picker { month_name, period_name }
-import ./visit_parts { store_time }
+import ./store_clock { store_long_day_and_time }
 
 pub view FinalityBar(period: Period, finality: Finality, offer: Offer? = none) {
   <div class="row finality">
@@ -27,8 +26,7 @@ pub view FinalityBar(period: Period, finality: Finality, offer: Offer? = none) {
 
 fn details(period: Period, finality: Finality) -> Text? {
   match finality {
-    :final_month(manager, at) =>
-      say(:made_by(manager, locale.date(korea.date(at), :long), store_time(at)))
+    :final_month(manager, at) => say(:made_by(manager, store_long_day_and_time(at)))
     :provisional(months) if period is :quarter(_) =>
       say(:still_open(locale.list(months.map(it => locale.date(it.first_day(), :month)))))
     else => none
@@ -65,17 +63,17 @@ fn consequence(completion: Completion?) -> Text {
   say(:with_quarter(period_name(:quarter(quarter)), ratings_needed))
 }
 
-table Say                                       | text: Literal? {
-  provisional                                   | `Provisional`
-  final                                         | `Final`
-  made_by(manager: Text, day: Text, time: Text) | `Made final by {manager} on {day}, {time}`
-  still_open(months: Text)                      | `Not final yet: {months}`
-  not_before(day: Text)                         | `It can be made final from {day}.`
-  make_final                                    | `Make this month final`
-  sure(month: Text)                             | `Make {month} final?`
-  consequence                                   | `Its scores, places and set-asides will never change again. Nobody can undo this.`
-  with_quarter(quarter: Text, needed: Int)      | `{quarter} becomes final too, since this is its last remaining month. It takes {needed} ratings to be ranked for the quarter. Neither the month's nor the quarter's scores, places and set-asides will ever change again. Nobody can undo this.`
-  accept                                        | `Make final`
+table Say                                  | text: Literal? {
+  provisional                              | `Provisional`
+  final                                    | `Final`
+  made_by(manager: Text, when: Text)       | `Made final by {manager} on {when}`
+  still_open(months: Text)                 | `Not final yet: {months}`
+  not_before(day: Text)                    | `It can be made final from {day}.`
+  make_final                               | `Make this month final`
+  sure(month: Text)                        | `Make {month} final?`
+  consequence                              | `Its scores, places and set-asides will never change again. Nobody can undo this.`
+  with_quarter(quarter: Text, needed: Int) | `{quarter} becomes final too, since this is its last remaining month. It takes {needed} ratings to be ranked for the quarter. Neither the month's nor the quarter's scores, places and set-asides will ever change again. Nobody can undo this.`
+  accept                                   | `Make final`
 }
 
 Say is translated

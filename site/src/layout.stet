@@ -98,10 +98,6 @@ view NavLink(to: Str, children: view()) {
   </a>
 }
 
-// An input and its label. If what's typed is refused, Stet puts the reason after the label, inside
-// the div.
-pub view Field(label: Str, ...input) {<div><label>{label} <input .../></label></div>}
-
 table Say   | text: Literal? {
   app_name  | `Same Customers`
   standings | `Standings`

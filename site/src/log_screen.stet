@@ -10,7 +10,8 @@ import ./corrections_panel { first_recorded_as }
 import ./layout { Shell }
 import ./period_picker { PeriodStepper }
 import ./purpose_labels { PurposeLabel, purpose_name }
-import ./visit_parts { Outcome, removed_label, stars_label, store_day_and_time, who_and_when }
+import ./store_clock { store_day_and_time }
+import ./visit_parts { Outcome, removed_label, stars_label, who_and_when }
 
 // The search and the filters go by these words, which are in the reader's language.
 data Row { visit: ListedVisit, purpose: Text, rating: Text }

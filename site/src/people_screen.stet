@@ -9,7 +9,8 @@ import widgets/menus { Menu, MenuItem }
 import ../../src/people { Invitation, Person }
 import ../../src/roles { Role }
 import ./email_field { EmailField }
-import ./layout { Field, Shell }
+import ./field { Field }
+import ./layout { Shell }
 
 view PeopleScreen() at "/people" in Shell {
   live everyone = await Server.people.list()

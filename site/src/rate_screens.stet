@@ -4,9 +4,11 @@ import icons { Icon }
 import messages
 import router
 import ../../src/ratings { Ticket }
-import ./layout { Field, Lobby }
+import ./field { Field }
+import ./layout { Lobby }
 import ./purpose_labels { PurposeLabel }
-import ./visit_parts { stars_label, store_day_and_time }
+import ./store_clock { store_day_and_time }
+import ./visit_parts { stars_label }
 
 fn address_for(code: Str) -> Href { "/rate/{code.trim()}" }
 

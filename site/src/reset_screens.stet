@@ -3,7 +3,8 @@ import messages
 import router
 import ../../src/reset
 import ./email_field { EmailField }
-import ./layout { Field, Lobby }
+import ./field { Field }
+import ./layout { Lobby }
 
 view ForgotPassword() at "/forgot-password" in Lobby {
   var is_sent = false

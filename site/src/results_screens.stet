@@ -16,6 +16,7 @@ import ./period_picker { PeriodPicker }
 import ./purpose_labels { Legend }
 import ./purpose_table { PurposeTable }
 import ./set_aside_form { SetAsideForm }
+import ./set_aside_reason { set_aside_reason }
 import ./threshold_bar { ThresholdBar }
 import ./uncounted_months { UncountedMonths }
 
@@ -76,8 +77,8 @@ view ResultsView(title: Str, results: Results) {
 }
 
 fn verdict(clerk: ClerkResults, yardstick: Yardstick) -> Text {
+  if set_aside_reason(clerk, yardstick.period) is some(reason) { return say(:set_aside(reason)) }
   is_month = yardstick.period is :month(_)
-  if is_month and clerk.set_asides is [only] { return say(:set_aside(only.reason)) }
   if clerk.standing is none {
     (count, needed) = (clerk.workload.total().ratings, yardstick.ratings_needed)
     return say(if is_month { :needs_more(needed - count) } else { :too_few(count, needed) })

@@ -4,13 +4,14 @@ import messages
 import time { YearMonth }
 import ../../src/set_asides
 import ../../src/standings { ClerkResults }
+import ./set_aside_reason { set_aside_reason }
 
 pub view SetAsideForm(clerk: ClerkResults, month: YearMonth, may_change: Bool) {
   <section class="screen-only">
     <hgroup><h2>{say(:heading)}</h2><p>{say(:hint)}</p></hgroup>
     if not may_change {
       <p>{say(:not_your_own)}</p>
-    } else if clerk.set_asides.first()?.reason is some(reason) {
+    } else if set_aside_reason(clerk, :month(month)) is some(reason) {
       <UndoButton clerk_id={clerk.id} month={month} reason={reason}/>
     } else {
       <form class="row" on.submit={await Server.set_asides.add(clerk.id, month, form)}>

@@ -2,7 +2,7 @@
 import messages
 import ../../src/account
 import ./email_field { EmailField }
-import ./layout { Field }
+import ./field { Field }
 
 pub view SignInForm() {
   <div class="card stack">

@@ -12,6 +12,7 @@ import ./mix_bar { MixBar, adjusted_mix, raw_mix }
 import ./period_links { period_in_address, results_link }
 import ./period_picker { PeriodPicker }
 import ./purpose_labels { Legend }
+import ./set_aside_reason { set_aside_reason }
 import ./slope_chart { SlopeChart, in_raw_order }
 import ./standings_table { StandingsTable }
 import ./threshold_bar { ThresholdBar }
@@ -94,10 +95,7 @@ fn why_empty(yardstick: Yardstick) -> Text {
 }
 
 fn why_unranked(clerk: ClerkResults, yardstick: Yardstick) -> Text {
-  if yardstick.period is :month(_) and clerk.set_asides is [only] {
-    return say(:set_aside(only.reason))
-  }
-
+  if set_aside_reason(clerk, yardstick.period) is some(reason) { return say(:set_aside(reason)) }
   say(:too_few(clerk.workload.total().ratings, yardstick.ratings_needed))
 }
 

@@ -1,13 +1,11 @@
 // Says how many ratings it takes to be ranked, and lets a manager change that.
 import calls
-import locale
 import messages
 import widgets/dialog { Dialog }
-import ../../share/korea
 import ../../share/ranking { ratings_for_a_quarter }
 import ../../src/threshold { Setting }
-import ./layout { Field }
-import ./visit_parts { store_time }
+import ./field { Field }
+import ./store_clock { store_long_day_and_time }
 
 // A manager's screen passes `setting` for a period that still follows it.
 pub view ThresholdBar(needed: Int, setting: Setting? = none) {
@@ -62,12 +60,12 @@ view ChangeDialog(setting: Setting, on.close) {
 
 fn last_change(setting: Setting) -> Text? {
   (manager, at) = (try setting.changed_by, try setting.choice.changed_at)
-  say(:changed_by(manager, locale.date(korea.date(at), :long), store_time(at)))
+  say(:changed_by(manager, store_long_day_and_time(at)))
 }
 
 table Say                                  | text: Literal? {
   takes(needed: Int)                       | `It takes {needed} ratings to be ranked.`
-  changed_by(manager: Text, day: Text, time: Text) | `Last changed by {manager} on {day}, {time}`
+  changed_by(manager: Text, when: Text)    | `Last changed by {manager} on {when}`
   change                                   | `Change the number`
   heading                                  | `Ratings needed to be ranked`
   at_present(monthly: Int, quarterly: Int) | `It now takes {monthly} for a month, and {quarterly} for a quarter.`

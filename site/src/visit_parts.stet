@@ -1,15 +1,7 @@
 // The pieces that every screen with visits on it shows.
-import locale
 import messages
-import ../../share/korea
 import ../../src/visits { ListedRemoval, ListedVisit }
-
-// A moment as the store's clock showed it.
-pub fn store_time(at: Moment) -> Text { locale.time(korea.time_of_day(at)) }
-
-pub fn store_day_and_time(at: Moment) -> Text {
-  "{locale.date(korea.date(at), :month_and_day)}, {store_time(at)}"
-}
+import ./store_clock { store_day_and_time }
 
 // A visit's stars, or why it has none.
 pub view Outcome(visit: ListedVisit) {

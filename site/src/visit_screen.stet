@@ -7,7 +7,8 @@ import ./corrections_panel { CorrectionsPanel }
 import ./layout { Shell }
 import ./purpose_labels { PurposeLabel, purpose_name }
 import ./qr_code { QrCode }
-import ./visit_parts { Outcome, removed_label, store_day_and_time, who_and_when }
+import ./store_clock { store_day_and_time }
+import ./visit_parts { Outcome, removed_label, who_and_when }
 
 view VisitScreen(id: Text) at "/visits/{id}" in Shell {
   live details = await Server.visits.details(id)

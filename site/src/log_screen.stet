@@ -5,7 +5,7 @@ import time { YearMonth }
 import extra/data_table { Column, DataTable, Query, column }
 import ../../share/purposes { Purpose }
 import ../../src/account
-import ../../src/visits { ListedVisit }
+import ../../src/visits { ListedVisit, Status }
 import ./corrections_panel { first_recorded_as }
 import ./layout { Shell }
 import ./period_picker { PeriodStepper }
@@ -24,7 +24,7 @@ view VisitLog(month: YearMonth? = none) at "/visits" in Shell {
   live rows = @log.visits.map(visit => Row {
     visit,
     purpose: purpose_name(visit.purpose),
-    rating: rating_label(visit),
+    rating: rating_label(rating_choice(visit.status, visit.stars)),
   })
 
   live columns = columns_for(@me.is_manager)
@@ -57,17 +57,36 @@ view VisitLog(month: YearMonth? = none) at "/visits" in Shell {
   </DataTable>
 }
 
-fn rating_label(visit: ListedVisit) -> Text {
-  if visit.status is :removed { return removed_label() }
-  visit.stars.map(stars_label) else say(:no_rating)
+// What the search and the filter know a visit's rating as.
+type RatingChoice = one | two | three | four | five | no_rating | removed
+
+table rating_choice(status: Status, stars: Int?) -> RatingChoice {
+  :removed | _       => :removed
+  _        | some(1) => :one
+  _        | some(2) => :two
+  _        | some(3) => :three
+  _        | some(4) => :four
+  _        | some(5) => :five
+  _        | _       => :no_rating
+}
+
+fn rating_label(choice: RatingChoice) -> Text {
+  match choice {
+    :one => stars_label(1)
+    :two => stars_label(2)
+    :three => stars_label(3)
+    :four => stars_label(4)
+    :five => stars_label(5)
+    :no_rating => say(:no_rating)
+    :removed => removed_label()
+  }
 }
 
 // Each translated choice that a filter can have, with its column. The order is the same in every
 // language.
 fn filter_words() -> List<(Text, Text)> {
-  ratings = List.filled_by(5, i => stars_label(i + 1)) + [say(:no_rating), removed_label()]
   Purpose.all.map(it => (Text("purpose"), purpose_name(it)))
-    + ratings.map(it => (Text("rating"), it))
+    + RatingChoice.all.map(it => (Text("rating"), rating_label(it)))
 }
 
 // Returns the same query, with its filters in the words of another language.

@@ -7,7 +7,7 @@ None.
 Who may see and do what:
 - A **customer** doesn't sign in. Their code shows them that one visit, and lets them rate it. Nobody who is signed in can rate.
 - A **clerk** records their own visits, corrects their purposes, and sees their own visits, ratings and results. They never see a colleague's ratings, scores or reasons for being set aside, nor which months those were.
-- A **manager** can do what a clerk can. They also see every visit and everyone's standings, correct or remove any open visit, set a clerk aside for a month, make a month final, change the threshold, and invite, rename and disable people.
+- A **manager** can do what a clerk can. Only managers see every visit and everyone's standings, correct or remove any open visit, set a clerk aside for a month, make a month final, change the threshold, and invite, rename and disable people.
 - While the store has another manager, who has accepted their invitation and isn't disabled, nobody makes or undoes their own set-aside. Their screen offers neither, and says that another manager has to. A store's only manager can do both.
 - Nobody joins without an invitation, or by one whose latest sender has since been disabled or demoted.
 - A manager who has 100 unaccepted invitations, expired or not, gets no more. They lose none, and can still resend their own.
@@ -53,7 +53,7 @@ Standings:
 - An average of fewer than 3 ratings counts in full, but is marked as thin.
 - A clerk's results split the gap between raw and adjusted in three: left-out purposes, visits that weren't rated, and their workload.
 - Setting aside takes a reason. It can be done or undone for any provisional month, from that month's screens and not a quarter's, and it stays when the managers change, even if a manager made it for themselves.
-- Someone who was set aside, and has no visit in the period, isn't in its standings.
+- Someone who was set aside, and has no visit in the period, isn't in its standings. Their own results still give the reason.
 - Switching from a quarter to months shows its last month, or the present one if that's earlier. An address that gives both a month and a quarter shows the quarter, and one whose period doesn't exist shows the present month.
 
 The threshold, and making a month final:

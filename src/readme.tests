@@ -44,7 +44,6 @@ test "a new store gets its first standings from five ratings each" with scenario
     tab.click("Save")
     tab.click("People")
     links = [invite_clerk(tab, "C"), invite_clerk(tab, "D")]
-    sign_out(tab)
 
     var slips = List<(Text, Int)>()
     for (name, link, visits) in [
@@ -59,10 +58,9 @@ test "a new store gets its first standings from five ratings each" with scenario
       for (purpose, count, stars) in visits {
         for _ in 0..count { slips.push((record(tab, purpose), stars)) }
       }
-
-      sign_out(tab)
     }
 
+    sign_out(tab)
     for (code, stars) in slips { rate(tab, code, stars) }
 
     tab.visit("/")
